@@ -1,0 +1,17 @@
+# Notes
+
+## Open questions about the spec
+- **What is "a period in which a device uploaded"?** It's taken to be the period that the file covers, and not the time that it arrived. Otherwise the previous period's files, which arrive just after it ends, would clear a connection for the first period of every outage. So a late file clears its connections for its original period, and whatever is still missing then is grouped further down.
+- **What if the devices behind a connection have different periods?** Any file that covers part of a period clears the connection for that period.
+- **Is one silent device a connection's fault?** No. A shared failure takes two devices, so a lone silence is put down to the device, even if it's alone on its connection.
+- **Which tree judges the past?** The latest one, since a new tree may be a correction. After a device is moved, its old files count for its new connections.
+- **How does the service know when a device overwrites a file?** It can't learn that, so the operator gives each device's retention along with the tree.
+
+## Rules that must always hold
+1. A connection is never blamed for a period in which a device behind it uploaded successfully.
+2. Each expected file has exactly one status.
+3. A late upload fills its original period, and is never mistaken for the current one.
+4. A file that was accepted is never lost or changed.
+5. A file that never comes is on the recovery list before its device overwrites it, and the most urgent is first.
+6. Each missing file is in exactly one group, under the highest connection that explains it.
+7. No device can send or read another's files.
