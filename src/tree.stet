@@ -1,0 +1,77 @@
+// The tree of network connections. It may have several roots.
+import json { Json }
+import ./name { Name }
+
+// Each device is looked at once for each connection above it, so this bounds the work of a report.
+const max_levels = 100
+
+pub data Connection is Json { id: Name, parent: Name? = none }
+
+pub data Node { id: Name, parent: Size? }
+
+// A connection is known by its position in `nodes`.
+pub type Tree { pub readonly nodes: List<Node> = [], positions: Map<Text, Size> = Map() }
+  // Parents come before their children, so there are no loops.
+  claim every at, node in @nodes {
+    if node.parent is some(parent) { parent < at }
+  }
+
+pub type Problem = duplicate | unknown_parent | in_loop | too_deep
+
+// Why a list of connections isn't a tree. `at` is the position in that list of one that's wrong.
+pub data Flaw { problem: Problem, at: Size }
+
+// Builds a tree from connections that are in any order.
+pub fn Tree.of(connections: [Connection]) -> Tree {
+  check_references(connections)
+  var children = Map<Text, List<Size>>(), level = List<Size>()
+  for at, connection in connections {
+    match connection.parent {
+      some(parent) => children.get_or_insert(parent, []).push(at)
+      none => level.push(at)
+    }
+  }
+
+  var tree = Tree {}
+  for _ in 0..max_levels {
+    for at in level { tree.add(connections[at]) }
+    level = level.flat_map(at => children.swap_remove(connections[at].id) else [])
+  }
+
+  if level.first() is some(at) { fail Flaw { problem: :too_deep, at } }
+
+  // Every parent exists, so one that no root leads to is in a loop, or hangs from one.
+  if connections.find_where(it => tree.position(it.id) is none) is some(at) {
+    fail Flaw { problem: :in_loop, at }
+  }
+
+  tree
+}
+
+fn check_references(connections: [Connection]) {
+  var ids = Set<Text>()
+  for at, connection in connections {
+    if ids.has(connection.id) { fail Flaw { problem: :duplicate, at } }
+    ids.add(connection.id)
+  }
+
+  for at, connection in connections {
+    if connection.parent is some(parent) and not ids.has(parent) {
+      fail Flaw { problem: :unknown_parent, at }
+    }
+  }
+}
+
+fn Tree.add(edit self, connection: Connection) {
+  parent = connection.parent.map(id => @position(id) else panic("a parent is added first"))
+  @positions[connection.id] = @nodes.size
+  @nodes.push(Node { id: connection.id, parent })
+}
+
+pub fn Tree.position(self, id: Str) -> Size? {
+  claim if result is some(at) { at < @nodes.size and @nodes[at].id == id }
+
+  at = try @positions.get(id)
+  if @nodes[at].id != id { panic("`positions` matches `nodes`") }
+  at
+}
