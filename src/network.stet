@@ -5,29 +5,59 @@ import server/http { Request, Response }
 import server/rules
 import server/verbs { Verbs }
 import ./access { Operator }
-import ./state { Link, State, database }
+import ./name { Name }
+import ./state { Device, Link, Retention, State, database }
 import ./tree { Connection, Flaw, Tree }
 
 pub fn add_routes(edit router: http.Router<Text>) {
   router.with(http.Options { max_body: 32 << 20, cpu: 5s }, group => {
     group.write("PUT /network", replace_network)
+    group.read("GET /network", show_network)
   })
 }
 
-type Connections = List<Connection> where it.size <= 50_000
+data ListedDevice { id: Name, connection: Name, retention_seconds: Retention }
 
-data Network is Json { connections: Connections }
+type Connections = List<Connection> where it.size <= 50_000
+type Devices = List<ListedDevice> where it.size <= 50_000
+
+data Network is Json { connections: Connections, devices: Devices }
+
+fn show_network(_: Operator, request: Request) -> Network {
+  database.read(request, state => {
+    devices = state.devices.all().to_list().filter_map(((id, device)) => {
+      ListedDevice { id, connection: try device.connection, retention_seconds: device.retention }
+    })
+
+    Network { connections: state.list_connections(), devices }
+  })
+}
 
 fn replace_network(operator: Operator, request: Request, network: Network) -> Response {
   request.compute(() => check(network))
   database.write(request, rules.staff(operator), (state, _) => {
     replace_connections(edit state, network.connections)
+    replace_devices(edit state, network.devices)
     http.empty(204)
   })
 }
 
 fn check(network: Network) {
-  _ = Tree.of(network.connections) catch flaw { fail refusal(flaw) }
+  tree = Tree.of(network.connections) catch flaw { fail refusal(flaw) }
+  var ids = Set<Text>()
+  for at, device in network.devices {
+    if ids.has(device.id) {
+      failure = error.bad_request("is listed twice", code: "duplicate")
+      fail error.with_field(failure, "devices[{at}]")
+    }
+
+    if tree.position(device.connection) is none {
+      failure = error.bad_request("has a connection that isn't listed", code: "unknown_connection")
+      fail error.with_field(failure, "devices[{at}]")
+    }
+
+    ids.add(device.id)
+  }
 }
 
 fn refusal(flaw: Flaw) -> error.Error {
@@ -51,5 +81,27 @@ fn replace_connections(edit state: State, connections: [Connection]) {
   for connection in connections {
     link = Link { parent: connection.parent }
     if state.connections.get(connection.id) != link { state.connections.put(connection.id, link) }
+  }
+}
+
+fn replace_devices(edit state: State, devices: [ListedDevice]) {
+  listed = Set.of(devices.map<Text>(device => device.id))
+  for (id, device) in state.devices.all().to_list() {
+    if not listed.has(id) and not device.is_retired() {
+      state.devices.put(id, Device { ..device, connection: none })
+    }
+  }
+
+  for device in devices { place_device(edit state, device) }
+}
+
+fn place_device(edit state: State, listed: ListedDevice) {
+  connection = listed.connection
+  retention = listed.retention_seconds
+  match state.devices.get(listed.id) {
+    none => state.devices.insert(listed.id, Device { connection, retention })
+    some(device) => if device.connection != connection or device.retention != retention {
+      state.devices.put(listed.id, Device { ..device, connection, retention })
+    }
   }
 }

@@ -1,30 +1,43 @@
-import server/scenarios { anonymous, stored_rows }
-import ./scene { bearer, operator, with_server }
+import server/scenarios { Reply, anonymous, kill, start }
+import ./scene { bearer, operator, supply, with_server }
 
 with scenarios
 
-test "a new network replaces the old one" {
+const empty_network = `{"connections":[],"devices":[]}`
+
+test "a new network replaces the old one, and outlasts a crash" {
   with_server(() => {
-    first = `{"connections":[{"id":"core"},{"id":"east","parent":"core"}]}`
-    expect operator().put("/network", first).status() == 204
-    expect stored_rows("connections").size == 2
-    expect operator().put("/network", `{"connections":[{"id":"west"}]}`).status() == 204
-    expect stored_rows("connections").size == 1
+    expect supply("core east<core", "a<east b<east").status() == 204
+    expect supply("west", "b<west", retention: 1h).status() == 204
+    kill()
+    start([])
+    network = operator().get("/network")
+    expect network.json_at("connections") == `[{"id":"west"}]`
+    expect network.json_at("devices") == `[{"id":"b","connection":"west","retention_seconds":3600}]`
   })
+}
+
+fn problem(reply: Reply) -> Text {
+  "{reply.status()} {reply.text_at("error")} {reply.text_at("field")}"
 }
 
 test "a network that isn't a tree is refused, and the reply says where" {
   with_server(() => {
-    reply = operator().put("/network", `{"connections":[{"id":"a"},{"id":"b","parent":"b"}]}`)
-    expect reply.status() == 400
-    expect reply.text_at("error") == "loop" and reply.text_at("field") == "connections[1]"
-    expect stored_rows("connections").is_empty()
+    expect problem(supply("a b<b", "")) == "400 loop connections[1]"
+    expect problem(supply("a a", "")) == "400 duplicate connections[1]"
+    expect problem(supply("a<b", "")) == "400 unknown_parent connections[0]"
+    expect problem(supply("a", "x<a x<a")) == "400 duplicate devices[1]"
+    expect problem(supply("a", "x<b")) == "400 unknown_connection devices[0]"
+    expect supply("a", "x<a", retention: 0s).status() == 400
+    expect operator().get("/network").body == empty_network
   })
 }
 
-test "strangers can't supply a network" {
+test "strangers can't supply or see the network" {
   with_server(() => {
-    expect anonymous().put("/network", `{"connections":[]}`).status() == 401
-    expect bearer("eve", "a-guess").put("/network", `{"connections":[]}`).status() == 401
+    for stranger in [anonymous(), bearer("eve", "a-guess")] {
+      expect stranger.put("/network", empty_network).status() == 401
+      expect stranger.get("/network").status() == 401
+    }
   })
 }

@@ -1,5 +1,6 @@
 // Helpers for the tests that run the real server on a simulated network, disk and clock.
-import server/scenarios { TestClient, as_user }
+import json
+import server/scenarios { Reply, TestClient, as_user }
 import ./main
 
 const operator_token = "an-operator-token-for-tests"
@@ -13,3 +14,24 @@ pub fn bearer(name: Str, token: Str) -> TestClient {
 }
 
 pub fn operator() -> TestClient { bearer("olga", operator_token) }
+
+// Supplies a network. A connection is written as "id" or "id<parent", and a device as
+// "id<connection". Each device keeps its files for `retention`.
+pub fn supply(connections: Str, devices: Str, retention: Duration = 24h) -> Reply {
+  links = connections.words().map(word => match word.cut('<') {
+    (id, some(parent)) => json.object().put("id", id).put("parent", parent).finish()
+    (id, none) => json.object().put("id", id).finish()
+  })
+
+  listed = devices.words().map(word => {
+    (id, connection) = word.cut('<')
+    json.object()
+      .put("id", id)
+      .put("connection", connection else panic("a device has a connection"))
+      .put("retention_seconds", retention.seconds())
+      .finish()
+  })
+
+  body = `{"connections":[` + links.join(",") + `],"devices":[` + listed.join(",") + "]}"
+  operator().put("/network", body)
+}
