@@ -15,3 +15,6 @@
 5. A file that never comes is on the recovery list before its device overwrites it, and the most urgent is first.
 6. Each missing file is in exactly one group, under the highest connection that explains it.
 7. No device can send or read another's files.
+
+## Other rules
+- A device that's left out of a new network is retired. Its key stops working, and works again if the device is listed again.

@@ -1,12 +1,43 @@
-// Who is calling. Operators have tokens in a setting.
+// Who is calling. Operators have tokens in a setting, and they issue a key to each device.
+import codec
+import json
 import server/auth
 import server/config
-import server/http
+import server/http { Request, Response }
+import server/rules
+import server/verbs { Verbs }
+import ./state { database }
 
+const device_role = 0
 pub const operator_role = 1
 
 pub type Operator = http.Staff<Text>
 
+pub fn add_routes(edit router: http.Router<Text>) {
+  router.write("POST /devices/:device/key", issue_key)
+}
+
+// The prefix keeps a device from sharing an id with an operator.
+fn caller_id(device: Str) -> Text { "device:{device}" }
+
 pub fn sign_in(operators: config.Tokens, request: http.SignInRequest) -> auth.SignIn<Text> {
-  auth.by_proof(auth.verify_token(request.bearer(), operators), operator_role)
+  if auth.verify_token(request.bearer(), operators) is some(proof) {
+    return auth.by_proof(proof, operator_role)
+  }
+
+  auth.by_hash(request.bearer(), hash => {
+    device = database.state().device_with_key(codec.hex(hash)) else return :unknown
+    :found(caller_id(device), device_role)
+  })
+}
+
+// The new key replaces any that the device had.
+fn issue_key(operator: Operator, request: Request, device: Str) -> Response {
+  key = auth.new_token()
+  database.write(request, rules.staff(operator), (state, _) => {
+    var row = state.active_device(device)
+    row.key_hash = codec.hex(key.hash)
+    state.devices.put(device, row)
+    http.json(201, json.object().put("device", device).finish()).with_token("key", key)
+  })
 }

@@ -12,6 +12,7 @@ import ./network
 import ./state { database }
 
 fn add_routes(edit router: http.Router<Text>) {
+  access.add_routes(edit router)
   network.add_routes(edit router)
   router.health("/healthz", () => true)
 }

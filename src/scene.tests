@@ -15,6 +15,11 @@ pub fn bearer(name: Str, token: Str) -> TestClient {
 
 pub fn operator() -> TestClient { bearer("olga", operator_token) }
 
+// Issues a key to a device, and returns a client that has it.
+pub fn new_device_client(id: Str) -> TestClient {
+  bearer(id, operator().post("/devices/{id}/key", "").text_at("key"))
+}
+
 // Supplies a network. A connection is written as "id" or "id<parent", and a device as
 // "id<connection". Each device keeps its files for `retention`.
 pub fn supply(connections: Str, devices: Str, retention: Duration = 24h) -> Reply {

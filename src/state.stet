@@ -1,4 +1,5 @@
 // The stored data, and the rules that every change to it has to pass.
+import error
 import server/saved_state { Tx }
 import server/store
 import ./name { Name }
@@ -13,13 +14,22 @@ pub data Device {
   // This is none once the device has left the network. Its row stays, in case it comes back.
   connection: Name?,
   retention: Retention,
+  key_hash: Text? = none,
+}
+
+pub data DeviceIndexes { key_hash: store.Index<Text> }
+
+DeviceIndexes is store.Indexes<Text, Device> {
+  fn add_keys(edit self, _id: Text, device: Device) {
+    if device.key_hash is some(hash) { @key_hash.add_unique(hash) }
+  }
 }
 
 pub fn Device.is_retired(self) -> Bool { @connection is none }
 
 pub type State {
   pub connections: store.Table<Text, Link> = store.Table(),
-  pub devices: store.Table<Text, Device> = store.Table(),
+  pub devices: store.Table<Text, Device, store.InMemory, DeviceIndexes> = store.Table(),
 }
 
 pub State is store.Tables
@@ -30,7 +40,25 @@ pub fn State.list_connections(self) -> List<Connection> {
   @connections.all().map(row => Connection { id: row.key(), parent: row.value().parent })
 }
 
+// Fails with 404 unless the device is in the network.
+pub fn State.active_device(self, id: Str) -> Device {
+  device = error.found(@devices.get(id))
+  if device.is_retired() { fail error.not_found() }
+  device
+}
+
+pub fn State.device_with_key(self, hash: Str) -> Text? {
+  (id, device) = try @devices.find(it => it.key_hash, hash)
+  if device.is_retired() { none } else { id }
+}
+
 pub State is saved_state.Stored {
+  // A key can be replaced, or its device retired, while an upload is on its way.
+  fn check_caller(self, user: saved_state.AppUser, _now: Moment) {
+    hash = user.key_hash else return
+    if @device_with_key(hash) is none { fail error.new(401, code: "key_revoked") }
+  }
+
   fn rules(before: State, after: State, edit tx: Tx) {
     // A new table won't compile until it's listed here.
     State { connections: _, devices } = after
