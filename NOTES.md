@@ -18,3 +18,7 @@
 
 ## Other rules
 - A device that's left out of a new network is retired. Its key stops working, and works again if the device is listed again.
+- A retired device's files can still be downloaded, and it can't be given more.
+- A period may end up to five minutes after the server's time, to allow for a fast clock. It may be any time in the past.
+- An empty file is refused, since it would take the real one's place for good.
+- Files are kept for ever. Nothing removes them.

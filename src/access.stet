@@ -1,5 +1,6 @@
 // Who is calling. Operators have tokens in a setting, and they issue a key to each device.
 import codec
+import error
 import json
 import server/auth
 import server/config
@@ -29,6 +30,13 @@ pub fn sign_in(operators: config.Tokens, request: http.SignInRequest) -> auth.Si
     device = database.state().device_with_key(codec.hex(hash)) else return :unknown
     :found(caller_id(device), device_role)
   })
+}
+
+pub fn is_operator(caller: http.SignedIn<Text>) -> Bool { caller.role >= operator_role }
+
+// Fails with 403 unless the caller is that device, or an operator.
+pub fn check_acts_for(caller: http.SignedIn<Text>, device: Str) {
+  if not is_operator(caller) and caller.id != caller_id(device) { fail error.forbidden() }
 }
 
 // The new key replaces any that the device had.

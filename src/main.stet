@@ -7,13 +7,16 @@ import system
 import server/config
 import server/http
 import server/saved_state
+import server/saved_state_disk
 import ./access
 import ./network
 import ./state { database }
+import ./uploads
 
 fn add_routes(edit router: http.Router<Text>) {
   access.add_routes(edit router)
   network.add_routes(edit router)
+  uploads.add_routes(edit router)
   router.health("/healthz", () => true)
 }
 
@@ -26,7 +29,8 @@ fn main() {
 
   // Check the settings first, since opening the data may upgrade it, and that can't be undone.
   http_config.validate(host)
-  with saved_state.Store = database.open() {
+  with saved_state.Store =
+      saved_state_disk.open(database, saved_state.Options { files: uploads.quota }) {
     cores.each(config.core_count(port), _ => {
       http.serve(
         host,

@@ -2,6 +2,7 @@
 import json
 import server/scenarios { Reply, TestClient, as_user }
 import ./main
+import ./span { timestamp }
 
 const operator_token = "an-operator-token-for-tests"
 
@@ -39,4 +40,18 @@ pub fn supply(connections: Str, devices: Str, retention: Duration = 24h) -> Repl
 
   body = `{"connections":[` + links.join(",") + `],"devices":[` + listed.join(",") + "]}"
   operator().put("/network", body)
+}
+
+// Scenes count time in minutes from when they begin, which is 09:00 on 2027-03-01.
+pub const opening = 1_803_891_600
+
+pub fn minute(minutes: Int) -> Text { "{timestamp(opening + minutes * 60)}" }
+
+pub fn file_path(device: Str, start: Int, end: Int) -> Text {
+  "/devices/{device}/files/{minute(start)}/{minute(end)}"
+}
+
+// Has a device upload its file for the period between two minutes.
+pub fn send(device: TestClient, start: Int, end: Int, content: Str = "counters") -> Reply {
+  device.put(file_path(device.name, start, end), content, :text)
 }

@@ -1,8 +1,10 @@
 // The stored data, and the rules that every change to it has to pass.
 import error
+import server/attachments
 import server/saved_state { Tx }
 import server/store
 import ./name { Name }
+import ./span { Second, Span }
 import ./tree { Connection }
 
 pub data Link { parent: Name? }
@@ -27,9 +29,13 @@ DeviceIndexes is store.Indexes<Text, Device> {
 
 pub fn Device.is_retired(self) -> Bool { @connection is none }
 
+// A file that came. Its period begins at the time in its key.
+pub data Upload { end: Second, arrived: Second, content: attachments.File }
+
 pub type State {
   pub connections: store.Table<Text, Link> = store.Table(),
   pub devices: store.Table<Text, Device, store.InMemory, DeviceIndexes> = store.Table(),
+  pub uploads: store.Table<(Text, Int), Upload, store.OnDisk> = store.Table(),  // by device, start
 }
 
 pub State is store.Tables
@@ -52,7 +58,31 @@ pub fn State.device_with_key(self, hash: Str) -> Text? {
   if device.is_retired() { none } else { id }
 }
 
+fn span_of(start: Int, end: Second) -> Span {
+  Span { start: Second.of(start) else panic("a key holds a span's start"), end }
+}
+
+// Returns the file that covers exactly this period.
+pub fn State.upload_for(self, device: Str, period: Span) -> Upload? {
+  upload = try @uploads.get((device, period.start))
+  if upload.end == period.end { upload } else { none }
+}
+
+// Returns a device's first `limit` files that overlap the window, in order, with their periods.
+pub fn State.uploads_during(self, device: Str, window: Span, limit: Size) -> List<(Span, Upload)> {
+  earlier = @uploads.all().under(device).before((device, window.start)).reversed().limit(1)
+  inside = @uploads.all().from((device, window.start)).before((device, window.end)).limit(limit)
+  var found = (earlier.to_list() + inside.to_list()).map(
+    (((_, start), upload)) => (span_of(start, upload.end), upload)
+  )
+  found.retain(((period, _)) => period.overlaps(window))
+  found.truncate(limit)
+  found
+}
+
 pub State is saved_state.Stored {
+  keeps_files = true
+
   // A key can be replaced, or its device retired, while an upload is on its way.
   fn check_caller(self, user: saved_state.AppUser, _now: Moment) {
     hash = user.key_hash else return
@@ -61,9 +91,20 @@ pub State is saved_state.Stored {
 
   fn rules(before: State, after: State, edit tx: Tx) {
     // A new table won't compile until it's listed here.
-    State { connections: _, devices } = after
+    State { connections: _, devices, uploads } = after
 
     none_removed = devices.all_changes(before.devices, (_, _, device) => device is not none)
     tx.guard_rule("a device is retired, and never removed", none_removed)
+
+    files_are_fixed = uploads.all_old_rows(before.uploads, _ => false)
+    kept_files = tx.keeps_rule("a file is never changed or removed", files_are_fixed)
+    proved require kept_files
+
+    files_are_apart = uploads.all_changes(before.uploads, ((device, start), _, upload) => {
+      period = span_of(start, (upload else return true).end)
+      after.uploads_during(device, period, limit: 2).size == 1
+    })
+
+    tx.guard_rule("a device's files never overlap", files_are_apart)
   }
 }

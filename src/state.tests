@@ -14,3 +14,30 @@ test "a device is retired, and never removed" {
   expect is_allowed(state, it => it.devices.put("a", Device { connection: none, retention: 60 }))
   expect not is_allowed(state, it => it.devices.remove("a"))
 }
+
+fn upload_until(end: Second, content: Str = "counters") -> Upload {
+  Upload { end, arrived: end, content: attachments.fake_file(content) }
+}
+
+fn with_one_file() -> State {
+  var state = State {}
+  state.uploads.insert(("a", 100), upload_until(200))
+  state
+}
+
+test "a file is never changed or removed" {
+  expect not is_allowed(with_one_file(), it => it.uploads.put(("a", 100), upload_until(200, "new")))
+  expect not is_allowed(with_one_file(), it => it.uploads.remove(("a", 100)))
+}
+
+fn may_add(device: Str, start: Second, end: Second) -> Bool {
+  is_allowed(with_one_file(), it => it.uploads.insert((device, start), upload_until(end)))
+}
+
+test may_add {
+  "a", 0, 100   => true
+  "a", 200, 300 => true
+  "b", 100, 200 => true
+  "a", 0, 101   => false
+  "a", 199, 300 => false
+}

@@ -1,0 +1,137 @@
+// The drop box. A file is known by its device and the period that it covers, and never by when it
+// arrived.
+import error
+import json { Json }
+import time { Timestamp }
+import server/attachments
+import server/http { Request, Response, SignedIn }
+import server/rules
+import server/verbs { Verbs }
+import ./access
+import ./span { Length, Second, Span, read_second, second_of, timestamp }
+import ./state { State, Upload, database }
+
+const max_file_bytes = 64 << 20
+
+// How far ahead of ours a device's clock may be, in seconds.
+const max_clock_error = 300
+
+// Each device's quota.
+pub const quota = attachments.Options {
+  max_bytes_per_owner: 1 << 40,
+  max_files_per_owner: 10_000_000,
+}
+
+pub fn add_routes(edit router: http.Router<Text>) {
+  router.with(http.Options { max_body: max_file_bytes, stream_body: true }, group => {
+    group.write_stream("PUT /devices/:device/files/:start/:end", upload)
+  })
+
+  router.stream("GET /devices/:device/files/:start/:end", download)
+}
+
+fn read_period(start_text: Str, end_text: Str) -> Span {
+  start = read_second("start", start_text)
+  end = read_second("end", end_text)
+  if Length.of(end - start) is none {
+    fail error.bad_request("A period lasts from a second to 31 days.", code: "bad_period")
+  }
+
+  Span { start, end }
+}
+
+fn upload(
+  caller: SignedIn<Text>,
+  edit out: http.Stream,
+  device: Str,
+  start: Str,
+  end: Str,
+  request: Request,
+) {
+  access.check_acts_for(caller, device)
+  period = read_period(start, end)
+  attachments.receive(
+    request,
+    rules.caller(caller),
+    database.upload_folder(),
+    max_file_bytes,
+    edit out,
+    database,
+    (state, tx) => {
+      _ = state.active_device(device)
+      check_has_ended(period, second_of(tx.now))
+      copy device
+    },
+    (state, tx, content) => keep(edit state, device, period, content, second_of(tx.now)),
+  )
+}
+
+// A file from the future would hide a silence that hasn't happened yet.
+fn check_has_ended(period: Span, now: Second) {
+  if period.end > now + max_clock_error {
+    fail error.bad_request("That period hasn't ended. Check the clock.", code: "not_ended")
+  }
+}
+
+fn keep(
+  edit state: State,
+  device: Str,
+  period: Span,
+  take content: attachments.File,
+  now: Second,
+) -> Response {
+  // An empty file would take the place of the real one for good.
+  if content.blob.size == 0 {
+    fail error.bad_request("The file is empty.", code: "empty_file")
+  }
+
+  if state.upload_for(device, period) is some(earlier) {
+    if earlier.content.sha256 != content.sha256 {
+      fail error.conflict("That period already has a different file.", code: "different_file")
+    }
+
+    return http.json_of(200, receipt(period, earlier))
+  }
+
+  if state.uploads_during(device, period, limit: 1).size > 0 {
+    fail error.conflict("Another file covers part of that period.", code: "overlap")
+  }
+
+  kept = Upload { end: period.end, arrived: now, content }
+  state.uploads.insert((device, period.start), kept)
+  http.json_of(201, receipt(period, kept))
+}
+
+data Receipt is Json {
+  start: Timestamp,
+  end: Timestamp,
+  arrived_at: Timestamp,
+  bytes: Int,
+  sha256: Text,
+}
+
+fn receipt(period: Span, kept: Upload) -> Receipt {
+  Receipt {
+    start: timestamp(period.start),
+    end: timestamp(period.end),
+    arrived_at: timestamp(kept.arrived),
+    bytes: kept.content.blob.size,
+    sha256: kept.content.sha256,
+  }
+}
+
+fn download(
+  caller: SignedIn<Text>,
+  edit out: http.Stream,
+  device: Str,
+  start: Str,
+  end: Str,
+  request: Request,
+) {
+  access.check_acts_for(caller, device)
+  period = read_period(start, end)
+  kept = error.found(database.read(request, state => state.upload_for(device, period)))
+  name = "{device}_{period.start}_{period.end}"
+  folder = database.upload_folder()
+  attachments.send(request, folder, kept.content, "application/octet-stream", name, edit out)
+}

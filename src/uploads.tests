@@ -1,0 +1,112 @@
+import tasks
+import server/scenarios { anonymous, power_loss, start, wait }
+import ./scene { file_path, new_device_client, operator, send, supply, with_server }
+
+with scenarios
+
+fn with_devices(scene: fn()) {
+  with_server(() => {
+    _ = supply("east", "a<east b<east")
+    scene()
+  })
+}
+
+test "a file is kept byte for byte, through a power failure" {
+  with_devices(() => {
+    a = new_device_client("a")
+    content: List<u8> = [0, 255, 13, 10, 128]
+    receipt = a.call_with_bytes("PUT", file_path("a", -15, 0), content)
+    expect receipt.status() == 201 and receipt.int_at("bytes") == 5
+    expect receipt.text_at("end") == "2027-03-01T09:00:00Z"
+    power_loss()
+    start([])
+    expect operator().get(file_path("a", -15, 0)).bytes() == content
+    expect a.get(file_path("a", -15, 0)).bytes() == content
+    expect a.get(file_path("a", -15, -5)).status() == 404
+  })
+}
+
+test "a file can be sent again, but not changed or overlapped" {
+  with_devices(() => {
+    a = new_device_client("a")
+    expect send(a, -30, -15, "one").status() == 201
+    expect send(a, -30, -15, "one").status() == 200
+    expect send(a, -30, -15, "two").text_at("error") == "different_file"
+    for (from, to) in [(-30, -20), (-20, -5), (-40, -29), (-25, -20), (-45, 0)] {
+      expect send(a, from, to, "one").text_at("error") == "overlap"
+    }
+
+    expect send(a, -45, -30).status() == 201 and send(a, -15, 0).status() == 201
+    expect a.get(file_path("a", -30, -15)).body == "one"
+  })
+}
+
+test "a file with no contents or an impossible period is refused" {
+  with_devices(() => {
+    a = new_device_client("a")
+    expect send(a, -15, 0, "").text_at("error") == "empty_file"
+    expect send(a, 0, 0).text_at("error") == "bad_period"
+    expect send(a, 0, -15).text_at("error") == "bad_period"
+    expect send(a, -31 * 24 * 60 - 1, 0).text_at("error") == "bad_period"
+    expect a.put("/devices/a/files/yesterday/today", "x").text_at("field") == "start"
+    expect send(a, 0, 6).text_at("error") == "not_ended"
+    expect send(a, 0, 5).status() == 201
+  })
+}
+
+test "a device can't send or read another's files" {
+  with_devices(() => {
+    a = new_device_client("a")
+    expect operator().put(file_path("b", -15, 0), "b's").status() == 201
+    expect a.get(file_path("b", -15, 0)).status() == 403
+    expect a.put(file_path("b", -30, -15), "forged").status() == 403
+    expect anonymous().get(file_path("b", -15, 0)).status() == 401
+    expect anonymous().put(file_path("b", -30, -15), "forged").status() == 401
+    expect operator().put(file_path("nobody", -15, 0), "x").status() == 404
+  })
+}
+
+test "a key that's replaced during an upload saves nothing" {
+  with_devices(() => {
+    slow = new_device_client("a").with_slow_body(4s)
+    (reply, _) = tasks.all(
+      () => send(slow, -15, 0),
+      () => {
+        wait(2s)
+        new_device_client("a")
+      },
+    )
+    expect reply.status() == 401
+    expect operator().get(file_path("a", -15, 0)).status() == 404
+  })
+}
+
+test "a retired device's files are kept, and it gets no more" {
+  with_devices(() => {
+    expect send(new_device_client("a"), -30, -15, "one").status() == 201
+    _ = supply("east", "b<east")
+    expect operator().get(file_path("a", -30, -15)).body == "one"
+    expect operator().put(file_path("a", -15, 0), "two").status() == 404
+  })
+}
+
+test "when three files race for one period, only the winner's is kept" {
+  with_devices(() => {
+    a = new_device_client("a")
+    statuses = simulate(only: [], () => tasks.map_index(3, i => send(a, -15, 0, "{i}").status()))
+    expect statuses.sorted() == [201, 409, 409]
+    expect a.get(file_path("a", -15, 0)).body.to_int() == statuses.find(201)
+  })
+}
+
+test "whatever fails, a file that was accepted is kept, and a retry works" {
+  with_devices(() => {
+    a = new_device_client("a")
+    was_accepted = simulate(() => send(a, -15, 0, "one").end is :status(201))
+    if was_accepted { expect a.get(file_path("a", -15, 0)).body == "one" }
+
+    was_kept = a.get(file_path("a", -15, 0)).status() == 200
+    expect send(a, -15, 0, "one").status() == if was_kept { 200 } else { 201 }
+    expect a.get(file_path("a", -15, 0)).body == "one"
+  })
+}
