@@ -22,3 +22,5 @@
 - A period may end up to five minutes after the server's time, to allow for a fast clock. It may be any time in the past.
 - An empty file is refused, since it would take the real one's place for good.
 - Files are kept for ever. Nothing removes them.
+- Only a file that's newer than all of its device's others teaches the rhythm. One that an operator sends teaches the period, but not the delay.
+- Files that arrive less than half a period apart count as one delay, which is the first one's. In a device's very first burst it's the last one's.

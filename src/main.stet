@@ -10,12 +10,14 @@ import server/saved_state
 import server/saved_state_disk
 import ./access
 import ./network
+import ./reports
 import ./state { database }
 import ./uploads
 
 fn add_routes(edit router: http.Router<Text>) {
   access.add_routes(edit router)
   network.add_routes(edit router)
+  reports.add_routes(edit router)
   uploads.add_routes(edit router)
   router.health("/healthz", () => true)
 }

@@ -4,6 +4,7 @@ import server/attachments
 import server/saved_state { Tx }
 import server/store
 import ./name { Name }
+import ./rhythm { Habits }
 import ./span { Second, Span }
 import ./tree { Connection }
 
@@ -17,6 +18,7 @@ pub data Device {
   connection: Name?,
   retention: Retention,
   key_hash: Text? = none,
+  habits: Habits? = none,  // none until its first file
 }
 
 pub data DeviceIndexes { key_hash: store.Index<Text> }

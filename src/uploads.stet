@@ -8,6 +8,7 @@ import server/http { Request, Response, SignedIn }
 import server/rules
 import server/verbs { Verbs }
 import ./access
+import ./rhythm
 import ./span { Length, Second, Span, read_second, second_of, timestamp }
 import ./state { State, Upload, database }
 
@@ -50,6 +51,7 @@ fn upload(
 ) {
   access.check_acts_for(caller, device)
   period = read_period(start, end)
+  is_from_device = not access.is_operator(caller)
   attachments.receive(
     request,
     rules.caller(caller),
@@ -62,7 +64,9 @@ fn upload(
       check_has_ended(period, second_of(tx.now))
       copy device
     },
-    (state, tx, content) => keep(edit state, device, period, content, second_of(tx.now)),
+    (state, tx, content) => {
+      keep(edit state, device, period, content, second_of(tx.now), is_from_device)
+    },
   )
 }
 
@@ -79,6 +83,7 @@ fn keep(
   period: Span,
   take content: attachments.File,
   now: Second,
+  is_from_device: Bool,
 ) -> Response {
   // An empty file would take the place of the real one for good.
   if content.blob.size == 0 {
@@ -96,6 +101,10 @@ fn keep(
   if state.uploads_during(device, period, limit: 1).size > 0 {
     fail error.conflict("Another file covers part of that period.", code: "overlap")
   }
+
+  var row = state.active_device(device)
+  row.habits = rhythm.learn(row.habits, period, if is_from_device { now } else { none })
+  state.devices.put(device, row)
 
   kept = Upload { end: period.end, arrived: now, content }
   state.uploads.insert((device, period.start), kept)
