@@ -6,7 +6,8 @@ import server/rules
 import server/verbs { Verbs }
 import ./access { Operator }
 import ./name { Name }
-import ./state { Device, Link, Retention, State, database }
+import ./state { Device, Link, State, database }
+import ./status { Retention }
 import ./tree { Connection, Flaw, Tree }
 
 pub fn add_routes(edit router: http.Router<Text>) {

@@ -14,6 +14,11 @@ pub type Length = Int where 1 <= it <= 2_678_400
 // start.
 pub data Span { start: Second, end: Second } where start < end
 
+pub fn Span.between(start: Second, end: Second) -> Span? {
+  if start < end { Span { start, end } } else { none }
+}
+
+pub fn Span.contains(self, other: Span) -> Bool { @start <= other.start and other.end <= @end }
 pub fn Span.overlaps(self, other: Span) -> Bool { @start < other.end and other.start < @end }
 
 pub fn second_of(moment: Moment) -> Second {

@@ -6,12 +6,10 @@ import server/store
 import ./name { Name }
 import ./rhythm { Habits }
 import ./span { Second, Span }
+import ./status { Retention }
 import ./tree { Connection }
 
 pub data Link { parent: Name? }
-
-// How long a device keeps a file after its period ends, in seconds. The most is ten years.
-pub type Retention = Int where 1 <= it <= 315_360_000
 
 pub data Device {
   // This is none once the device has left the network. Its row stays, in case it comes back.

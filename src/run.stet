@@ -1,0 +1,54 @@
+import ./span { Length, Second, Span }
+
+// Consecutive files that a device was expected to send. Each covers `period` seconds, except that
+// the last may be shorter. Runs are cut by arithmetic, so a year's silence costs no more than an
+// hour's.
+pub data Run { span: Span, period: Length }
+
+pub fn Run.file_count(self) -> Int { (@span.end - @span.start).ceil_div(@period) }
+
+pub fn Run.first_file(self) -> Span {
+  Span { start: @span.start, end: min(@span.start + @period, @span.end) }
+}
+
+pub fn Run.without_first_file(self) -> Run? {
+  // Stepping through a run skips no time, and repeats none.
+  claim match result {
+    some(rest) => rest.span.start == @first_file().end and rest.span.end == @span.end
+    none => @first_file() == @span
+  }
+
+  @between(@first_file().end, @span.end)
+}
+
+// The files that lie wholly inside a span.
+pub fn Run.inside(self, span: Span) -> Run? {
+  claim if result is some(part) { span.contains(part.span) and @span.contains(part.span) }
+
+  @between(@edge_after(span.start), @edge_before(span.end))
+}
+
+// The files that have any time in common with a span.
+pub fn Run.overlapping(self, span: Span) -> Run? {
+  @between(@edge_before(span.start), @edge_after(span.end))
+}
+
+pub fn Run.ending_by(self, time: Int) -> Run? { @between(@span.start, @edge_before(time)) }
+pub fn Run.ending_after(self, time: Int) -> Run? { @between(@edge_before(time), @span.end) }
+
+// An edge is a time at which one of the files begins or ends. These two return the nearest edge on
+// that side of `time`, which may be `time` itself, or the nearest of all if that side has none.
+fn Run.edge_before(self, time: Int) -> Second {
+  if time <= @span.start { return @span.start }
+  if time >= @span.end { return @span.end }
+  time - (time - @span.start) % @period
+}
+
+fn Run.edge_after(self, time: Int) -> Second {
+  edge = @edge_before(time)
+  if edge >= time { edge } else { min(edge + @period, @span.end) }
+}
+
+fn Run.between(self, start: Second, end: Second) -> Run? {
+  Run { span: try Span.between(start, end), period: @period }
+}
