@@ -18,9 +18,12 @@
 
 ## Other rules
 - A device that's left out of a new network is retired. Its key stops working, and works again if the device is listed again.
-- A retired device's files can still be downloaded, and it can't be given more.
+- A retired device's files can still be listed and downloaded, but none are expected of it, and it can't be given more. If it comes back, the files of its time away are expected.
 - A period may end up to five minutes after the server's time, to allow for a fast clock. It may be any time in the past.
 - An empty file is refused, since it would take the real one's place for good.
 - Files are kept for ever. Nothing removes them.
 - Only a file that's newer than all of its device's others teaches the rhythm. One that an operator sends teaches the period, but not the delay.
 - Files that arrive less than half a period apart count as one delay, which is the first one's. In a device's very first burst it's the last one's.
+- Nothing is expected of a device before its first file. From then on, every second that no file covers belongs to an expected file, and the last one before a file that came may be short.
+- A gap between two files keeps the period that was usual when it opened. Its deadlines follow the device's present delay and retention.
+- Whether a file was late is decided as it arrives, and never changes. A device's first file isn't late.

@@ -5,6 +5,7 @@ import server/http { Request, Response }
 import server/rules
 import server/verbs { Verbs }
 import ./access { Operator }
+import ./gap
 import ./name { Name }
 import ./state { Device, Link, State, database }
 import ./status { Retention }
@@ -100,7 +101,10 @@ fn place_device(edit state: State, listed: ListedDevice) {
   connection = listed.connection
   retention = listed.retention_seconds
   match state.devices.get(listed.id) {
-    none => state.devices.insert(listed.id, Device { connection, retention })
+    none => {
+      state.devices.insert(listed.id, Device { connection, retention })
+      state.add_gap(listed.id, gap.all_time)
+    }
     some(device) => if device.connection != connection or device.retention != retention {
       state.devices.put(listed.id, Device { ..device, connection, retention })
     }

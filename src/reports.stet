@@ -5,12 +5,14 @@ import time { Timestamp }
 import server/http { Request }
 import server/verbs { Verbs }
 import ./access { Operator }
-import ./span { timestamp }
+import ./span { Second, Span, read_second, second_of, timestamp }
 import ./state { Device, database }
+import ./timeline
 
 pub fn add_routes(edit router: http.Router<Text>) {
   router.read("GET /devices", list_devices)
   router.read("GET /devices/:device", show_device)
+  router.read("GET /devices/:device/files", list_files)
 }
 
 type PageSize = Int where 1 <= it <= 1000
@@ -53,4 +55,32 @@ fn list_devices(_: Operator, request: Request, paging: Paging) -> DevicePage {
 
 fn show_device(_: Operator, request: Request, device: Str) -> DeviceView {
   device_view(device, error.found(database.read(request, state => state.devices.get(device))))
+}
+
+const seconds_in_day = 86_400
+
+// A window ends now and lasts a day, unless the query says otherwise.
+fn read_window(from: Text?, to: Text?, now: Second) -> Span {
+  end = if to is some(text) { read_second("to", text) } else { now }
+  start = if from is some(text) { read_second("from", text) } else { max(end - seconds_in_day, 0) }
+  Span.between(start, end) else fail error.bad_request("`from` must be before `to`.", "bad_window")
+}
+
+data FileQuery is http.Query { from: Text?, to: Text?, limit: PageSize = 100 }
+
+// `next` is the `from` for the following page.
+data FilePage { files: List<timeline.Entry>, next: Timestamp? }
+FilePage is Json { writes_null = true }
+
+fn list_files(_: Operator, request: Request, device: Str, query: FileQuery) -> FilePage {
+  now = second_of(Clock.now())
+  window = read_window(query.from, query.to, now)
+  var files = database.read(request, state => {
+    row = error.found(state.devices.get(device))
+    timeline.list(state, device, row, window, now, query.limit + 1)
+  })
+
+  next = files.get(query.limit)?.start
+  files.truncate(query.limit)
+  FilePage { files, next }
 }

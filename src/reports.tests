@@ -32,3 +32,61 @@ test "devices are listed in pages" {
     expect second.text_at("devices.0.id") == "c" and second.json_at("next") == "null"
   })
 }
+
+// Each of the device's files from a minute on, as the time of day at its end and its status.
+fn statuses(device: Str, from: Int) -> Text {
+  reply = operator().get("/devices/{device}/files?from={minute(from)}")
+  List
+    .filled_by(reply.int_at("files.size"), i => {
+      "{reply.text_at("files.{i}.end")[11..16]} {reply.text_at("files.{i}.status")}"
+    })
+    .join(", ")
+}
+
+test "a file that doesn't come is pending, late, missing and at last lost" {
+  with_server(() => {
+    _ = supply("east", "a<east", retention: 1h)
+    expect statuses("a", -60) == ""
+
+    move_clock(2m)
+    _ = send(new_device_client("a"), -15, 0)
+    expect statuses("a", -60) == "09:00 received, 09:15 pending"
+    move_clock(19m)
+    expect statuses("a", 0) == "09:15 late, 09:30 pending"
+    move_clock(15m)
+    expect statuses("a", 0) == "09:15 missing, 09:30 late, 09:45 pending"
+    move_clock(40m)
+    expect statuses("a", 0)
+      == "09:15 lost, 09:30 missing, 09:45 missing, 10:00 late, " + "10:15 pending, 10:30 pending"
+  })
+}
+
+test "a late file fills its own period, though it comes just when another is due" {
+  with_server(() => {
+    _ = supply("east", "a<east")
+    a = new_device_client("a")
+    _ = send(a, -15, 0)
+    move_clock(45m)
+    expect send(a, 0, 15).status() == 201
+    move_clock(20m)
+    expect statuses("a", 0)
+      == "09:15 received_late, 09:30 missing, 09:45 missing, 10:00 late, 10:15 pending"
+  })
+}
+
+test "files are listed in pages, and a retired device has only those that came" {
+  with_server(() => {
+    _ = supply("east", "a<east")
+    a = new_device_client("a")
+    _ = send(a, -15, 0)
+    _ = send(a, -60, -45)
+    first = operator().get("/devices/a/files?limit=3&to={minute(0)}")
+    expect first.int_at("files.size") == 3 and first.text_at("next") == minute(-15)
+    second = operator().get("/devices/a/files?limit=3&from={minute(-15)}&to={minute(0)}")
+    expect second.int_at("files.size") == 1 and second.json_at("next") == "null"
+    expect operator().get("/devices/a/files?from={minute(5)}").text_at("error") == "bad_window"
+
+    _ = supply("east", "")
+    expect statuses("a", -50) == "08:15 received_late, 09:00 received"
+  })
+}

@@ -3,10 +3,11 @@ import error
 import server/attachments
 import server/saved_state { Tx }
 import server/store
+import ./gap { Gap }
 import ./name { Name }
-import ./rhythm { Habits }
-import ./span { Second, Span }
-import ./status { Retention }
+import ./rhythm { Habits, Rhythm }
+import ./span { Length, Second, Span }
+import ./status { Deadlines, Retention }
 import ./tree { Connection }
 
 pub data Link { parent: Name? }
@@ -29,13 +30,26 @@ DeviceIndexes is store.Indexes<Text, Device> {
 
 pub fn Device.is_retired(self) -> Bool { @connection is none }
 
+// Returns the deadlines for this device's files of the given length.
+pub fn Device.deadlines(self, period: Length) -> Deadlines {
+  habits = @habits else panic("nothing is expected of a device before its first file")
+  Deadlines.of(Rhythm { period, delay: habits.rhythm().delay }, @retention)
+}
+
 // A file that came. Its period begins at the time in its key.
-pub data Upload { end: Second, arrived: Second, content: attachments.File }
+pub data Upload { end: Second, arrived: Second, was_late: Bool, content: attachments.File }
+
+// A Gap, which begins at the time in its key.
+pub data GapRow { end: Second, period: Length? }
 
 pub type State {
   pub connections: store.Table<Text, Link> = store.Table(),
   pub devices: store.Table<Text, Device, store.InMemory, DeviceIndexes> = store.Table(),
   pub uploads: store.Table<(Text, Int), Upload, store.OnDisk> = store.Table(),  // by device, start
+
+  // The time that `uploads` doesn't cover, with the same keys. Reports on the whole network read
+  // only this, so their cost goes by the number of silences and not by the number of files.
+  pub gaps: store.Table<(Text, Int), GapRow> = store.Table(),
 }
 
 pub State is store.Tables
@@ -80,6 +94,19 @@ pub fn State.uploads_during(self, device: Str, window: Span, limit: Size) -> Lis
   found
 }
 
+// Returns a device's gaps that overlap the window, in order and whole.
+pub fn State.gaps_during(self, device: Str, window: Span) -> List<Gap> {
+  earlier = @gaps.all().under(device).before((device, window.start)).reversed().limit(1)
+  inside = @gaps.all().from((device, window.start)).before((device, window.end))
+  (earlier.to_list() + inside.to_list())
+    .map((((_, start), row)) => Gap { span: span_of(start, row.end), period: row.period })
+    .filter(gap => gap.span.overlaps(window))
+}
+
+pub fn State.add_gap(edit self, device: Str, gap: Gap) {
+  @gaps.insert((device, gap.span.start), GapRow { end: gap.span.end, period: gap.period })
+}
+
 pub State is saved_state.Stored {
   keeps_files = true
 
@@ -91,7 +118,7 @@ pub State is saved_state.Stored {
 
   fn rules(before: State, after: State, edit tx: Tx) {
     // A new table won't compile until it's listed here.
-    State { connections: _, devices, uploads } = after
+    State { connections: _, devices, uploads, gaps } = after
 
     none_removed = devices.all_changes(before.devices, (_, _, device) => device is not none)
     tx.guard_rule("a device is retired, and never removed", none_removed)
@@ -103,8 +130,15 @@ pub State is saved_state.Stored {
     files_are_apart = uploads.all_changes(before.uploads, ((device, start), _, upload) => {
       period = span_of(start, (upload else return true).end)
       after.uploads_during(device, period, limit: 2).size == 1
+        and after.gaps_during(device, period).is_empty()
     })
 
-    tx.guard_rule("a device's files never overlap", files_are_apart)
+    gaps_are_apart = gaps.all_changes(before.gaps, ((device, start), _, gap) => {
+      span = span_of(start, (gap else return true).end)
+      after.gaps_during(device, span).size == 1
+        and after.uploads_during(device, span, limit: 1).is_empty()
+    })
+
+    tx.guard_rule("a device's files and gaps never overlap", files_are_apart and gaps_are_apart)
   }
 }

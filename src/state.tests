@@ -16,7 +16,7 @@ test "a device is retired, and never removed" {
 }
 
 fn upload_until(end: Second, content: Str = "counters") -> Upload {
-  Upload { end, arrived: end, content: attachments.fake_file(content) }
+  Upload { end, arrived: end, was_late: false, content: attachments.fake_file(content) }
 }
 
 fn with_one_file() -> State {
@@ -40,4 +40,22 @@ test may_add {
   "b", 100, 200 => true
   "a", 0, 101   => false
   "a", 199, 300 => false
+}
+
+fn may_add_gap(start: Second, end: Second) -> Bool {
+  var state = with_one_file()
+  state.gaps.insert(("a", 300), GapRow { end: 400, period: 100 })
+  is_allowed(state, it => it.gaps.insert(("a", start), GapRow { end, period: 100 }))
+}
+
+test may_add_gap {
+  200, 300 => true
+  199, 300 => false
+  200, 301 => false
+}
+
+test "a file can't be saved while its period is still in a gap" {
+  var state = State {}
+  state.add_gap("a", gap.all_time)
+  expect not is_allowed(state, it => it.uploads.insert(("a", 100), upload_until(200)))
 }

@@ -8,6 +8,7 @@ import server/http { Request, Response, SignedIn }
 import server/rules
 import server/verbs { Verbs }
 import ./access
+import ./gap { Gap }
 import ./rhythm
 import ./span { Length, Second, Span, read_second, second_of, timestamp }
 import ./state { State, Upload, database }
@@ -98,17 +99,28 @@ fn keep(
     return http.json_of(200, receipt(period, earlier))
   }
 
-  if state.uploads_during(device, period, limit: 1).size > 0 {
-    fail error.conflict("Another file covers part of that period.", code: "overlap")
-  }
+  gap = state.gaps_during(device, period).first_where(it => it.span.contains(period))
+    else fail error.conflict("Another file covers part of that period.", code: "overlap")
 
+  // The file is judged by what was known before it came.
   var row = state.active_device(device)
-  row.habits = rhythm.learn(row.habits, period, if is_from_device { now } else { none })
-  state.devices.put(device, row)
-
-  kept = Upload { end: period.end, arrived: now, content }
+  was_late = row.habits is not none
+    and row.deadlines(gap.period else period.end - period.start).status(period.end, now) != :pending
+  kept = Upload { end: period.end, arrived: now, was_late, content }
   state.uploads.insert((device, period.start), kept)
+
+  habits = rhythm.learn(row.habits, period, if is_from_device { now } else { none })
+  fill_gap(edit state, device, gap, period, habits.rhythm().period)
+  row.habits = habits
+  state.devices.put(device, row)
   http.json_of(201, receipt(period, kept))
+}
+
+fn fill_gap(edit state: State, device: Str, gap: Gap, period: Span, usual: Length) {
+  (earlier, later) = gap.fill(period, usual)
+  state.gaps.remove((device, gap.span.start))
+  if earlier is some(rest) { state.add_gap(device, rest) }
+  if later is some(rest) { state.add_gap(device, rest) }
 }
 
 data Receipt is Json {

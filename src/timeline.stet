@@ -1,0 +1,68 @@
+// Lists one device's files, both those that came and those that were expected.
+import json { Json }
+import time { Timestamp }
+import ./span { Second, Span, timestamp }
+import ./state { Device, State, Upload }
+import ./status { Status }
+
+// The last two fields are only for a file that came.
+pub data Entry is Json {
+  start: Timestamp,
+  end: Timestamp,
+  status: Status,
+  arrived_at: Timestamp? = none,
+  bytes: Int? = none,
+}
+
+// Returns the first `limit` files that overlap the window, in order.
+pub fn list(
+  state: State,
+  id: Str,
+  device: Device,
+  window: Span,
+  now: Second,
+  limit: Size,
+) -> List<Entry> {
+  var entries = state.uploads_during(id, window, limit).map(((span, it)) => received(span, it))
+  if not device.is_retired() {
+    entries.append(awaited(state, id, device, window, now, limit))
+  }
+
+  entries.sort_by(entry => entry.start)
+  entries.truncate(limit)
+  entries
+}
+
+fn received(period: Span, upload: Upload) -> Entry {
+  Entry {
+    start: timestamp(period.start),
+    end: timestamp(period.end),
+    status: if upload.was_late { :received_late } else { :received },
+    arrived_at: timestamp(upload.arrived),
+    bytes: upload.content.blob.size,
+  }
+}
+
+fn awaited(
+  state: State,
+  id: Str,
+  device: Device,
+  window: Span,
+  now: Second,
+  limit: Size,
+) -> List<Entry> {
+  var entries = List<Entry>()
+  for gap in state.gaps_during(id, window) {
+    run = gap.expected() else continue
+    deadlines = device.deadlines(run.period)
+    var rest = run.overlapping(window)
+    while entries.size < limit and rest is some(left) {
+      file = left.first_file()
+      status = deadlines.status(file.end, now)
+      entries.push(Entry { start: timestamp(file.start), end: timestamp(file.end), status })
+      rest = left.without_first_file()
+    }
+  }
+
+  entries
+}
