@@ -10,6 +10,7 @@ import server/saved_state
 import server/saved_state_disk
 import ./access
 import ./network
+import ./outages
 import ./reports
 import ./state { database }
 import ./uploads
@@ -17,6 +18,7 @@ import ./uploads
 fn add_routes(edit router: http.Router<Text>) {
   access.add_routes(edit router)
   network.add_routes(edit router)
+  outages.add_routes(edit router)
   reports.add_routes(edit router)
   uploads.add_routes(edit router)
   router.health("/healthz", () => true)

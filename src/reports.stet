@@ -1,4 +1,4 @@
-// The routes that tell operators what the service has learned.
+// The reports on each device: its rhythm, and its files.
 import error
 import json { Json }
 import time { Timestamp }
@@ -15,7 +15,7 @@ pub fn add_routes(edit router: http.Router<Text>) {
   router.read("GET /devices/:device/files", list_files)
 }
 
-type PageSize = Int where 1 <= it <= 1000
+pub type PageSize = Int where 1 <= it <= 1000
 
 data Paging is http.Query { cursor: Text = "", limit: PageSize = 100 }
 

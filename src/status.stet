@@ -1,5 +1,6 @@
 // Separates late files from missing ones.
 import ./rhythm { Rhythm }
+import ./run { Run }
 import ./span { Second }
 
 // How long a device keeps a file after its period ends, in seconds. The most is ten years.
@@ -46,4 +47,12 @@ pub fn Deadlines.status(self, end: Second, now: Second) -> Status {
   if age >= @lost { return :lost }
   if age >= @missing { return :missing }
   if age >= @late { :late } else { :pending }
+}
+
+// Returns the files of a run that are missing or lost.
+pub fn Deadlines.failed_files(self, run: Run, now: Second) -> Run? { run.ending_by(now - @missing) }
+
+// Returns the files of a run that are missing, and so can still be recovered.
+pub fn Deadlines.missing_files(self, run: Run, now: Second) -> Run? {
+  (try @failed_files(run, now)).ending_after(now - @lost)
 }

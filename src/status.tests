@@ -1,3 +1,5 @@
+import ./span { Span }
+
 // The status of a 15-minute file that usually takes two minutes, and is kept for a day.
 fn status_at(age: Int) -> Status {
   Deadlines.of(Rhythm { period: 900, delay: 120 }, 86_400).status(9000, 9000 + age)
@@ -16,4 +18,17 @@ test status_at {
 test "a device whose first file is from 1970 is still missed in time" {
   deadlines = Deadlines.of(Rhythm { period: 900, delay: 1_800_000_000 }, 3600)
   expect deadlines == Deadlines { late: 2700, missing: 2700, lost: 3600 }
+}
+
+test "a run's missing and lost files are those with that status, to the second" {
+  deadlines = Deadlines { late: 1, missing: 3, lost: 9 }
+  run = Run { span: Span { start: 2, end: 13 }, period: 4 }
+  now = each(0..25)
+  for (start, end) in [(2, 6), (6, 10), (10, 13)] {
+    file = Span { start, end }
+    status = deadlines.status(end, now)
+    is_listed = deadlines.missing_files(run, now) is some(it) and it.span.contains(file)
+    has_failed = deadlines.failed_files(run, now) is some(it) and it.span.contains(file)
+    expect is_listed == (status is :missing) and has_failed == (status is :missing | :lost)
+  }
 }
