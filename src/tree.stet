@@ -75,3 +75,12 @@ pub fn Tree.position(self, id: Str) -> Size? {
   if @nodes[at].id != id { panic("`positions` matches `nodes`") }
   at
 }
+
+// Whether the way from the connection `at` to its root goes through `top`, which may be itself.
+pub spec fn is_behind(tree: Tree, at: Int, top: Int) -> Bool {
+  decreases max(at, 0)
+
+  if at == top { return true }
+  parent = tree.nodes.get(at)?.parent else return false
+  is_behind(tree, parent, top)
+}

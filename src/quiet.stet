@@ -1,0 +1,91 @@
+// Finds the times for which no file came through each connection.
+import ./span { Span, end_of_time }
+import ./tree { Tree, is_behind }
+
+// A device's connection, as a position in the tree, and the gaps between its files, in order.
+pub data Sender { connection: Size, gaps: List<Span> }
+
+pub spec fn is_within(span: Span, spans: [Span]) -> Bool {
+  any other in spans { other.start <= span.start and span.end <= other.end }
+}
+
+spec fn are_within(inner: [Span], outer: [Span]) -> Bool {
+  every span in inner { is_within(span, outer) }
+}
+
+// Returns each connection's quiet spans, in order, and each as long as it can be.
+pub fn quiet_spans(tree: Tree, senders: [Sender]) -> List<List<Span>> {
+  require senders.all(sender => sender.connection < tree.nodes.size)
+
+  claim result.size == tree.nodes.size
+
+  // While a connection is quiet, every device behind it is in a gap.
+  claim every top in 0..tree.nodes.size {
+    every sender in senders {
+      if is_behind(tree, sender.connection, top) { are_within(result[top], sender.gaps) }
+    }
+  }
+
+  var quiet = List<List<Span>>.filled(tree.nodes.size, [Span { start: 0, end: end_of_time }])
+  for done, sender in senders {
+    invariant every it in senders[..done] { are_within(quiet[it.connection], it.gaps) }
+
+    quiet[sender.connection] = intersection(quiet[sender.connection], sender.gaps)
+  }
+
+  // Children come after their parents, so each is finished before it's used.
+  for child in reverse 0..tree.nodes.size {
+    invariant every it in senders { are_within(quiet[it.connection], it.gaps) }
+    invariant narrows_upward(tree, quiet, child)
+
+    if tree.nodes[child].parent is some(parent) {
+      quiet[parent] = intersection(quiet[parent], quiet[child])
+    }
+  }
+
+  prove every top in 0..tree.nodes.size {
+    every sender in senders {
+      if is_behind(tree, sender.connection, top) { are_within(quiet[top], sender.gaps) }
+    }
+  } by {
+    narrows_all_the_way(tree, quiet, sender.connection, top, sender.gaps)
+  }
+
+  quiet
+}
+
+// Each connection from `first` on is quiet whenever its parent is.
+spec fn narrows_upward(tree: Tree, quiet: [List<Span>], first: Int) -> Bool {
+  quiet.size == tree.nodes.size and every child in 0..tree.nodes.size {
+    if child >= first and tree.nodes[child].parent is some(parent) {
+      are_within(quiet[parent], quiet[child])
+    }
+  }
+}
+
+proof fn narrows_all_the_way(tree: Tree, quiet: [List<Span>], at: Int, top: Int, gaps: [Span]) {
+  require narrows_upward(tree, quiet, 0), 0 <= at < quiet.size, 0 <= top < quiet.size
+  require are_within(quiet[at], gaps)
+
+  claim if is_behind(tree, at, top) { are_within(quiet[top], gaps) }
+  decreases at
+
+  if at != top and tree.nodes[at].parent is some(parent) {
+    narrows_all_the_way(tree, quiet, parent, top, gaps)
+  }
+}
+
+// Both lists have to be in order.
+fn intersection(left: [Span], right: [Span]) -> List<Span> {
+  claim are_within(result, left) and are_within(result, right)
+
+  var common = List<Span>(), i = 0, j = 0
+  while i < left.size and j < right.size {
+    start = max(left[i].start, right[j].start)
+    end = min(left[i].end, right[j].end)
+    if start < end { common.push(Span { start, end }) }
+    if left[i].end < right[j].end { i += 1 } else { j += 1 }
+  }
+
+  common
+}

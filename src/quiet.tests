@@ -1,0 +1,30 @@
+import ./span { Second }
+import ./tree { Connection }
+
+fn spans(pairs: [(Second, Second)]) -> List<Span> {
+  pairs.map(((start, end)) => Span { start, end })
+}
+
+test "spans that only touch have nothing in common" {
+  expect intersection(spans([(0, 5), (8, 20)]), spans([(5, 9), (10, 12), (19, 30)]))
+    == spans([(8, 9), (10, 12), (19, 20)])
+}
+
+test "a connection is quiet only while every device below it is" {
+  tree = Tree.of([
+    Connection { id: "core" },
+    Connection { id: "east", parent: "core" },
+    Connection { id: "spare", parent: "core" },
+    Connection { id: "site", parent: "east" },
+  ])
+
+  quiet = quiet_spans(tree, [
+    Sender { connection: 3, gaps: spans([(0, 10), (20, 30)]) },
+    Sender { connection: 3, gaps: spans([(5, 40)]) },
+    Sender { connection: 0, gaps: spans([(25, 40)]) },
+  ])
+
+  expect quiet[0] == spans([(25, 30)])
+  expect quiet[1] == spans([(5, 10), (20, 30)]) and quiet[3] == quiet[1]
+  expect quiet[2] == spans([(0, end_of_time)])
+}
