@@ -1,0 +1,185 @@
+// Groups missing files under the highest connection that explains them.
+import ./quiet { Sender, is_within, quiet_spans }
+import ./run { Run }
+import ./span { Span }
+import ./tree { Tree, is_behind }
+
+// What's known of one device. `failed` is its missing and lost files, in order, and `awaited` is
+// the time whose files are only pending or late.
+pub data Evidence { sender: Sender, failed: List<Run>, awaited: List<Span> }
+
+// A position in the tree, or in the list of evidence.
+pub type Suspect = connection(Size) | device(Size)
+
+pub data Silence { device: Size, files: Run }
+
+// `span` runs from the start of the first of the silences to the end of the last. They're in the
+// order of their devices.
+pub data Incident { suspect: Suspect, span: Span, silences: List<Silence> }
+
+pub fn Incident.device_count(self) -> Size { count_devices(@silences) }
+
+fn count_devices(silences: [Silence]) -> Size { Set.of(silences.map(it => it.device)).size }
+
+// A device behind a connection, and the child connection that leads to it. That's none if the
+// device is attached directly.
+data Member { device: Size, branch: Size? }
+
+// Puts each failed file in one incident.
+pub fn find_incidents(tree: Tree, devices: [Evidence]) -> List<Incident> {
+  require devices.all(it => it.sender.connection < tree.nodes.size)
+
+  // A connection is blamed only for a time in which every device behind it has no file.
+  claim every incident in result {
+    if incident.suspect is :connection(blamed) {
+      every it in devices {
+        if is_behind(tree, it.sender.connection, blamed) {
+          is_within(incident.span, it.sender.gaps)
+        }
+      }
+    }
+  }
+
+  quiet = quiet_spans(tree, devices.map(it => copy it.sender))
+  members = members_by_connection(tree, devices)
+  var unexplained = devices.map(it => copy it.failed), incidents = List<Incident>()
+
+  // Parents come first, so the highest connection gets the first pick of the files.
+  for at in 0..tree.nodes.size {
+    outages = shared_outages(quiet[at], members[at], devices, unexplained)
+    for silences in take_silences(edit unexplained, members[at], outages) {
+      incidents.push(Incident { suspect: :connection(at), span: extent(silences), silences })
+    }
+  }
+
+  for device, runs in unexplained {
+    for files in runs {
+      silences: List<Silence> = [Silence { device, files }]
+      incidents.push(Incident { suspect: :device(device), span: files.span, silences })
+    }
+  }
+
+  incidents
+}
+
+fn members_by_connection(tree: Tree, devices: [Evidence]) -> List<List<Member>> {
+  var members = List<List<Member>>.filled(tree.nodes.size, [])
+  for device, it in devices {
+    var branch: Size? = none, next: Size? = it.sender.connection
+    while next is some(at) {
+      members[at].push(Member { device, branch })
+      branch = at
+      next = tree.nodes[at].parent
+    }
+  }
+
+  members
+}
+
+// Returns those of a connection's quiet spans in which it's the likeliest thing to have failed.
+fn shared_outages(
+  quiet: [Span],
+  members: [Member],
+  devices: [Evidence],
+  unexplained: [List<Run>],
+) -> List<Span> {
+  claim every span in result { quiet.has(span) }
+
+  var silent = List<List<Member>>.filled(quiet.size, [])
+  for member in members {
+    for piece in cut(unexplained[member.device], quiet) {
+      at = piece.within else continue
+      if silent[at].last() != member { silent[at].push(member) }
+    }
+  }
+
+  var outages = List<Span>()
+  for at, span in quiet {
+    if silent[at].size < 2 { continue }
+
+    // While the silence is all down one branch, a device whose file may still come could show that
+    // the fault is lower down, so the connection isn't blamed yet.
+    if is_one_branch(silent[at]) and members.any(it => devices[it.device].is_awaited(span)) {
+      continue
+    }
+
+    outages.push(span)
+  }
+
+  outages
+}
+
+fn is_one_branch(members: [Member]) -> Bool {
+  members.all(it => it.branch is not none and it.branch == members[0].branch)
+}
+
+fn Evidence.is_awaited(self, span: Span) -> Bool { @awaited.any(it => it.contains(span)) }
+
+// Takes the members' files that lie inside each outage out of `unexplained`, and returns them.
+fn take_silences(
+  edit unexplained: List<List<Run>>,
+  members: [Member],
+  outages: [Span],
+) -> List<List<Silence>> {
+  claim result.size == outages.size
+  claim every at, silences in result {
+    every it in silences { outages[at].contains(it.files.span) }
+  }
+
+  var taken = List<List<Silence>>.filled(outages.size, [])
+  if outages.is_empty() { return taken }
+
+  for member in members {
+    for piece in cut(replace(edit unexplained[member.device], []), outages) {
+      match piece.within {
+        some(at) => taken[at].push(Silence { device: member.device, files: piece.files })
+        none => unexplained[member.device].push(piece.files)
+      }
+    }
+  }
+
+  taken
+}
+
+// `within` is the position of the span that these files lie inside, if any.
+data Piece { files: Run, within: Size? }
+
+// Cuts runs into the files that lie wholly inside each of the spans, and the rest. The spans have
+// to be in order.
+fn cut(runs: [Run], spans: [Span]) -> List<Piece> {
+  claim every piece in result {
+    if piece.within is some(at) { at < spans.size and spans[at].contains(piece.files.span) }
+  }
+
+  var pieces = List<Piece>()
+  for run in runs {
+    var rest: Run? = run
+    for at in spans.partition_point(span => span.end <= run.span.start)..spans.size {
+      left = rest else break
+      if spans[at].start >= left.span.end { break }
+
+      inside = left.inside(spans[at]) else continue
+      if left.ending_by(inside.span.start) is some(files) {
+        pieces.push(Piece { files, within: none })
+      }
+
+      pieces.push(Piece { files: inside, within: at })
+      rest = left.ending_after(inside.span.end)
+    }
+
+    if rest is some(files) { pieces.push(Piece { files, within: none }) }
+  }
+
+  pieces
+}
+
+// The shortest span that holds all of the silences.
+fn extent(silences: [Silence]) -> Span {
+  claim every it in silences { result.contains(it.files.span) }
+  claim any it in silences { it.files.span.start == result.start }
+  claim any it in silences { it.files.span.end == result.end }
+
+  first = silences.min_by(it => it.files.span.start) else panic("an outage has silences")
+  last = silences.max_by(it => it.files.span.end) else panic("an outage has silences")
+  Span { start: first.files.span.start, end: last.files.span.end }
+}
