@@ -4,6 +4,8 @@
 - **What is "a period in which a device uploaded"?** It's taken to be the period that the file covers, and not the time that it arrived. Otherwise the previous period's files, which arrive just after it ends, would clear a connection for the first period of every outage. So a late file clears its connections for its original period, and whatever is still missing then is grouped further down.
 - **What if the devices behind a connection have different periods?** Any file that covers part of a period clears the connection for that period.
 - **Is one silent device a connection's fault?** No. A shared failure takes two devices, so a lone silence is put down to the device, even if it's alone on its connection.
+- **Is a connection blamed while some devices behind it aren't due yet?** Only if the silent devices are on at least two of its branches. Otherwise the blame stays lower down until those files are missing too. A device that has never sent anything counts for nothing either way.
+- **Does a file that an operator uploads by hand count as the device's upload?** Yes, so it clears the device's connections for its period. That errs toward never blaming wrongly.
 - **Which tree judges the past?** The latest one, since a new tree may be a correction. After a device is moved, its old files count for its new connections.
 - **How does the service know when a device overwrites a file?** It can't learn that, so the operator gives each device's retention along with the tree.
 

@@ -9,16 +9,18 @@ import server/http
 import server/saved_state
 import server/saved_state_disk
 import ./access
+import ./incidents
 import ./network
-import ./outages
+import ./recovery_list
 import ./reports
 import ./state { database }
 import ./uploads
 
 fn add_routes(edit router: http.Router<Text>) {
   access.add_routes(edit router)
+  incidents.add_routes(edit router)
   network.add_routes(edit router)
-  outages.add_routes(edit router)
+  recovery_list.add_routes(edit router)
   reports.add_routes(edit router)
   uploads.add_routes(edit router)
   router.health("/healthz", () => true)

@@ -60,7 +60,7 @@ fn show_device(_: Operator, request: Request, device: Str) -> DeviceView {
 const seconds_in_day = 86_400
 
 // A window ends now and lasts a day, unless the query says otherwise.
-fn read_window(from: Text?, to: Text?, now: Second) -> Span {
+pub fn read_window(from: Text?, to: Text?, now: Second) -> Span {
   end = if to is some(text) { read_second("to", text) } else { now }
   start = if from is some(text) { read_second("from", text) } else { max(end - seconds_in_day, 0) }
   Span.between(start, end) else fail error.bad_request("`from` must be before `to`.", "bad_window")

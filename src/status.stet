@@ -49,6 +49,11 @@ pub fn Deadlines.status(self, end: Second, now: Second) -> Status {
   if age >= @late { :late } else { :pending }
 }
 
+// Returns the files of a run that are pending or late.
+pub fn Deadlines.awaited_files(self, run: Run, now: Second) -> Run? {
+  run.ending_after(now - @missing)
+}
+
 // Returns the files of a run that are missing or lost.
 pub fn Deadlines.failed_files(self, run: Run, now: Second) -> Run? { run.ending_by(now - @missing) }
 

@@ -1,4 +1,4 @@
-// The reports on the whole network's missing files.
+// The report of which files to fetch first.
 import error
 import json { Json }
 import time { Timestamp }

@@ -1,0 +1,73 @@
+import server/scenarios { TestClient, move_clock }
+import ./scene { minute, new_device_client, operator, send, supply, with_server }
+
+with scenarios
+
+const connections = "core east<core west<core hill<east lake<east"
+
+// Each incident as its suspect, its times of day and its number of files.
+fn incidents(query: Str = "") -> List<Text> {
+  reply = operator().get("/incidents?{query}")
+  List.filled_by(reply.int_at("incidents.size"), i => {
+    start = reply.text_at("incidents.{i}.start")
+    end = reply.text_at("incidents.{i}.end")
+    files = reply.int_at("incidents.{i}.files")
+    "{reply.json_at("incidents.{i}.suspect")} {start[11..16]}-{end[11..16]} x{files}"
+  })
+}
+
+// All four devices send at 09:00. Then only `w` does, and the scene begins at 09:50.
+fn with_east_down(scene: fn([TestClient])) {
+  with_server(() => {
+    _ = supply(connections, "h1<hill h2<hill l<lake w<west")
+    devices = ["h1", "h2", "l", "w"].map(id => new_device_client(id))
+    for device in devices { _ = send(device, -15, 0) }
+    for end in [15, 30, 45] {
+      move_clock(15m)
+      _ = send(devices[3], end - 15, end)
+      if end == 30 { expect incidents().is_empty() }  // The others are only late so far.
+    }
+
+    move_clock(5m)
+    scene(devices)
+  })
+}
+
+test "silences are grouped under the highest connection with no uploads" {
+  with_east_down(devices => {
+    expect incidents() == [`{"connection":"east"} 09:00-09:30 x6`]
+    reply = operator().get("/incidents")
+    expect reply.int_at("incidents.0.devices") == 3
+    expect reply.json_at("incidents.0.silences.2")
+      == `{"device":"l","start":"2027-03-01T09:00:00Z","end":"2027-03-01T09:30:00Z","files":2}`
+    expect devices[0].get("/incidents").status() == 403
+  })
+}
+
+test "a late file clears its connections for its own period, and for no other" {
+  with_east_down(devices => {
+    _ = send(devices[2], 0, 15)
+    expect incidents()
+      == [`{"connection":"east"} 09:15-09:30 x3`, `{"connection":"hill"} 09:00-09:15 x2`]
+
+    _ = send(devices[0], 0, 15)
+    expect incidents() == [`{"connection":"east"} 09:15-09:30 x3`, `{"device":"h2"} 09:00-09:15 x1`]
+    expect incidents("offset=1") == [`{"device":"h2"} 09:00-09:15 x1`]
+    expect incidents("limit=1").size == 1 and incidents("offset=9").is_empty()
+  })
+}
+
+test "a window picks the files that overlap it" {
+  with_east_down(_ => {
+    expect incidents("from={minute(20)}&to={minute(21)}")
+      == [`{"connection":"east"} 09:15-09:30 x3`]
+    expect incidents("to={minute(0)}").is_empty()
+  })
+}
+
+test "the latest network decides" {
+  with_east_down(_ => {
+    _ = supply(connections, "h1<hill h2<hill w<lake")
+    expect incidents() == [`{"connection":"hill"} 09:00-09:30 x4`]
+  })
+}
