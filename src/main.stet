@@ -16,6 +16,9 @@ import ./reports
 import ./state { database }
 import ./uploads
 
+// A network is replaced in one change, and the largest can write over 100 MB.
+const store_options = saved_state.Options { files: uploads.quota, max_change_bytes: 256 << 20 }
+
 fn add_routes(edit router: http.Router<Text>) {
   access.add_routes(edit router)
   incidents.add_routes(edit router)
@@ -35,8 +38,7 @@ fn main() {
 
   // Check the settings first, since opening the data may upgrade it, and that can't be undone.
   http_config.validate(host)
-  with saved_state.Store =
-      saved_state_disk.open(database, saved_state.Options { files: uploads.quota }) {
+  with saved_state.Store = saved_state_disk.open(database, store_options) {
     cores.each(config.core_count(port), _ => {
       http.serve(
         host,

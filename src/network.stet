@@ -12,7 +12,7 @@ import ./status { Retention }
 import ./tree { Connection, Flaw, Tree }
 
 pub fn add_routes(edit router: http.Router<Text>) {
-  router.with(http.Options { max_body: 32 << 20, cpu: 5s }, group => {
+  router.with(http.Options { max_body: 64 << 20, cpu: 5s, memory: 1 << 30 }, group => {
     group.write("PUT /network", replace_network)
     group.read("GET /network", show_network)
   })

@@ -57,6 +57,7 @@ pub State is store.Tables
 pub const database = saved_state.Database<State>.new()
 
 pub fn State.list_connections(self) -> List<Connection> {
+  // allow(slow-guard): an id is at most 200 bytes
   @connections.all().map(row => Connection { id: row.key(), parent: row.value().parent })
 }
 

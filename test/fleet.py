@@ -1,0 +1,147 @@
+#!/usr/bin/env python3
+"""Runs the built server with a fleet of devices, and then with the largest inputs that it allows."""
+import http.client
+import json
+import os
+import subprocess
+import threading
+import time
+from concurrent.futures import ThreadPoolExecutor
+
+PORT = int(os.environ["PORT"])
+DEVICES = int(os.environ.get("DEVICES", 1000))  # a multiple of 200
+TOKEN = "an-operator-token-for-tests"
+PERIOD = 900
+NOW = int(time.time())
+
+local = threading.local()
+
+
+def call(method, path, body=None, token=TOKEN, expect=200):
+    """Returns the reply's JSON, or else its bytes."""
+    if getattr(local, "connection", None) is None:
+        local.connection = http.client.HTTPConnection("127.0.0.1", PORT, timeout=120)
+    headers = {"authorization": f"Bearer {token}"}
+    if isinstance(body, dict):
+        body = json.dumps(body)
+        headers["content-type"] = "application/json"
+    local.connection.request(method, path, body, headers)
+    reply = local.connection.getresponse()
+    content = reply.read()
+    assert reply.status == expect, (method, path, reply.status, content[:300])
+    return json.loads(content) if "json" in reply.getheader("content-type", "") else content
+
+
+def timed(label, work):
+    began = time.monotonic()
+    result = work()
+    print(f"{label}: {time.monotonic() - began:.2f} s", flush=True)
+    return result
+
+
+def start_server():
+    local.connection = None
+    settings = {**os.environ, "OPERATOR_TOKENS": f"olga:{TOKEN}", "DATA": "data"}
+    with open("server.log", "a") as log:
+        server = subprocess.Popen(
+            [os.environ["PROGRAM"]], env=settings, stdout=subprocess.PIPE, stderr=log
+        )
+    assert b"ready" in server.stdout.readline(), open("server.log").read()
+    return server
+
+
+def file_path(device, periods_ago):
+    end = NOW - periods_ago * PERIOD
+    times = [time.strftime("%Y-%m-%dT%H:%M:%SZ", time.gmtime(t)) for t in (end - PERIOD, end)]
+    return f"/devices/{device}/files/{times[0]}/{times[1]}"
+
+
+def fleet():
+    """Ten devices to a site, and ten sites to a ring."""
+    rings = [{"id": f"ring{i}", "parent": "core"} for i in range(DEVICES // 100)]
+    sites = [{"id": f"site{i}", "parent": f"ring{i // 10}"} for i in range(DEVICES // 10)]
+    devices = [
+        {"id": f"d{i}", "connection": f"site{i // 10}", "retention_seconds": 86400 - i}
+        for i in range(DEVICES)
+    ]
+    return {"connections": [{"id": "core"}] + rings + sites, "devices": devices}
+
+
+def run_device(number):
+    """Everything behind ring0 and site10 skips a file, and so does d199."""
+    device = f"d{number}"
+    key = call("POST", f"/devices/{device}/key", expect=201)["key"]
+    skips = number < 110 or number == 199
+    for periods_ago in [0, 4] if skips else [0, 4, 3]:
+        call("PUT", file_path(device, periods_ago), device.encode() * 1000, key, expect=201)
+
+
+def run_fleet():
+    with ThreadPoolExecutor(16) as pool:
+        list(pool.map(run_device, range(DEVICES)))
+
+
+def check_fleet():
+    """Looks only at the skipped period, since the statuses of later ones move with the clock."""
+    start, end = file_path("", 3).split("/")[-2:]
+    report = timed("incidents", lambda: call("GET", f"/incidents?from={start}&to={end}"))
+    assert [(it["suspect"], it["files"]) for it in report["incidents"]] == [
+        ({"connection": "ring0"}, 100),
+        ({"connection": "site10"}, 10),
+        ({"device": "d199"}, 1),
+    ], report["incidents"][:3]
+
+    files, query = [], ""
+    while query is not None:
+        page = call("GET", f"/recovery?limit=1000{query}")
+        files += page["files"]
+        query = page["next"] and f"&cursor={page['next']}"
+    assert files == sorted(files, key=lambda it: (it["overwritten_at"], it["device"]))
+    skipped = [it["device"] for it in files if it["end"] == end]
+    assert skipped == [f"d{i}" for i in [199, *reversed(range(110))]], skipped
+    assert call("GET", file_path("d7", 4)) == b"d7" * 1000
+
+
+def check_largest_file():
+    content = os.urandom(64 << 20)
+    timed("largest file", lambda: call("PUT", file_path("d0", 3), content, expect=201))
+    assert call("GET", file_path("d0", 3)) == content
+
+
+def check_largest_network(filler):
+    """The most connections and devices, with the longest ids, and every device 100 levels down."""
+    ids = [f"{i}".rjust(200, filler) for i in range(50_000)]
+    connections = [{"id": ids[0]}] + [
+        {"id": ids[i], "parent": ids[min(i - 1, 98)]} for i in range(1, 50_000)
+    ]
+    devices = [
+        {"id": ids[i], "connection": ids[max(i, 99)], "retention_seconds": 315_360_000}
+        for i in range(50_000)
+    ]
+    network = {"connections": connections, "devices": devices}
+    timed("largest network", lambda: call("PUT", "/network", network, expect=204))
+    assert len(timed("reading it", lambda: call("GET", "/network"))["devices"]) == 50_000
+
+    # Two of its devices have been silent for a year.
+    for device in ids[-2:]:
+        call("PUT", file_path(device, 365 * 96), b"counters", expect=201)
+    report = timed("its incidents", lambda: call("GET", "/incidents?from=1970-01-01T00:00:00Z"))
+    assert [it["suspect"] for it in report["incidents"]] == [{"connection": ids[0]}]
+    page = timed("its recovery list", lambda: call("GET", "/recovery?limit=1000"))
+    assert len(page["files"]) == 1000 and page["total"] > 70_000
+
+
+server = start_server()
+try:
+    call("PUT", "/network", fleet(), expect=204)
+    timed(f"uploads from {DEVICES} devices", run_fleet)
+    server.kill()
+    server.wait()
+    server = timed("restart", start_server)
+    check_fleet()
+    check_largest_file()
+    check_largest_network("x")
+    check_largest_network("y")  # This one replaces every row.
+finally:
+    server.kill()
+    server.wait()
