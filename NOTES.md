@@ -26,6 +26,7 @@
 - Files are kept for ever. Nothing removes them.
 - Only a file that's newer than all of its device's others teaches the rhythm. One that an operator sends teaches the period, but not the delay.
 - Files that arrive less than half a period apart count as one delay, which is the first one's. In a device's very first burst it's the last one's.
-- Nothing is expected of a device before its first file. From then on, every second that no file covers belongs to an expected file, and the last one before a file that came may be short.
+- Nothing is expected of a device before its earliest file. From then on, every second that no file covers belongs to an expected file, and the last one before a file that came may be short.
 - A gap between two files keeps the period that was usual when it opened. Its deadlines follow the device's present delay and retention.
 - Whether a file was late is decided as it arrives, and never changes. A device's first file isn't late.
+- Each device may store 1 TiB and ten million files. A period lasts 31 days at most, and a retention ten years.
