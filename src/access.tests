@@ -7,7 +7,12 @@ test "a device's key signs it in, but not as an operator" {
   with_server(() => {
     _ = supply("east", "a<east b<east")
     a = new_device_client("a")
-    expect a.get("/network").status() == 403
+    for path in [
+      "/network", "/devices", "/devices/b", "/devices/b/files", "/incidents", "/recovery",
+    ] {
+      expect a.get(path).status() == 403 and operator().get(path).status() == 200
+    }
+
     expect a.put("/network", `{"connections":[],"devices":[]}`).status() == 403
     expect a.post("/devices/b/key", "").status() == 403
     expect operator().post("/devices/c/key", "").status() == 404
