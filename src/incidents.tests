@@ -71,3 +71,19 @@ test "the latest network decides" {
     expect incidents() == [`{"connection":"hill"} 09:00-09:30 x4`]
   })
 }
+
+test "blame stays low until the other branch's longer file is missing too" {
+  with_server(() => {
+    _ = supply(connections, "h1<hill h2<hill w<west")
+    for id in ["h1", "h2"] { _ = send(new_device_client(id), -15, 0) }
+    _ = send(new_device_client("w"), -60, 0)
+
+    // `w`'s next file ends at 10:00, so it's late from 10:15 and missing from 11:15.
+    move_clock(50m)
+    expect incidents() == [`{"connection":"east"} 09:00-09:30 x4`]
+    move_clock(84m)
+    expect incidents() == [`{"connection":"east"} 09:00-10:45 x14`]
+    move_clock(1m)
+    expect incidents() == [`{"connection":"core"} 09:00-10:45 x15`]
+  })
+}

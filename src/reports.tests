@@ -90,3 +90,20 @@ test "files are listed in pages, and a retired device has only those that came" 
     expect statuses("a", -50) == "08:15 received_late, 09:00 received"
   })
 }
+
+test "a file is late by the period that was expected, and not by its own length" {
+  with_server(() => {
+    _ = supply("east", "hourly<east quarterly<east")
+    (hourly, quarterly) = (new_device_client("hourly"), new_device_client("quarterly"))
+    _ = send(hourly, -60, 0)
+    _ = send(quarterly, -15, 0)
+
+    // Each file is ten minutes old, which is over a quarter of the shorter period only.
+    move_clock(25m)
+    _ = send(hourly, 0, 15)
+    expect statuses("hourly", 0).starts_with("09:15 received,")
+    move_clock(45m)
+    _ = send(quarterly, 0, 60)
+    expect statuses("quarterly", 0).starts_with("10:00 received_late,")
+  })
+}
