@@ -3,7 +3,7 @@ import error
 import server/attachments
 import server/saved_state { Tx }
 import server/store
-import ./gap { Gap }
+import ./gap { Gap, all_time }
 import ./name { Name }
 import ./rhythm { Habits, Rhythm }
 import ./span { Length, Second, Span }
@@ -108,6 +108,19 @@ pub fn State.add_gap(edit self, device: Str, gap: Gap) {
   @gaps.insert((device, gap.span.start), GapRow { end: gap.span.end, period: gap.period })
 }
 
+// Whether a device's files and gaps follow one another from the start of a span to its end.
+fn State.covers(self, device: Str, span: Span) -> Bool {
+  var at = span.start
+  while at < span.end {
+    key = (copy device, at)
+    end = @gaps.get(key)?.end else @uploads.get(key)?.end else return false
+    if end <= at { return false }
+    at = end
+  }
+
+  true
+}
+
 pub State is saved_state.Stored {
   keeps_files = true
 
@@ -141,5 +154,26 @@ pub State is saved_state.Stored {
     })
 
     tx.guard_rule("a device's files and gaps never overlap", files_are_apart and gaps_are_apart)
+
+    // Files stay, so time can only go uncovered when a device is added or a gap changes.
+    new_devices_are_covered = devices.all_changes(before.devices, (id, old_device, _) => {
+      old_device is not none or after.covers(id, all_time.span)
+    })
+
+    old_gaps_are_covered = gaps.all_changes(before.gaps, ((device, start), old_gap, _) => {
+      after.covers(device, span_of(start, (old_gap else return true).end))
+    })
+
+    is_covered = new_devices_are_covered and old_gaps_are_covered
+    tx.guard_rule("a device's files and gaps cover all of time", is_covered)
+
+    files_are_expected = gaps.all_changes(before.gaps, ((_, start), _, gap) => {
+      ((gap else return true).period is none) == (start == 0)
+    })
+
+    tx.guard_rule(
+      "files are expected in every gap but the one before the first",
+      files_are_expected,
+    )
   }
 }

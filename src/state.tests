@@ -1,5 +1,6 @@
 // Each test breaks a rule in `State.rules` on purpose, so that it's noticed if the rule is
 // weakened.
+import ./span { end_of_time }
 
 fn is_allowed(before: State, change: fn(edit State)) -> Bool {
   var after = copy before, tx = saved_state.fake_tx("", Moment.epoch())
@@ -8,9 +9,11 @@ fn is_allowed(before: State, change: fn(edit State)) -> Bool {
   tx.broken_rule is none
 }
 
+fn listed_device() -> Device { Device { connection: "east", retention: 60 } }
+
 test "a device is retired, and never removed" {
   var state = State {}
-  state.devices.insert("a", Device { connection: "east", retention: 60 })
+  state.devices.insert("a", listed_device())
   expect is_allowed(state, it => it.devices.put("a", Device { connection: none, retention: 60 }))
   expect not is_allowed(state, it => it.devices.remove("a"))
 }
@@ -56,6 +59,51 @@ test may_add_gap {
 
 test "a file can't be saved while its period is still in a gap" {
   var state = State {}
-  state.add_gap("a", gap.all_time)
+  state.add_gap("a", all_time)
   expect not is_allowed(state, it => it.uploads.insert(("a", 100), upload_until(200)))
+}
+
+fn may_add_device(gap_end: Second?) -> Bool {
+  is_allowed(State {}, it => {
+    it.devices.insert("a", listed_device())
+    if gap_end is some(end) { it.gaps.insert(("a", 0), GapRow { end, period: none }) }
+  })
+}
+
+test may_add_device {
+  end_of_time     => true
+  end_of_time - 1 => false
+  none            => false
+}
+
+// Puts a file from 200 to 300 in a gap from 100 to 400, and leaves these gaps in its place.
+fn may_fill_gap(left: [(Second, Second)]) -> Bool {
+  var state = State {}
+  state.gaps.insert(("a", 100), GapRow { end: 400, period: 100 })
+  is_allowed(state, it => {
+    it.gaps.remove(("a", 100))
+    it.uploads.insert(("a", 200), upload_until(300))
+    for (start, end) in left { it.gaps.insert(("a", start), GapRow { end, period: 100 }) }
+  })
+}
+
+test may_fill_gap {
+  [(100, 200), (300, 400)] => true
+  [(100, 200)]             => false
+  [(300, 400)]             => false
+  [(101, 200), (300, 400)] => false
+  [(100, 199), (300, 400)] => false
+  [(100, 200), (301, 400)] => false
+  [(100, 200), (300, 399)] => false
+}
+
+fn may_expect(start: Second, period: Length?) -> Bool {
+  is_allowed(State {}, it => it.gaps.insert(("a", start), GapRow { end: 400, period }))
+}
+
+test may_expect {
+  0, none   => true
+  0, 100    => false
+  100, none => false
+  100, 100  => true
 }
