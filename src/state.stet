@@ -8,6 +8,7 @@ import ./name { Name }
 import ./rhythm { Habits, Rhythm }
 import ./span { Length, Second, Span }
 import ./status { Deadlines, Retention }
+import ./tiling { is_tiled }
 import ./tree { Connection }
 
 pub data Link { parent: Name? }
@@ -97,9 +98,16 @@ pub fn State.uploads_during(self, device: Str, window: Span, limit: Size) -> Lis
 
 // Returns a device's gaps that overlap the window, in order and whole.
 pub fn State.gaps_during(self, device: Str, window: Span) -> List<Gap> {
+  claim every gap in result {
+    @gaps.row((device, gap.span.start)) == GapRow { end: gap.span.end, period: gap.period }
+  }
+
   earlier = @gaps.all().under(device).before((device, window.start)).reversed().limit(1)
   inside = @gaps.all().from((device, window.start)).before((device, window.end))
-  (earlier.to_list() + inside.to_list())
+  rows = earlier.to_list() + inside.to_list()
+  prove every (key, row) in rows { @gaps.row(key) == row }
+  prove every (key, _) in rows { key.0 == device }
+  rows
     .map((((_, start), row)) => Gap { span: span_of(start, row.end), period: row.period })
     .filter(gap => gap.span.overlaps(window))
 }
@@ -175,5 +183,10 @@ pub State is saved_state.Stored {
       "files are expected in every gap but the one before the first",
       files_are_expected,
     )
+
+    // That files and gaps cover all of time and never overlap is also proved, for every route.
+    if not tx.skips_proof {
+      proved require if is_tiled(before) { is_tiled(after) }
+    }
   }
 }
