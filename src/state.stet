@@ -102,12 +102,41 @@ pub fn State.gaps_during(self, device: Str, window: Span) -> List<Gap> {
     @gaps.row((device, gap.span.start)) == GapRow { end: gap.span.end, period: gap.period }
   }
 
-  earlier = @gaps.all().under(device).before((device, window.start)).reversed().limit(1)
-  inside = @gaps.all().from((device, window.start)).before((device, window.end))
-  rows = earlier.to_list() + inside.to_list()
-  prove every (key, row) in rows { @gaps.row(key) == row }
-  prove every (key, _) in rows { key.0 == device }
-  rows
+  // None is left out.
+  claim if is_tiled(self) {
+    every start: Int {
+      if @gaps.row((device, start)) is some(row) and start < window.end and window.start < row.end {
+        any gap in result { gap.span.start == start }
+      }
+    }
+  }
+
+  earlier = @gaps.all().under(device).before((device, window.start)).reversed().limit(1).to_list()
+  inside = @gaps.all().from((device, window.start)).before((device, window.end)).to_list()
+  prove every (key, row) in earlier {
+    @gaps.row(key) == row and key.0 == device and key.1 < window.start
+  }
+
+  prove every (key, row) in inside { @gaps.row(key) == row }
+  prove every (key, _) in inside { key.0 == device and window.start <= key.1 < window.end }
+  prove every start: Int {
+    if @gaps.row((device, start)) is not none and window.start <= start < window.end {
+      any (key, _) in inside { key.1 == start }
+    }
+  }
+
+  prove every i in 1..inside.size { inside[i - 1].0.1 < inside[i].0.1 }
+  prove every start: Int {
+    if @gaps.row((device, start)) is not none and start < window.start { earlier.size == 1 }
+  }
+
+  prove every start: Int {
+    if @gaps.row((device, start)) is not none and start < window.start {
+      earlier.size == 1 and earlier[0].0.1 >= start
+    }
+  }
+
+  (earlier + inside)
     .map((((_, start), row)) => Gap { span: span_of(start, row.end), period: row.period })
     .filter(gap => gap.span.overlaps(window))
 }

@@ -1,11 +1,14 @@
 // What the proofs know of the saved files and gaps. `State.rules` proves that every change keeps it
 // true.
-import ./span { Second, end_of_time }
+import ./span { Second, Span, end_of_time }
 import ./state { State }
 
 // Each second of a device's time is in exactly one tile, which is a file or a gap.
 pub spec fn is_tiled(state: State) -> Bool {
-  has_sound_tiles(state) and has_no_overlaps(state) and has_no_holes(state)
+  has_sound_tiles(state)
+    and has_no_overlaps(state)
+    and has_no_holes(state)
+    and has_whole_gaps(state)
 }
 
 pub proof fn new_state_is_tiled() { claim is_tiled(State {}) }
@@ -52,5 +55,62 @@ pub spec fn has_no_holes(state: State) -> Bool {
         }
       }
     }
+  }
+}
+
+// No gap begins where another ends, so the time between two files is all one gap.
+pub spec fn has_whole_gaps(state: State) -> Bool {
+  every device: Text {
+    every start: Int {
+      if state.gaps.row((device, start)) is some(gap) { state.gaps.row((device, gap.end)) is none }
+    }
+  }
+}
+
+// Whether the device has no file for any part of the span.
+pub spec fn has_no_file(state: State, device: Text, span: Span) -> Bool {
+  every start: Int {
+    if state.uploads.row((device, start)) is some(file) {
+      file.end <= span.start or span.end <= start
+    }
+  }
+}
+
+pub spec fn is_in_gap(state: State, device: Text, span: Span) -> Bool {
+  any start: Int {
+    state.gaps.row((device, start)) is some(gap) and start <= span.start and span.end <= gap.end
+  }
+}
+
+// This is what lets the reports read gaps in place of files.
+pub proof fn gaps_are_where_no_file_is(state: State, device: Text, span: Span) {
+  require is_tiled(state), state.devices.row(device) is not none
+
+  claim is_in_gap(state, device, span) == has_no_file(state, device, span)
+
+  prove any start: Int {
+    tile_end(state, device, start) is some(end) and start <= span.start < end
+  }
+
+  prove every start: Int {
+    if tile_end(state, device, start) is some(end)
+        and start <= span.start < end
+        and has_no_file(state, device, span) {
+      state.gaps.row((device, start)) is not none and span.end <= end
+    }
+  } by {
+    if tile_end(state, device, start) is some(end) and end < span.end {
+      next_tile_follows(state, device, start, end)
+    }
+  }
+}
+
+proof fn next_tile_follows(state: State, device: Text, start: Int, end: Second) {
+  require is_tiled(state), tile_end(state, device, start) == end, end < end_of_time
+
+  claim tile_end(state, device, end) is not none
+
+  prove any next: Int {
+    tile_end(state, device, next) is some(next_end) and next <= end < next_end
   }
 }

@@ -12,6 +12,10 @@ import ./gap { Gap }
 import ./rhythm
 import ./span { Length, Second, Span, read_second, second_of, timestamp }
 import ./state { State, Upload, database }
+import ./tiling {
+  gaps_are_where_no_file_is, has_no_file, is_in_gap, is_tiled, has_sound_tiles, has_no_overlaps,
+  has_no_holes, has_whole_gaps,
+}
 
 const max_file_bytes = 64 << 20
 
@@ -86,6 +90,36 @@ fn keep(
   now: Second,
   is_from_device: Bool,
 ) -> Response {
+  // Whenever it comes, a file is kept under its own period, and no other period gets one.
+  claim if succeeds {
+    state.uploads.row((device, period.start)) is some(kept)
+      and kept.end == period.end
+      and kept.content.sha256 == (old content).sha256
+  }
+
+  claim every key: (Text, Int) {
+    key == (device, period.start) or identical(state.uploads.row(key), (old state).uploads.row(key))
+  }
+
+  claim if succeeds and is_tiled(old state) { is_tiled(state) }
+
+  // However late it is, a file isn't refused if its period is free.
+  claim if is_tiled(old state)
+      and (old state).devices.row(device) is some(listed)
+      and listed.connection is not none
+      and (old content).blob.size > 0
+      and has_no_file(old state, device, period) {
+    succeeds
+  }
+
+  prove if is_tiled(state)
+      and state.devices.row(device) is not none
+      and has_no_file(state, device, period) {
+    is_in_gap(state, device, period)
+  } by {
+    gaps_are_where_no_file_is(state, device, period)
+  }
+
   // An empty file would take the place of the real one for good.
   if content.blob.size == 0 {
     fail error.bad_request("The file is empty.", code: "empty_file")
@@ -113,6 +147,10 @@ fn keep(
   fill_gap(edit state, device, gap, period, habits.rhythm().period)
   row.habits = habits
   state.devices.put(device, row)
+  prove if is_tiled(old state) { has_sound_tiles(state) }
+  prove if is_tiled(old state) { has_no_overlaps(state) }
+  prove if is_tiled(old state) { has_no_holes(state) }
+  prove if is_tiled(old state) { has_whole_gaps(state) }
   http.json_of(201, receipt(period, kept))
 }
 
