@@ -5,9 +5,19 @@ import ./span { Length, Second, Span }
 // hour's.
 pub data Run { span: Span, period: Length }
 
+// Whether there's a run, and `file` is one of its files.
+pub spec fn has_file(run: Run?, file: Span) -> Bool {
+  run is some(it)
+    and it.span.start <= file.start
+    and (file.start - it.span.start) % it.period == 0
+    and file.end == min(file.start + it.period, it.span.end)
+}
+
 pub fn Run.file_count(self) -> Int { (@span.end - @span.start).ceil_div(@period) }
 
 pub fn Run.first_file(self) -> Span {
+  claim has_file(self, result) and result.start == @span.start
+
   Span { start: @span.start, end: min(@span.start + @period, @span.end) }
 }
 
@@ -18,23 +28,47 @@ pub fn Run.without_first_file(self) -> Run? {
     none => @first_file() == @span
   }
 
+  claim every file: Span {
+    has_file(result, file) == (has_file(self, file) and file != @first_file())
+  }
+
   @between(@first_file().end, @span.end)
 }
 
 // The files that lie wholly inside a span.
 pub fn Run.inside(self, span: Span) -> Run? {
   claim if result is some(part) { span.contains(part.span) and @span.contains(part.span) }
+  claim every file: Span {
+    has_file(result, file) == (has_file(self, file) and span.contains(file))
+  }
 
   @between(@edge_after(span.start), @edge_before(span.end))
 }
 
 // The files that have any time in common with a span.
 pub fn Run.overlapping(self, span: Span) -> Run? {
+  claim every file: Span {
+    has_file(result, file) == (has_file(self, file) and span.overlaps(file))
+  }
+
   @between(@edge_before(span.start), @edge_after(span.end))
 }
 
-pub fn Run.ending_by(self, time: Int) -> Run? { @between(@span.start, @edge_before(time)) }
-pub fn Run.ending_after(self, time: Int) -> Run? { @between(@edge_before(time), @span.end) }
+pub fn Run.ending_by(self, time: Int) -> Run? {
+  claim every file: Span {
+    has_file(result, file) == (has_file(self, file) and file.end <= time)
+  }
+
+  @between(@span.start, @edge_before(time))
+}
+
+pub fn Run.ending_after(self, time: Int) -> Run? {
+  claim every file: Span {
+    has_file(result, file) == (has_file(self, file) and file.end > time)
+  }
+
+  @between(@edge_before(time), @span.end)
+}
 
 // An edge is a time at which one of the files begins or ends. These two return the nearest edge on
 // that side of `time`, which may be `time` itself, or the nearest of all if that side has none.

@@ -1,7 +1,7 @@
 // Separates late files from missing ones.
 import ./rhythm { Rhythm }
-import ./run { Run }
-import ./span { Second }
+import ./run { Run, has_file }
+import ./span { Second, Span }
 
 // How long a device keeps a file after its period ends, in seconds. The most is ten years.
 pub type Retention = Int where 1 <= it <= 315_360_000
@@ -51,13 +51,27 @@ pub fn Deadlines.status(self, end: Second, now: Second) -> Status {
 
 // Returns the files of a run that are pending or late.
 pub fn Deadlines.awaited_files(self, run: Run, now: Second) -> Run? {
+  claim every file: Span {
+    has_file(result, file) == (has_file(run, file) and @status(file.end, now) is :pending | :late)
+  }
+
   run.ending_after(now - @missing)
 }
 
 // Returns the files of a run that are missing or lost.
-pub fn Deadlines.failed_files(self, run: Run, now: Second) -> Run? { run.ending_by(now - @missing) }
+pub fn Deadlines.failed_files(self, run: Run, now: Second) -> Run? {
+  claim every file: Span {
+    has_file(result, file) == (has_file(run, file) and @status(file.end, now) is :missing | :lost)
+  }
+
+  run.ending_by(now - @missing)
+}
 
 // Returns the files of a run that are missing, and so can still be recovered.
 pub fn Deadlines.missing_files(self, run: Run, now: Second) -> Run? {
+  claim every file: Span {
+    has_file(result, file) == (has_file(run, file) and @status(file.end, now) is :missing)
+  }
+
   (try @failed_files(run, now)).ending_after(now - @lost)
 }

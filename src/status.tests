@@ -1,5 +1,3 @@
-import ./span { Span }
-
 // The status of a 15-minute file that usually takes two minutes, and is kept for a day.
 fn status_at(age: Int) -> Status {
   Deadlines.of(Rhythm { period: 900, delay: 120 }, 86_400).status(9000, 9000 + age)
