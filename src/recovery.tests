@@ -1,5 +1,3 @@
-import ./span { Span }
-
 const top = Place { overwritten_at: 0, device: "" }
 
 type Small = Int where 1 <= it <= 9
