@@ -5,10 +5,13 @@ import time { Timestamp }
 import server/http { Request }
 import server/verbs { Verbs }
 import ./access { Operator }
+import ./expected { has_status, is_expected }
 import ./recovery { Backlog, Place }
 import ./reports { PageSize }
+import ./run { Run, has_file }
 import ./span { Second, Span, second_of, timestamp }
-import ./state { State, database }
+import ./state { Device, State, database }
+import ./tiling { is_tiled }
 
 pub fn add_routes(edit router: http.Router<Text>) {
   router.with(http.Options { cpu: 5s }, group => { group.read("GET /recovery", list_recovery) })
@@ -43,20 +46,68 @@ fn parse_cursor(text: Str) -> Place? {
 }
 
 fn find_backlogs(state: State, now: Second) -> List<Backlog> {
+  claim every it in result { is_all_missing(state, it, now) }
+  claim if is_tiled(state) {
+    every id: Text { lists_every_missing_file(state, id, result, now) }
+  }
+
   var backlogs = List<Backlog>()
   for row in state.devices.all() {
-    (id, device) = (row.key(), row.value())
-    if device.is_retired() { continue }
-
-    still_kept = Span { start: max(now - device.retention, 0), end: now + 1 }
-    for gap in state.gaps_during(id, still_kept) {
-      run = gap.expected() else continue
-      files = device.deadlines(run.period).missing_files(run, now) else continue
-      backlogs.push(Backlog { device: id, files, retention: device.retention })
+    invariant if is_tiled(state) {
+      every id: Text {
+        _rest.rows_left().has(id) or lists_every_missing_file(state, id, backlogs, now)
+      }
     }
+
+    (id, device) = (row.key(), row.value())
+    if not device.is_retired() { backlogs.append(backlogs_of(state, id, device, now)) }
   }
 
   backlogs
+}
+
+fn backlogs_of(state: State, id: Str, device: Device, now: Second) -> List<Backlog> {
+  proved require state.devices.row(id) == device and device.connection is not none
+
+  claim every it in result { is_all_missing(state, it, now) }
+  claim if is_tiled(state) { lists_every_missing_file(state, id, result, now) }
+
+  still_kept = Span { start: max(now - device.retention, 0), end: now + 1 }
+  gaps = state.gaps_during(id, still_kept)
+  var backlogs = List<Backlog>()
+  for done, gap in gaps {
+    invariant every earlier in gaps[..done] {
+      every file: Span {
+        if earlier.expected() is some(run)
+            and has_file(run, file)
+            and device.habits is not none
+            and device.deadlines(run.period).status(file.end, now) is :missing {
+          any it in backlogs { it.device == id and has_file(it.files, file) }
+        }
+      }
+    }
+
+    run = gap.expected() else continue
+    files = device.deadlines(run.period).missing_files(run, now) else continue
+    backlogs.push(Backlog { device: id, files, retention: device.retention })
+  }
+
+  backlogs
+}
+
+// Whether a backlog has only files that are missing, and has its device's retention.
+spec fn is_all_missing(state: State, backlog: Backlog, now: Second) -> Bool {
+  state.devices.row(backlog.device)?.retention == backlog.retention and every file: Span {
+    if has_file(backlog.files, file) { has_status(state, backlog.device, file, now, :missing) }
+  }
+}
+
+spec fn lists_every_missing_file(state: State, id: Text, backlogs: [Backlog], now: Second) -> Bool {
+  every file: Span {
+    if has_status(state, id, file, now, :missing) {
+      any it in backlogs { it.device == id and has_file(it.files, file) }
+    }
+  }
 }
 
 fn first_file(backlog: Backlog) -> MissingFile {

@@ -33,6 +33,8 @@ pub fn Device.is_retired(self) -> Bool { @connection is none }
 
 // Returns the deadlines for this device's files of the given length.
 pub fn Device.deadlines(self, period: Length) -> Deadlines {
+  claim result.lost == @retention and 4 * (result.lost - result.missing) >= @retention
+
   habits = @habits else panic("nothing is expected of a device before its first file")
   Deadlines.of(Rhythm { period, delay: habits.rhythm().delay }, @retention)
 }

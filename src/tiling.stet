@@ -9,6 +9,7 @@ pub spec fn is_tiled(state: State) -> Bool {
     and has_no_overlaps(state)
     and has_no_holes(state)
     and has_whole_gaps(state)
+    and expects_files(state)
 }
 
 pub proof fn new_state_is_tiled() { claim is_tiled(State {}) }
@@ -63,6 +64,18 @@ pub spec fn has_whole_gaps(state: State) -> Bool {
   every device: Text {
     every start: Int {
       if state.gaps.row((device, start)) is some(gap) { state.gaps.row((device, gap.end)) is none }
+    }
+  }
+}
+
+// Files are expected in every gap but the one before the first, and there's a rhythm to judge them
+// by.
+pub spec fn expects_files(state: State) -> Bool {
+  every device: Text {
+    every start: Int {
+      if start > 0 and state.gaps.row((device, start)) is some(gap) {
+        gap.period is not none and state.devices.row(device)?.habits is not none
+      }
     }
   }
 }

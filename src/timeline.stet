@@ -1,6 +1,8 @@
 // Lists one device's files, both those that came and those that were expected.
 import json { Json }
 import time { Timestamp }
+import ./expected { has_status }
+import ./run { has_file }
 import ./span { Second, Span, timestamp }
 import ./state { Device, State, Upload }
 import ./status { Status }
@@ -23,6 +25,8 @@ pub fn list(
   now: Second,
   limit: Size,
 ) -> List<Entry> {
+  proved require state.devices.row(id) == device
+
   var entries = state.uploads_during(id, window, limit).map(((span, it)) => received(span, it))
   if not device.is_retired() {
     entries.append(awaited(state, id, device, window, now, limit))
@@ -51,12 +55,20 @@ fn awaited(
   now: Second,
   limit: Size,
 ) -> List<Entry> {
+  proved require state.devices.row(id) == device and device.connection is not none
+
+  claim every entry in result { shows_its_status(state, id, entry, now) }
+
   var entries = List<Entry>()
   for gap in state.gaps_during(id, window) {
     run = gap.expected() else continue
     deadlines = device.deadlines(run.period)
     var rest = run.overlapping(window)
     while entries.size < limit and rest is some(left) {
+      invariant every it: Span {
+        if has_file(rest, it) { has_file(run, it) }
+      }
+
       file = left.first_file()
       status = deadlines.status(file.end, now)
       entries.push(Entry { start: timestamp(file.start), end: timestamp(file.end), status })
@@ -65,4 +77,12 @@ fn awaited(
   }
 
   entries
+}
+
+spec fn shows_its_status(state: State, id: Text, entry: Entry, now: Second) -> Bool {
+  any file: Span {
+    entry.start == timestamp(file.start)
+      and entry.end == timestamp(file.end)
+      and has_status(state, id, file, now, entry.status)
+  }
 }

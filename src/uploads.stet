@@ -13,8 +13,8 @@ import ./rhythm
 import ./span { Length, Second, Span, read_second, second_of, timestamp }
 import ./state { State, Upload, database }
 import ./tiling {
-  gaps_are_where_no_file_is, has_no_file, is_in_gap, is_tiled, has_sound_tiles, has_no_overlaps,
-  has_no_holes, has_whole_gaps,
+  expects_files, gaps_are_where_no_file_is, has_no_file, is_in_gap, is_tiled, has_sound_tiles,
+  has_no_overlaps, has_no_holes, has_whole_gaps,
 }
 
 const max_file_bytes = 64 << 20
@@ -151,6 +151,7 @@ fn keep(
   prove if is_tiled(old state) { has_no_overlaps(state) }
   prove if is_tiled(old state) { has_no_holes(state) }
   prove if is_tiled(old state) { has_whole_gaps(state) }
+  prove if is_tiled(old state) { expects_files(state) }
   http.json_of(201, receipt(period, kept))
 }
 

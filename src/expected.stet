@@ -1,0 +1,85 @@
+// The status of a file that hasn't come, as the saved rows decide it. Each report is proved against
+// this one definition, so that no two of them can disagree about a file.
+import ./run { Run, has_file }
+import ./span { Second, Span, end_of_time }
+import ./state { GapRow, State }
+import ./status { Status }
+import ./tiling { has_no_file, is_tiled, tile_end }
+
+// Whether one of the device's gaps expects just these files.
+pub spec fn is_expected(state: State, id: Text, run: Run) -> Bool {
+  state.gaps.row((id, run.span.start)) == GapRow { end: run.span.end, period: run.period }
+}
+
+pub spec fn has_status(state: State, id: Text, file: Span, now: Second, status: Status) -> Bool {
+  state.devices.row(id) is some(device)
+    and device.connection is not none
+    and device.habits is not none
+    and any run: Run {
+      is_expected(state, id, run)
+        and has_file(run, file)
+        and device.deadlines(run.period).status(file.end, now) == status
+    }
+}
+
+// No time has two statuses. Expected files don't overlap one another, or a file that came.
+pub proof fn has_at_most_one_status(
+  state: State,
+  id: Text,
+  now: Second,
+  file: Span,
+  status: Status,
+  other: Span,
+  other_status: Status,
+) {
+  require is_tiled(state), has_status(state, id, file, now, status)
+
+  claim has_no_file(state, id, file)
+  claim if has_status(state, id, other, now, other_status) and other.overlaps(file) {
+    other == file and other_status == status
+  }
+}
+
+// Once a device has sent a file, each later second is in a file that came or in one with a status.
+pub proof fn has_at_least_one_status(
+  state: State,
+  id: Text,
+  now: Second,
+  sent: Int,
+  second: Second,
+) {
+  require is_tiled(state), state.devices.row(id)?.connection is not none
+  require state.uploads.row((id, sent)) is not none, sent <= second < end_of_time
+
+  claim (any start: Int {
+    state.uploads.row((id, start)) is some(file) and start <= second < file.end
+  })
+    or any file: Span {
+      file.start <= second < file.end
+        and any status: Status { has_status(state, id, file, now, status) }
+    }
+
+  prove any start: Int {
+    tile_end(state, id, start) is some(end) and start <= second < end
+  }
+
+  prove every start: Int {
+    if state.gaps.row((id, start)) is some(gap) and start <= second < gap.end {
+      any file: Span {
+        file.start <= second < file.end
+          and any status: Status { has_status(state, id, file, now, status) }
+      }
+    }
+  } by {
+    prove start > 0
+    if state.gaps.row((id, start)) is some(gap)
+        and gap.period is some(period)
+        and state.devices.row(id) is some(device) {
+      run = Run { span: Span { start, end: gap.end }, period }
+      first = second - (second - start) % period
+      file = Span { start: first, end: min(first + period, gap.end) }
+      prove is_expected(state, id, run) and has_file(run, file)
+      prove has_status(state, id, file, now, device.deadlines(period).status(file.end, now))
+    }
+  }
+}
