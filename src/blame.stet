@@ -19,6 +19,13 @@ pub data Incident { suspect: Suspect, span: Span, silences: List<Silence> }
 
 pub fn Incident.device_count(self) -> Size { count_devices(@silences) }
 
+// Keeps only the files that overlap the window.
+pub fn Incident.during(self, window: Span) -> Incident? {
+  silences = @silences.filter_map(it => Silence { ..it, files: try it.files.overlapping(window) })
+  if silences.is_empty() { return none }
+  Incident { suspect: @suspect, span: extent(silences), silences }
+}
+
 fn count_devices(silences: [Silence]) -> Size { Set.of(silences.map(it => it.device)).size }
 
 // A device behind a connection, and the child connection that leads to it. That's none if the

@@ -46,12 +46,15 @@ fn list_incidents(_: Operator, request: Request, query: IncidentQuery) -> Incide
       (id, device) = (row.key(), row.value())
       if device.is_retired() { continue }
 
-      devices.push(evidence(tree, device, state.gaps_during(id, window), window, now))
+      devices.push(evidence(tree, device, state.gaps_during(id, window), now))
       ids.push(id)
     }
 
+    // Silences are judged whole and only then cut to the window, since a device with a long period
+    // may have all of its missing files before it.
+    incidents = blame.find_incidents(tree, devices).filter_map(it => it.during(window))
+
     // The widest come first, and then the latest.
-    incidents = blame.find_incidents(tree, devices)
     ranked = List
       .filled_by(incidents.size, at => {
         (-incidents[at].device_count(), -incidents[at].span.end, at)
@@ -64,7 +67,7 @@ fn list_incidents(_: Operator, request: Request, query: IncidentQuery) -> Incide
   })
 }
 
-fn evidence(tree: Tree, device: Device, gaps: [Gap], window: Span, now: Second) -> Evidence {
+fn evidence(tree: Tree, device: Device, gaps: [Gap], now: Second) -> Evidence {
   connection = tree.position(device.connection else panic("the device isn't retired"))
     else panic("a device's connection is in the tree")
 
@@ -73,7 +76,7 @@ fn evidence(tree: Tree, device: Device, gaps: [Gap], window: Span, now: Second) 
     run = gap.expected() else continue
     deadlines = device.deadlines(run.period)
     if deadlines.awaited_files(run, now) is some(files) { awaited.push(files.span) }
-    if deadlines.failed_files(run, now)?.overlapping(window) is some(files) { failed.push(files) }
+    if deadlines.failed_files(run, now) is some(files) { failed.push(files) }
   }
 
   Evidence { sender: Sender { connection, gaps: gaps.map(gap => gap.span) }, failed, awaited }

@@ -87,3 +87,16 @@ test "blame stays low until the other branch's longer file is missing too" {
     expect incidents() == [`{"connection":"core"} 09:00-10:45 x15`]
   })
 }
+
+test "a silent device counts though its missing files are all before the window" {
+  with_server(() => {
+    _ = supply("hill", "quarterly<hill daily<hill", retention: 240h)
+    _ = send(new_device_client("quarterly"), -15, 0)
+    _ = send(new_device_client("daily"), -24 * 60, 0)
+
+    // A daily file is missing 30 hours after it ends, by when it's out of the usual window.
+    move_clock(60h)
+    expect incidents("from={minute(0)}") == [`{"connection":"hill"} 09:00-20:30 x239`]
+    expect incidents() == [`{"connection":"hill"} 21:00-20:30 x94`]
+  })
+}
