@@ -1,6 +1,7 @@
 // Groups missing files under the highest connection that explains them.
+import ./pieces { cut, times_in_pieces, times_in_runs }
 import ./quiet { Sender, is_within, quiet_spans }
-import ./run { Run }
+import ./run { Run, has_file }
 import ./span { Span }
 import ./tree { Tree, is_behind }
 
@@ -37,13 +38,12 @@ pub fn find_incidents(tree: Tree, devices: [Evidence]) -> List<Incident> {
   require devices.all(it => it.sender.connection < tree.nodes.size)
 
   // A connection is blamed only for a time in which every device behind it has no file.
-  claim every incident in result {
-    if incident.suspect is :connection(blamed) {
-      every it in devices {
-        if is_behind(tree, it.sender.connection, blamed) {
-          is_within(incident.span, it.sender.gaps)
-        }
-      }
+  claim every incident in result { had_no_uploads(tree, devices, incident) }
+
+  // Each failed file is reported as often as it's given, which is once, and no other file is.
+  claim every device in 0..devices.size {
+    every file: Span {
+      times_reported(result, device, file) == times_in_runs(devices[device].failed, file)
     }
   }
 
@@ -53,14 +53,93 @@ pub fn find_incidents(tree: Tree, devices: [Evidence]) -> List<Incident> {
 
   // Parents come first, so the highest connection gets the first pick of the files.
   for at in 0..tree.nodes.size {
-    outages = shared_outages(quiet[at], members[at], devices, unexplained)
-    for silences in take_silences(edit unexplained, members[at], outages) {
-      incidents.push(Incident { suspect: :connection(at), span: extent(silences), silences })
+    invariant unexplained.size == devices.size
+    invariant every device in 0..devices.size {
+      every file: Span {
+        times_reported(incidents, device, file) + times_in_runs(unexplained[device], file)
+          == times_in_runs(devices[device].failed, file)
+      }
+    }
+
+    invariant every it in incidents { had_no_uploads(tree, devices, it) }
+
+    incidents.append(blame_connection(at, quiet[at], members[at], devices, edit unexplained))
+  }
+
+  incidents + lone_incidents(unexplained)
+}
+
+// Takes the files that one connection explains out of `unexplained`, and returns their incidents.
+fn blame_connection(
+  connection: Size,
+  quiet: [Span],
+  members: [Member],
+  devices: [Evidence],
+  edit unexplained: List<List<Run>>,
+) -> List<Incident> {
+  claim every it in result {
+    it.suspect == :connection(connection) and is_within(it.span, quiet)
+  }
+
+  claim unexplained.size == (old unexplained).size
+  claim every device in 0..unexplained.size {
+    every file: Span {
+      times_reported(result, device, file) + times_in_runs(unexplained[device], file)
+        == times_in_runs((old unexplained)[device], file)
     }
   }
 
+  outages = shared_outages(quiet, members, devices, unexplained)
+  taken = take_silences(edit unexplained, members, outages)
+  var incidents = List<Incident>()
+  for done, silences in taken {
+    invariant every it in incidents {
+      it.suspect == :connection(connection) and is_within(it.span, quiet)
+    }
+
+    invariant every device in 0..unexplained.size {
+      every file: Span {
+        times_reported(incidents, device, file) == times_taken(taken[..done], device, file)
+      }
+    }
+
+    incidents.push(Incident { suspect: :connection(connection), span: extent(silences), silences })
+  }
+
+  incidents
+}
+
+// Puts each device's files down to the device itself.
+fn lone_incidents(unexplained: [List<Run>]) -> List<Incident> {
+  claim every it in result {
+    it.suspect is :device(own) and every silence in it.silences { silence.device == own }
+  }
+
+  claim every device in 0..unexplained.size {
+    every file: Span {
+      times_reported(result, device, file) == times_in_runs(unexplained[device], file)
+    }
+  }
+
+  var incidents = List<Incident>()
   for device, runs in unexplained {
-    for files in runs {
+    invariant every it in 0..unexplained.size {
+      every file: Span {
+        times_reported(incidents, it, file)
+          == if it < device { times_in_runs(unexplained[it], file) } else { 0 }
+      }
+    }
+
+    spec earlier = incidents
+    for done, files in runs {
+      invariant every it in 0..unexplained.size {
+        every file: Span {
+          times_reported(incidents, it, file)
+            == times_reported(earlier, it, file)
+              + if it == device { times_in_runs(runs[..done], file) } else { 0 }
+        }
+      }
+
       silences: List<Silence> = [Silence { device, files }]
       incidents.push(Incident { suspect: :device(device), span: files.span, silences })
     }
@@ -133,11 +212,38 @@ fn take_silences(
     every it in silences { outages[at].contains(it.files.span) }
   }
 
+  claim unexplained.size == (old unexplained).size
+  claim every device in 0..unexplained.size {
+    every file: Span {
+      times_taken(result, device, file) + times_in_runs(unexplained[device], file)
+        == times_in_runs((old unexplained)[device], file)
+    }
+  }
+
   var taken = List<List<Silence>>.filled(outages.size, [])
   if outages.is_empty() { return taken }
 
   for member in members {
-    for piece in cut(replace(edit unexplained[member.device], []), outages) {
+    invariant unexplained.size == (old unexplained).size
+    invariant every device in 0..unexplained.size {
+      every file: Span {
+        times_taken(taken, device, file) + times_in_runs(unexplained[device], file)
+          == times_in_runs((old unexplained)[device], file)
+      }
+    }
+
+    pieces = cut(replace(edit unexplained[member.device], []), outages)
+    for done, piece in pieces {
+      invariant unexplained.size == (old unexplained).size
+      invariant every device in 0..unexplained.size {
+        every file: Span {
+          times_taken(taken, device, file)
+              + times_in_runs(unexplained[device], file)
+              + (if device == member.device { times_in_pieces(pieces[done..], file) } else { 0 })
+            == times_in_runs((old unexplained)[device], file)
+        }
+      }
+
       match piece.within {
         some(at) => taken[at].push(Silence { device: member.device, files: piece.files })
         none => unexplained[member.device].push(piece.files)
@@ -146,38 +252,6 @@ fn take_silences(
   }
 
   taken
-}
-
-// `within` is the position of the span that these files lie inside, if any.
-data Piece { files: Run, within: Size? }
-
-// Cuts runs into the files that lie wholly inside each of the spans, and the rest. The spans have
-// to be in order.
-fn cut(runs: [Run], spans: [Span]) -> List<Piece> {
-  claim every piece in result {
-    if piece.within is some(at) { at < spans.size and spans[at].contains(piece.files.span) }
-  }
-
-  var pieces = List<Piece>()
-  for run in runs {
-    var rest: Run? = run
-    for at in spans.partition_point(span => span.end <= run.span.start)..spans.size {
-      left = rest else break
-      if spans[at].start >= left.span.end { break }
-
-      inside = left.inside(spans[at]) else continue
-      if left.ending_by(inside.span.start) is some(files) {
-        pieces.push(Piece { files, within: none })
-      }
-
-      pieces.push(Piece { files: inside, within: at })
-      rest = left.ending_after(inside.span.end)
-    }
-
-    if rest is some(files) { pieces.push(Piece { files, within: none }) }
-  }
-
-  pieces
 }
 
 // The shortest span that holds all of the silences.
@@ -189,4 +263,26 @@ fn extent(silences: [Silence]) -> Span {
   first = silences.min_by(it => it.files.span.start) else panic("an outage has silences")
   last = silences.max_by(it => it.files.span.end) else panic("an outage has silences")
   Span { start: first.files.span.start, end: last.files.span.end }
+}
+
+// If the incident blames a connection, every device behind it is in a gap for all of that time.
+pub spec fn had_no_uploads(tree: Tree, devices: [Evidence], incident: Incident) -> Bool {
+  if incident.suspect is :connection(blamed) {
+    blamed < tree.nodes.size and every it in devices {
+      if is_behind(tree, it.sender.connection, blamed) { is_within(incident.span, it.sender.gaps) }
+    }
+  }
+}
+
+// How many times a list has one of a device's files.
+pub spec fn times_in_silences(silences: [Silence], device: Int, file: Span) -> Int {
+  silences.count(it => it.device == device and has_file(it.files, file))
+}
+
+spec fn times_taken(taken: [List<Silence>], device: Int, file: Span) -> Int {
+  taken.sum(silences => times_in_silences(silences, device, file))
+}
+
+pub spec fn times_reported(incidents: [Incident], device: Int, file: Span) -> Int {
+  incidents.sum(incident => times_in_silences(incident.silences, device, file))
 }
