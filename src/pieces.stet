@@ -1,4 +1,5 @@
 // Cuts runs of files along a list of spans.
+import ./quiet { is_in_order, is_within }
 import ./run { Run, has_file }
 import ./span { Span }
 
@@ -14,14 +15,32 @@ pub fn cut(runs: [Run], spans: [Span]) -> List<Piece> {
 
   claim every file: Span { times_in_pieces(result, file) == times_in_runs(runs, file) }
 
+  claim if is_in_order(spans) {
+    every piece in result { leaves_none_inside(piece, spans) }
+  }
+
   var pieces = List<Piece>()
   for done, run in runs {
     invariant every file: Span {
       times_in_pieces(pieces, file) == times_in_runs(runs[..done], file)
     }
 
+    invariant if is_in_order(spans) {
+      every piece in pieces { leaves_none_inside(piece, spans) }
+    }
+
     var rest: Run? = run
     for at in spans.partition_point(span => span.end <= run.span.start)..spans.size {
+      invariant if is_in_order(spans) {
+        every piece in pieces { leaves_none_inside(piece, spans) }
+      }
+
+      invariant if is_in_order(spans) {
+        every file: Span {
+          every i in 0..at { not (has_file(rest, file) and spans[i].contains(file)) }
+        }
+      }
+
       invariant every file: Span {
         times_in_pieces(pieces, file) + (if has_file(rest, file) { 1 } else { 0 })
           == times_in_runs(runs[..done + 1], file)
@@ -50,4 +69,11 @@ pub spec fn times_in_runs(runs: [Run], file: Span) -> Int { runs.count(run => ha
 
 pub spec fn times_in_pieces(pieces: [Piece], file: Span) -> Int {
   pieces.count(piece => has_file(piece.files, file))
+}
+
+// If a piece is among the rest, none of its files lies inside a span.
+pub spec fn leaves_none_inside(piece: Piece, spans: [Span]) -> Bool {
+  every file: Span {
+    if piece.within is none and has_file(piece.files, file) { not is_within(file, spans) }
+  }
 }

@@ -1,12 +1,25 @@
 // Finds the times for which no file came through each connection.
 import ./span { Span, end_of_time }
-import ./tree { Tree, is_behind }
+import ./tree { Tree, is_behind, is_behind_both }
 
 // A device's connection, as a position in the tree, and the gaps between its files, in order.
 pub data Sender { connection: Size, gaps: List<Span> }
 
 pub spec fn is_within(span: Span, spans: [Span]) -> Bool {
   any other in spans { other.start <= span.start and span.end <= other.end }
+}
+
+pub spec fn is_in_order(spans: [Span]) -> Bool {
+  every j in 0..spans.size {
+    every i in 0..j { spans[i].end <= spans[j].start }
+  }
+}
+
+// Whether every device behind the connection `top` is in a gap for the whole of a span.
+pub spec fn is_quiet(tree: Tree, senders: [Sender], top: Int, span: Span) -> Bool {
+  every sender in senders {
+    if is_behind(tree, sender.connection, top) { is_within(span, sender.gaps) }
+  }
 }
 
 spec fn are_within(inner: [Span], outer: [Span]) -> Bool {
@@ -26,9 +39,14 @@ pub fn quiet_spans(tree: Tree, senders: [Sender]) -> List<List<Span>> {
     }
   }
 
+  // And whenever they all are, it's quiet.
+  spec has_order = every sender in senders { is_in_order(sender.gaps) }
+  claim if has_order { misses_no_quiet(tree, senders, result) }
+
   var quiet = List<List<Span>>.filled(tree.nodes.size, [Span { start: 0, end: end_of_time }])
   for done, sender in senders {
     invariant every it in senders[..done] { are_within(quiet[it.connection], it.gaps) }
+    invariant if has_order { misses_no_quiet(tree, senders, quiet) }
 
     quiet[sender.connection] = intersection(quiet[sender.connection], sender.gaps)
   }
@@ -37,8 +55,15 @@ pub fn quiet_spans(tree: Tree, senders: [Sender]) -> List<List<Span>> {
   for child in reverse 0..tree.nodes.size {
     invariant every it in senders { are_within(quiet[it.connection], it.gaps) }
     invariant narrows_upward(tree, quiet, child)
+    invariant if has_order { misses_no_quiet(tree, senders, quiet) }
 
     if tree.nodes[child].parent is some(parent) {
+      prove every sender in senders {
+        if is_behind(tree, sender.connection, child) { is_behind(tree, sender.connection, parent) }
+      } by {
+        is_behind_both(tree, sender.connection, child, parent)
+      }
+
       quiet[parent] = intersection(quiet[parent], quiet[child])
     }
   }
@@ -52,6 +77,14 @@ pub fn quiet_spans(tree: Tree, senders: [Sender]) -> List<List<Span>> {
   }
 
   quiet
+}
+
+pub spec fn misses_no_quiet(tree: Tree, senders: [Sender], quiet: [List<Span>]) -> Bool {
+  every top, spans in quiet {
+    is_in_order(spans) and every span: Span {
+      if is_quiet(tree, senders, top, span) { is_within(span, spans) }
+    }
+  }
 }
 
 // Each connection from `first` on is quiet whenever its parent is.
@@ -78,9 +111,33 @@ proof fn narrows_all_the_way(tree: Tree, quiet: [List<Span>], at: Int, top: Int,
 // Both lists have to be in order.
 fn intersection(left: [Span], right: [Span]) -> List<Span> {
   claim are_within(result, left) and are_within(result, right)
+  spec has_order = is_in_order(left) and is_in_order(right)
+  claim if has_order { is_in_order(result) }
+  claim if has_order {
+    every span: Span {
+      if is_within(span, left) and is_within(span, right) { is_within(span, result) }
+    }
+  }
 
   var common = List<Span>(), i = 0, j = 0
   while i < left.size and j < right.size {
+    invariant if has_order { is_in_order(common) }
+    invariant if has_order and i < left.size and j < right.size {
+      every it in common { it.end <= max(left[i].start, right[j].start) }
+    }
+
+    invariant if has_order {
+      every span: Span {
+        every l in 0..left.size {
+          every r in 0..right.size {
+            if left[l].contains(span) and right[r].contains(span) and (l < i or r < j) {
+              is_within(span, common)
+            }
+          }
+        }
+      }
+    }
+
     start = max(left[i].start, right[j].start)
     end = min(left[i].end, right[j].end)
     if start < end { common.push(Span { start, end }) }

@@ -78,9 +78,22 @@ pub fn Tree.position(self, id: Str) -> Size? {
 
 // Whether the way from the connection `at` to its root goes through `top`, which may be itself.
 pub spec fn is_behind(tree: Tree, at: Int, top: Int) -> Bool {
+  claim if result { top <= at }
   decreases max(at, 0)
 
   if at == top { return true }
   parent = tree.nodes.get(at)?.parent else return false
   is_behind(tree, parent, top)
+}
+
+// What's behind a connection is behind everything above that one too.
+pub proof fn is_behind_both(tree: Tree, at: Int, middle: Int, top: Int) {
+  claim if is_behind(tree, at, middle) and is_behind(tree, middle, top) { is_behind(tree, at, top) }
+}
+
+// Of two connections on one way to the root, the earlier is the higher.
+pub proof fn earlier_is_higher(tree: Tree, at: Int, earlier: Int, later: Int) {
+  claim if is_behind(tree, at, earlier) and is_behind(tree, at, later) and earlier <= later {
+    is_behind(tree, later, earlier)
+  }
 }
