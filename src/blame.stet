@@ -1,9 +1,9 @@
 // Groups missing files under the highest connection that explains them.
 import ./pieces { cut, times_in_pieces, times_in_runs }
-import ./quiet { Sender, is_within, quiet_spans }
+import ./quiet { Sender, is_in_order, is_within, quiet_spans }
 import ./run { Run, has_file }
 import ./span { Span }
-import ./tree { Tree, is_behind }
+import ./tree { Tree, earlier_is_higher, is_behind, is_behind_both }
 
 // What's known of one device. `failed` is its missing and lost files, in order, and `awaited` is
 // the time whose files are only pending or late.
@@ -47,6 +47,24 @@ pub fn find_incidents(tree: Tree, devices: [Evidence]) -> List<Incident> {
     }
   }
 
+  // A file is only put down to its own device, or to a connection that the device is behind.
+  claim every incident in result { is_on_their_way(tree, devices, incident) }
+
+  // A file that a connection explains goes under that one or a higher one. The only exception is
+  // when a higher one has taken the other device's file, which leaves this one alone.
+  spec has_order = every it in devices { is_in_order(it.sender.gaps) }
+  claim if has_order {
+    every top in 0..tree.nodes.size {
+      every pair: Pair {
+        if explains(tree, devices, top, pair) {
+          any blamed: Int {
+            is_behind(tree, top, blamed) and settles(result, top, blamed, pair)
+          }
+        }
+      }
+    }
+  }
+
   quiet = quiet_spans(tree, devices.map(it => copy it.sender))
   members = members_by_connection(tree, devices)
   var unexplained = devices.map(it => copy it.failed), incidents = List<Incident>()
@@ -63,10 +81,57 @@ pub fn find_incidents(tree: Tree, devices: [Evidence]) -> List<Incident> {
 
     invariant every it in incidents { had_no_uploads(tree, devices, it) }
 
-    incidents.append(blame_connection(at, quiet[at], members[at], devices, edit unexplained))
+    invariant every it in incidents { is_on_their_way(tree, devices, it) }
+    invariant every device in 0..devices.size {
+      every file: Span {
+        if times_in_runs(devices[device].failed, file) > 0 {
+          times_in_runs(unexplained[device], file) > 0
+            or any blamed in 0..at { is_blamed_on(incidents, blamed, device, file) }
+        }
+      }
+    }
+
+    invariant if has_order {
+      every top in 0..at {
+        every pair: Pair {
+          if explains(tree, devices, top, pair) {
+            any blamed in 0..=top { settles(incidents, top, blamed, pair) }
+          }
+        }
+      }
+    }
+
+    prove every pair: Pair {
+      if has_order and explains(tree, devices, at, pair) {
+        is_in_order(quiet[at])
+          and is_within(pair.stretch, quiet[at])
+          and points_here(members[at], devices, pair)
+      }
+    }
+
+    spec earlier = incidents
+    found = blame_connection(at, quiet[at], members[at], devices, edit unexplained)
+    spec added = found
+    incidents.append(found)
+    proof blame_adds_up(earlier, added)
   }
 
-  incidents + lone_incidents(unexplained)
+  lone = lone_incidents(unexplained)
+  proof blame_adds_up(incidents, lone)
+  prove every top in 0..tree.nodes.size {
+    every pair: Pair {
+      every blamed in 0..=top {
+        if explains(tree, devices, top, pair) and settles(incidents, top, blamed, pair) {
+          is_behind(tree, top, blamed)
+        }
+      }
+    }
+  } by {
+    earlier_is_higher(tree, devices[pair.device].sender.connection, blamed, top)
+    earlier_is_higher(tree, devices[pair.other].sender.connection, blamed, top)
+  }
+
+  incidents + lone
 }
 
 // Takes the files that one connection explains out of `unexplained`, and returns their incidents.
@@ -89,8 +154,38 @@ fn blame_connection(
     }
   }
 
+  claim every it in result {
+    every silence in it.silences { has_member(members, silence.device) }
+  }
+
+  claim every device in 0..unexplained.size {
+    every file: Span {
+      if times_reported(result, device, file) > 0 { is_blamed_on(result, connection, device, file) }
+    }
+  }
+
+  claim every pair: Pair {
+    if is_in_order(quiet)
+        and is_within(pair.stretch, quiet)
+        and points_here(members, devices, pair)
+        and is_unexplained(old unexplained, pair) {
+      is_blamed_on(result, connection, pair.device, pair.file)
+    }
+  }
+
   outages = shared_outages(quiet, members, devices, unexplained)
   taken = take_silences(edit unexplained, members, outages)
+  prove every pair: Pair {
+    if is_in_order(quiet)
+        and is_within(pair.stretch, quiet)
+        and points_here(members, devices, pair)
+        and is_unexplained(old unexplained, pair) {
+      is_within(pair.file, outages)
+        and has_none_inside(unexplained, pair.device, outages)
+        and times_in_runs(unexplained[pair.device], pair.file) == 0
+    }
+  }
+
   var incidents = List<Incident>()
   for done, silences in taken {
     invariant every it in incidents {
@@ -103,6 +198,10 @@ fn blame_connection(
       }
     }
 
+    invariant every it in incidents {
+      every silence in it.silences { has_member(members, silence.device) }
+    }
+
     incidents.push(Incident { suspect: :connection(connection), span: extent(silences), silences })
   }
 
@@ -112,7 +211,9 @@ fn blame_connection(
 // Puts each device's files down to the device itself.
 fn lone_incidents(unexplained: [List<Run>]) -> List<Incident> {
   claim every it in result {
-    it.suspect is :device(own) and every silence in it.silences { silence.device == own }
+    it.suspect is :device(own)
+      and own < unexplained.size
+      and every silence in it.silences { silence.device == own }
   }
 
   claim every device in 0..unexplained.size {
@@ -149,11 +250,55 @@ fn lone_incidents(unexplained: [List<Run>]) -> List<Incident> {
 }
 
 fn members_by_connection(tree: Tree, devices: [Evidence]) -> List<List<Member>> {
+  claim result.size == tree.nodes.size
+  claim every top, members in result {
+    every it in members { is_member(tree, devices, top, it) }
+  }
+
+  claim every top, members in result {
+    every device, it in devices {
+      if is_behind(tree, it.sender.connection, top) { has_member(members, device) }
+    }
+  }
+
   var members = List<List<Member>>.filled(tree.nodes.size, [])
   for device, it in devices {
+    invariant every top, listed in members {
+      every member in listed { is_member(tree, devices, top, member) }
+    }
+
+    invariant every top, listed in members {
+      every earlier in 0..device {
+        if is_behind(tree, devices[earlier].sender.connection, top) { has_member(listed, earlier) }
+      }
+    }
+
     var branch: Size? = none, next: Size? = it.sender.connection
     while next is some(at) {
+      invariant every top, listed in members {
+        every member in listed { is_member(tree, devices, top, member) }
+      }
+
+      invariant every top, listed in members {
+        every earlier in 0..device {
+          if is_behind(tree, devices[earlier].sender.connection, top) {
+            has_member(listed, earlier)
+          }
+        }
+      }
+
+      invariant if next is some(above) {
+        is_member(tree, devices, above, Member { device, branch })
+      }
+
+      invariant every top, listed in members {
+        if is_behind(tree, it.sender.connection, top) {
+          has_member(listed, device) or (next is some(above) and is_behind(tree, above, top))
+        }
+      }
+
       members[at].push(Member { device, branch })
+      proof is_behind_both(tree, it.sender.connection, at, tree.nodes[at].parent else at)
       branch = at
       next = tree.nodes[at].parent
     }
@@ -171,16 +316,30 @@ fn shared_outages(
 ) -> List<Span> {
   claim every span in result { quiet.has(span) }
 
-  var silent = List<List<Member>>.filled(quiet.size, [])
-  for member in members {
-    for piece in cut(unexplained[member.device], quiet) {
-      at = piece.within else continue
-      if silent[at].last() != member { silent[at].push(member) }
+  claim if is_in_order(quiet) { is_in_order(result) }
+  claim every pair: Pair {
+    if is_in_order(quiet)
+        and is_within(pair.stretch, quiet)
+        and points_here(members, devices, pair)
+        and is_unexplained(unexplained, pair) {
+      is_within(pair.stretch, result)
     }
   }
 
+  silent = silent_members(quiet, members, unexplained)
   var outages = List<Span>()
   for at, span in quiet {
+    invariant if is_in_order(quiet) { is_in_order(outages) }
+    invariant every it in outages { quiet[..at].has(it) }
+    invariant every pair: Pair {
+      if is_in_order(quiet)
+          and is_within(pair.stretch, quiet[..at])
+          and points_here(members, devices, pair)
+          and is_unexplained(unexplained, pair) {
+        is_within(pair.stretch, outages)
+      }
+    }
+
     if silent[at].size < 2 { continue }
 
     // While the silence is all down one branch, a device whose file may still come could show that
@@ -193,6 +352,41 @@ fn shared_outages(
   }
 
   outages
+}
+
+// Returns, for each quiet span, the members that have unexplained files inside it.
+fn silent_members(
+  quiet: [Span],
+  members: [Member],
+  unexplained: [List<Run>],
+) -> List<List<Member>> {
+  claim result.size == quiet.size
+  claim if is_in_order(quiet) {
+    every it in members { is_noted(result, quiet, it, unexplained[it.device]) }
+  }
+
+  var silent = List<List<Member>>.filled(quiet.size, [])
+  for done, member in members {
+    invariant if is_in_order(quiet) {
+      every it in members[..done] { is_noted(silent, quiet, it, unexplained[it.device]) }
+    }
+
+    pieces = cut(unexplained[member.device], quiet)
+    for seen, piece in pieces {
+      invariant if is_in_order(quiet) {
+        every it in members[..done] { is_noted(silent, quiet, it, unexplained[it.device]) }
+      }
+
+      invariant every it in pieces[..seen] {
+        if it.within is some(at) { silent[at].has(member) }
+      }
+
+      at = piece.within else continue
+      if silent[at].last() != member { silent[at].push(member) }
+    }
+  }
+
+  silent
 }
 
 fn is_one_branch(members: [Member]) -> Bool {
@@ -220,10 +414,26 @@ fn take_silences(
     }
   }
 
+  claim every silences in result {
+    every it in silences { has_member(members, it.device) }
+  }
+
+  claim if is_in_order(outages) {
+    every it in members { has_none_inside(unexplained, it.device, outages) }
+  }
+
   var taken = List<List<Silence>>.filled(outages.size, [])
   if outages.is_empty() { return taken }
 
-  for member in members {
+  for finished, member in members {
+    invariant every silences in taken {
+      every it in silences { has_member(members, it.device) }
+    }
+
+    invariant if is_in_order(outages) {
+      every it in members[..finished] { has_none_inside(unexplained, it.device, outages) }
+    }
+
     invariant unexplained.size == (old unexplained).size
     invariant every device in 0..unexplained.size {
       every file: Span {
@@ -234,6 +444,14 @@ fn take_silences(
 
     pieces = cut(replace(edit unexplained[member.device], []), outages)
     for done, piece in pieces {
+      invariant every silences in taken {
+        every it in silences { has_member(members, it.device) }
+      }
+
+      invariant if is_in_order(outages) {
+        every it in members[..finished + 1] { has_none_inside(unexplained, it.device, outages) }
+      }
+
       invariant unexplained.size == (old unexplained).size
       invariant every device in 0..unexplained.size {
         every file: Span {
@@ -285,4 +503,121 @@ spec fn times_taken(taken: [List<Silence>], device: Int, file: Span) -> Int {
 
 pub spec fn times_reported(incidents: [Incident], device: Int, file: Span) -> Int {
   incidents.sum(incident => times_in_silences(incident.silences, device, file))
+}
+
+pub spec fn is_on_their_way(tree: Tree, devices: [Evidence], incident: Incident) -> Bool {
+  every it in incident.silences {
+    it.device < devices.size and match incident.suspect {
+      :connection(blamed) => is_behind(tree, devices[it.device].sender.connection, blamed)
+      :device(own) => it.device == own
+    }
+  }
+}
+
+// Two devices with a file each, and a stretch of time that holds both files.
+pub data Pair { device: Size, file: Span, other: Size, other_file: Span, stretch: Span }
+  where device != other and stretch.contains(file) and stretch.contains(other_file)
+
+// Whether the connection `top` explains both of a pair's files.
+pub spec fn explains(tree: Tree, devices: [Evidence], top: Int, pair: Pair) -> Bool {
+  first = devices.get(pair.device) else return false
+  second = devices.get(pair.other) else return false
+  have_failed =
+    times_in_runs(first.failed, pair.file) > 0 and times_in_runs(second.failed, pair.other_file) > 0
+  are_behind =
+    is_behind(tree, first.sender.connection, top) and is_behind(tree, second.sender.connection, top)
+  none_was_heard = every it in devices {
+    if is_behind(tree, it.sender.connection, top) { is_within(pair.stretch, it.sender.gaps) }
+  }
+
+  none_is_awaited = every it in devices {
+    if is_behind(tree, it.sender.connection, top) { not is_within(pair.stretch, it.awaited) }
+  }
+
+  share_a_branch = any branch in 0..tree.nodes.size {
+    tree.nodes[branch].parent == top
+      and is_behind(tree, first.sender.connection, branch)
+      and is_behind(tree, second.sender.connection, branch)
+  }
+
+  have_failed and are_behind and none_was_heard and (none_is_awaited or not share_a_branch)
+}
+
+// Whether `blamed` has the pair's first file, or else isn't `top` and has its second.
+pub spec fn settles(incidents: [Incident], top: Int, blamed: Int, pair: Pair) -> Bool {
+  is_blamed_on(incidents, blamed, pair.device, pair.file)
+    or (blamed != top and is_blamed_on(incidents, blamed, pair.other, pair.other_file))
+}
+
+pub spec fn is_blamed_on(incidents: [Incident], connection: Int, device: Int, file: Span) -> Bool {
+  any it in incidents {
+    it.suspect is :connection(blamed)
+      and blamed == connection
+      and times_in_silences(it.silences, device, file) > 0
+  }
+}
+
+proof fn blame_adds_up(earlier: [Incident], later: [Incident]) {
+  claim every connection: Int {
+    every device: Int {
+      every file: Span {
+        if is_blamed_on(earlier, connection, device, file)
+            or is_blamed_on(later, connection, device, file) {
+          is_blamed_on(earlier + later, connection, device, file)
+        }
+      }
+    }
+  }
+}
+
+spec fn has_member(members: [Member], device: Int) -> Bool {
+  any it in members { it.device == device }
+}
+
+spec fn is_member(tree: Tree, devices: [Evidence], top: Int, member: Member) -> Bool {
+  home = devices.get(member.device)?.sender.connection else return false
+  is_behind(tree, home, top)
+    and if member.branch is some(branch) {
+      branch < tree.nodes.size
+        and tree.nodes[branch].parent == top
+        and is_behind(tree, home, branch)
+    }
+}
+
+// Whether a pair's devices are members that leave no doubt that the fault isn't lower down.
+spec fn points_here(members: [Member], devices: [Evidence], pair: Pair) -> Bool {
+  any first in members {
+    any second in members {
+      first.device == pair.device
+        and second.device == pair.other
+        and (first.branch is none or first.branch != second.branch or every it in members {
+          it.device < devices.size and not is_within(pair.stretch, devices[it.device].awaited)
+        })
+    }
+  }
+}
+
+spec fn is_unexplained(unexplained: [List<Run>], pair: Pair) -> Bool {
+  pair.device < unexplained.size
+    and pair.other < unexplained.size
+    and times_in_runs(unexplained[pair.device], pair.file) > 0
+    and times_in_runs(unexplained[pair.other], pair.other_file) > 0
+}
+
+// Whether a member is listed for each quiet span that holds one of these files.
+spec fn is_noted(silent: [List<Member>], quiet: [Span], member: Member, runs: [Run]) -> Bool {
+  silent.size == quiet.size and every at in 0..quiet.size {
+    every file: Span {
+      if times_in_runs(runs, file) > 0 and quiet[at].contains(file) { silent[at].has(member) }
+    }
+  }
+}
+
+spec fn has_none_inside(unexplained: [List<Run>], device: Int, spans: [Span]) -> Bool {
+  runs = unexplained.get(device) else return true
+  every run in runs {
+    every file: Span {
+      if has_file(run, file) { not is_within(file, spans) }
+    }
+  }
 }
