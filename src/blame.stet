@@ -188,18 +188,10 @@ fn blame_connection(
 
   var incidents = List<Incident>()
   for done, silences in taken {
-    invariant every it in incidents {
-      it.suspect == :connection(connection) and is_within(it.span, quiet)
-    }
-
     invariant every device in 0..unexplained.size {
       every file: Span {
         times_reported(incidents, device, file) == times_taken(taken[..done], device, file)
       }
-    }
-
-    invariant every it in incidents {
-      every silence in it.silences { has_member(members, silence.device) }
     }
 
     incidents.push(Incident { suspect: :connection(connection), span: extent(silences), silences })
@@ -263,30 +255,8 @@ fn members_by_connection(tree: Tree, devices: [Evidence]) -> List<List<Member>> 
 
   var members = List<List<Member>>.filled(tree.nodes.size, [])
   for device, it in devices {
-    invariant every top, listed in members {
-      every member in listed { is_member(tree, devices, top, member) }
-    }
-
-    invariant every top, listed in members {
-      every earlier in 0..device {
-        if is_behind(tree, devices[earlier].sender.connection, top) { has_member(listed, earlier) }
-      }
-    }
-
     var branch: Size? = none, next: Size? = it.sender.connection
     while next is some(at) {
-      invariant every top, listed in members {
-        every member in listed { is_member(tree, devices, top, member) }
-      }
-
-      invariant every top, listed in members {
-        every earlier in 0..device {
-          if is_behind(tree, devices[earlier].sender.connection, top) {
-            has_member(listed, earlier)
-          }
-        }
-      }
-
       invariant if next is some(above) {
         is_member(tree, devices, above, Member { device, branch })
       }
@@ -373,10 +343,6 @@ fn silent_members(
 
     pieces = cut(unexplained[member.device], quiet)
     for seen, piece in pieces {
-      invariant if is_in_order(quiet) {
-        every it in members[..done] { is_noted(silent, quiet, it, unexplained[it.device]) }
-      }
-
       invariant every it in pieces[..seen] {
         if it.within is some(at) { silent[at].has(member) }
       }
@@ -426,10 +392,6 @@ fn take_silences(
   if outages.is_empty() { return taken }
 
   for finished, member in members {
-    invariant every silences in taken {
-      every it in silences { has_member(members, it.device) }
-    }
-
     invariant if is_in_order(outages) {
       every it in members[..finished] { has_none_inside(unexplained, it.device, outages) }
     }

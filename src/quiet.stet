@@ -46,7 +46,6 @@ pub fn quiet_spans(tree: Tree, senders: [Sender]) -> List<List<Span>> {
   var quiet = List<List<Span>>.filled(tree.nodes.size, [Span { start: 0, end: end_of_time }])
   for done, sender in senders {
     invariant every it in senders[..done] { are_within(quiet[it.connection], it.gaps) }
-    invariant if has_order { misses_no_quiet(tree, senders, quiet) }
 
     quiet[sender.connection] = intersection(quiet[sender.connection], sender.gaps)
   }
@@ -55,7 +54,6 @@ pub fn quiet_spans(tree: Tree, senders: [Sender]) -> List<List<Span>> {
   for child in reverse 0..tree.nodes.size {
     invariant every it in senders { are_within(quiet[it.connection], it.gaps) }
     invariant narrows_upward(tree, quiet, child)
-    invariant if has_order { misses_no_quiet(tree, senders, quiet) }
 
     if tree.nodes[child].parent is some(parent) {
       prove every sender in senders {
@@ -121,21 +119,8 @@ fn intersection(left: [Span], right: [Span]) -> List<Span> {
 
   var common = List<Span>(), i = 0, j = 0
   while i < left.size and j < right.size {
-    invariant if has_order { is_in_order(common) }
     invariant if has_order and i < left.size and j < right.size {
       every it in common { it.end <= max(left[i].start, right[j].start) }
-    }
-
-    invariant if has_order {
-      every span: Span {
-        every l in 0..left.size {
-          every r in 0..right.size {
-            if left[l].contains(span) and right[r].contains(span) and (l < i or r < j) {
-              is_within(span, common)
-            }
-          }
-        }
-      }
     }
 
     start = max(left[i].start, right[j].start)

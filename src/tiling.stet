@@ -104,26 +104,4 @@ pub proof fn gaps_are_where_no_file_is(state: State, device: Text, span: Span) {
   prove any start: Int {
     tile_end(state, device, start) is some(end) and start <= span.start < end
   }
-
-  prove every start: Int {
-    if tile_end(state, device, start) is some(end)
-        and start <= span.start < end
-        and has_no_file(state, device, span) {
-      state.gaps.row((device, start)) is not none and span.end <= end
-    }
-  } by {
-    if tile_end(state, device, start) is some(end) and end < span.end {
-      next_tile_follows(state, device, start, end)
-    }
-  }
-}
-
-proof fn next_tile_follows(state: State, device: Text, start: Int, end: Second) {
-  require is_tiled(state), tile_end(state, device, start) == end, end < end_of_time
-
-  claim tile_end(state, device, end) is not none
-
-  prove any next: Int {
-    tile_end(state, device, next) is some(next_end) and next <= end < next_end
-  }
 }

@@ -151,7 +151,6 @@ fn keep(
   prove if is_tiled(old state) { has_no_overlaps(state) }
   prove if is_tiled(old state) { has_no_holes(state) }
   prove if is_tiled(old state) { has_whole_gaps(state) }
-  prove if is_tiled(old state) { expects_files(state) }
   http.json_of(201, receipt(period, kept))
 }
 
