@@ -1,0 +1,91 @@
+// The terms that the claims about blame are written in.
+import ./blame { Evidence, Incident, Silence }
+import ./pieces { times_in_runs }
+import ./quiet { is_within }
+import ./run { has_file }
+import ./span { Span }
+import ./tree { Tree, is_behind }
+
+// If the incident blames a connection, every device behind it is in a gap for all of that time.
+pub spec fn had_no_uploads(tree: Tree, devices: [Evidence], incident: Incident) -> Bool {
+  if incident.suspect is :connection(blamed) {
+    blamed < tree.nodes.size and every it in devices {
+      if is_behind(tree, it.sender.connection, blamed) { is_within(incident.span, it.sender.gaps) }
+    }
+  }
+}
+
+// Whether the suspect is the silent device itself, or a connection that each of them is behind.
+pub spec fn is_on_their_way(tree: Tree, devices: [Evidence], incident: Incident) -> Bool {
+  every it in incident.silences {
+    it.device < devices.size and match incident.suspect {
+      :connection(blamed) => is_behind(tree, devices[it.device].sender.connection, blamed)
+      :device(own) => it.device == own
+    }
+  }
+}
+
+// How many times the incidents list one of a device's files.
+pub spec fn times_reported(incidents: [Incident], device: Int, file: Span) -> Int {
+  incidents.sum(incident => times_in_silences(incident.silences, device, file))
+}
+
+pub spec fn times_in_silences(silences: [Silence], device: Int, file: Span) -> Int {
+  silences.count(it => it.device == device and has_file(it.files, file))
+}
+
+// Two devices with a file each, and a stretch of time that holds both files.
+pub data Pair { device: Size, file: Span, other: Size, other_file: Span, stretch: Span }
+  where device != other and stretch.contains(file) and stretch.contains(other_file)
+
+// Whether the connection `top` explains both of a pair's files.
+pub spec fn explains(tree: Tree, devices: [Evidence], top: Int, pair: Pair) -> Bool {
+  first = devices.get(pair.device) else return false
+  second = devices.get(pair.other) else return false
+  have_failed =
+    times_in_runs(first.failed, pair.file) > 0 and times_in_runs(second.failed, pair.other_file) > 0
+  are_behind =
+    is_behind(tree, first.sender.connection, top) and is_behind(tree, second.sender.connection, top)
+  none_was_heard = every it in devices {
+    if is_behind(tree, it.sender.connection, top) { is_within(pair.stretch, it.sender.gaps) }
+  }
+
+  none_is_awaited = every it in devices {
+    if is_behind(tree, it.sender.connection, top) { not is_within(pair.stretch, it.awaited) }
+  }
+
+  share_a_branch = any branch in 0..tree.nodes.size {
+    tree.nodes[branch].parent == top
+      and is_behind(tree, first.sender.connection, branch)
+      and is_behind(tree, second.sender.connection, branch)
+  }
+
+  have_failed and are_behind and none_was_heard and (none_is_awaited or not share_a_branch)
+}
+
+// Whether `blamed` has the pair's first file, or else isn't `top` and has its second.
+pub spec fn settles(incidents: [Incident], top: Int, blamed: Int, pair: Pair) -> Bool {
+  is_blamed_on(incidents, blamed, pair.device, pair.file)
+    or (blamed != top and is_blamed_on(incidents, blamed, pair.other, pair.other_file))
+}
+
+pub spec fn is_blamed_on(incidents: [Incident], connection: Int, device: Int, file: Span) -> Bool {
+  any it in incidents {
+    it.suspect is :connection(blamed)
+      and blamed == connection
+      and times_in_silences(it.silences, device, file) > 0
+  }
+}
+
+pub proof fn blame_adds_up(earlier: [Incident], later: [Incident]) {
+  claim every connection: Int {
+    every device: Int {
+      every file: Span {
+        if is_blamed_on(earlier, connection, device, file)
+            or is_blamed_on(later, connection, device, file) {
+          is_blamed_on(earlier + later, connection, device, file)
+        }
+      }
+    }
+  }
+}
