@@ -42,3 +42,9 @@ pub fn Gap.fill(self, file: Span, usual: Length) -> (Gap?, Gap?) {
 spec fn times_covered(span: Span?, second: Int) -> Int {
   if span is some(it) and it.start <= second < it.end { 1 } else { 0 }
 }
+
+pub spec fn are_in_order(gaps: [Gap]) -> Bool {
+  every j in 0..gaps.size {
+    every i in 0..j { gaps[i].span.end <= gaps[j].span.start }
+  }
+}

@@ -4,13 +4,11 @@ import time { Timestamp }
 import server/http { Request }
 import server/verbs { Verbs }
 import ./access { Operator }
-import ./blame { Evidence, Incident }
-import ./gap { Gap }
-import ./quiet { Sender }
+import ./blame { Incident }
 import ./reports { PageSize, read_window }
-import ./run { Run }
 import ./span { Second, Span, second_of, timestamp }
-import ./state { Device, State, database }
+import ./state { State, database }
+import ./survey { Survey }
 import ./tree { Tree }
 
 pub fn add_routes(edit router: http.Router<Text>) {
@@ -40,15 +38,7 @@ fn list_incidents(_: Operator, request: Request, query: IncidentQuery) -> Incide
   now = second_of(Clock.now())
   window = read_window(query.from, query.to, now)
   database.read(request, state => {
-    tree = Tree.of(state.list_connections()) catch _ { panic("only a tree is saved") }
-    var ids = List<Text>(), devices = List<Evidence>()
-    for row in state.devices.all() {
-      (id, device) = (row.key(), row.value())
-      if device.is_retired() { continue }
-
-      devices.push(evidence(tree, device, state.gaps_during(id, window), now))
-      ids.push(id)
-    }
+    Survey { tree, ids, devices } = Survey.of(state, window, now)
 
     // Silences are judged whole and only then cut to the window, since a device with a long period
     // may have all of its missing files before it.
@@ -65,21 +55,6 @@ fn list_incidents(_: Operator, request: Request, query: IncidentQuery) -> Incide
     views = page.map(((_, _, at)) => incident_view(incidents[at], tree, ids))
     IncidentPage { total: incidents.size, incidents: views }
   })
-}
-
-fn evidence(tree: Tree, device: Device, gaps: [Gap], now: Second) -> Evidence {
-  connection = tree.position(device.connection else panic("the device isn't retired"))
-    else panic("a device's connection is in the tree")
-
-  var failed = List<Run>(), awaited = List<Span>()
-  for gap in gaps {
-    run = gap.expected() else continue
-    deadlines = device.deadlines(run.period)
-    if deadlines.awaited_files(run, now) is some(files) { awaited.push(files.span) }
-    if deadlines.failed_files(run, now) is some(files) { failed.push(files) }
-  }
-
-  Evidence { sender: Sender { connection, gaps: gaps.map(gap => gap.span) }, failed, awaited }
 }
 
 fn incident_view(incident: Incident, tree: Tree, device_ids: [Text]) -> IncidentView {

@@ -3,7 +3,7 @@ import error
 import server/attachments
 import server/saved_state { Tx }
 import server/store
-import ./gap { Gap, all_time }
+import ./gap { Gap, all_time, are_in_order }
 import ./name { Name }
 import ./rhythm { Habits, Rhythm }
 import ./span { Length, Second, Span }
@@ -60,6 +60,8 @@ pub State is store.Tables
 pub const database = saved_state.Database<State>.new()
 
 pub fn State.list_connections(self) -> List<Connection> {
+  claim every it in result { @connections.row(it.id) == Link { parent: it.parent } }
+
   // allow(slow-guard): an id is at most 200 bytes
   @connections.all().map(row => Connection { id: row.key(), parent: row.value().parent })
 }
@@ -104,6 +106,8 @@ pub fn State.gaps_during(self, device: Str, window: Span) -> List<Gap> {
     @gaps.row((device, gap.span.start)) == GapRow { end: gap.span.end, period: gap.period }
   }
 
+  claim if is_tiled(self) { are_in_order(result) }
+
   // None is left out.
   claim if is_tiled(self) {
     every start: Int {
@@ -127,7 +131,10 @@ pub fn State.gaps_during(self, device: Str, window: Span) -> List<Gap> {
     }
   }
 
-  prove every i in 1..inside.size { inside[i - 1].0.1 < inside[i].0.1 }
+  prove every j in 0..inside.size {
+    every i in 0..j { inside[i].0.1 < inside[j].0.1 }
+  }
+
   prove every start: Int {
     if @gaps.row((device, start)) is not none and start < window.start { earlier.size == 1 }
   }
@@ -138,9 +145,18 @@ pub fn State.gaps_during(self, device: Str, window: Span) -> List<Gap> {
     }
   }
 
-  (earlier + inside)
-    .map((((_, start), row)) => Gap { span: span_of(start, row.end), period: row.period })
-    .filter(gap => gap.span.overlaps(window))
+  rows = earlier + inside
+  prove every j in 0..rows.size {
+    every i in 0..j { rows[i].0.1 < rows[j].0.1 }
+  }
+
+  gaps = rows.map((((_, start), row)) => Gap { span: span_of(start, row.end), period: row.period })
+  prove every gap in gaps {
+    @gaps.row((device, gap.span.start)) == GapRow { end: gap.span.end, period: gap.period }
+  }
+
+  prove if is_tiled(self) { are_in_order(gaps) }
+  gaps.filter(gap => gap.span.overlaps(window))
 }
 
 pub fn State.add_gap(edit self, device: Str, gap: Gap) {

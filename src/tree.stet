@@ -15,6 +15,8 @@ pub type Tree { pub readonly nodes: List<Node> = [], positions: Map<Text, Size> 
   claim every at, node in @nodes {
     if node.parent is some(parent) { parent < at }
   }
+  // No two have the same id.
+  claim every at, node in @nodes { @positions.get(node.id) == at }
 
 pub type Problem = duplicate | unknown_parent | in_loop | too_deep
 
@@ -23,6 +25,9 @@ pub data Flaw { problem: Problem, at: Size }
 
 // Builds a tree from connections that are in any order.
 pub fn Tree.of(connections: [Connection]) -> Tree {
+  // Each node has the parent that it was listed with.
+  claim if succeeds { is_built_from(result, connections) }
+
   check_references(connections)
   var children = Map<Text, List<Size>>(), level = List<Size>()
   for at, connection in connections {
@@ -34,7 +39,14 @@ pub fn Tree.of(connections: [Connection]) -> Tree {
 
   var tree = Tree {}
   for _ in 0..max_levels {
-    for at in level { tree.add(connections[at]) }
+    invariant is_built_from(tree, connections)
+
+    for at in level {
+      invariant is_built_from(tree, connections)
+
+      tree.add(connections[at])
+    }
+
     level = level.flat_map(at => children.swap_remove(connections[at].id) else [])
   }
 
@@ -63,6 +75,11 @@ fn check_references(connections: [Connection]) {
 }
 
 fn Tree.add(edit self, connection: Connection) {
+  require not @positions.has(connection.id)
+
+  claim @nodes.size == (old @nodes).size + 1 and (old @nodes).is_prefix_of(@nodes)
+  claim is_node_for(self, (old @nodes).size, connection)
+
   parent = connection.parent.map(id => @position(id) else panic("a parent is added first"))
   @positions[connection.id] = @nodes.size
   @nodes.push(Node { id: connection.id, parent })
@@ -70,10 +87,27 @@ fn Tree.add(edit self, connection: Connection) {
 
 pub fn Tree.position(self, id: Str) -> Size? {
   claim if result is some(at) { at < @nodes.size and @nodes[at].id == id }
+  claim every at, node in @nodes {
+    if node.id == id { result == at }
+  }
 
   at = try @positions.get(id)
   if @nodes[at].id != id { panic("`positions` matches `nodes`") }
   at
+}
+
+pub spec fn is_built_from(tree: Tree, connections: [Connection]) -> Bool {
+  every at in 0..tree.nodes.size {
+    any it in connections { is_node_for(tree, at, it) }
+  }
+}
+
+pub spec fn is_node_for(tree: Tree, at: Int, connection: Connection) -> Bool {
+  node = tree.nodes.get(at) else return false
+  node.id == connection.id and match node.parent {
+    some(parent) => parent < at and connection.parent == tree.nodes[parent].id
+    none => connection.parent is none
+  }
 }
 
 // Whether the way from the connection `at` to its root goes through `top`, which may be itself.

@@ -1,0 +1,194 @@
+// Gathers from the saved rows all that blame is decided on.
+import ./blame { Evidence }
+import ./expected { has_status, is_expected }
+import ./pieces { times_in_runs }
+import ./quiet { Sender, is_in_order, is_within }
+import ./run { Run, has_file }
+import ./span { Second, Span }
+import ./state { Device, Link, State }
+import ./tiling { gaps_are_where_no_file_is, has_no_file, is_tiled }
+import ./tree { Connection, Tree, is_node_for }
+
+// `ids` has the id of each of `devices`.
+pub data Survey { tree: Tree, ids: List<Text>, devices: List<Evidence> }
+
+// Only the gaps that overlap the window are read, but each of those is taken whole.
+pub fn Survey.of(state: State, window: Span, now: Second) -> Survey {
+  claim is_saved_tree(state, result.tree)
+  claim result.ids.size == result.devices.size
+
+  // It has every device that's in the network, and is right about each.
+  claim every id: Text {
+    if state.devices.row(id)?.connection is not none { result.ids.has(id) }
+  }
+
+  claim if is_tiled(state) {
+    every at, id in result.ids {
+      describes(state, result.tree, id, result.devices[at], window, now)
+    }
+  }
+
+  tree = Tree.of(state.list_connections()) catch _ { panic("only a tree is saved") }
+  var ids = List<Text>(), devices = List<Evidence>()
+  for row in state.devices.all() {
+    invariant ids.size == devices.size
+    invariant every id: Text {
+      if state.devices.row(id)?.connection is not none { _rest.rows_left().has(id) or ids.has(id) }
+    }
+
+    invariant if is_tiled(state) {
+      every at, id in ids { describes(state, tree, id, devices[at], window, now) }
+    }
+
+    (id, device) = (row.key(), row.value())
+    if device.is_retired() { continue }
+
+    devices.push(evidence(state, tree, id, device, window, now))
+    ids.push(id)
+  }
+
+  Survey { tree, ids, devices }
+}
+
+fn evidence(
+  state: State,
+  tree: Tree,
+  id: Str,
+  device: Device,
+  window: Span,
+  now: Second,
+) -> Evidence {
+  proved require state.devices.row(id) == device
+
+  claim if is_tiled(state) { describes(state, tree, id, result, window, now) }
+
+  connection = tree.position(device.connection else panic("the device isn't retired"))
+    else panic("a device's connection is in the tree")
+
+  gaps = state.gaps_during(id, window)
+  var failed = List<Run>(), awaited = List<Span>()
+  for done, gap in gaps {
+    invariant every files in failed {
+      every file: Span {
+        if has_file(files, file) { has_failed(state, id, file, now) }
+      }
+    }
+
+    invariant if is_tiled(state) {
+      every span in awaited {
+        every file: Span {
+          if span.contains(file) { not has_failed(state, id, file, now) }
+        }
+      }
+    }
+
+    invariant every earlier in gaps[..done] {
+      every file: Span {
+        if earlier.expected() is some(run) and has_file(run, file) and device.habits is not none {
+          if device.deadlines(run.period).status(file.end, now) is :missing | :lost {
+            times_in_runs(failed, file) > 0
+          } else {
+            is_within(file, awaited)
+          }
+        }
+      }
+    }
+
+    run = gap.expected() else continue
+    deadlines = device.deadlines(run.period)
+    if deadlines.awaited_files(run, now) is some(files) { awaited.push(files.span) }
+    if deadlines.failed_files(run, now) is some(files) { failed.push(files) }
+  }
+
+  spans = gaps.map(gap => gap.span)
+  prove if is_tiled(state) { has_its_gaps(state, id, spans, window) } by {
+    prove every span: Span {
+      if span.overlaps(window) and has_no_file(state, id, span) { is_within(span, spans) }
+    } by {
+      gaps_are_where_no_file_is(state, id, span)
+    }
+
+    prove every span: Span {
+      if is_within(span, spans) { has_no_file(state, id, span) }
+    } by {
+      gaps_are_where_no_file_is(state, id, span)
+    }
+  }
+
+  prove if is_tiled(state) { has_its_failed_files(state, id, failed, window, now) }
+  prove if is_tiled(state) { has_its_awaited_files(state, id, awaited, window, now) }
+  Evidence { sender: Sender { connection, gaps: spans }, failed, awaited }
+}
+
+// Whether each of the tree's nodes has the parent that's saved for it.
+pub spec fn is_saved_tree(state: State, tree: Tree) -> Bool {
+  every at, node in tree.nodes {
+    state.connections.row(node.id) is some(link)
+      and is_node_for(tree, at, Connection { id: node.id, parent: link.parent })
+  }
+}
+
+pub spec fn describes(
+  state: State,
+  tree: Tree,
+  id: Text,
+  it: Evidence,
+  window: Span,
+  now: Second,
+) -> Bool {
+  it.sender.connection < tree.nodes.size
+    and state.devices.row(id)?.connection == tree.nodes[it.sender.connection].id
+    and has_its_gaps(state, id, it.sender.gaps, window)
+    and has_its_failed_files(state, id, it.failed, window, now)
+    and has_its_awaited_files(state, id, it.awaited, window, now)
+}
+
+pub spec fn has_its_gaps(state: State, id: Text, gaps: [Span], window: Span) -> Bool {
+  is_in_order(gaps) and every span: Span {
+    if is_within(span, gaps) {
+      has_no_file(state, id, span)
+    } else {
+      not (span.overlaps(window) and has_no_file(state, id, span))
+    }
+  }
+}
+
+pub spec fn has_its_failed_files(
+  state: State,
+  id: Text,
+  failed: [Run],
+  window: Span,
+  now: Second,
+) -> Bool {
+  every file: Span {
+    if times_in_runs(failed, file) > 0 {
+      has_failed(state, id, file, now)
+    } else {
+      not (file.overlaps(window) and has_failed(state, id, file, now))
+    }
+  }
+}
+
+pub spec fn has_its_awaited_files(
+  state: State,
+  id: Text,
+  awaited: [Span],
+  window: Span,
+  now: Second,
+) -> Bool {
+  every file: Span {
+    if is_within(file, awaited) {
+      not has_failed(state, id, file, now)
+    } else {
+      not (file.overlaps(window) and is_awaited(state, id, file, now))
+    }
+  }
+}
+
+pub spec fn has_failed(state: State, id: Text, file: Span, now: Second) -> Bool {
+  has_status(state, id, file, now, :missing) or has_status(state, id, file, now, :lost)
+}
+
+pub spec fn is_awaited(state: State, id: Text, file: Span, now: Second) -> Bool {
+  has_status(state, id, file, now, :pending) or has_status(state, id, file, now, :late)
+}
