@@ -1,7 +1,7 @@
 // Groups missing files under the highest connection that explains them.
 import ./blame_terms {
   Pair, blame_adds_up, explains, had_no_uploads, is_blamed_on, is_on_their_way, settles,
-  times_in_silences, times_reported,
+  spans_its_files, times_in_silences, times_reported,
 }
 import ./outages {
   Member, has_member, is_unexplained, members_by_connection, points_here, shared_outages,
@@ -29,7 +29,38 @@ pub fn Incident.device_count(self) -> Size { count_devices(@silences) }
 
 // Keeps only the files that overlap the window.
 pub fn Incident.during(self, window: Span) -> Incident? {
-  silences = @silences.filter_map(it => Silence { ..it, files: try it.files.overlapping(window) })
+  claim if result is some(part) { part.suspect == @suspect }
+  claim if result is some(part) and spans_its_files(self) {
+    @span.contains(part.span) and spans_its_files(part)
+  }
+
+  claim every device: Int {
+    every file: Span {
+      shown = if result is some(part) { times_in_silences(part.silences, device, file) } else { 0 }
+      shown == if file.overlaps(window) { times_in_silences(@silences, device, file) } else { 0 }
+    }
+  }
+
+  var silences = List<Silence>()
+  for done, it in @silences {
+    invariant if spans_its_files(self) {
+      every kept in silences { @span.contains(kept.files.span) }
+    }
+
+    invariant every device: Int {
+      every file: Span {
+        times_in_silences(silences, device, file)
+          == if file.overlaps(window) {
+            times_in_silences(@silences[..done], device, file)
+          } else {
+            0
+          }
+      }
+    }
+
+    if it.files.overlapping(window) is some(files) { silences.push(Silence { ..it, files }) }
+  }
+
   if silences.is_empty() { return none }
   Incident { suspect: @suspect, span: extent(silences), silences }
 }
@@ -42,6 +73,7 @@ pub fn find_incidents(tree: Tree, devices: [Evidence]) -> List<Incident> {
 
   // A connection is blamed only for a time in which every device behind it has no file.
   claim every incident in result { had_no_uploads(tree, devices, incident) }
+  claim every incident in result { spans_its_files(incident) }
 
   // Each failed file is reported as often as it's given, which is once, and no other file is.
   claim every device in 0..devices.size {
@@ -82,7 +114,7 @@ pub fn find_incidents(tree: Tree, devices: [Evidence]) -> List<Incident> {
       }
     }
 
-    invariant every it in incidents { had_no_uploads(tree, devices, it) }
+    invariant every it in incidents { had_no_uploads(tree, devices, it) and spans_its_files(it) }
 
     invariant every it in incidents { is_on_their_way(tree, devices, it) }
     invariant every device in 0..devices.size {
@@ -146,7 +178,7 @@ fn blame_connection(
   edit unexplained: List<List<Run>>,
 ) -> List<Incident> {
   claim every it in result {
-    it.suspect == :connection(connection) and is_within(it.span, quiet)
+    it.suspect == :connection(connection) and is_within(it.span, quiet) and spans_its_files(it)
   }
 
   claim unexplained.size == (old unexplained).size
@@ -208,6 +240,7 @@ fn lone_incidents(unexplained: [List<Run>]) -> List<Incident> {
   claim every it in result {
     it.suspect is :device(own)
       and own < unexplained.size
+      and spans_its_files(it)
       and every silence in it.silences { silence.device == own }
   }
 

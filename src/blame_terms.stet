@@ -15,6 +15,10 @@ pub spec fn had_no_uploads(tree: Tree, devices: [Evidence], incident: Incident) 
   }
 }
 
+pub spec fn spans_its_files(incident: Incident) -> Bool {
+  every it in incident.silences { incident.span.contains(it.files.span) }
+}
+
 // Whether the suspect is the silent device itself, or a connection that each of them is behind.
 pub spec fn is_on_their_way(tree: Tree, devices: [Evidence], incident: Incident) -> Bool {
   every it in incident.silences {

@@ -5,11 +5,13 @@ import server/http { Request }
 import server/verbs { Verbs }
 import ./access { Operator }
 import ./blame { Incident }
+import ./blame_terms { times_reported }
 import ./reports { PageSize, read_window }
 import ./span { Second, Span, second_of, timestamp }
 import ./state { State, database }
-import ./survey { Survey }
-import ./tree { Tree }
+import ./survey { Survey, has_failed, is_saved_tree }
+import ./tiling { has_no_file, is_tiled }
+import ./tree { Tree, is_behind }
 
 pub fn add_routes(edit router: http.Router<Text>) {
   router.with(http.Options { cpu: 5s, memory: 1 << 30 }, group => {
@@ -38,11 +40,7 @@ fn list_incidents(_: Operator, request: Request, query: IncidentQuery) -> Incide
   now = second_of(Clock.now())
   window = read_window(query.from, query.to, now)
   database.read(request, state => {
-    Survey { tree, ids, devices } = Survey.of(state, window, now)
-
-    // Silences are judged whole and only then cut to the window, since a device with a long period
-    // may have all of its missing files before it.
-    incidents = blame.find_incidents(tree, devices).filter_map(it => it.during(window))
+    Report { tree, ids, incidents } = Report.of(state, window, now)
 
     // The widest come first, and then the latest.
     ranked = List
@@ -55,6 +53,74 @@ fn list_incidents(_: Operator, request: Request, query: IncidentQuery) -> Incide
     views = page.map(((_, _, at)) => incident_view(incidents[at], tree, ids))
     IncidentPage { total: incidents.size, incidents: views }
   })
+}
+
+// An incident's devices are positions in `ids`, and its connection is one in `tree`.
+data Report { tree: Tree, ids: List<Text>, incidents: List<Incident> }
+
+fn Report.of(state: State, window: Span, now: Second) -> Report {
+  claim is_saved_tree(state, result.tree)
+
+  // A connection is never blamed for a time for which a device behind it has a file.
+  claim if is_tiled(state) {
+    every it in result.incidents { blames_only_silence(state, result.tree, it) }
+  }
+
+  // Each missing or lost file in the window is listed exactly once, and no other file is.
+  claim every id: Text {
+    if state.devices.row(id)?.connection is not none { result.ids.has(id) }
+  }
+
+  claim every j in 0..result.ids.size {
+    every i in 0..j { result.ids[i] != result.ids[j] }
+  }
+
+  claim if is_tiled(state) {
+    every device, id in result.ids {
+      every file: Span {
+        times_reported(result.incidents, device, file)
+          == if file.overlaps(window) and has_failed(state, id, file, now) { 1 } else { 0 }
+      }
+    }
+  }
+
+  Survey { tree, ids, devices } = Survey.of(state, window, now)
+
+  // Silences are judged whole and only then cut to the window, since a device with a long period
+  // may have all of its missing files before it.
+  found = blame.find_incidents(tree, devices)
+  prove if is_tiled(state) {
+    every it in found { blames_only_silence(state, tree, it) }
+  }
+
+  var incidents = List<Incident>()
+  for done, whole in found {
+    invariant if is_tiled(state) {
+      every it in incidents { blames_only_silence(state, tree, it) }
+    }
+
+    invariant every device in 0..ids.size {
+      every file: Span {
+        times_reported(incidents, device, file)
+          == if file.overlaps(window) { times_reported(found[..done], device, file) } else { 0 }
+      }
+    }
+
+    if whole.during(window) is some(part) { incidents.push(part) }
+  }
+
+  Report { tree, ids, incidents }
+}
+
+spec fn blames_only_silence(state: State, tree: Tree, incident: Incident) -> Bool {
+  :connection(blamed) = incident.suspect else return true
+  every id: Text {
+    every home, node in tree.nodes {
+      if state.devices.row(id)?.connection == node.id and is_behind(tree, home, blamed) {
+        has_no_file(state, id, incident.span)
+      }
+    }
+  }
 }
 
 fn incident_view(incident: Incident, tree: Tree, device_ids: [Text]) -> IncidentView {

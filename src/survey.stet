@@ -22,6 +22,10 @@ pub fn Survey.of(state: State, window: Span, now: Second) -> Survey {
     if state.devices.row(id)?.connection is not none { result.ids.has(id) }
   }
 
+  claim every j in 0..result.ids.size {
+    every i in 0..j { result.ids[i] != result.ids[j] }
+  }
+
   claim if is_tiled(state) {
     every at, id in result.ids {
       describes(state, result.tree, id, result.devices[at], window, now)
@@ -32,6 +36,11 @@ pub fn Survey.of(state: State, window: Span, now: Second) -> Survey {
   var ids = List<Text>(), devices = List<Evidence>()
   for row in state.devices.all() {
     invariant ids.size == devices.size
+    invariant every id in ids { not _rest.rows_left().has(id) }
+    invariant every j in 0..ids.size {
+      every i in 0..j { ids[i] != ids[j] }
+    }
+
     invariant every id: Text {
       if state.devices.row(id)?.connection is not none { _rest.rows_left().has(id) or ids.has(id) }
     }
@@ -68,6 +77,14 @@ fn evidence(
   gaps = state.gaps_during(id, window)
   var failed = List<Run>(), awaited = List<Span>()
   for done, gap in gaps {
+    invariant if is_tiled(state) {
+      every file: Span {
+        times_in_runs(failed, file) <= 1 and every later in gaps[done..] {
+          if later.span.contains(file) { times_in_runs(failed, file) == 0 }
+        }
+      }
+    }
+
     invariant every files in failed {
       every file: Span {
         if has_file(files, file) { has_failed(state, id, file, now) }
@@ -162,7 +179,7 @@ pub spec fn has_its_failed_files(
 ) -> Bool {
   every file: Span {
     if times_in_runs(failed, file) > 0 {
-      has_failed(state, id, file, now)
+      times_in_runs(failed, file) == 1 and has_failed(state, id, file, now)
     } else {
       not (file.overlaps(window) and has_failed(state, id, file, now))
     }
