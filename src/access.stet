@@ -19,7 +19,7 @@ pub fn add_routes(edit router: http.Router<Text>) {
 }
 
 // The prefix keeps a device from sharing an id with an operator.
-fn caller_id(device: Str) -> Text { "device:{device}" }
+pub fn caller_id(device: Str) -> Text { "device:{device}" }
 
 pub fn sign_in(operators: config.Tokens, request: http.SignInRequest) -> auth.SignIn<Text> {
   if auth.verify_token(request.bearer(), operators) is some(proof) {
@@ -36,6 +36,8 @@ pub fn is_operator(caller: http.SignedIn<Text>) -> Bool { caller.role >= operato
 
 // Fails with 403 unless the caller is that device, or an operator.
 pub fn check_acts_for(caller: http.SignedIn<Text>, device: Str) {
+  claim succeeds == (caller.role >= operator_role or caller.id == "device:{device}")
+
   if not is_operator(caller) and caller.id != caller_id(device) { fail error.forbidden() }
 }
 

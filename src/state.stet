@@ -3,6 +3,7 @@ import error
 import server/attachments
 import server/saved_state { Tx }
 import server/store
+import ./access { caller_id, operator_role }
 import ./gap { Gap, all_time, are_in_order }
 import ./name { Name }
 import ./rhythm { Habits, Rhythm }
@@ -30,6 +31,9 @@ DeviceIndexes is store.Indexes<Text, Device> {
 }
 
 pub fn Device.is_retired(self) -> Bool { @connection is none }
+
+// What operators decide, as against what's learned.
+fn Device.settings(self) -> Device { Device { ..self, habits: none } }
 
 // Returns the deadlines for this device's files of the given length.
 pub fn Device.deadlines(self, period: Length) -> Deadlines {
@@ -187,7 +191,23 @@ pub State is saved_state.Stored {
 
   fn rules(before: State, after: State, edit tx: Tx) {
     // A new table won't compile until it's listed here.
-    State { connections: _, devices, uploads, gaps } = after
+    State { connections, devices, uploads, gaps } = after
+
+    is_operator = tx.role >= operator_role
+    may_send = is_operator or uploads.all_changes(before.uploads, ((device, _), _, _) => {
+      tx.user_id == caller_id(device)
+    })
+
+    tx.guard_rule("only a device or an operator adds its files", may_send)
+
+    may_manage = is_operator
+      or (connections.all_changes(before.connections, (_, _, _) => false)
+        and devices.all_changes(
+          before.devices,
+          (_, was, now) => was?.settings() == now?.settings(),
+        ))
+
+    tx.guard_rule("only an operator changes the network or a key", may_manage)
 
     none_removed = devices.all_changes(before.devices, (_, _, device) => device is not none)
     tx.guard_rule("a device is retired, and never removed", none_removed)

@@ -3,7 +3,11 @@
 import ./span { end_of_time }
 
 fn is_allowed(before: State, change: fn(edit State)) -> Bool {
-  var after = copy before, tx = saved_state.fake_tx("", Moment.epoch())
+  is_allowed_for("olga", operator_role, before, change)
+}
+
+fn is_allowed_for(who: Str, role: Int, before: State, change: fn(edit State)) -> Bool {
+  var after = copy before, tx = saved_state.fake_tx(who, Moment.epoch(), role)
   change(edit after)
   saved_state.run_rules(before, after, edit tx)
   tx.broken_rule is none
@@ -106,4 +110,31 @@ test may_expect {
   0, 100    => false
   100, none => false
   100, 100  => true
+}
+
+fn may_send_for_a(who: Str) -> Bool {
+  is_allowed_for(who, 0, State {}, it => it.uploads.insert(("a", 100), upload_until(200)))
+}
+
+test may_send_for_a {
+  "device:a" => true
+  "device:b" => false
+  "a"        => false
+  ""         => false
+}
+
+test "a device can't change the network or a key, even its own" {
+  var state = State {}
+  state.devices.insert("a", listed_device())
+  changed = each(
+    Device { ..listed_device(), connection: "west" },
+    Device { ..listed_device(), retention: 61 },
+    Device { ..listed_device(), key_hash: "00" },
+  )
+
+  expect is_allowed(state, it => it.devices.put("a", changed))
+  expect not is_allowed_for("device:a", 0, state, it => it.devices.put("a", changed))
+  expect not is_allowed_for("device:a", 0, state, it => it.connections.put("x", Link {
+    parent: none,
+  }))
 }

@@ -54,6 +54,8 @@ fn upload(
   end: Str,
   request: Request,
 ) {
+  claim before attachments.receive { access.check_acts_for(caller, device) returned _ }
+
   access.check_acts_for(caller, device)
   period = read_period(start, end)
   is_from_device = not access.is_operator(caller)
@@ -187,6 +189,10 @@ fn download(
   end: Str,
   request: Request,
 ) {
+  // Nothing is looked up or sent for another device, so not even a 404 tells of its files.
+  claim before State.upload_for(_, owner, _) { access.check_acts_for(caller, owner) returned _ }
+  claim before attachments.send { access.check_acts_for(caller, device) returned _ }
+
   access.check_acts_for(caller, device)
   period = read_period(start, end)
   kept = error.found(database.read(request, state => state.upload_for(device, period)))
