@@ -1,0 +1,242 @@
+// Plays generated histories in which periods, retentions and the tree all change, and compares each
+// of the server's reports with the model's as it goes.
+import json { Json }
+import random { Rng }
+import time { Timestamp }
+import server/scenarios { TestClient, move_clock, power_loss, start }
+import ./model { Device, File, MissingFile, Model }
+import ./scene { file_path, minute, new_device_client, opening, operator, with_server }
+
+with scenarios
+
+const connection_count = 5
+const device_count = 6
+const periods = [5, 10, 15, 30]
+const retentions = [20, 60, 120, 600]
+
+// No file begins before this minute.
+const earliest = -120
+
+// What a device is really doing, which the server has to learn.
+data Sender { client: TestClient, period: Int, delay: Int, next_start: Int }
+
+data Play { rng: Rng, model: Model, senders: List<Sender> = [], broken: Size? = none }
+
+fn Play.pick(edit self, choices: [Int]) -> Int { choices[@rng.below(choices.size)] }
+
+fn Play.new(seed: u64) -> Play {
+  var play = Play { rng: random.new(seed), model: Model { now: 0, parents: [none], devices: [] } }
+  for at in 1..connection_count { play.model.parents.push(play.rng.below(at)) }
+  for at in 0..device_count {
+    connection = play.rng.below(connection_count)
+    retention = play.pick(retentions)
+    play.model.devices.push(Device { id: "d{at}", connection, retention })
+  }
+
+  play.supply()
+  for at in 0..device_count {
+    period = play.pick(periods)
+    delay = play.pick([0, 2, 10])
+    client = new_device_client("d{at}")
+    play.senders.push(Sender { client, period, delay, next_start: -period - play.pick([0, 0, 3]) })
+  }
+
+  play
+}
+
+data ListedConnection { id: Text, parent: Text? }
+data ListedDevice { id: Text, connection: Text, retention_seconds: Int }
+data Network is Json { connections: List<ListedConnection>, devices: List<ListedDevice> }
+
+fn Play.supply(self) {
+  connections = List.filled_by(connection_count, at => {
+    ListedConnection { id: "c{at}", parent: @model.parents[at].map(parent => "c{parent}") }
+  })
+
+  devices = @model.devices.filter_map(it => {
+    ListedDevice {
+      id: it.id,
+      connection: "c{try it.connection}",
+      retention_seconds: it.retention * 60,
+    }
+  })
+
+  expect operator().put("/network", json.encode(Network { connections, devices })).status() == 204
+}
+
+fn Play.send(edit self, at: Size, from: Int, to: Int, is_by_hand: Bool = false) {
+  client = if is_by_hand { operator() } else { @senders[at].client }
+  status = client.put(file_path("d{at}", from, to), "counters", :text).status()
+  expect status == @model.devices[at].receive(from, to, @model.now, is_by_hand)
+}
+
+// Each step begins exactly on a minute, though the requests before it took a little time.
+fn Play.pass_time(edit self) {
+  @model.now += @pick([1, 5, 5, 10, 15])
+  move_clock(Moment.from_seconds(opening + @model.now * 60) - Clock.now())
+  for at in 0..device_count {
+    is_cut_off = @broken is some(connection) and @model.path(at).has(connection)
+    while @senders[at].next_start + @senders[at].period + @senders[at].delay <= @model.now {
+      from = @senders[at].next_start
+      @senders[at].next_start += @senders[at].period
+      if not is_cut_off and @rng.below(10) > 0 { @send(at, from, from + @senders[at].period) }
+    }
+  }
+}
+
+fn Play.change_network(edit self, at: Size) {
+  match @rng.below(4) {
+    0 => @model.devices[at].retention = @pick(retentions)
+    1 => @model.devices[at].connection = @rng.below(connection_count)
+    2 => @model.devices[at].connection = if @model.devices[at].connection is none {
+      0
+    } else {
+      none
+    }
+    else => {
+      moved = 1 + @rng.below(connection_count - 1)
+      @model.parents[moved] = if @rng.below(5) == 0 { none } else { @rng.below(moved) }
+    }
+  }
+
+  @supply()
+}
+
+fn Play.disturb(edit self) {
+  at = @rng.below(device_count)
+  is_by_hand = @rng.below(2) == 0
+  match @rng.below(12) {
+    0..=1 => @broken = @rng.below(connection_count)
+    2 => @broken = none
+    3..=4 => @senders[at].period = @pick(periods)
+    5..=7 => @change_network(at)
+    8..=9 => {
+      ended = @model.devices[at].files(@model.now).filter(it => it.end <= @model.now)
+      if @rng.choice(ended) is some(file) { @send(at, file.start, file.end, is_by_hand) }
+    }
+    10 => {
+      to = @model.now - @rng.below(60)
+      @send(at, to - @pick([1, 7, 40]), to, is_by_hand)
+    }
+    else => {
+      power_loss()
+      start([])
+    }
+  }
+}
+
+fn minutes(time: Timestamp) -> Int { (time.to_parts().0 - opening) / 60 }
+
+fn read<T: Json + Owned>(path: Str) -> T {
+  json.decode<T>(operator().get(path).body) catch e { panic("{e}") }
+}
+
+data ShownRhythm is Json { period_seconds: Int?, delay_seconds: Int? }
+data ShownFile { start: Timestamp, end: Timestamp, status: Text }
+data FilePage is Json { files: List<ShownFile>, next: Text? }
+
+fn check_device(device: Device, now: Int) {
+  if not device.came.is_empty() {
+    expect read<ShownRhythm>("/devices/{device.id}")
+      == ShownRhythm { period_seconds: device.period() * 60, delay_seconds: device.delay() * 60 }
+  }
+
+  var files = List<File>(), next: Text? = minute(earliest)
+  while next is some(from) {
+    page = read<FilePage>("/devices/{device.id}/files?limit=20&from={from}")
+    for it in page.files {
+      files.push(File { start: minutes(it.start), end: minutes(it.end), status: it.status })
+    }
+
+    next = page.next
+  }
+
+  expect files == device.files(now)
+}
+
+data ShownMissingFile { device: Text, start: Timestamp, end: Timestamp, overwritten_at: Timestamp }
+data RecoveryPage is Json { total: Int, files: List<ShownMissingFile>, next: Text? }
+
+fn check_recovery(expected: [MissingFile]) {
+  var files = List<MissingFile>(), next: Text? = ""
+  while next is some(cursor) {
+    page = read<RecoveryPage>("/recovery?limit=7&cursor={cursor}")
+    expect page.total == expected.size
+    for it in page.files {
+      files.push(MissingFile {
+        overwritten_at: minutes(it.overwritten_at),
+        device: it.device,
+        start: minutes(it.start),
+        end: minutes(it.end),
+      })
+    }
+
+    next = page.next
+  }
+
+  expect files == expected
+}
+
+type ShownSuspect = connection(Text) | device(Text)
+data ShownSilence { device: Text, start: Timestamp, end: Timestamp, files: Int }
+
+data ShownIncident {
+  suspect: ShownSuspect,
+  start: Timestamp,
+  end: Timestamp,
+  devices: Int,
+  files: Int,
+  silences: List<ShownSilence>,
+}
+
+data IncidentPage is Json { total: Int, incidents: List<ShownIncident> }
+
+fn check_incidents(model: Model, from: Int, to: Int) {
+  page = read<IncidentPage>("/incidents?limit=1000&from={minute(from)}&to={minute(to)}")
+  expect page.total == page.incidents.size
+  expect page.incidents.map(it => (-it.devices, -minutes(it.end))).is_sorted()
+
+  var suspects = Map<(Text, Int), Text>()
+  for incident in page.incidents {
+    expect incident.files == incident.silences.sum(it => it.files)
+    expect incident.devices == Set.of(incident.silences.map(it => copy it.device)).size
+    expect incident.silences.map(it => minutes(it.start)).min() == minutes(incident.start)
+    expect incident.silences.map(it => minutes(it.end)).max() == minutes(incident.end)
+    suspect = match incident.suspect {
+      :connection(id) | :device(id) => id
+    }
+
+    for silence in incident.silences {
+      device = model.devices.first_where(it => it.id == silence.device) else panic("it's a device")
+      files = device.files(model.now)
+        .filter(it => it.overlaps(minutes(silence.start), minutes(silence.end)))
+      expect files.size == silence.files
+      for file in files {
+        expect suspects.put((copy device.id, file.start), suspect) is none
+      }
+    }
+  }
+
+  expect suspects == model.suspects(from, to)
+}
+
+fn Play.check(edit self) {
+  for device in @model.devices { check_device(device, @model.now) }
+  check_recovery(@model.recovery_list())
+  check_incidents(@model, earliest, @model.now)
+  to = @model.now - @rng.below(@model.now)
+  from = to - @pick([1, 10, 45])
+  check_incidents(@model, from, to)
+}
+
+test "the reports agree with a model while periods, retentions and the tree change" (seed: u64) {
+  set_time_limit(300s)
+  with_server(() => {
+    var play = Play.new(seed)
+    for step in 1..=30 {
+      play.pass_time()
+      if step % 3 == 0 { play.check() }
+      play.disturb()
+    }
+  })
+}

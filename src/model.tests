@@ -1,0 +1,181 @@
+// A slow model of the service, written from README.md and NOTES.md and sharing none of its code. It
+// has no gaps or runs, and looks at every file. Times are in minutes from the start of the scene.
+
+pub data File { start: Int, end: Int, status: Text }
+
+pub fn File.has_come(self) -> Bool { @status is "received" | "received_late" }
+pub fn File.has_failed(self) -> Bool { @status is "missing" | "lost" }
+pub fn File.overlaps(self, start: Int, end: Int) -> Bool { @start < end and start < @end }
+
+pub data Device {
+  id: Text,
+  connection: Size?,  // none while it's retired
+  retention: Int,
+  came: List<File> = [],  // in order
+  lengths: List<Int> = [],
+  delays: List<Int> = [],
+  last_arrival: Int? = none,
+  periods: Map<Int, Int> = Map(),  // the period that's expected at each minute between two files
+}
+
+pub fn Device.period(self) -> Int {
+  latest = @lengths.last_items(3).sorted()
+  latest[latest.size / 2]
+}
+
+pub fn Device.delay(self) -> Int {
+  latest = @delays.last_items(9).sorted()
+  if latest.is_empty() { 0 } else { latest[(latest.size - 1) / 2] }
+}
+
+fn Device.status(self, end: Int, period: Int, now: Int) -> Text {
+  age = now - end
+  quarters_behind = 4 * (age - @delay())
+  if age >= @retention { return "lost" }
+  if quarters_behind >= 5 * period or 4 * age >= 3 * @retention { return "missing" }
+  if quarters_behind >= period { "late" } else { "pending" }
+}
+
+// Returns the HTTP status that the upload should get.
+pub fn Device.receive(edit self, start: Int, end: Int, now: Int, is_by_hand: Bool) -> Int {
+  if @connection is none {
+    return if is_by_hand { 404 } else { 401 }
+  }
+
+  if @came.any(it => it.start == start and it.end == end) { return 200 }
+  if @came.any(it => it.overlaps(start, end)) { return 409 }
+
+  first = @came.first()?.start
+  newest = @came.last()?.end
+  is_late = if first is some(earliest) {
+    period = if start < earliest { end - start } else { @periods.get(start) else @period() }
+    @status(end, period, now) != "pending"
+  } else {
+    false
+  }
+
+  if end > (newest else start) {
+    @lengths.push(end - start)
+    if not is_by_hand { @add_delay(max(now - end, 0), now) }
+  }
+
+  for minute in (newest else start)..start { @periods[minute] = @period() }
+  for minute in end..(first else end) { @periods[minute] = @period() }
+
+  @came.push(File { start, end, status: if is_late { "received_late" } else { "received" } })
+  @came.sort_by(it => it.start)
+  201
+}
+
+fn Device.add_delay(edit self, delay: Int, now: Int) {
+  is_same_burst = @last_arrival is some(last) and 2 * (now - last) < @period()
+  if not is_same_burst { @delays.push(delay) } else if @delays.size == 1 { @delays = [delay] }
+  @last_arrival = now
+}
+
+// Every file that has begun by now, in order.
+pub fn Device.files(self, now: Int) -> List<File> {
+  if @connection is none { return @came.filter(it => it.start < now) }
+
+  var files = List<File>(), start = @came.first()?.start else now
+  while start < now {
+    next = @came.first_where(it => it.start >= start)
+    if next is some(file) and file.start == start {
+      files.push(file)
+    } else {
+      period = @periods.get(start) else @period()
+      end = min(start + period, next?.start else start + period)
+      files.push(File { start, end, status: @status(end, period, now) })
+    }
+
+    start = files[files.size - 1].end
+  }
+
+  files
+}
+
+// A connection is a position in `parents`, and comes after its parent.
+pub data Model { now: Int, parents: List<Size?>, devices: List<Device> }
+
+// The connections from a device up to its root.
+pub fn Model.path(self, device: Size) -> List<Size> {
+  var path = List<Size>(), next = @devices[device].connection
+  while next is some(connection) {
+    path.push(connection)
+    next = @parents[connection]
+  }
+
+  path
+}
+
+pub data MissingFile is Ordered { overwritten_at: Int, device: Text, start: Int, end: Int }
+
+pub fn Model.recovery_list(self) -> List<MissingFile> {
+  @devices
+    .flat_map(device => {
+      device.files(@now).filter(it => it.status == "missing").map(it => MissingFile {
+        overwritten_at: it.end + device.retention,
+        device: device.id,
+        start: it.start,
+        end: it.end,
+      })
+    })
+    .sorted()
+}
+
+// The suspect for each failed file in a window, by its device and its start.
+pub fn Model.suspects(self, from: Int, to: Int) -> Map<(Text, Int), Text> {
+  var files = List<(Size, File)>()
+  for at, device in @devices {
+    if device.connection is not none {
+      files.append(device.files(@now).map(file => (at, copy file)))
+    }
+  }
+
+  var blamed = Map<(Size, Int), Size>()
+  for connection in 0..@parents.size {
+    behind = files.filter(((device, _)) => @path(device).has(connection))
+    heard = behind.filter(((_, file)) => file.has_come()).map(((_, file)) => (file.start, file.end))
+    for (_, start) in heard {
+      end = heard.filter(it => it.1 > start).map(it => it.0).min() else Int.max_value()
+      if end <= start or end <= from or to <= start { continue }
+
+      silent = behind.filter(((device, file)) => {
+        file.has_failed()
+          and start <= file.start
+          and file.end <= end
+          and not blamed.has((device, file.start))
+      })
+
+      is_undecided = behind.any(
+        ((_, file)) => file.status is "pending" | "late" and file.overlaps(start, start + 1)
+      )
+      devices = Set.of(silent.map(it => it.0))
+      branches = Set.of(silent.map(it => @branch(connection, it.0)))
+      if devices.size >= 2 and (branches.size >= 2 or not is_undecided) {
+        for (device, file) in silent { blamed[(device, file.start)] = connection }
+      }
+    }
+  }
+
+  var suspects = Map<(Text, Int), Text>()
+  for (device, file) in files {
+    if file.has_failed() and file.overlaps(from, to) {
+      id = @devices[device].id
+      suspects[(copy id, file.start)] =
+        blamed.get((device, file.start)).map(it => "c{it}") else copy id
+    }
+  }
+
+  suspects
+}
+
+// A device that's attached directly is a branch of its own.
+fn Model.branch(self, connection: Size, device: Size) -> Text {
+  path = @path(device)
+  if path.find(connection) is some(step) and step > 0 {
+    "c{path[step - 1]}"
+  } else {
+    @devices[device].id
+  }
+}
