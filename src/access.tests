@@ -37,6 +37,7 @@ test "a key works only while its device is in the network" {
     a = new_device_client("a")
     _ = supply("east", "")
     expect a.get("/network").status() == 401
+    expect operator().post("/devices/a/key", "").status() == 404
     _ = supply("east", "a<east")
     expect a.get("/network").status() == 403
   })

@@ -54,6 +54,7 @@ test "a late file clears its connections for its own period, and for no other" {
     expect incidents() == [`{"connection":"east"} 09:15-09:30 x3`, `{"device":"h2"} 09:00-09:15 x1`]
     expect incidents("offset=1") == [`{"device":"h2"} 09:00-09:15 x1`]
     expect incidents("limit=1").size == 1 and incidents("offset=9").is_empty()
+    expect operator().get("/incidents?limit=1").int_at("total") == 2
   })
 }
 

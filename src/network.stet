@@ -98,6 +98,13 @@ fn replace_devices(edit state: State, devices: [ListedDevice]) {
 }
 
 fn place_device(edit state: State, listed: ListedDevice) {
+  // The device gets its new place and retention, and keeps its key and what's been learned.
+  claim state.devices.row(listed.id) is some(placed)
+    and placed.connection == listed.connection
+    and placed.retention == listed.retention_seconds
+    and placed.key_hash == (old state).devices.row(listed.id)?.key_hash
+    and placed.habits == (old state).devices.row(listed.id)?.habits
+
   connection = listed.connection
   retention = listed.retention_seconds
   match state.devices.get(listed.id) {

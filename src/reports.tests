@@ -18,6 +18,7 @@ test "a device's rhythm is learned from its own uploads" {
     _ = supply("west", "a<west")
     shown = operator().get("/devices/a")
     expect shown.int_at("period_seconds") == 900 and shown.int_at("delay_seconds") == 120
+    expect shown.text_at("connection") == "west" and shown.int_at("retention_seconds") == 86_400
     expect shown.text_at("newest_file_end") == minute(15)
     expect a.get("/devices/a").status() == 403 and operator().get("/devices/b").status() == 404
   })
@@ -106,4 +107,9 @@ test "a file is late by the period that was expected, and not by its own length"
     _ = send(quarterly, 0, 60)
     expect statuses("quarterly", 0).starts_with("10:00 received_late,")
   })
+}
+
+test "a window begins a day before its end, wherever that is" {
+  expect read_window(none, none, 200_000) == Span { start: 113_600, end: 200_000 }
+  expect read_window(none, "1970-01-03T00:00:00Z", 900_000) == Span { start: 86_400, end: 172_800 }
 }

@@ -55,3 +55,7 @@ test "a file from an operator doesn't set the delay" {
   expect habits.rhythm() == Rhythm { period: 900, delay: 0 }
   expect learn(habits, Span { start: 900, end: 1800 }, 1920).rhythm().delay == 120
 }
+
+test "a file isn't part of a burst just because the server's clock was set back" {
+  expect learned([(0, 900, 5000), (900, 1800, 1860), (1800, 2700, 2820)]) == (900, 120)
+}

@@ -1,6 +1,6 @@
 import tasks
 import server/scenarios { anonymous, power_loss, start, wait }
-import ./scene { file_path, new_device_client, operator, send, supply, with_server }
+import ./scene { file_path, minute, new_device_client, operator, send, supply, with_server }
 
 with scenarios
 
@@ -50,6 +50,7 @@ test "a file with no contents or an impossible period is refused" {
     expect send(a, -31 * 24 * 60 - 1, 0).text_at("error") == "bad_period"
     expect a.put("/devices/a/files/yesterday/today", "x").text_at("field") == "start"
     expect send(a, 0, 6).text_at("error") == "not_ended"
+    expect a.put("/devices/a/files/{minute(0)}/2027-03-01T09:05:01Z", "x").status() == 400
     expect send(a, 0, 5).status() == 201
   })
 }
@@ -74,6 +75,21 @@ test "a key that's replaced during an upload saves nothing" {
       () => {
         wait(2s)
         new_device_client("a")
+      },
+    )
+    expect reply.status() == 401
+    expect operator().get(file_path("a", -15, 0)).status() == 404
+  })
+}
+
+test "a device that's retired during an upload saves nothing" {
+  with_devices(() => {
+    slow = new_device_client("a").with_slow_body(4s)
+    (reply, _) = tasks.all(
+      () => send(slow, -15, 0),
+      () => {
+        wait(2s)
+        supply("east", "b<east")
       },
     )
     expect reply.status() == 401
@@ -108,5 +124,21 @@ test "whatever fails, a file that was accepted is kept, and a retry works" {
     was_kept = a.get(file_path("a", -15, 0)).status() == 200
     expect send(a, -15, 0, "one").status() == if was_kept { 200 } else { 201 }
     expect a.get(file_path("a", -15, 0)).body == "one"
+  })
+}
+
+test "a receipt and the list of files say when a file first came, and what it holds" {
+  with_devices(() => {
+    a = new_device_client("a")
+    wait(2m)
+    receipt = send(a, -15, 0, "abc")
+    expect receipt.text_at("arrived_at") == minute(2)
+    expect receipt.text_at("sha256")
+      == "ba7816bf8f01cfea414140de5dae2223b00361a396177a9cb410ff61f20015ad"
+
+    wait(2m)
+    expect send(a, -15, 0, "abc").body == receipt.body
+    listed = operator().get("/devices/a/files")
+    expect listed.text_at("files.0.arrived_at") == minute(2) and listed.int_at("files.0.bytes") == 3
   })
 }

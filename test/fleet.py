@@ -107,6 +107,13 @@ def check_largest_file():
     timed("largest file", lambda: call("PUT", file_path("d0", 3), content, expect=201))
     assert call("GET", file_path("d0", 3)) == content
 
+    # One more byte is refused from its headers, so the body isn't sent.
+    connection = http.client.HTTPConnection("127.0.0.1", PORT, timeout=120)
+    headers = {"authorization": f"Bearer {TOKEN}", "content-length": len(content) + 1}
+    connection.request("PUT", file_path("d1", 3), headers=headers)
+    assert connection.getresponse().status == 413
+    connection.close()
+
 
 def check_largest_network(filler):
     """The most connections and devices, with the longest ids, and every device 100 levels down."""
