@@ -312,7 +312,6 @@ fn take_silences(
       every it in members[..finished] { has_none_inside(unexplained, it.device, outages) }
     }
 
-    invariant unexplained.size == (old unexplained).size
     invariant every device in 0..unexplained.size {
       every file: Span {
         times_taken(taken, device, file) + times_in_runs(unexplained[device], file)
@@ -330,7 +329,6 @@ fn take_silences(
         every it in members[..finished + 1] { has_none_inside(unexplained, it.device, outages) }
       }
 
-      invariant unexplained.size == (old unexplained).size
       invariant every device in 0..unexplained.size {
         every file: Span {
           times_taken(taken, device, file)

@@ -41,11 +41,7 @@ pub fn Tree.of(connections: [Connection]) -> Tree {
   for _ in 0..max_levels {
     invariant is_built_from(tree, connections)
 
-    for at in level {
-      invariant is_built_from(tree, connections)
-
-      tree.add(connections[at])
-    }
+    for at in level { tree.add(connections[at]) }
 
     level = level.flat_map(at => children.swap_remove(connections[at].id) else [])
   }
