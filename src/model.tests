@@ -1,4 +1,4 @@
-// A slow model of the service, written from README.md and NOTES.md and sharing none of its code. It
+// A slow model of the rules in README.md and NOTES.md, which shares none of the service's code. It
 // has no gaps or runs, and looks at every file. Times are in minutes from the start of the scene.
 
 pub data File { start: Int, end: Int, status: Text }
