@@ -121,6 +121,8 @@ test "whatever fails, a file that was accepted is kept, and a retry works" {
     was_accepted = simulate(() => send(a, -15, 0, "one").end is :status(201))
     if was_accepted { expect a.get(file_path("a", -15, 0)).body == "one" }
 
+    // An upload whose connection was cut may still be on its way to the disk.
+    wait(1m)
     was_kept = a.get(file_path("a", -15, 0)).status() == 200
     expect send(a, -15, 0, "one").status() == if was_kept { 200 } else { 201 }
     expect a.get(file_path("a", -15, 0)).body == "one"
