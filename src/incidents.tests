@@ -101,3 +101,21 @@ test "a silent device counts though its missing files are all before the window"
     expect incidents() == [`{"connection":"hill"} 21:00-20:30 x94`]
   })
 }
+
+test "a connection that stays down after a wider outage is blamed, whatever the window" {
+  with_server(() => {
+    _ = supply("core hill<core", "quarterly<hill daily<hill w<core", retention: 240h)
+    _ = send(new_device_client("quarterly"), -15, 0)
+    _ = send(new_device_client("daily"), -24 * 60, 0)
+    w = new_device_client("w")
+    _ = send(w, -24 * 60, 0)
+
+    // Everything is down for a day, and then only the hill. The daily device's one missing file is
+    // from that first day.
+    move_clock(60h)
+    _ = send(w, 24 * 60, 48 * 60)
+    expect incidents() == [`{"connection":"hill"} 21:00-20:30 x94`]
+    expect incidents("from={minute(0)}")
+      == [`{"connection":"core"} 09:00-09:00 x98`, `{"connection":"hill"} 09:00-20:30 x142`]
+  })
+}
