@@ -1,7 +1,7 @@
 // Groups missing files under the highest connection that explains them.
 import ./blame_terms {
-  Pair, blame_adds_up, explains, had_no_uploads, is_blamed_on, is_on_their_way, settles,
-  spans_its_files, times_in_silences, times_reported,
+  Pair, blame_adds_up, explains, had_no_uploads, is_blamed_on, is_on_their_way, spans_its_files,
+  times_in_silences, times_reported,
 }
 import ./outages {
   Member, has_member, is_unexplained, members_by_connection, points_here, shared_outages,
@@ -85,15 +85,14 @@ pub fn find_incidents(tree: Tree, devices: [Evidence]) -> List<Incident> {
   // A file is only put down to its own device, or to a connection that the device is behind.
   claim every incident in result { is_on_their_way(tree, devices, incident) }
 
-  // A file that a connection explains goes under that one or a higher one. The only exception is
-  // when a higher one has taken the other device's file, which leaves this one alone.
+  // A file that a connection explains goes under that one or a higher one.
   spec has_order = every it in devices { is_in_order(it.sender.gaps) }
   claim if has_order {
     every top in 0..tree.nodes.size {
       every pair: Pair {
         if explains(tree, devices, top, pair) {
           any blamed: Int {
-            is_behind(tree, top, blamed) and settles(result, top, blamed, pair)
+            is_behind(tree, top, blamed) and is_blamed_on(result, blamed, pair.device, pair.file)
           }
         }
       }
@@ -130,7 +129,7 @@ pub fn find_incidents(tree: Tree, devices: [Evidence]) -> List<Incident> {
       every top in 0..at {
         every pair: Pair {
           if explains(tree, devices, top, pair) {
-            any blamed in 0..=top { settles(incidents, top, blamed, pair) }
+            any blamed in 0..=top { is_blamed_on(incidents, blamed, pair.device, pair.file) }
           }
         }
       }
@@ -156,14 +155,14 @@ pub fn find_incidents(tree: Tree, devices: [Evidence]) -> List<Incident> {
   prove every top in 0..tree.nodes.size {
     every pair: Pair {
       every blamed in 0..=top {
-        if explains(tree, devices, top, pair) and settles(incidents, top, blamed, pair) {
+        if explains(tree, devices, top, pair)
+            and is_blamed_on(incidents, blamed, pair.device, pair.file) {
           is_behind(tree, top, blamed)
         }
       }
     }
   } by {
     earlier_is_higher(tree, devices[pair.device].sender.connection, blamed, top)
-    earlier_is_higher(tree, devices[pair.other].sender.connection, blamed, top)
   }
 
   incidents + lone

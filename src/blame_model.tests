@@ -63,12 +63,7 @@ fn World.model(self) -> Map<(Size, Size), Suspect> {
       var end = start
       while end < horizon and not @was_heard(connection, end) { end += 1 }
 
-      files = behind.filter(it => {
-        it.fate is :failed
-          and start <= it.start
-          and it.end <= end
-          and not suspects.has((it.device, it.start))
-      })
+      files = behind.filter(it => it.fate is :failed and start <= it.start and it.end <= end)
 
       // A device that's attached directly is a branch of its own.
       branches = Set.of(files.map(it => match @path(it.device).find(connection) {
@@ -80,7 +75,7 @@ fn World.model(self) -> Map<(Size, Size), Suspect> {
       is_shared = Set.of(files.map(it => it.device)).size >= 2
       if is_shared and (branches.size >= 2 or not is_undecided) {
         for file in files {
-          suspects[(file.device, file.start)] = :connection(connection)
+          _ = suspects.get_or_insert((file.device, file.start), :connection(connection))
         }
       }
 

@@ -67,12 +67,6 @@ pub spec fn explains(tree: Tree, devices: [Evidence], top: Int, pair: Pair) -> B
   have_failed and are_behind and none_was_heard and (none_is_awaited or not share_a_branch)
 }
 
-// Whether `blamed` has the pair's first file, or else isn't `top` and has its second.
-pub spec fn settles(incidents: [Incident], top: Int, blamed: Int, pair: Pair) -> Bool {
-  is_blamed_on(incidents, blamed, pair.device, pair.file)
-    or (blamed != top and is_blamed_on(incidents, blamed, pair.other, pair.other_file))
-}
-
 pub spec fn is_blamed_on(incidents: [Incident], connection: Int, device: Int, file: Span) -> Bool {
   any it in incidents {
     it.suspect is :connection(blamed)

@@ -123,7 +123,8 @@ pub fn Model.recovery_list(self) -> List<MissingFile> {
     .sorted()
 }
 
-// The suspect for each failed file in a window, by its device and its start.
+// The suspect for each failed file in a window, by its device and its start. The window only picks
+// the files, and has no say in who's blamed.
 pub fn Model.suspects(self, from: Int, to: Int) -> Map<(Text, Int), Text> {
   var files = List<(Size, File)>()
   for at, device in @devices {
@@ -138,13 +139,10 @@ pub fn Model.suspects(self, from: Int, to: Int) -> Map<(Text, Int), Text> {
     heard = behind.filter(((_, file)) => file.has_come()).map(((_, file)) => (file.start, file.end))
     for (_, start) in heard {
       end = heard.filter(it => it.1 > start).map(it => it.0).min() else Int.max_value()
-      if end <= start or end <= from or to <= start { continue }
+      if end <= start { continue }
 
-      silent = behind.filter(((device, file)) => {
-        file.has_failed()
-          and start <= file.start
-          and file.end <= end
-          and not blamed.has((device, file.start))
+      silent = behind.filter(((_, file)) => {
+        file.has_failed() and start <= file.start and file.end <= end
       })
 
       is_undecided = behind.any(
@@ -153,7 +151,7 @@ pub fn Model.suspects(self, from: Int, to: Int) -> Map<(Text, Int), Text> {
       devices = Set.of(silent.map(it => it.0))
       branches = Set.of(silent.map(it => @branch(connection, it.0)))
       if devices.size >= 2 and (branches.size >= 2 or not is_undecided) {
-        for (device, file) in silent { blamed[(device, file.start)] = connection }
+        for (device, file) in silent { _ = blamed.get_or_insert((device, file.start), connection) }
       }
     }
   }
