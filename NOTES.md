@@ -5,7 +5,6 @@
 - **What if the devices behind a connection have different periods?** Any file that covers part of a period clears the connection for that period.
 - **Is one silent device a connection's fault?** No. A shared failure takes two devices, so a lone silence is put down to the device, even if it's alone on its connection.
 - **Is a connection blamed while some devices behind it aren't due yet?** Only if the silent devices are on at least two of its branches. Otherwise the blame stays lower down until those files are missing too. A device that has never sent anything counts for nothing either way.
-- **Does a report's window change who's blamed?** It shouldn't, so a silence that reaches into the window is judged whole, and a connection may then be shown with just one device's files. There's one exception, which keeps a report from reading all of history. A wider outage that's wholly outside the window isn't seen, so the files that it explains still count toward a lower connection's two silent devices.
 - **Does a file that an operator uploads by hand count as the device's upload?** Yes, so it clears the device's connections for its period. That errs toward never blaming wrongly.
 - **Which tree judges the past?** The latest one, since a new tree may be a correction. After a device is moved, its old files count for its new connections.
 - **How does the service know when a device overwrites a file?** It can't learn that, so the operator gives each device's retention along with the tree.
@@ -20,6 +19,8 @@
 7. No device can send or read another's files.
 
 ## Other rules
+- A report's window never changes who's blamed, since a silence that reaches into it is judged whole.
+- A connection may be shown with just one device's files, if the other silent devices' files are outside the window or under a higher connection.
 - A device that's left out of a new network is retired. Its key stops working, and works again if the device is listed again.
 - A retired device's files can still be listed and downloaded, but none are expected of it, and it can't be given more. If it comes back, the files of its time away are expected.
 - A period may end up to five minutes after the server's time, to allow for a fast clock. It may be any time in the past.

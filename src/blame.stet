@@ -1,11 +1,9 @@
 // Groups missing files under the highest connection that explains them.
 import ./blame_terms {
-  Pair, blame_adds_up, explains, had_no_uploads, is_blamed_on, is_on_their_way, spans_its_files,
-  times_in_silences, times_reported,
+  Pair, blame_adds_up, explains, had_no_uploads, have_failed, is_blamed_on, is_on_their_way,
+  spans_its_files, times_in_silences, times_reported,
 }
-import ./outages {
-  Member, has_member, is_unexplained, members_by_connection, points_here, shared_outages,
-}
+import ./outages { Member, has_member, members_by_connection, points_here, shared_outages }
 import ./pieces { cut, times_in_pieces, times_in_runs }
 import ./quiet { Sender, is_in_order, is_within, quiet_spans }
 import ./run { Run, has_file }
@@ -202,18 +200,21 @@ fn blame_connection(
     if is_in_order(quiet)
         and is_within(pair.stretch, quiet)
         and points_here(members, devices, pair)
-        and is_unexplained(old unexplained, pair) {
+        and have_failed(devices, pair)
+        and pair.device < unexplained.size
+        and times_in_runs((old unexplained)[pair.device], pair.file) > 0 {
       is_blamed_on(result, connection, pair.device, pair.file)
     }
   }
 
-  outages = shared_outages(quiet, members, devices, unexplained)
+  outages = shared_outages(quiet, members, devices)
   taken = take_silences(edit unexplained, members, outages)
   prove every pair: Pair {
     if is_in_order(quiet)
         and is_within(pair.stretch, quiet)
         and points_here(members, devices, pair)
-        and is_unexplained(old unexplained, pair) {
+        and have_failed(devices, pair)
+        and pair.device < unexplained.size {
       is_within(pair.file, outages)
         and has_none_inside(unexplained, pair.device, outages)
         and times_in_runs(unexplained[pair.device], pair.file) == 0
@@ -227,6 +228,8 @@ fn blame_connection(
         times_reported(incidents, device, file) == times_taken(taken[..done], device, file)
       }
     }
+
+    if silences.is_empty() { continue }  // A higher connection has taken them all.
 
     incidents.push(Incident { suspect: :connection(connection), span: extent(silences), silences })
   }

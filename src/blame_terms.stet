@@ -42,12 +42,16 @@ pub spec fn times_in_silences(silences: [Silence], device: Int, file: Span) -> I
 pub data Pair { device: Size, file: Span, other: Size, other_file: Span, stretch: Span }
   where device != other and stretch.contains(file) and stretch.contains(other_file)
 
+pub spec fn have_failed(devices: [Evidence], pair: Pair) -> Bool {
+  first = devices.get(pair.device) else return false
+  second = devices.get(pair.other) else return false
+  times_in_runs(first.failed, pair.file) > 0 and times_in_runs(second.failed, pair.other_file) > 0
+}
+
 // Whether the connection `top` explains both of a pair's files.
 pub spec fn explains(tree: Tree, devices: [Evidence], top: Int, pair: Pair) -> Bool {
   first = devices.get(pair.device) else return false
   second = devices.get(pair.other) else return false
-  have_failed =
-    times_in_runs(first.failed, pair.file) > 0 and times_in_runs(second.failed, pair.other_file) > 0
   are_behind =
     is_behind(tree, first.sender.connection, top) and is_behind(tree, second.sender.connection, top)
   none_was_heard = every it in devices {
@@ -64,7 +68,10 @@ pub spec fn explains(tree: Tree, devices: [Evidence], top: Int, pair: Pair) -> B
       and is_behind(tree, second.sender.connection, branch)
   }
 
-  have_failed and are_behind and none_was_heard and (none_is_awaited or not share_a_branch)
+  have_failed(devices, pair)
+    and are_behind
+    and none_was_heard
+    and (none_is_awaited or not share_a_branch)
 }
 
 pub spec fn is_blamed_on(incidents: [Incident], connection: Int, device: Int, file: Span) -> Bool {

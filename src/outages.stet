@@ -1,6 +1,6 @@
 // Decides in which of its quiet spans a connection is the likeliest thing to have failed.
 import ./blame { Evidence }
-import ./blame_terms { Pair }
+import ./blame_terms { Pair, have_failed }
 import ./pieces { cut, times_in_runs }
 import ./quiet { is_in_order, is_within }
 import ./run { Run }
@@ -48,12 +48,8 @@ pub fn members_by_connection(tree: Tree, devices: [Evidence]) -> List<List<Membe
 }
 
 // Returns those of a connection's quiet spans in which it's the likeliest thing to have failed.
-pub fn shared_outages(
-  quiet: [Span],
-  members: [Member],
-  devices: [Evidence],
-  unexplained: [List<Run>],
-) -> List<Span> {
+// Files that a higher connection explains count too, since a report may not see that outage.
+pub fn shared_outages(quiet: [Span], members: [Member], devices: [Evidence]) -> List<Span> {
   claim every span in result { quiet.has(span) }
 
   claim if is_in_order(quiet) { is_in_order(result) }
@@ -61,12 +57,12 @@ pub fn shared_outages(
     if is_in_order(quiet)
         and is_within(pair.stretch, quiet)
         and points_here(members, devices, pair)
-        and is_unexplained(unexplained, pair) {
+        and have_failed(devices, pair) {
       is_within(pair.stretch, result)
     }
   }
 
-  silent = silent_members(quiet, members, unexplained)
+  silent = silent_members(quiet, members, devices)
   var outages = List<Span>()
   for at, span in quiet {
     invariant if is_in_order(quiet) { is_in_order(outages) }
@@ -75,7 +71,7 @@ pub fn shared_outages(
       if is_in_order(quiet)
           and is_within(pair.stretch, quiet[..at])
           and points_here(members, devices, pair)
-          and is_unexplained(unexplained, pair) {
+          and have_failed(devices, pair) {
         is_within(pair.stretch, outages)
       }
     }
@@ -94,24 +90,20 @@ pub fn shared_outages(
   outages
 }
 
-// Returns, for each quiet span, the members that have unexplained files inside it.
-fn silent_members(
-  quiet: [Span],
-  members: [Member],
-  unexplained: [List<Run>],
-) -> List<List<Member>> {
+// Returns, for each quiet span, the members that have failed files inside it.
+fn silent_members(quiet: [Span], members: [Member], devices: [Evidence]) -> List<List<Member>> {
   claim result.size == quiet.size
   claim if is_in_order(quiet) {
-    every it in members { is_noted(result, quiet, it, unexplained[it.device]) }
+    every it in members { is_noted(result, quiet, it, devices[it.device].failed) }
   }
 
   var silent = List<List<Member>>.filled(quiet.size, [])
   for done, member in members {
     invariant if is_in_order(quiet) {
-      every it in members[..done] { is_noted(silent, quiet, it, unexplained[it.device]) }
+      every it in members[..done] { is_noted(silent, quiet, it, devices[it.device].failed) }
     }
 
-    pieces = cut(unexplained[member.device], quiet)
+    pieces = cut(devices[member.device].failed, quiet)
     for seen, piece in pieces {
       invariant every it in pieces[..seen] {
         if it.within is some(at) { silent[at].has(member) }
@@ -156,13 +148,6 @@ pub spec fn points_here(members: [Member], devices: [Evidence], pair: Pair) -> B
         })
     }
   }
-}
-
-pub spec fn is_unexplained(unexplained: [List<Run>], pair: Pair) -> Bool {
-  pair.device < unexplained.size
-    and pair.other < unexplained.size
-    and times_in_runs(unexplained[pair.device], pair.file) > 0
-    and times_in_runs(unexplained[pair.other], pair.other_file) > 0
 }
 
 // Whether a member is listed for each quiet span that holds one of these files.
