@@ -119,3 +119,16 @@ test "a connection that stays down after a wider outage is blamed, whatever the 
       == [`{"connection":"core"} 09:00-09:00 x98`, `{"connection":"hill"} 09:00-20:30 x142`]
   })
 }
+
+test "a file still clears its connections once its device is retired" {
+  with_east_down(devices => {
+    for end in [15, 30] { _ = send(devices[2], end - 15, end) }
+    expect incidents() == [`{"connection":"hill"} 09:00-09:30 x4`]
+
+    // `l`'s files came through the east, even if the lake is closed too.
+    _ = supply(connections, "h1<hill h2<hill w<west")
+    expect incidents() == [`{"connection":"hill"} 09:00-09:30 x4`]
+    _ = supply("core east<core west<core hill<east", "h1<hill h2<hill w<west")
+    expect incidents() == [`{"connection":"hill"} 09:00-09:30 x4`]
+  })
+}
