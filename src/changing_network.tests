@@ -53,12 +53,8 @@ fn Play.supply(self) {
     ListedConnection { id: "c{at}", parent: @model.parents[at].map(parent => "c{parent}") }
   })
 
-  devices = @model.devices.filter_map(it => {
-    ListedDevice {
-      id: it.id,
-      connection: "c{try it.connection}",
-      retention_seconds: it.retention * 60,
-    }
+  devices = @model.devices.filter(it => not it.is_retired).map(it => {
+    ListedDevice { id: it.id, connection: "c{it.connection}", retention_seconds: it.retention * 60 }
   })
 
   expect operator().put("/network", json.encode(Network { connections, devices })).status() == 204
@@ -87,12 +83,11 @@ fn Play.pass_time(edit self) {
 fn Play.change_network(edit self, at: Size) {
   match @rng.below(4) {
     0 => @model.devices[at].retention = @pick(retentions)
-    1 => @model.devices[at].connection = @rng.below(connection_count)
-    2 => @model.devices[at].connection = if @model.devices[at].connection is none {
-      0
-    } else {
-      none
+    1 => {
+      @model.devices[at].connection = @rng.below(connection_count)
+      @model.devices[at].is_retired = false
     }
+    2 => @model.devices[at].is_retired = not @model.devices[at].is_retired
     else => {
       moved = 1 + @rng.below(connection_count - 1)
       @model.parents[moved] = if @rng.below(5) == 0 { none } else { @rng.below(moved) }

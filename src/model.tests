@@ -9,8 +9,9 @@ pub fn File.overlaps(self, start: Int, end: Int) -> Bool { @start < end and star
 
 pub data Device {
   id: Text,
-  connection: Size?,  // none while it's retired
+  connection: Size,
   retention: Int,
+  is_retired: Bool = false,
   came: List<File> = [],  // in order
   lengths: List<Int> = [],
   delays: List<Int> = [],
@@ -38,7 +39,7 @@ fn Device.status(self, end: Int, period: Int, now: Int) -> Text {
 
 // Returns the HTTP status that the upload should get.
 pub fn Device.receive(edit self, start: Int, end: Int, now: Int, is_by_hand: Bool) -> Int {
-  if @connection is none {
+  if @is_retired {
     return if is_by_hand { 404 } else { 401 }
   }
 
@@ -75,7 +76,7 @@ fn Device.add_delay(edit self, delay: Int, now: Int) {
 
 // Every file that has begun by now, in order.
 pub fn Device.files(self, now: Int) -> List<File> {
-  if @connection is none { return @came.filter(it => it.start < now) }
+  if @is_retired { return @came.filter(it => it.start < now) }
 
   var files = List<File>(), start = @came.first()?.start else now
   while start < now {
@@ -99,7 +100,7 @@ pub data Model { now: Int, parents: List<Size?>, devices: List<Device> }
 
 // The connections from a device up to its root.
 pub fn Model.path(self, device: Size) -> List<Size> {
-  var path = List<Size>(), next = @devices[device].connection
+  var path = List<Size>(), next: Size? = @devices[device].connection
   while next is some(connection) {
     path.push(connection)
     next = @parents[connection]
@@ -128,9 +129,7 @@ pub fn Model.recovery_list(self) -> List<MissingFile> {
 pub fn Model.suspects(self, from: Int, to: Int) -> Map<(Text, Int), Text> {
   var files = List<(Size, File)>()
   for at, device in @devices {
-    if device.connection is not none {
-      files.append(device.files(@now).map(file => (at, copy file)))
-    }
+    files.append(device.files(@now).map(file => (at, copy file)))
   }
 
   var blamed = Map<(Size, Int), Size>()
