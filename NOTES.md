@@ -6,7 +6,7 @@
 - **Is one silent device a connection's fault?** No. A shared failure takes two devices, so a lone silence is put down to the device, even if it's alone on its connection.
 - **Is a connection blamed while some devices behind it aren't due yet?** Only if the silent devices are on at least two of its branches. Otherwise the blame stays lower down until those files are missing too. A device that has never sent anything counts for nothing either way.
 - **Does a file that an operator uploads by hand count as the device's upload?** Yes, so it clears the device's connections for its period. That errs toward never blaming wrongly.
-- **Which tree judges the past?** The latest one, since a new tree may be a correction. After a device is moved, its old files count for its new connections.
+- **Which tree judges the past?** The latest one, since a new tree may be a correction. After a device or a connection is moved, its old files count for its new connections only. So an old connection may then be blamed for a period in which those files came through it. To rule that out, the service would have to keep each tree with its dates, and be told which changes are corrections.
 - **How does the service know when a device overwrites a file?** It can't learn that, so the operator gives each device's retention along with the tree.
 
 ## Rules that must always hold
@@ -23,6 +23,7 @@
 - A connection may be shown with just one device's files, if the other silent devices' files are outside the window or under a higher connection.
 - A device that's left out of a new network is retired. Its key stops working, and works again if the device is listed again.
 - A retired device's files can still be listed and downloaded, but none are expected of it, and it can't be given more. If it comes back, the files of its time away are expected.
+- A retired device's files go on clearing the connections that it was last behind. If its own connection is removed, they count for the next one up. A device that was retired before its place was recorded clears none, until it's listed and retired again.
 - A period may end up to five minutes after the server's time, to allow for a fast clock. It may be any time in the past.
 - An empty file is refused, since it would take the real one's place for good.
 - Files are kept for ever. Nothing removes them.

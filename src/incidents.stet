@@ -61,7 +61,8 @@ data Report { tree: Tree, ids: List<Text>, incidents: List<Incident> }
 fn Report.of(state: State, window: Span, now: Second) -> Report {
   claim is_saved_tree(state, result.tree)
 
-  // A connection is never blamed for a time for which a device behind it has a file.
+  // A connection is never blamed for a time for which a device behind it has a file, even if that
+  // device has been retired.
   claim if is_tiled(state) {
     every it in result.incidents { blames_only_silence(state, result.tree, it) }
   }
@@ -116,7 +117,7 @@ spec fn blames_only_silence(state: State, tree: Tree, incident: Incident) -> Boo
   :connection(blamed) = incident.suspect else return true
   every id: Text {
     every home, node in tree.nodes {
-      if state.devices.row(id)?.connection == node.id and is_behind(tree, home, blamed) {
+      if state.devices.row(id)?.last_connection() == node.id and is_behind(tree, home, blamed) {
         has_no_file(state, id, incident.span)
       }
     }

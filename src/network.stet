@@ -38,8 +38,10 @@ fn show_network(_: Operator, request: Request) -> Network {
 fn replace_network(operator: Operator, request: Request, network: Network) -> Response {
   request.compute(() => check(network))
   database.write(request, rules.staff(operator), (state, _) => {
+    retire_unlisted_devices(edit state, network)
     replace_connections(edit state, network.connections)
-    replace_devices(edit state, network.devices)
+    for device in network.devices { place_device(edit state, device) }
+
     http.empty(204)
   })
 }
@@ -73,6 +75,21 @@ fn refusal(flaw: Flaw) -> error.Error {
   error.with_field(failure, "connections[{flaw.at}]")
 }
 
+// This reads the old tree, so it has to come before the connections are replaced.
+fn retire_unlisted_devices(edit state: State, network: Network) {
+  tree = state.tree()
+  remaining = tree.nearest_among(Set.of(network.connections.map<Text>(it => it.id)))
+  listed = Set.of(network.devices.map<Text>(device => device.id))
+  for (id, device) in state.devices.all().to_list() {
+    if listed.has(id) { continue }
+
+    connection = device.last_connection() else continue
+    at = tree.position(connection) else panic("a device's connection is in the tree")
+    retired = Device { ..device, connection: none, retired_from: remaining[at] }
+    if retired != device { state.devices.put(id, retired) }
+  }
+}
+
 // Writes only the rows that differ, since most of a network stays the same.
 fn replace_connections(edit state: State, connections: [Connection]) {
   listed = Set.of(connections.map<Text>(connection => connection.id))
@@ -84,17 +101,6 @@ fn replace_connections(edit state: State, connections: [Connection]) {
     link = Link { parent: connection.parent }
     if state.connections.get(connection.id) != link { state.connections.put(connection.id, link) }
   }
-}
-
-fn replace_devices(edit state: State, devices: [ListedDevice]) {
-  listed = Set.of(devices.map<Text>(device => device.id))
-  for (id, device) in state.devices.all().to_list() {
-    if not listed.has(id) and not device.is_retired() {
-      state.devices.put(id, Device { ..device, connection: none })
-    }
-  }
-
-  for device in devices { place_device(edit state, device) }
 }
 
 fn place_device(edit state: State, listed: ListedDevice) {
@@ -113,7 +119,7 @@ fn place_device(edit state: State, listed: ListedDevice) {
       state.add_gap(listed.id, gap.all_time)
     }
     some(device) => if device.connection != connection or device.retention != retention {
-      state.devices.put(listed.id, Device { ..device, connection, retention })
+      state.devices.put(listed.id, Device { ..device, connection, retention, retired_from: none })
     }
   }
 }

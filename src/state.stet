@@ -10,7 +10,7 @@ import ./rhythm { Habits, Rhythm }
 import ./span { Length, Second, Span }
 import ./status { Deadlines, Retention }
 import ./tiling { is_tiled }
-import ./tree { Connection }
+import ./tree { Connection, Tree }
 
 pub data Link { parent: Name? }
 
@@ -20,6 +20,9 @@ pub data Device {
   retention: Retention,
   key_hash: Text? = none,
   habits: Habits? = none,  // none until its first file
+
+  // The lowest of the connections that a retired device was behind which is still in the network.
+  retired_from: Name? = none,
 }
 
 pub data DeviceIndexes { key_hash: store.Index<Text> }
@@ -31,6 +34,9 @@ DeviceIndexes is store.Indexes<Text, Device> {
 }
 
 pub fn Device.is_retired(self) -> Bool { @connection is none }
+
+// The device's files clear this connection and those above it, even once it's retired.
+pub fn Device.last_connection(self) -> Name? { @connection else @retired_from }
 
 // What operators decide, as against what's learned.
 fn Device.settings(self) -> Device { Device { ..self, habits: none } }
@@ -68,6 +74,10 @@ pub fn State.list_connections(self) -> List<Connection> {
 
   // allow(slow-guard): an id is at most 200 bytes
   @connections.all().map(row => Connection { id: row.key(), parent: row.value().parent })
+}
+
+pub fn State.tree(self) -> Tree {
+  Tree.of(@list_connections()) catch _ { panic("only a tree is saved") }
 }
 
 // Fails with 404 unless the device is in the network.
@@ -211,6 +221,16 @@ pub State is saved_state.Stored {
 
     none_removed = devices.all_changes(before.devices, (_, _, device) => device is not none)
     tx.guard_rule("a device is retired, and never removed", none_removed)
+
+    places_are_kept = devices.all_changes(before.devices, (_, was, now) => {
+      last = was?.last_connection() else return true
+      now?.connection is not none or now?.retired_from == last or not connections.has(last)
+    })
+
+    tx.guard_rule(
+      "a retired device keeps its last connection, while that's listed",
+      places_are_kept,
+    )
 
     files_are_fixed = uploads.all_old_rows(before.uploads, _ => false)
     kept_files = tx.keeps_rule("a file is never changed or removed", files_are_fixed)

@@ -22,6 +22,20 @@ test "a device is retired, and never removed" {
   expect not is_allowed(state, it => it.devices.remove("a"))
 }
 
+fn may_retire_from(connection: Name?) -> Bool {
+  var state = State {}
+  state.connections.insert("east", Link { parent: none })
+  state.devices.insert("a", listed_device())
+  retired = Device { ..listed_device(), connection: none, retired_from: connection }
+  is_allowed(state, it => it.devices.put("a", retired))
+}
+
+test may_retire_from {
+  "east" => true
+  "west" => false
+  none   => false
+}
+
 fn upload_until(end: Second, content: Str = "counters") -> Upload {
   Upload { end, arrived: end, was_late: false, content: attachments.fake_file(content) }
 }

@@ -17,9 +17,9 @@ pub fn Survey.of(state: State, window: Span, now: Second) -> Survey {
   claim is_saved_tree(state, result.tree)
   claim result.ids.size == result.devices.size
 
-  // It has every device that's in the network, and is right about each.
+  // It has every device whose files clear a connection, and is right about each.
   claim every id: Text {
-    if state.devices.row(id)?.connection is not none { result.ids.has(id) }
+    if state.devices.row(id)?.last_connection() is not none { result.ids.has(id) }
   }
 
   claim every j in 0..result.ids.size {
@@ -32,7 +32,7 @@ pub fn Survey.of(state: State, window: Span, now: Second) -> Survey {
     }
   }
 
-  tree = Tree.of(state.list_connections()) catch _ { panic("only a tree is saved") }
+  tree = state.tree()
   var ids = List<Text>(), devices = List<Evidence>()
   for row in state.devices.all() {
     invariant ids.size == devices.size
@@ -42,7 +42,9 @@ pub fn Survey.of(state: State, window: Span, now: Second) -> Survey {
     }
 
     invariant every id: Text {
-      if state.devices.row(id)?.connection is not none { _rest.rows_left().has(id) or ids.has(id) }
+      if state.devices.row(id)?.last_connection() is not none {
+        _rest.rows_left().has(id) or ids.has(id)
+      }
     }
 
     invariant if is_tiled(state) {
@@ -50,7 +52,7 @@ pub fn Survey.of(state: State, window: Span, now: Second) -> Survey {
     }
 
     (id, device) = (row.key(), row.value())
-    if device.is_retired() { continue }
+    if device.last_connection() is none { continue }
 
     devices.push(evidence(state, tree, id, device, window, now))
     ids.push(id)
@@ -71,7 +73,7 @@ fn evidence(
 
   claim if is_tiled(state) { describes(state, tree, id, result, window, now) }
 
-  connection = tree.position(device.connection else panic("the device isn't retired"))
+  connection = tree.position(device.last_connection() else panic("the device has a connection"))
     else panic("a device's connection is in the tree")
 
   gaps = state.gaps_during(id, window)
@@ -101,7 +103,10 @@ fn evidence(
 
     invariant every earlier in gaps[..done] {
       every file: Span {
-        if earlier.expected() is some(run) and has_file(run, file) and device.habits is not none {
+        if earlier.expected() is some(run)
+            and has_file(run, file)
+            and device.habits is not none
+            and not device.is_retired() {
           if device.deadlines(run.period).status(file.end, now) is :missing | :lost {
             times_in_runs(failed, file) > 0
           } else {
@@ -110,6 +115,8 @@ fn evidence(
         }
       }
     }
+
+    if device.is_retired() { continue }  // Nothing is expected of it.
 
     run = gap.expected() else continue
     deadlines = device.deadlines(run.period)
@@ -154,7 +161,7 @@ pub spec fn describes(
   now: Second,
 ) -> Bool {
   it.sender.connection < tree.nodes.size
-    and state.devices.row(id)?.connection == tree.nodes[it.sender.connection].id
+    and state.devices.row(id)?.last_connection() == tree.nodes[it.sender.connection].id
     and has_its_gaps(state, id, it.sender.gaps, window)
     and has_its_failed_files(state, id, it.failed, window, now)
     and has_its_awaited_files(state, id, it.awaited, window, now)

@@ -92,6 +92,20 @@ pub fn Tree.position(self, id: Str) -> Size? {
   at
 }
 
+// Returns the first connection that's among `ids` on the way to the root from each of the nodes.
+pub fn Tree.nearest_among(self, ids: Set<Text>) -> List<Name?> {
+  var nearest = List<Name?>()
+  for node in @nodes {
+    nearest.push(match node.parent {
+      _ if ids.has(node.id) => node.id
+      some(parent) => nearest[parent]
+      none => none
+    })
+  }
+
+  nearest
+}
+
 pub spec fn is_built_from(tree: Tree, connections: [Connection]) -> Bool {
   every at in 0..tree.nodes.size {
     any it in connections { is_node_for(tree, at, it) }
