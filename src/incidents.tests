@@ -132,3 +132,22 @@ test "a file still clears its connections once its device is retired" {
     expect incidents() == [`{"connection":"hill"} 09:00-09:30 x4`]
   })
 }
+
+test "files that a restart cut short don't raise an alarm for the next period" {
+  with_server(() => {
+    _ = supply("hill", "a<hill b<hill")
+    for id in ["a", "b"] {
+      device = new_device_client(id)
+
+      // The power is off from 08:49 to 08:55.
+      for (from, to) in [(-60, -45), (-45, -30), (-30, -15), (-15, -11), (-5, 0)] {
+        _ = send(device, from, to)
+      }
+    }
+
+    move_clock(14m)
+    expect incidents("from={minute(0)}").is_empty()
+    expect operator().get("/recovery").int_at("total") == 0
+    expect operator().get("/devices/a").int_at("period_seconds") == 900
+  })
+}
