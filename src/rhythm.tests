@@ -32,6 +32,38 @@ test "one odd period is ignored, and a second is believed" {
   expect learned(steady() + [(9000, 12600, 12720), (12600, 16200, 16320)]).0 == 3600
 }
 
+// Returns the period that's learned from one file after another of these lengths.
+fn period_after(lengths: [Length]) -> Int {
+  var habits: Habits? = none, start = 0
+  for length in lengths {
+    habits = learn(habits, Span { start, end: start + length }, none)
+    start += length
+  }
+
+  (habits else panic("there's a file")).rhythm().period
+}
+
+test "a steady period outlasts any two files that don't agree on another" (
+  past: List<Length>,
+  usual: Length,
+  odd: Length,
+  other: Length,
+) {
+  if odd == other { return }
+
+  later = [odd, other, usual, usual, usual]
+  expect period_after(past + [usual, usual, usual] + later[..each(0..=5)]) == usual
+}
+
+test "two files of one length set the period, whatever came before" (
+  past: List<Length>,
+  length: Length,
+  next: Length,
+) {
+  expect period_after(past + [length, length]) == length
+  expect period_after(past + [length, length, next]) == length
+}
+
 test "a lasting change in the delay is learned from five files" {
   expect learned(steady() + files(10, 14, end => end + 2400)).1 == 120
   expect learned(steady() + files(10, 15, end => end + 2400)).1 == 2400
