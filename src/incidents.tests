@@ -147,7 +147,14 @@ test "files that a restart cut short don't raise an alarm for the next period" {
 
     move_clock(14m)
     expect incidents("from={minute(0)}").is_empty()
-    expect operator().get("/recovery").int_at("total") == 0
     expect operator().get("/devices/a").int_at("period_seconds") == 900
+
+    // Only those six minutes are missing.
+    recovery = operator().get("/recovery")
+    expect recovery.int_at("total") == 2
+    for i in 0..2 {
+      expect recovery.text_at("files.{i}.start") == minute(-11)
+      expect recovery.text_at("files.{i}.end") == minute(-5)
+    }
   })
 }

@@ -20,7 +20,8 @@ pub data Device {
 }
 
 pub fn Device.period(self) -> Int {
-  latest = @lengths.last_items(3).sorted()
+  three = @lengths.last_items(3)
+  latest = @lengths.last_items(if Set.of(three).size < three.size { 3 } else { 5 }).sorted()
   latest[latest.size / 2]
 }
 

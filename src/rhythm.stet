@@ -2,8 +2,8 @@
 import server/store
 import ./span { Length, Second, Span }
 
-// Two files in a row are enough to change the period, but the delay is noisier, and takes five.
-const lengths_kept = 3
+// Three files are enough to change the period, but the delay is noisier, and takes five.
+const lengths_kept = 5
 const delays_kept = 9
 
 // `delay` is how long after its period's end a file usually arrives. Both are in seconds.
@@ -62,10 +62,18 @@ fn Habits.add_delay(edit self, delay: Second, arrival: Second) {
   @last_arrival = arrival
 }
 
-// Both are medians. Between two middle values, it takes the longer period, since a first file is
-// often cut short, and the shorter delay, which raises an alarm sooner.
+// The delay is a median. Between two middle values, it takes the shorter, which raises an alarm
+// sooner.
 pub fn Habits.rhythm(self) -> Rhythm {
-  period = @lengths.sorted()[@lengths.size / 2]
   delay = if @delays.is_empty() { 0 } else { @delays.sorted()[(@delays.size - 1) / 2] }
-  Rhythm { period, delay }
+  Rhythm { period: @period(), delay }
+}
+
+// A length that two of the last three files share is believed at once. Otherwise it's the median,
+// since a restart cuts two files short. Between two middle values, it takes the longer, since a
+// first file is often cut short too.
+fn Habits.period(self) -> Length {
+  latest = @lengths.last_items(3)
+  latest.first_where(length => latest.count(it => it == length) >= 2)
+    else @lengths.sorted()[@lengths.size / 2]
 }

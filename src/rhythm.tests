@@ -64,6 +64,11 @@ test "two files of one length set the period, whatever came before" (
   expect period_after(past + [length, length, next]) == length
 }
 
+test "a new period is learned from three files, if their lengths wander" {
+  expect period_after([900, 900, 900, 299, 301, 300]) == 301
+  expect period_after([900, 900, 900, 3599, 3601, 3600]) == 3599
+}
+
 test "a lasting change in the delay is learned from five files" {
   expect learned(steady() + files(10, 14, end => end + 2400)).1 == 120
   expect learned(steady() + files(10, 15, end => end + 2400)).1 == 2400
