@@ -3,6 +3,8 @@
 import http.client
 import json
 import os
+import resource
+import socket
 import subprocess
 import threading
 import time
@@ -39,12 +41,20 @@ def timed(label, work):
     return result
 
 
-def start_server():
+def start_server(max_open_files=None):
+    def limit_open_files():
+        if max_open_files:
+            resource.setrlimit(resource.RLIMIT_NOFILE, (max_open_files, max_open_files))
+
     local.connection = None
     settings = {**os.environ, "OPERATOR_TOKENS": f"olga:{TOKEN}", "DATA": "data"}
     with open("server.log", "a") as log:
         server = subprocess.Popen(
-            [os.environ["PROGRAM"]], env=settings, stdout=subprocess.PIPE, stderr=log
+            [os.environ["PROGRAM"]],
+            env=settings,
+            stdout=subprocess.PIPE,
+            stderr=log,
+            preexec_fn=limit_open_files,
         )
     assert b"ready" in server.stdout.readline(), open("server.log").read()
     return server
@@ -102,6 +112,25 @@ def check_fleet():
     assert call("GET", file_path("d7", 4)) == b"d7" * 1000
 
 
+def check_stalled_device():
+    """One device begins more uploads than the server could have open, and finishes none."""
+    stalled, other = (call("POST", f"/devices/{it}/key", expect=201)["key"] for it in ["d2", "d3"])
+    request = (
+        f"PUT {file_path('d2', 5)} HTTP/1.1\r\nhost: 127.0.0.1\r\n"
+        f"authorization: Bearer {stalled}\r\ncontent-length: 1000\r\n\r\nx"
+    )
+    connections = []
+    for _ in range(700):
+        connections.append(socket.create_connection(("127.0.0.1", PORT)))
+        connections[-1].sendall(request.encode())
+
+    time.sleep(1)  # so that the server has taken them up
+    local.connection = None
+    call("PUT", file_path("d3", 5), b"counters", other, expect=201)
+    for connection in connections:
+        connection.close()
+
+
 def check_largest_file():
     content = os.urandom(64 << 20)
     timed("largest file", lambda: call("PUT", file_path("d0", 3), content, expect=201))
@@ -144,8 +173,9 @@ try:
     timed(f"uploads from {DEVICES} devices", run_fleet)
     server.kill()
     server.wait()
-    server = timed("restart", start_server)
+    server = timed("restart", lambda: start_server(max_open_files=2048))
     check_fleet()
+    check_stalled_device()
     check_largest_file()
     check_largest_network("x")
     check_largest_network("y")  # This one replaces every row.
