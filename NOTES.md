@@ -32,4 +32,5 @@
 - Nothing is expected of a device before its earliest file. From then on, every second that no file covers belongs to an expected file, and the last one before a file that came may be short.
 - A gap between two files keeps the period that was usual when it opened. Its deadlines follow the device's present delay and retention.
 - Whether a file was late is decided as it arrives, and never changes. A device's first file isn't late.
+- A device may have 100 calls open at once, and gets 429 for any more.
 - Each device may store 1 TiB and ten million files. A period lasts 31 days at most, and a retention ten years.

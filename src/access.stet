@@ -12,6 +12,13 @@ import ./state { database }
 const device_role = 0
 pub const operator_role = 1
 
+// An upload keeps several files open, so without a limit one device could shut out all the others.
+// This is enough to send a day's quarter-hourly files at once.
+pub const max_open_calls = 100
+
+// An operator may be sending files for the whole network, so gets this many times as many.
+const operator_share = 50_000
+
 pub type Operator = http.Staff<Text>
 
 pub fn add_routes(edit router: http.Router<Text>) {
@@ -23,7 +30,7 @@ pub fn caller_id(device: Str) -> Text { "device:{device}" }
 
 pub fn sign_in(operators: config.Tokens, request: http.SignInRequest) -> auth.SignIn<Text> {
   if auth.verify_token(request.bearer(), operators) is some(proof) {
-    return auth.by_proof(proof, operator_role)
+    return auth.by_proof(proof, operator_role).with_tenant_size(_ => operator_share)
   }
 
   auth.by_hash(request.bearer(), hash => {

@@ -34,7 +34,11 @@ fn main() {
   host = settings.host("HOST") else "127.0.0.1"
   port = settings.port("PORT") else 8080
   operators = config.tokens_from_env("OPERATOR_TOKENS")
-  http_config = http.Config { max_body: 65_536, staff_role: access.operator_role }
+  http_config = http.Config {
+    max_body: 65_536,
+    staff_role: access.operator_role,
+    calls_per_tenant: access.max_open_calls,
+  }
 
   // Check the settings first, since opening the data may upgrade it, and that can't be undone.
   http_config.validate(host)

@@ -144,3 +144,16 @@ test "a receipt and the list of files say when a file first came, and what it ho
     expect listed.text_at("files.0.arrived_at") == minute(2) and listed.int_at("files.0.bytes") == 3
   })
 }
+
+test "a device may have a hundred uploads open at once, and an operator more" {
+  with_devices(() => {
+    (client, accepted) = each((new_device_client("a"), 100), (operator(), 101))
+    slow = client.with_slow_body(4s)
+    statuses = tasks.map_index(101, i => {
+      slow.put(file_path("a", -15 * (i + 1), -15 * i), "counters", :text).status()
+    })
+
+    expect statuses.sorted() == List.filled(accepted, 201) + List.filled(101 - accepted, 429)
+    expect client.put(file_path("a", 0, 5), "counters", :text).status() == 201
+  })
+}
