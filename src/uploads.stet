@@ -103,6 +103,13 @@ fn keep(
     key == (device, period.start) or identical(state.uploads.row(key), (old state).uploads.row(key))
   }
 
+  // One that's older than the device's newest isn't taken for the current one.
+  claim if (old state).devices.row(device) is some(known)
+      and known.habits is some(learned)
+      and period.end <= learned.newest_end {
+    state.devices.row(device) == known
+  }
+
   claim if succeeds and is_tiled(old state) { is_tiled(state) }
 
   // However late it is, a file isn't refused if its period is free.
