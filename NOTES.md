@@ -2,12 +2,16 @@
 
 ## Open questions about the spec
 - **What is "a period in which a device uploaded"?** It's taken to be the period that the file covers, and not the time that it arrived. Otherwise the previous period's files, which arrive just after it ends, would clear a connection for the first period of every outage. So a late file clears its connections for its original period, and whatever is still missing then is grouped further down.
-- **What if the devices behind a connection have different periods?** Any file that covers part of a period clears the connection for that period.
+- **What if the devices behind a connection have different periods?** Any file that covers part of a period clears the connection for that period. So once a daily file has come, that day's outages above its device are shown as separate silences further down.
 - **Is one silent device a connection's fault?** No. A shared failure takes two devices, so a lone silence is put down to the device, even if it's alone on its connection.
 - **Is a connection blamed while some devices behind it aren't due yet?** Only if the silent devices are on at least two of its branches. Otherwise the blame stays lower down until those files are missing too. A device that has never sent anything counts for nothing either way.
-- **Does a file that an operator uploads by hand count as the device's upload?** Yes, so it clears the device's connections for its period. That errs toward never blaming wrongly.
+- **Does a file that an operator uploads by hand count as the device's upload?** Yes, so it clears the device's connections for its period. That errs toward never blaming wrongly, but recovering one device's files turns the rest of an outage into separate silences.
 - **Which tree judges the past?** The latest one, since a new tree may be a correction. After a device or a connection is moved, its old files count for its new connections only. So an old connection may then be blamed for a period in which those files came through it. To rule that out, the service would have to keep each tree with its dates, and be told which changes are corrections.
 - **How does the service know when a device overwrites a file?** It can't learn that, so the operator gives each device's retention along with the tree.
+- **Should a device that has never sent anything be reported?** It isn't, except by its null period in `/devices`, so its files are never on the recovery list. The network could give a period to begin with.
+- **Should retiring a device end its key for good?** It doesn't, so that a network that's supplied by mistake locks nobody out. But if new equipment gets an old id, the old equipment's key works until a new one is issued.
+- **Do some devices end a period a second before the next begins, as in 09:00:00 to 09:14:59?** They're taken not to. Each such second would be a missing file, and could be blamed on a connection.
+- **Should an operator be able to withdraw a file?** Nobody can. So a file from a device whose clock was reset to 1970 stays, and all the time since then counts as lost or missing.
 
 ## Rules that must always hold
 1. A connection is never blamed for a period in which a device behind it uploaded successfully.
