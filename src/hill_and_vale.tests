@@ -1,0 +1,117 @@
+// Who's blamed on one small network, as it changes and as its missing files come in.
+import server/scenarios { Reply, TestClient, kill, start }
+import ./scene { new_device_client, operator, send, supply, with_server }
+
+with scenarios
+
+const connections = "core hill<core vale<core spur<hill"
+const others = "a<hill b<hill d<vale"
+const all_five = [1, 2, 3, 4, 5]
+
+fn put_c_on(connection: Str, tree: Str = connections) {
+  expect supply(tree, "{others} c<{connection}").status() == 204
+}
+
+// The periods are five quarter-hours, and the fifth has just ended.
+fn send_period(device: TestClient, period: Int, content: Str = "counters") -> Reply {
+  send(device, (period - 6) * 15, (period - 5) * 15, content)
+}
+
+// `a` and `b` skip the second and third periods, and `d` skips none. The scene is given their
+// clients, in the order of their names.
+fn with_c_on(connection: Str, c_sends: [Int], scene: fn([TestClient])) {
+  with_server(() => {
+    put_c_on(connection)
+    devices = ["a", "b", "c", "d"].map(id => new_device_client(id))
+    for period in all_five {
+      for device in devices {
+        does_send = match device.name {
+          "c" => c_sends.has(period)
+          "d" => true
+          else => period is 1 | 4 | 5
+        }
+
+        if does_send { expect send_period(device, period).status() == 201 }
+      }
+    }
+
+    scene(devices)
+  })
+}
+
+// Each incident as its suspect, its number of files and its number of devices.
+fn incidents() -> List<(Text, Int, Int)> {
+  reply = operator().get("/incidents")
+  List.filled_by(reply.int_at("total"), i => {
+    is_shared = reply.json_at("incidents.{i}.suspect").contains("connection")
+    suspect =
+      reply.text_at("incidents.{i}.suspect.{if is_shared { "connection" } else { "device" }}")
+    (suspect, reply.int_at("incidents.{i}.files"), reply.int_at("incidents.{i}.devices"))
+  })
+}
+
+const a_and_b: List<(Text, Int, Int)> = [("a", 2, 1), ("b", 2, 1)]
+
+fn restart() {
+  kill()
+  start([])
+}
+
+test "a file goes on clearing its connection after its device is moved, and then retired" {
+  with_c_on("hill", all_five, _ => {
+    expect incidents() == a_and_b
+    put_c_on("vale")
+    expect incidents() == a_and_b
+    restart()
+    expect incidents() == a_and_b
+    expect supply(connections, others).status() == 204
+    expect incidents() == a_and_b
+  })
+}
+
+test "a file goes on clearing a higher connection after its own is moved, and then removed" {
+  with_c_on("spur", all_five, _ => {
+    expect incidents() == a_and_b
+    put_c_on("spur", "core hill<core vale<core spur<vale")
+    expect incidents() == a_and_b
+    put_c_on("vale", "core hill<core vale<core")
+    expect incidents() == a_and_b
+  })
+}
+
+test "a file clears a connection that it didn't come through only while its device is behind it" {
+  with_c_on("vale", all_five, _ => {
+    expect incidents() == [("hill", 4, 2)]
+    put_c_on("hill")
+    expect incidents() == a_and_b
+    put_c_on("vale")
+    expect incidents() == [("hill", 4, 2)]
+  })
+}
+
+test "a file that's sent after a move doesn't clear the old connection" {
+  with_c_on("hill", [1, 4, 5], devices => {
+    put_c_on("vale")
+    for period in [2, 3] { expect send_period(devices[2], period).status() == 201 }
+
+    expect incidents() == [("hill", 4, 2)]
+  })
+}
+
+test "a connection that's removed and listed again is still cleared" {
+  with_c_on("hill", all_five, _ => {
+    expect supply("core vale<core", "a<core b<core c<vale d<vale").status() == 204
+    put_c_on("vale")
+    expect incidents() == a_and_b
+  })
+}
+
+test "a file that's sent again after a move clears both ways that it came" {
+  with_c_on("vale", all_five, devices => {
+    put_c_on("hill")
+    expect send_period(devices[2], 2).status() == 200
+    expect send_period(devices[2], 3, "other bytes").status() == 409
+    put_c_on("vale")
+    expect incidents() == [("hill", 2, 2), ("a", 1, 1), ("b", 1, 1)]
+  })
+}
