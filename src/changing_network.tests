@@ -63,7 +63,7 @@ fn Play.supply(self) {
 fn Play.send(edit self, at: Size, from: Int, to: Int, is_by_hand: Bool = false) {
   client = if is_by_hand { operator() } else { @senders[at].client }
   status = client.put(file_path("d{at}", from, to), "counters", :text).status()
-  expect status == @model.devices[at].receive(from, to, @model.now, is_by_hand)
+  expect status == @model.receive(at, from, to, is_by_hand)
 }
 
 // Each step begins exactly on a minute, though the requests before it took a little time.

@@ -38,8 +38,7 @@ fn Device.status(self, end: Int, period: Int, now: Int) -> Text {
   if quarters_behind >= period { "late" } else { "pending" }
 }
 
-// Returns the HTTP status that the upload should get.
-pub fn Device.receive(edit self, start: Int, end: Int, now: Int, is_by_hand: Bool) -> Int {
+fn Device.receive(edit self, start: Int, end: Int, now: Int, is_by_hand: Bool) -> Int {
   if @is_retired {
     return if is_by_hand { 404 } else { 401 }
   }
@@ -96,8 +95,26 @@ pub fn Device.files(self, now: Int) -> List<File> {
   files
 }
 
+// A file that was accepted, and the connections that its device was behind at that moment.
+pub data Arrival { start: Int, end: Int, through: List<Size> }
+
 // A connection is a position in `parents`, and comes after its parent.
-pub data Model { now: Int, parents: List<Size?>, devices: List<Device> }
+pub data Model {
+  now: Int,
+  parents: List<Size?>,
+  devices: List<Device>,
+  arrivals: List<Arrival> = [],
+}
+
+// Returns the HTTP status that the upload should get.
+pub fn Model.receive(edit self, device: Size, start: Int, end: Int, is_by_hand: Bool) -> Int {
+  status = @devices[device].receive(start, end, @now, is_by_hand)
+  if status is 200 | 201 {
+    @arrivals.push(Arrival { start, end, through: @path(device) })
+  }
+
+  status
+}
 
 // The connections from a device up to its root.
 pub fn Model.path(self, device: Size) -> List<Size> {
@@ -137,6 +154,7 @@ pub fn Model.suspects(self, from: Int, to: Int) -> Map<(Text, Int), Text> {
   for connection in 0..@parents.size {
     behind = files.filter(((device, _)) => @path(device).has(connection))
     heard = behind.filter(((_, file)) => file.has_come()).map(((_, file)) => (file.start, file.end))
+      + @arrivals.filter(it => it.through.has(connection)).map(it => (it.start, it.end))
     for (_, start) in heard {
       end = heard.filter(it => it.1 > start).map(it => it.0).min() else Int.max_value()
       if end <= start { continue }
