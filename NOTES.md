@@ -6,7 +6,7 @@
 - **Is one silent device a connection's fault?** No. A shared failure takes two devices, so a lone silence is put down to the device, even if it's alone on its connection.
 - **Is a connection blamed while some devices behind it aren't due yet?** Only if the silent devices are on at least two of its branches. Otherwise the blame stays lower down until those files are missing too. A device that has never sent anything counts for nothing either way.
 - **Does a file that an operator uploads by hand count as the device's upload?** Yes, so it clears the device's connections for its period. That errs toward never blaming wrongly, but recovering one device's files turns the rest of an outage into separate silences.
-- **Which tree judges the past?** The latest one, since a new tree may be a correction. After a device or a connection is moved, its old files count for its new connections only. So an old connection may then be blamed for a period in which those files came through it. To rule that out, the service would have to keep each tree with its dates, and be told which changes are corrections.
+- **Does a file arrive again when its device repeats it?** It's taken to. A repeat that gets 200 after a move clears the new connections for good as well, since the device did send that file through them. The receipt keeps the first arrival.
 - **How does the service know when a device overwrites a file?** It can't learn that, so the operator gives each device's retention along with the tree.
 - **Should a device that has never sent anything be reported?** It isn't, except by its null period in `/devices`, so its files are never on the recovery list. The network could give a period to begin with.
 - **Should retiring a device end its key for good?** It doesn't, so that a network that's supplied by mistake locks nobody out. But if new equipment gets an old id, the old equipment's key works until a new one is issued.
@@ -14,7 +14,7 @@
 - **Should an operator be able to withdraw a file?** Nobody can. So a file from a device whose clock was reset to 1970 stays, and all the time since then counts as lost or missing.
 
 ## Rules that must always hold
-1. A connection is never blamed for a period in which a device behind it uploaded successfully.
+1. A connection is never blamed for a period in which a device behind it uploaded successfully, whatever networks are supplied afterward.
 2. Each expected file has exactly one status.
 3. A late upload fills its original period, and is never mistaken for the current one.
 4. A file that was accepted is never lost or changed.
@@ -27,7 +27,9 @@
 - A connection may be shown with just one device's files, if the other silent devices' files are outside the window or under a higher connection.
 - A device that's left out of a new network is retired. Its key stops working, and works again if the device is listed again.
 - A retired device's files can still be listed and downloaded, but none are expected of it, and it can't be given more. If it comes back, the files of its time away are expected.
-- A retired device's files go on clearing the connections that it was last behind. If its own connection is removed, they count for the next one up. A device that was retired before its place was recorded clears none, until it's listed and retired again.
+- A file clears, for good, every connection that its device was behind when it arrived. A connection is known by its id, so that holds even if it's moved, or removed and listed again.
+- A file also clears the connections that the latest network puts its device behind, for as long as it does. That network alone decides which silent devices are behind a connection.
+- A retired device's files also go on clearing the connections that it was last behind. If its own connection is removed, they count for the next one up. A device that was retired before its place was recorded clears none, until it's listed and retired again.
 - A period may end up to five minutes after the server's time, to allow for a fast clock. It may be any time in the past.
 - An empty file is refused, since it would take the real one's place for good.
 - Files are kept for ever. Nothing removes them.

@@ -5,7 +5,7 @@ import ./blame_terms {
 }
 import ./outages { Member, has_member, members_by_connection, points_here, shared_outages }
 import ./pieces { cut, times_in_pieces, times_in_runs }
-import ./quiet { Sender, is_in_order, is_within, quiet_spans }
+import ./quiet { Sender, intersection, is_in_order, is_within, quiet_spans }
 import ./run { Run, has_file }
 import ./span { Span }
 import ./tree { Tree, earlier_is_higher, is_behind }
@@ -65,9 +65,11 @@ pub fn Incident.during(self, window: Span) -> Incident? {
 
 fn count_devices(silences: [Silence]) -> Size { Set.of(silences.map(it => it.device)).size }
 
-// Puts each failed file in one incident.
-pub fn find_incidents(tree: Tree, devices: [Evidence]) -> List<Incident> {
+// Puts each failed file in one incident. `uncleared` has, for each connection, the time for which
+// no file has ever come through it, in order.
+pub fn find_incidents(tree: Tree, devices: [Evidence], uncleared: [List<Span>]) -> List<Incident> {
   require devices.all(it => it.sender.connection < tree.nodes.size)
+  require uncleared.size == tree.nodes.size
 
   // A connection is blamed only for a time in which every device behind it has no file.
   claim every incident in result { had_no_uploads(tree, devices, incident) }
@@ -133,16 +135,18 @@ pub fn find_incidents(tree: Tree, devices: [Evidence]) -> List<Incident> {
       }
     }
 
+    // A clearance isn't passed up the tree, since the connection may have had another parent then.
+    unheard = intersection(quiet[at], uncleared[at])
     prove every pair: Pair {
       if has_order and explains(tree, devices, at, pair) {
-        is_in_order(quiet[at])
-          and is_within(pair.stretch, quiet[at])
+        is_in_order(unheard)
+          and is_within(pair.stretch, unheard)
           and points_here(members[at], devices, pair)
       }
     }
 
     spec earlier = incidents
-    found = blame_connection(at, quiet[at], members[at], devices, edit unexplained)
+    found = blame_connection(at, unheard, members[at], devices, edit unexplained)
     spec added = found
     incidents.append(found)
     proof blame_adds_up(earlier, added)

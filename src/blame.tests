@@ -1,3 +1,4 @@
+import ./gap { all_time }
 import ./span { Length, Second, end_of_time }
 import ./tree { Connection }
 
@@ -26,9 +27,11 @@ fn heard(connection: Str, since: Second = 600) -> Evidence {
   Evidence { sender: sender(connection, span), failed: [], awaited: [span] }
 }
 
-fn blamed(devices: [Evidence]) -> List<Text> {
+fn blamed(devices: [Evidence], cleared: [Text] = []) -> List<Text> {
   tree = network()
-  find_incidents(tree, devices).map(incident => {
+  uncleared =
+    tree.nodes.map(node => if cleared.has(node.id) { [] } else { List.filled(1, all_time.span) })
+  find_incidents(tree, devices, uncleared).map(incident => {
     suspect = match incident.suspect {
       :connection(at) => "{tree.nodes[at].id}"
       :device(at) => "device {at}"
@@ -70,4 +73,10 @@ test "blame doesn't climb past a branch whose files aren't due yet" {
   expect blamed(outage + [heard("west", since: 0)]) == ["east 0-30"]
   expect blamed(outage + [heard("site", since: 0)]) == ["site 0-30"]
   expect blamed(outage + [silent("west", 0, 30), heard("west", since: 0)]) == ["core 0-30"]
+}
+
+test "a connection that was cleared elsewhere in the tree doesn't clear its new parent" {
+  outage = [silent("site", 0, 30), silent("site", 0, 30), heard("west")]
+  expect blamed(outage, cleared: ["site"]) == ["east 0-30"]
+  expect blamed(outage, cleared: ["east"]) == ["site 0-30"]
 }

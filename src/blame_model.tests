@@ -1,6 +1,7 @@
 // Compares `find_incidents` with a slow model that looks at every file and every second.
 import random
 import ./blame { Evidence, Suspect, find_incidents }
+import ./gap { all_time }
 import ./quiet { Sender }
 import ./run { Run }
 import ./span { Span }
@@ -121,7 +122,8 @@ test "each failed file is in one incident, under the suspect that the model pick
   world = random_world(seed)
   devices = List.filled_by(world.homes.size, device => world.evidence(device))
   var suspects = Map<(Size, Size), Suspect>()
-  for incident in find_incidents(world.tree, devices) {
+  uncleared = List<List<Span>>.filled(world.tree.nodes.size, [all_time.span])
+  for incident in find_incidents(world.tree, devices, uncleared) {
     for silence in incident.silences {
       for start in silence.files.span.start..silence.files.span.end by silence.files.period {
         expect not suspects.has((silence.device, start))

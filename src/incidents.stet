@@ -85,11 +85,11 @@ fn Report.of(state: State, window: Span, now: Second) -> Report {
     }
   }
 
-  Survey { tree, ids, devices } = Survey.of(state, window, now)
+  Survey { tree, ids, devices, uncleared } = Survey.of(state, window, now)
 
   // Silences are judged whole and only then cut to the window, since a device with a long period
   // may have all of its missing files before it.
-  found = blame.find_incidents(tree, devices)
+  found = blame.find_incidents(tree, devices, uncleared)
   prove if is_tiled(state) {
     every it in found { blames_only_silence(state, tree, it) }
   }

@@ -107,7 +107,7 @@ proof fn narrows_all_the_way(tree: Tree, quiet: [List<Span>], at: Int, top: Int,
 }
 
 // Both lists have to be in order.
-fn intersection(left: [Span], right: [Span]) -> List<Span> {
+pub fn intersection(left: [Span], right: [Span]) -> List<Span> {
   claim are_within(result, left) and are_within(result, right)
   spec has_order = is_in_order(left) and is_in_order(right)
   claim if has_order { is_in_order(result) }

@@ -21,6 +21,14 @@ pub fn Span.between(start: Second, end: Second) -> Span? {
 pub fn Span.contains(self, other: Span) -> Bool { @start <= other.start and other.end <= @end }
 pub fn Span.overlaps(self, other: Span) -> Bool { @start < other.end and other.start < @end }
 
+// Whether the two overlap, or one begins where the other ends.
+pub fn Span.meets(self, other: Span) -> Bool { @start <= other.end and other.start <= @end }
+
+// The span of a saved row, whose key holds its start.
+pub fn span_of(start: Int, end: Second) -> Span {
+  Span { start: Second.of(start) else panic("a key holds a span's start"), end }
+}
+
 pub fn second_of(moment: Moment) -> Second {
   Second.of(moment.seconds()) else panic("the machine's clock is between 1970 and 9999")
 }

@@ -4,10 +4,11 @@ import server/attachments
 import server/saved_state { Tx }
 import server/store
 import ./access { caller_id, operator_role }
+import ./clearing { Clearances, is_cleared, stretches_around }
 import ./gap { Gap, all_time, are_in_order }
 import ./name { Name }
 import ./rhythm { Habits, Rhythm }
-import ./span { Length, Second, Span }
+import ./span { Length, Second, Span, span_of }
 import ./status { Deadlines, Retention }
 import ./tiling { is_tiled }
 import ./tree { Connection, Tree }
@@ -63,6 +64,9 @@ pub type State {
   // The time that `uploads` doesn't cover, with the same keys. Reports on the whole network read
   // only this, so their cost goes by the number of silences and not by the number of files.
   pub gaps: store.Table<(Text, Int), GapRow> = store.Table(),
+
+  // The time that files have come through each connection for, including those that were removed.
+  pub cleared: Clearances = store.Table(),
 }
 
 pub State is store.Tables
@@ -80,6 +84,22 @@ pub fn State.tree(self) -> Tree {
   Tree.of(@list_connections()) catch _ { panic("only a tree is saved") }
 }
 
+// Returns the connections that a device is behind, from its own up to the root.
+pub fn State.path(self, device: Str) -> List<Name> {
+  var path = List<Name>(), next = @devices.get(device)?.last_connection()
+  while next is some(connection) {
+    path.push(connection)
+    next = (@connections.get(connection) else panic("a path stays in the tree")).parent
+  }
+
+  path
+}
+
+// Records that a file for this period came through the connections that its device is behind now.
+pub fn State.clear_path(edit self, device: Str, period: Span) {
+  for connection in @path(device) { clearing.clear(edit @cleared, connection, period) }
+}
+
 // Fails with 404 unless the device is in the network.
 pub fn State.active_device(self, id: Str) -> Device {
   device = error.found(@devices.get(id))
@@ -90,10 +110,6 @@ pub fn State.active_device(self, id: Str) -> Device {
 pub fn State.device_with_key(self, hash: Str) -> Text? {
   (id, device) = try @devices.find(it => it.key_hash, hash)
   if device.is_retired() { none } else { id }
-}
-
-fn span_of(start: Int, end: Second) -> Span {
-  Span { start: Second.of(start) else panic("a key holds a span's start"), end }
 }
 
 // Returns the file that covers exactly this period.
@@ -201,7 +217,7 @@ pub State is saved_state.Stored {
 
   fn rules(before: State, after: State, edit tx: Tx) {
     // A new table won't compile until it's listed here.
-    State { connections, devices, uploads, gaps } = after
+    State { connections, devices, uploads, gaps, cleared } = after
 
     is_operator = tx.role >= operator_role
     may_send = is_operator or uploads.all_changes(before.uploads, ((device, _), _, _) => {
@@ -270,6 +286,26 @@ pub State is saved_state.Stored {
       "files are expected in every gap but the one before the first",
       files_are_expected,
     )
+
+    stays_cleared = cleared.all_changes(before.cleared, ((connection, start), was, _) => {
+      is_cleared(cleared, connection, span_of(start, (was else return true).end))
+    })
+
+    tx.guard_rule("a connection that's cleared stays cleared", stays_cleared)
+
+    clearances_are_apart = cleared.all_changes(before.cleared, ((connection, start), _, row) => {
+      span = span_of(start, (row else return true).end)
+      stretches_around(cleared, connection, span).count(it => it.meets(span)) == 1
+    })
+
+    tx.guard_rule("a connection's clearances never meet", clearances_are_apart)
+
+    paths_are_cleared = uploads.all_changes(before.uploads, ((device, start), _, upload) => {
+      period = span_of(start, (upload else return true).end)
+      after.path(device).all(connection => is_cleared(cleared, connection, period))
+    })
+
+    tx.guard_rule("a new file clears the connections that it came through", paths_are_cleared)
 
     // That files and gaps cover all of time and never overlap is also proved, for every route.
     if not tx.skips_proof {

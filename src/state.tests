@@ -152,3 +152,45 @@ test "a device can't change the network or a key, even its own" {
     parent: none,
   }))
 }
+
+// Replaces east's one clearance, from 100 to 200, with these.
+fn may_leave_cleared(spans: [(Second, Second)]) -> Bool {
+  var state = State {}
+  state.cleared.insert(("east", 100), clearing.Clearance { end: 200 })
+  is_allowed_for("device:a", 0, state, it => {
+    it.cleared.remove(("east", 100))
+    for (start, end) in spans {
+      it.cleared.insert(("east", start), clearing.Clearance { end })
+    }
+  })
+}
+
+test may_leave_cleared {
+  [(50, 250)]              => true
+  [(100, 200), (201, 300)] => true
+  []                       => false
+  [(101, 200)]             => false
+  [(100, 199)]             => false
+  [(100, 200), (200, 300)] => false
+  [(50, 150), (100, 200)]  => false
+}
+
+// Has a device on the site, which is behind east, add a file and clear these connections for it.
+fn may_send_clearing(connections: [Text]) -> Bool {
+  var state = State {}
+  state.connections.insert("east", Link { parent: none })
+  state.connections.insert("site", Link { parent: "east" })
+  state.devices.insert("a", Device { connection: "site", retention: 60 })
+  is_allowed_for("device:a", 0, state, it => {
+    it.uploads.insert(("a", 100), upload_until(200))
+    for id in connections {
+      clearing.clear(edit it.cleared, id, Span { start: 100, end: 200 })
+    }
+  })
+}
+
+test may_send_clearing {
+  ["site", "east"] => true
+  ["site"]         => false
+  ["east"]         => false
+}

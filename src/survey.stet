@@ -1,5 +1,6 @@
 // Gathers from the saved rows all that blame is decided on.
 import ./blame { Evidence }
+import ./clearing
 import ./expected { has_status, is_expected }
 import ./pieces { times_in_runs }
 import ./quiet { Sender, is_in_order, is_within }
@@ -9,8 +10,13 @@ import ./state { Device, Link, State }
 import ./tiling { gaps_are_where_no_file_is, has_no_file, is_tiled }
 import ./tree { Connection, Tree, is_node_for }
 
-// `ids` has the id of each of `devices`.
-pub data Survey { tree: Tree, ids: List<Text>, devices: List<Evidence> }
+// `ids` has the id of each of `devices`, and `uncleared` has a list for each of the tree's nodes.
+pub data Survey {
+  tree: Tree,
+  ids: List<Text>,
+  devices: List<Evidence>,
+  uncleared: List<List<Span>>,
+}
 
 // Only the gaps that overlap the window are read, but each of those is taken whole.
 pub fn Survey.of(state: State, window: Span, now: Second) -> Survey {
@@ -58,7 +64,8 @@ pub fn Survey.of(state: State, window: Span, now: Second) -> Survey {
     ids.push(id)
   }
 
-  Survey { tree, ids, devices }
+  uncleared = tree.nodes.map(node => clearing.uncleared_during(state.cleared, node.id, window))
+  Survey { tree, ids, devices, uncleared }
 }
 
 fn evidence(

@@ -139,6 +139,7 @@ fn keep(
       fail error.conflict("That period already has a different file.", code: "different_file")
     }
 
+    state.clear_path(device, period)  // It may have come another way this time.
     return http.json_of(200, receipt(period, earlier))
   }
 
@@ -151,6 +152,7 @@ fn keep(
     and row.deadlines(gap.period else period.end - period.start).status(period.end, now) != :pending
   kept = Upload { end: period.end, arrived: now, was_late, content }
   state.uploads.insert((device, period.start), kept)
+  state.clear_path(device, period)
 
   habits = rhythm.learn(row.habits, period, if is_from_device { now } else { none })
   fill_gap(edit state, device, gap, period, habits.rhythm().period)
