@@ -28,6 +28,7 @@
 - A device that's left out of a new network is retired. Its key stops working, and works again if the device is listed again.
 - A retired device's files can still be listed and downloaded, but none are expected of it, and it can't be given more. If it comes back, the files of its time away are expected.
 - A file clears, for good, every connection that its device was behind when it arrived. A connection is known by its id, so that holds even if it's moved, or removed and listed again.
+- For files that an earlier release stored, the network that's there at this one's first start stands in for the one that they arrived under.
 - A file also clears the connections that the latest network puts its device behind, for as long as it does. That network alone decides which silent devices are behind a connection.
 - A retired device's files also go on clearing the connections that it was last behind. If its own connection is removed, they count for the next one up. A device that was retired before its place was recorded clears none, until it's listed and retired again.
 - A period may end up to five minutes after the server's time, to allow for a fast clock. It may be any time in the past.

@@ -40,7 +40,7 @@ pub fn uncleared_during(cleared: Clearances, connection: Str, window: Span) -> L
 }
 
 // Returns all of the time that's in none of these spans, which have to be in order.
-fn time_outside(spans: [Span]) -> List<Span> {
+pub fn time_outside(spans: [Span]) -> List<Span> {
   var outside = List<Span>(), start: Second = 0
   for span in spans {
     if Span.between(start, span.start) is some(between) { outside.push(between) }

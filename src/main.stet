@@ -11,6 +11,7 @@ import server/saved_state_disk
 import ./access
 import ./incidents
 import ./network
+import ./old_files
 import ./recovery_list
 import ./reports
 import ./state { database }
@@ -43,6 +44,7 @@ fn main() {
   // Check the settings first, since opening the data may upgrade it, and that can't be undone.
   http_config.validate(host)
   with saved_state.Store = saved_state_disk.open(database, store_options) {
+    old_files.clear_their_paths()
     cores.each(config.core_count(port), _ => {
       http.serve(
         host,

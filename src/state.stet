@@ -67,6 +67,7 @@ pub type State {
 
   // The time that files have come through each connection for, including those that were removed.
   pub cleared: Clearances = store.Table(),
+  pub has_cleared_old_files: Bool = false,
 }
 
 pub State is store.Tables
@@ -217,7 +218,7 @@ pub State is saved_state.Stored {
 
   fn rules(before: State, after: State, edit tx: Tx) {
     // A new table won't compile until it's listed here.
-    State { connections, devices, uploads, gaps, cleared } = after
+    State { connections, devices, uploads, gaps, cleared, has_cleared_old_files: _ } = after
 
     is_operator = tx.role >= operator_role
     may_send = is_operator or uploads.all_changes(before.uploads, ((device, _), _, _) => {
