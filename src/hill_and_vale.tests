@@ -1,6 +1,6 @@
 // Who's blamed on one small network, as it changes and as its missing files come in.
-import server/scenarios { Reply, TestClient, kill, start }
-import ./scene { new_device_client, operator, send, supply, with_server }
+import server/scenarios { Reply, TestClient, kill, move_clock, start }
+import ./scene { file_path, minute, new_device_client, operator, send, supply, with_server }
 
 with scenarios
 
@@ -15,6 +15,10 @@ fn put_c_on(connection: Str, tree: Str = connections) {
 // The periods are five quarter-hours, and the fifth has just ended.
 fn send_period(device: TestClient, period: Int, content: Str = "counters") -> Reply {
   send(device, (period - 6) * 15, (period - 5) * 15, content)
+}
+
+fn fetch(device: Str, period: Int) -> Reply {
+  operator().put(file_path(device, (period - 6) * 15, (period - 5) * 15), "counters", :text)
 }
 
 // `a` and `b` skip the second and third periods, and `d` skips none. The scene is given their
@@ -113,5 +117,80 @@ test "a file that's sent again after a move clears both ways that it came" {
     expect send_period(devices[2], 3, "other bytes").status() == 409
     put_c_on("vale")
     expect incidents() == [("hill", 2, 2), ("a", 1, 1), ("b", 1, 1)]
+  })
+}
+
+// Each file on the recovery list as its device and its period.
+fn to_recover() -> List<(Text, Int)> {
+  reply = operator().get("/recovery")
+  List.filled_by(reply.int_at("total"), i => {
+    end = reply.text_at("files.{i}.end")
+    period = all_five.first_where(it => minute((it - 5) * 15) == end) else panic("it's one of them")
+    (reply.text_at("files.{i}.device"), period)
+  })
+}
+
+test "an outage stays whole as its files are fetched, until a device sends one itself" {
+  with_c_on("hill", [1, 4, 5], devices => {
+    expect incidents() == [("hill", 6, 3)]
+    receipt = fetch("a", 2)
+    expect receipt.status() == 201
+    expect incidents() == [("hill", 5, 3)]
+    expect to_recover() == [("b", 2), ("c", 2), ("a", 3), ("b", 3), ("c", 3)]
+    expect operator().get("/devices/a/files").text_at("files.1.status") == "received_late"
+
+    for (device, period) in [("a", 3), ("b", 2), ("b", 3)] {
+      expect fetch(device, period).status() == 201
+    }
+
+    expect incidents() == [("hill", 2, 1)]
+    restart()
+    expect incidents() == [("hill", 2, 1)]
+
+    expect send_period(devices[0], 2, "other bytes").status() == 409
+    expect fetch("a", 2).status() == 200
+    expect incidents() == [("hill", 2, 1)]
+
+    move_clock(1m)
+    again = send_period(devices[0], 2)
+    expect again.status() == 200 and again.body == receipt.body
+    expect operator().get("/devices/a/files").text_at("files.1.status") == "received_late"
+    expect incidents() == [("hill", 1, 1), ("c", 1, 1)]
+    expect operator().get("/incidents").text_at("incidents.1.end") == minute(-45)
+
+    for period in [2, 3] { expect fetch("c", period).status() == 201 }
+    expect incidents().is_empty() and to_recover().is_empty()
+  })
+}
+
+test "a fetched file that its device then sends clears the connections of that moment" {
+  with_c_on("hill", [1, 4, 5], devices => {
+    for period in [2, 3] { expect fetch("c", period).status() == 201 }
+    expect send_period(devices[2], 2).status() == 200
+    put_c_on("vale")
+    expect send_period(devices[2], 3).status() == 200
+    expect incidents() == [("hill", 2, 2), ("a", 1, 1), ("b", 1, 1)]
+
+    // It's the device's own now, so it also clears wherever the device is listed.
+    put_c_on("hill")
+    expect incidents() == a_and_b
+  })
+}
+
+test "a file that its device sent stays its own when an operator sends it again" {
+  with_c_on("vale", all_five, _ => {
+    put_c_on("hill")
+    for period in [2, 3] { expect fetch("c", period).status() == 200 }
+    expect incidents() == a_and_b
+    put_c_on("vale")
+    expect incidents() == [("hill", 4, 2)]
+  })
+}
+
+test "a fetched file clears nothing once its device is retired" {
+  with_c_on("hill", [1, 4, 5], _ => {
+    for period in [2, 3] { expect fetch("c", period).status() == 201 }
+    expect supply(connections, others).status() == 204
+    expect incidents() == [("hill", 4, 2)]
   })
 }

@@ -1,5 +1,5 @@
 import server/scenarios { TestClient, move_clock }
-import ./scene { minute, new_device_client, operator, send, supply, with_server }
+import ./scene { file_path, minute, new_device_client, operator, send, supply, with_server }
 
 with scenarios
 
@@ -156,5 +156,37 @@ test "files that a restart cut short don't raise an alarm for the next period" {
       expect recovery.text_at("files.{i}.start") == minute(-11)
       expect recovery.text_at("files.{i}.end") == minute(-5)
     }
+  })
+}
+
+fn fetch(device: Str, start: Int, end: Int) {
+  expect operator().put(file_path(device, start, end), "counters", :text).status() == 201
+}
+
+test "a file that's fetched early is awaited, and then silent from when it would be missing" {
+  with_server(() => {
+    _ = supply(connections, "h1<hill h2<hill w<west")
+    for id in ["h1", "h2"] { _ = send(new_device_client(id), -15, 0) }
+    _ = send(new_device_client("w"), -60, 0)
+
+    // `w`'s file would have been missing from 11:15.
+    move_clock(60m)
+    fetch("w", 0, 60)
+    move_clock(74m)
+    expect incidents() == [`{"connection":"east"} 09:00-10:45 x14`]
+    move_clock(1m)
+    expect incidents() == [`{"connection":"core"} 09:00-10:45 x14`]
+  })
+}
+
+test "a fetched file counts though it's far outside the window" {
+  with_server(() => {
+    _ = supply("hill", "quarterly<hill daily<hill", retention: 240h)
+    _ = send(new_device_client("quarterly"), -15, 0)
+    _ = send(new_device_client("daily"), -24 * 60, 0)
+    move_clock(60h)
+    fetch("daily", 0, 24 * 60)
+    fetch("quarterly", 30 * 60, 30 * 60 + 15)
+    expect incidents() == [`{"connection":"hill"} 21:00-20:30 x94`]
   })
 }
