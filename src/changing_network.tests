@@ -186,7 +186,8 @@ data ShownIncident {
 
 data IncidentPage is Json { total: Int, incidents: List<ShownIncident> }
 
-fn check_incidents(model: Model, from: Int, to: Int) {
+// Checks that the report adds up, and returns each file's suspect, by its device and its start.
+fn shown_suspects(model: Model, from: Int, to: Int) -> Map<(Text, Int), Text> {
   page = read<IncidentPage>("/incidents?limit=1000&from={minute(from)}&to={minute(to)}")
   expect page.total == page.incidents.size
   expect page.incidents.map(it => (-it.devices, -minutes(it.end))).is_sorted()
@@ -212,7 +213,11 @@ fn check_incidents(model: Model, from: Int, to: Int) {
     }
   }
 
-  expect suspects == model.suspects(from, to)
+  suspects
+}
+
+fn check_incidents(model: Model, from: Int, to: Int) {
+  expect shown_suspects(model, from, to) == model.suspects(from, to)
 }
 
 fn Play.check(edit self) {
@@ -233,5 +238,34 @@ test "the reports agree with a model while periods, retentions and the tree chan
       if step % 3 == 0 { play.check() }
       play.disturb()
     }
+  })
+}
+
+// This doesn't ask the model who's to blame.
+test "fetching a missing or lost file changes no other file's suspect" (seed: u64) {
+  set_time_limit(300s)
+  with_server(() => {
+    var play = Play.new(seed)
+    for _ in 0..15 {
+      play.pass_time()
+      play.disturb()
+    }
+
+    var suspects = shown_suspects(play.model, earliest, play.model.now)
+    for _ in 0..15 {
+      (id, from) = play.rng.choice(suspects.keys()) else break
+      at = play.model.devices.find_where(it => it.id == id) else panic("it's a device")
+      file = play.model.devices[at].files(play.model.now).first_where(it => it.start == from)
+        else panic("it's listed")
+      period = play.model.devices[at].period()
+      play.send(at, file.start, file.end, is_by_hand: true)
+
+      _ = suspects.swap_remove((id, from))
+      shown = shown_suspects(play.model, earliest, play.model.now)
+      if play.model.devices[at].period() == period { expect shown == suspects }
+      suspects = shown
+    }
+
+    play.check()
   })
 }

@@ -17,6 +17,9 @@ pub data Device {
   delays: List<Int> = [],
   last_arrival: Int? = none,
   periods: Map<Int, Int> = Map(),  // the period that's expected at each minute between two files
+
+  // The files that only an operator has sent, by their start, and the period that each was due by.
+  by_hand: Map<Int, Int> = Map(),
 }
 
 pub fn Device.period(self) -> Int {
@@ -43,17 +46,18 @@ fn Device.receive(edit self, start: Int, end: Int, now: Int, is_by_hand: Bool) -
     return if is_by_hand { 404 } else { 401 }
   }
 
-  if @came.any(it => it.start == start and it.end == end) { return 200 }
+  if @came.any(it => it.start == start and it.end == end) {
+    if not is_by_hand { _ = @by_hand.swap_remove(start) }
+    return 200
+  }
+
   if @came.any(it => it.overlaps(start, end)) { return 409 }
 
   first = @came.first()?.start
   newest = @came.last()?.end
-  is_late = if first is some(earliest) {
-    period = if start < earliest { end - start } else { @periods.get(start) else @period() }
-    @status(end, period, now) != "pending"
-  } else {
-    false
-  }
+  period = if start < (first else end) { end - start } else { @periods.get(start) else @period() }
+  is_late = first is not none and @status(end, period, now) != "pending"
+  if is_by_hand { @by_hand[start] = period }
 
   if end > (newest else start) {
     @lengths.push(end - start)
@@ -95,7 +99,16 @@ pub fn Device.files(self, now: Int) -> List<File> {
   files
 }
 
-// A file that was accepted, and the connections that its device was behind at that moment.
+// The same files as blame sees them, with those that only an operator has sent as if they hadn't
+// come.
+fn Device.evidence(self, now: Int) -> List<File> {
+  @files(now).filter_map(file => {
+    period = @by_hand.get(file.start) else return copy file
+    if @is_retired { none } else { File { ..file, status: @status(file.end, period, now) } }
+  })
+}
+
+// A file that a device sent, and the connections that it was behind at that moment.
 pub data Arrival { start: Int, end: Int, through: List<Size> }
 
 // A connection is a position in `parents`, and comes after its parent.
@@ -109,7 +122,7 @@ pub data Model {
 // Returns the HTTP status that the upload should get.
 pub fn Model.receive(edit self, device: Size, start: Int, end: Int, is_by_hand: Bool) -> Int {
   status = @devices[device].receive(start, end, @now, is_by_hand)
-  if status is 200 | 201 {
+  if status is 200 | 201 and not is_by_hand {
     @arrivals.push(Arrival { start, end, through: @path(device) })
   }
 
@@ -147,7 +160,7 @@ pub fn Model.recovery_list(self) -> List<MissingFile> {
 pub fn Model.suspects(self, from: Int, to: Int) -> Map<(Text, Int), Text> {
   var files = List<(Size, File)>()
   for at, device in @devices {
-    files.append(device.files(@now).map(file => (at, copy file)))
+    files.append(device.evidence(@now).map(file => (at, copy file)))
   }
 
   var blamed = Map<(Size, Int), Size>()
@@ -155,7 +168,7 @@ pub fn Model.suspects(self, from: Int, to: Int) -> Map<(Text, Int), Text> {
     behind = files.filter(((device, _)) => @path(device).has(connection))
     heard = behind.filter(((_, file)) => file.has_come()).map(((_, file)) => (file.start, file.end))
       + @arrivals.filter(it => it.through.has(connection)).map(it => (it.start, it.end))
-    for (_, start) in heard {
+    for start in [Int.min_value()] + heard.map(it => it.1) {
       end = heard.filter(it => it.1 > start).map(it => it.0).min() else Int.max_value()
       if end <= start { continue }
 
@@ -163,9 +176,12 @@ pub fn Model.suspects(self, from: Int, to: Int) -> Map<(Text, Int), Text> {
         file.has_failed() and start <= file.start and file.end <= end
       })
 
-      is_undecided = behind.any(
-        ((_, file)) => file.status is "pending" | "late" and file.overlaps(start, start + 1)
-      )
+      // A device isn't due yet if it has a file that's awaited, and none that has failed.
+      during = behind.filter(((_, file)) => file.overlaps(start, end))
+      is_undecided = during.any(((device, file)) => {
+        file.status is "pending" | "late" and not during.any(it => it.0 == device and it.1.has_failed())
+      })
+
       devices = Set.of(silent.map(it => it.0))
       branches = Set.of(silent.map(it => @branch(connection, it.0)))
       if devices.size >= 2 and (branches.size >= 2 or not is_undecided) {
@@ -176,7 +192,8 @@ pub fn Model.suspects(self, from: Int, to: Int) -> Map<(Text, Int), Text> {
 
   var suspects = Map<(Text, Int), Text>()
   for (device, file) in files {
-    if file.has_failed() and file.overlaps(from, to) {
+    is_to_come = not @devices[device].by_hand.has(file.start)
+    if is_to_come and file.has_failed() and file.overlaps(from, to) {
       id = @devices[device].id
       suspects[(copy id, file.start)] =
         blamed.get((device, file.start)).map(it => "c{it}") else copy id
