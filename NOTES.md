@@ -5,7 +5,6 @@
 - **What if the devices behind a connection have different periods?** Any file that covers part of a period clears the connection for that period. So once a daily file has come, that day's outages above its device are shown as separate silences further down.
 - **Is one silent device a connection's fault?** No. A shared failure takes two devices, so a lone silence is put down to the device, even if it's alone on its connection.
 - **Is a connection blamed while some devices behind it aren't due yet?** Only if the silent devices are on at least two of its branches. Otherwise the blame stays lower down until those files are missing too. A device that has never sent anything counts for nothing either way.
-- **Does a file that an operator uploads by hand count as the device's upload?** Yes, so it clears the device's connections for its period. That errs toward never blaming wrongly, but recovering one device's files turns the rest of an outage into separate silences.
 - **Does a file arrive again when its device repeats it?** It's taken to. A repeat that gets 200 after a move clears the new connections for good as well, since the device did send that file through them. The receipt keeps the first arrival.
 - **How does the service know when a device overwrites a file?** It can't learn that, so the operator gives each device's retention along with the tree.
 - **Should a device that has never sent anything be reported?** It isn't, except by its null period in `/devices`, so its files are never on the recovery list. The network could give a period to begin with.
@@ -21,15 +20,18 @@
 5. A file that never comes is on the recovery list before its device overwrites it, and the most urgent is first.
 6. Each missing file is in exactly one group, under the highest connection that explains it.
 7. No device can send or read another's files.
+8. Uploading a missing or lost file by hand, for the period that's listed, doesn't change who's blamed for any other file, unless it changes the device's learned period.
 
 ## Other rules
 - A report's window never changes who's blamed, since a silence that reaches into it is judged whole.
-- A connection may be shown with just one device's files, if the other silent devices' files are outside the window or under a higher connection.
+- A connection may be shown with just one device's files, if the other silent devices' files are outside the window, under a higher connection or uploaded by hand.
+- An operator's upload fills its period, but never clears a connection. In choosing suspects it counts as a file that hasn't come, which is awaited at first and silent from when it would have been missing. It's in no incident, and an incident with no files left isn't shown.
+- If a device later sends a file that an operator uploaded, the file is its own from then on, and clears connections as if it had just arrived. Its receipt and status don't change. A refused upload clears nothing, and files that an earlier release stored count as their devices' own.
 - A device that's left out of a new network is retired. Its key stops working, and works again if the device is listed again.
 - A retired device's files can still be listed and downloaded, but none are expected of it, and it can't be given more. If it comes back, the files of its time away are expected.
-- A file clears, for good, every connection that its device was behind when it arrived. A connection is known by its id, so that holds even if it's moved, or removed and listed again.
+- A file that a device sent clears, for good, every connection that its device was behind when it arrived. A connection is known by its id, so that holds even if it's moved, or removed and listed again.
 - For files that an earlier release stored, the network that's there at this one's first start stands in for the one that they arrived under.
-- A file also clears the connections that the latest network puts its device behind, for as long as it does. That network alone decides which silent devices are behind a connection.
+- Such a file also clears the connections that the latest network puts its device behind, for as long as it does. That network alone decides which silent devices are behind a connection.
 - A retired device's files also go on clearing the connections that it was last behind. If its own connection is removed, they count for the next one up. A device that was retired before its place was recorded clears none, until it's listed and retired again.
 - A period may end up to five minutes after the server's time, to allow for a fast clock. It may be any time in the past.
 - An empty file is refused, since it would take the real one's place for good.

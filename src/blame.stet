@@ -10,9 +10,19 @@ import ./run { Run, has_file }
 import ./span { Span }
 import ./tree { Tree, earlier_is_higher, is_behind }
 
-// What's known of one device. `failed` is its missing and lost files, in order, and `awaited` is
-// the time whose files are only pending or late.
-pub data Evidence { sender: Sender, failed: List<Run>, awaited: List<Span> }
+// What's known of one device. A file that only an operator has sent counts as one that hasn't come.
+pub data Evidence {
+  sender: Sender,
+  failed: List<Run>,    // its missing and lost files, in order
+  awaited: List<Span>,  // the time whose files are only pending or late
+
+  // The files that would be missing or lost but for an operator, in order. They help to pick
+  // suspects, and are in no incident.
+  fetched: List<Run> = [],
+}
+
+// The files that show that the device is silent.
+pub fn Evidence.overdue(self) -> List<Run> { @failed + @fetched }
 
 // A position in the tree, or in the list of evidence.
 pub type Suspect = connection(Size) | device(Size)

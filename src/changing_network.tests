@@ -66,10 +66,11 @@ fn Play.send(edit self, at: Size, from: Int, to: Int, is_by_hand: Bool = false) 
   expect status == @model.receive(at, from, to, is_by_hand)
 }
 
-// Each step begins exactly on a minute, though the requests before it took a little time.
+// Each step begins on a minute, though the requests before it took a little time. The clock can
+// land some microseconds short of where it's sent, so it's sent a millisecond further.
 fn Play.pass_time(edit self) {
   @model.now += @pick([1, 5, 5, 10, 15])
-  move_clock(Moment.from_seconds(opening + @model.now * 60) - Clock.now())
+  move_clock(Moment.from_seconds(opening + @model.now * 60) + 1ms - Clock.now())
   for at in 0..device_count {
     is_cut_off = @broken is some(connection) and @model.path(at).has(connection)
     while @senders[at].next_start + @senders[at].period + @senders[at].delay <= @model.now {

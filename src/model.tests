@@ -179,7 +179,8 @@ pub fn Model.suspects(self, from: Int, to: Int) -> Map<(Text, Int), Text> {
       // A device isn't due yet if it has a file that's awaited, and none that has failed.
       during = behind.filter(((_, file)) => file.overlaps(start, end))
       is_undecided = during.any(((device, file)) => {
-        file.status is "pending" | "late" and not during.any(it => it.0 == device and it.1.has_failed())
+        file.status is "pending" | "late"
+          and not during.any(it => it.0 == device and it.1.has_failed())
       })
 
       devices = Set.of(silent.map(it => it.0))

@@ -90,20 +90,20 @@ pub fn shared_outages(quiet: [Span], members: [Member], devices: [Evidence]) -> 
   outages
 }
 
-// Returns, for each quiet span, the members that have failed files inside it.
+// Returns, for each quiet span, the members that have overdue files inside it.
 fn silent_members(quiet: [Span], members: [Member], devices: [Evidence]) -> List<List<Member>> {
   claim result.size == quiet.size
   claim if is_in_order(quiet) {
-    every it in members { is_noted(result, quiet, it, devices[it.device].failed) }
+    every it in members { is_noted(result, quiet, it, devices[it.device].overdue()) }
   }
 
   var silent = List<List<Member>>.filled(quiet.size, [])
   for done, member in members {
     invariant if is_in_order(quiet) {
-      every it in members[..done] { is_noted(silent, quiet, it, devices[it.device].failed) }
+      every it in members[..done] { is_noted(silent, quiet, it, devices[it.device].overdue()) }
     }
 
-    pieces = cut(devices[member.device].failed, quiet)
+    pieces = cut(devices[member.device].overdue(), quiet)
     for seen, piece in pieces {
       invariant every it in pieces[..seen] {
         if it.within is some(at) { silent[at].has(member) }
@@ -121,7 +121,11 @@ fn is_one_branch(members: [Member]) -> Bool {
   members.all(it => it.branch is not none and it.branch == members[0].branch)
 }
 
-fn is_awaited(device: Evidence, span: Span) -> Bool { device.awaited.any(it => it.contains(span)) }
+// Whether the device has files in this span, and none of them is overdue yet.
+fn is_awaited(device: Evidence, span: Span) -> Bool {
+  device.awaited.any(it => it.overlaps(span))
+    and not device.overdue().any(it => it.span.overlaps(span))
+}
 
 pub spec fn has_member(members: [Member], device: Int) -> Bool {
   any it in members { it.device == device }

@@ -2,7 +2,7 @@
 import ./span { Span, end_of_time }
 import ./tree { Tree, is_behind, is_behind_both }
 
-// A device's connection, as a position in the tree, and the gaps between its files, in order.
+// A device's connection, as a position in the tree, and the gaps between its own files, in order.
 pub data Sender { connection: Size, gaps: List<Span> }
 
 pub spec fn is_within(span: Span, spans: [Span]) -> Bool {

@@ -2,7 +2,7 @@
 // Nothing is moved, so the first network says which connections each file came through.
 import random { Rng }
 import server/scenarios { move_clock }
-import ./scene { file_path, minute, operator, supply, with_server }
+import ./scene { minute, new_device_client, operator, send, supply, with_server }
 
 with scenarios
 
@@ -80,14 +80,15 @@ test "whatever leaves the network, a file clears the connections that it came th
     var rng = random.new(seed)
     var network = random_network(edit rng)
     network.supply()
-    move_clock(3h)
+    move_clock(15m * (period_count + 1))
     for device in network.devices {
+      client = new_device_client(device.id)
       for period in device.sent.keys() + [-1, period_count] {
-        path = file_path(device.id, period * 15, period * 15 + 15)
-        expect operator().put(path, "counters").status() == 201
+        expect send(client, period * 15, period * 15 + 15).status() == 201
       }
     }
 
+    move_clock(1h)
     for _ in 0..4 {
       network.gone.add("d{rng.below(device_count)}")
       for _ in 0..rng.below(3) { network.gone.add("c{rng.below(connection_count)}") }

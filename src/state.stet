@@ -4,6 +4,7 @@ import server/attachments
 import server/saved_state { Tx }
 import server/store
 import ./access { caller_id, operator_role }
+import ./by_hand { Batches, batch_at }
 import ./clearing { Clearances, is_cleared, stretches_around }
 import ./gap { Gap, all_time, are_in_order }
 import ./name { Name }
@@ -64,6 +65,9 @@ pub type State {
   // The time that `uploads` doesn't cover, with the same keys. Reports on the whole network read
   // only this, so their cost goes by the number of silences and not by the number of files.
   pub gaps: store.Table<(Text, Int), GapRow> = store.Table(),
+
+  // Which of `uploads` only an operator has sent. All the others are their devices' own.
+  pub fetched: Batches = store.Table(),
 
   // The time that files have come through each connection for, including those that were removed.
   pub cleared: Clearances = store.Table(),
@@ -218,7 +222,8 @@ pub State is saved_state.Stored {
 
   fn rules(before: State, after: State, edit tx: Tx) {
     // A new table won't compile until it's listed here.
-    State { connections, devices, uploads, gaps, cleared, has_cleared_old_files: _ } = after
+    State { connections, devices, uploads, gaps, fetched, cleared, has_cleared_old_files: _ } =
+      after
 
     is_operator = tx.role >= operator_role
     may_send = is_operator or uploads.all_changes(before.uploads, ((device, _), _, _) => {
@@ -226,6 +231,12 @@ pub State is saved_state.Stored {
     })
 
     tx.guard_rule("only a device or an operator adds its files", may_send)
+
+    may_claim = is_operator or fetched.all_changes(before.fetched, ((device, _), _, _) => {
+      tx.user_id == caller_id(device)
+    })
+
+    tx.guard_rule("only a device makes a fetched file its own", may_claim)
 
     may_manage = is_operator
       or (connections.all_changes(before.connections, (_, _, _) => false)
@@ -301,12 +312,23 @@ pub State is saved_state.Stored {
 
     tx.guard_rule("a connection's clearances never meet", clearances_are_apart)
 
-    paths_are_cleared = uploads.all_changes(before.uploads, ((device, start), _, upload) => {
-      period = span_of(start, (upload else return true).end)
-      after.path(device).all(connection => is_cleared(cleared, connection, period))
+    senders_are_known = uploads.all_changes(before.uploads, ((device, start), _, _) => {
+      (batch_at(fetched, device, start) is not none) == is_operator
     })
 
-    tx.guard_rule("a new file clears the connections that it came through", paths_are_cleared)
+    tx.guard_rule("a new file is marked as fetched just if an operator sent it", senders_are_known)
+
+    if is_operator {
+      clears_nothing = cleared.all_changes(before.cleared, (_, _, _) => false)
+      tx.guard_rule("an operator never clears a connection", clears_nothing)
+    } else {
+      clears_path = uploads.all_changes(before.uploads, ((device, start), _, upload) => {
+        period = span_of(start, (upload else return true).end)
+        after.path(device).all(connection => is_cleared(cleared, connection, period))
+      })
+
+      tx.guard_rule("a device's new file clears the connections that it came through", clears_path)
+    }
 
     // That files and gaps cover all of time and never overlap is also proved, for every route.
     if not tx.skips_proof {

@@ -6,6 +6,10 @@ fn is_allowed(before: State, change: fn(edit State)) -> Bool {
   is_allowed_for("olga", operator_role, before, change)
 }
 
+fn is_allowed_for_a(before: State, change: fn(edit State)) -> Bool {
+  is_allowed_for("device:a", 0, before, change)
+}
+
 fn is_allowed_for(who: Str, role: Int, before: State, change: fn(edit State)) -> Bool {
   var after = copy before, tx = saved_state.fake_tx(who, Moment.epoch(), role)
   change(edit after)
@@ -47,12 +51,20 @@ fn with_one_file() -> State {
 }
 
 test "a file is never changed or removed" {
-  expect not is_allowed(with_one_file(), it => it.uploads.put(("a", 100), upload_until(200, "new")))
-  expect not is_allowed(with_one_file(), it => it.uploads.remove(("a", 100)))
+  expect not is_allowed_for_a(
+    with_one_file(),
+    it => it.uploads.put(("a", 100), upload_until(200, "new")),
+  )
+  expect not is_allowed_for_a(with_one_file(), it => it.uploads.remove(("a", 100)))
 }
 
 fn may_add(device: Str, start: Second, end: Second) -> Bool {
-  is_allowed(with_one_file(), it => it.uploads.insert((device, start), upload_until(end)))
+  is_allowed_for(
+    caller_id(device),
+    0,
+    with_one_file(),
+    it => it.uploads.insert((device, start), upload_until(end)),
+  )
 }
 
 test may_add {
@@ -78,7 +90,7 @@ test may_add_gap {
 test "a file can't be saved while its period is still in a gap" {
   var state = State {}
   state.add_gap("a", all_time)
-  expect not is_allowed(state, it => it.uploads.insert(("a", 100), upload_until(200)))
+  expect not is_allowed_for_a(state, it => it.uploads.insert(("a", 100), upload_until(200)))
 }
 
 fn may_add_device(gap_end: Second?) -> Bool {
@@ -98,7 +110,7 @@ test may_add_device {
 fn may_fill_gap(left: [(Second, Second)]) -> Bool {
   var state = State {}
   state.gaps.insert(("a", 100), GapRow { end: 400, period: 100 })
-  is_allowed(state, it => {
+  is_allowed_for_a(state, it => {
     it.gaps.remove(("a", 100))
     it.uploads.insert(("a", 200), upload_until(300))
     for (start, end) in left { it.gaps.insert(("a", start), GapRow { end, period: 100 }) }
@@ -157,7 +169,7 @@ test "a device can't change the network or a key, even its own" {
 fn may_leave_cleared(spans: [(Second, Second)]) -> Bool {
   var state = State {}
   state.cleared.insert(("east", 100), clearing.Clearance { end: 200 })
-  is_allowed_for("device:a", 0, state, it => {
+  is_allowed_for_a(state, it => {
     it.cleared.remove(("east", 100))
     for (start, end) in spans {
       it.cleared.insert(("east", start), clearing.Clearance { end })
@@ -181,7 +193,7 @@ fn may_send_clearing(connections: [Text]) -> Bool {
   state.connections.insert("east", Link { parent: none })
   state.connections.insert("site", Link { parent: "east" })
   state.devices.insert("a", Device { connection: "site", retention: 60 })
-  is_allowed_for("device:a", 0, state, it => {
+  is_allowed_for_a(state, it => {
     it.uploads.insert(("a", 100), upload_until(200))
     for id in connections {
       clearing.clear(edit it.cleared, id, Span { start: 100, end: 200 })
@@ -193,4 +205,34 @@ test may_send_clearing {
   ["site", "east"] => true
   ["site"]         => false
   ["east"]         => false
+}
+
+fn may_mark(who: Str, role: Int, is_marked: Bool) -> Bool {
+  is_allowed_for(who, role, State {}, it => {
+    it.uploads.insert(("a", 100), upload_until(200))
+    if is_marked {
+      by_hand.add(edit it.fetched, "a", Span { start: 100, end: 200 }, 100)
+    }
+  })
+}
+
+test may_mark {
+  "olga", operator_role, true  => true
+  "olga", operator_role, false => false
+  "device:a", 0, true          => false
+  "device:a", 0, false         => true
+}
+
+test "only a device makes a fetched file its own, and an operator clears nothing" {
+  var state = with_one_file()
+  period = Span { start: 100, end: 200 }
+  by_hand.add(edit state.fetched, "a", period, 100)
+  expect is_allowed_for_a(state, it => by_hand.remove(edit it.fetched, "a", period))
+  expect not is_allowed_for(
+    "device:b",
+    0,
+    state,
+    it => by_hand.remove(edit it.fetched, "a", period),
+  )
+  expect not is_allowed(state, it => clearing.clear(edit it.cleared, "east", period))
 }

@@ -1,10 +1,12 @@
 // Gathers from the saved rows all that blame is decided on.
 import ./blame { Evidence }
+import ./by_hand
 import ./clearing
 import ./expected { has_status, is_expected }
 import ./pieces { times_in_runs }
 import ./quiet { Sender, is_in_order, is_within }
 import ./run { Run, has_file }
+import ./silence
 import ./span { Second, Span }
 import ./state { Device, Link, State }
 import ./tiling { gaps_are_where_no_file_is, has_no_file, is_tiled }
@@ -18,7 +20,7 @@ pub data Survey {
   uncleared: List<List<Span>>,
 }
 
-// Only the gaps that overlap the window are read, but each of those is taken whole.
+// Only the silences that reach the window are read, but each of those is taken whole.
 pub fn Survey.of(state: State, window: Span, now: Second) -> Survey {
   claim is_saved_tree(state, result.tree)
   claim result.ids.size == result.devices.size
@@ -83,7 +85,8 @@ fn evidence(
   connection = tree.position(device.last_connection() else panic("the device has a connection"))
     else panic("a device's connection is in the tree")
 
-  gaps = state.gaps_during(id, window)
+  reach = silence.widen(state, id, window)
+  gaps = state.gaps_during(id, reach)
   var failed = List<Run>(), awaited = List<Span>()
   for done, gap in gaps {
     invariant if is_tiled(state) {
@@ -131,7 +134,17 @@ fn evidence(
     if deadlines.failed_files(run, now) is some(files) { failed.push(files) }
   }
 
-  spans = gaps.map(gap => gap.span)
+  batches = by_hand.batches_from(state.fetched, id, reach)
+  var fetched = List<Run>()
+  for batch in batches {
+    if device.is_retired() { continue }
+
+    deadlines = device.deadlines(batch.period)
+    if deadlines.awaited_files(batch.files, now) is some(files) { awaited.push(files.span) }
+    if deadlines.failed_files(batch.files, now) is some(files) { fetched.push(files) }
+  }
+
+  spans = silence.joined(gaps.map(gap => gap.span) + batches.map(batch => batch.files.span))
   prove if is_tiled(state) { has_its_gaps(state, id, spans, window) } by {
     prove every span: Span {
       if span.overlaps(window) and has_no_file(state, id, span) { is_within(span, spans) }
@@ -148,7 +161,7 @@ fn evidence(
 
   prove if is_tiled(state) { has_its_failed_files(state, id, failed, window, now) }
   prove if is_tiled(state) { has_its_awaited_files(state, id, awaited, window, now) }
-  Evidence { sender: Sender { connection, gaps: spans }, failed, awaited }
+  Evidence { sender: Sender { connection, gaps: spans }, failed, awaited, fetched }
 }
 
 // Whether each of the tree's nodes has the parent that's saved for it.

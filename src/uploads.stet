@@ -8,6 +8,7 @@ import server/http { Request, Response, SignedIn }
 import server/rules
 import server/verbs { Verbs }
 import ./access
+import ./by_hand
 import ./gap { Gap }
 import ./rhythm
 import ./span { Length, Second, Span, read_second, second_of, timestamp }
@@ -139,7 +140,12 @@ fn keep(
       fail error.conflict("That period already has a different file.", code: "different_file")
     }
 
-    state.clear_path(device, period)  // It may have come another way this time.
+    // An operator may have sent it before, or it may have come another way.
+    if is_from_device {
+      by_hand.remove(edit state.fetched, device, period)
+      state.clear_path(device, period)
+    }
+
     return http.json_of(200, receipt(period, earlier))
   }
 
@@ -148,11 +154,15 @@ fn keep(
 
   // The file is judged by what was known before it came.
   var row = state.active_device(device)
-  was_late = row.habits is not none
-    and row.deadlines(gap.period else period.end - period.start).status(period.end, now) != :pending
+  expected = gap.period else period.end - period.start
+  was_late = row.habits is not none and row.deadlines(expected).status(period.end, now) != :pending
   kept = Upload { end: period.end, arrived: now, was_late, content }
   state.uploads.insert((device, period.start), kept)
-  state.clear_path(device, period)
+  if is_from_device {
+    state.clear_path(device, period)
+  } else {
+    by_hand.add(edit state.fetched, device, period, expected)
+  }
 
   habits = rhythm.learn(row.habits, period, if is_from_device { now } else { none })
   fill_gap(edit state, device, gap, period, habits.rhythm().period)
