@@ -26,6 +26,7 @@
 - A report's window never changes who's blamed, since a silence that reaches into it is judged whole.
 - A connection may be shown with just one device's files, if the other silent devices' files are outside the window, under a higher connection or uploaded by hand.
 - An operator's upload fills its period, but never clears a connection. In choosing suspects it counts as a file that hasn't come, which is awaited at first and silent from when it would have been missing. It's in no incident, and an incident with no files left isn't shown.
+- A silence that's put down to one device stays one incident when files are fetched from the middle of it.
 - If a device later sends a file that an operator uploaded, the file is its own from then on, and clears connections as if it had just arrived. Its receipt and status don't change. A refused upload clears nothing, and files that an earlier release stored count as their devices' own.
 - A device that's left out of a new network is retired. Its key stops working, and works again if the device is listed again.
 - A retired device's files can still be listed and downloaded, but none are expected of it, and it can't be given more. If it comes back, the files of its time away are expected.

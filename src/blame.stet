@@ -7,6 +7,7 @@ import ./outages { Member, has_member, members_by_connection, points_here, share
 import ./pieces { cut, times_in_pieces, times_in_runs }
 import ./quiet { Sender, intersection, is_in_order, is_within, quiet_spans }
 import ./run { Run, has_file }
+import ./silence { joined }
 import ./span { Span }
 import ./tree { Tree, earlier_is_higher, is_behind }
 
@@ -162,7 +163,7 @@ pub fn find_incidents(tree: Tree, devices: [Evidence], uncleared: [List<Span>]) 
     proof blame_adds_up(earlier, added)
   }
 
-  lone = lone_incidents(unexplained)
+  lone = lone_incidents(devices, unexplained)
   proof blame_adds_up(incidents, lone)
   prove every top in 0..tree.nodes.size {
     every pair: Pair {
@@ -252,7 +253,7 @@ fn blame_connection(
 }
 
 // Puts each device's files down to the device itself.
-fn lone_incidents(unexplained: [List<Run>]) -> List<Incident> {
+fn lone_incidents(devices: [Evidence], unexplained: [List<Run>]) -> List<Incident> {
   claim every it in result {
     it.suspect is :device(own)
       and own < unexplained.size
@@ -275,19 +276,51 @@ fn lone_incidents(unexplained: [List<Run>]) -> List<Incident> {
       }
     }
 
-    spec earlier = incidents
-    for done, files in runs {
-      invariant every it in 0..unexplained.size {
-        every file: Span {
-          times_reported(incidents, it, file)
-            == times_reported(earlier, it, file)
-              + if it == device { times_in_runs(runs[..done], file) } else { 0 }
-        }
-      }
+    incidents.append(own_incidents(device, runs, devices[device].fetched))
+  }
 
-      silences: List<Silence> = [Silence { device, files }]
-      incidents.push(Incident { suspect: :device(device), span: files.span, silences })
+  incidents
+}
+
+// Runs that have only fetched files between them are one silence, and so one incident.
+fn own_incidents(device: Size, runs: [Run], fetched: [Run]) -> List<Incident> {
+  claim every it in result {
+    it.suspect == :device(device)
+      and spans_its_files(it)
+      and every silence in it.silences { silence.device == device }
+  }
+
+  claim every it: Int {
+    every file: Span {
+      times_reported(result, it, file) == if it == device { times_in_runs(runs, file) } else { 0 }
     }
+  }
+
+  bridges = Set.of(joined(fetched.map(it => it.span)))
+  var incidents = List<Incident>(), silences = List<Silence>()
+  for done, files in runs {
+    invariant every it: Int {
+      every file: Span {
+        times_reported(incidents, it, file) + times_in_silences(silences, it, file)
+          == if it == device { times_in_runs(runs[..done], file) } else { 0 }
+      }
+    }
+
+    invariant done < runs.size or silences.is_empty()
+
+    silences.push(Silence { device, files })
+    if runs.get(done + 1) is some(next)
+        and Span.between(files.span.end, next.span.start) is some(between)
+        and bridges.has(between) {
+      continue
+    }
+
+    span = extent(silences)
+    incidents.push(Incident {
+      suspect: :device(device),
+      span,
+      silences: replace(edit silences, []),
+    })
   }
 
   incidents

@@ -190,3 +190,21 @@ test "a fetched file counts though it's far outside the window" {
     expect incidents() == [`{"connection":"hill"} 21:00-20:30 x94`]
   })
 }
+
+test "one device's silence stays one incident as files are fetched from the middle of it" {
+  with_server(() => {
+    _ = supply("hill", "a<hill")
+    a = new_device_client("a")
+    _ = send(a, -15, 0)
+    move_clock(2h)
+    fetch("a", 15, 30)
+    fetch("a", 45, 50)
+    fetch("a", 50, 60)
+    _ = send(a, 90, 105)
+    expect incidents() == [`{"device":"a"} 09:00-10:30 x4`]
+
+    // A file of its own does end a silence.
+    expect send(a, 15, 30).status() == 200
+    expect incidents() == [`{"device":"a"} 09:30-10:30 x3`, `{"device":"a"} 09:00-09:15 x1`]
+  })
+}
