@@ -144,6 +144,27 @@ def check_largest_file():
     connection.close()
 
 
+def check_fetch_after_a_cut():
+    """One cut silences 200 devices on 100 sites, and an operator fetches the most urgent file."""
+    sites = [{"id": f"far{i}", "parent": "cut"} for i in range(100)]
+    devices = [
+        {"id": f"f{i}", "connection": f"far{i // 2}", "retention_seconds": 86400} for i in range(200)
+    ]
+    call("PUT", "/network", {"connections": [{"id": "cut"}] + sites, "devices": devices}, expect=204)
+    for device in devices:
+        key = call("POST", f"/devices/{device['id']}/key", expect=201)["key"]
+        for periods_ago in [0, 1, 2, 4]:
+            call("PUT", file_path(device["id"], periods_ago), b"counters", key, expect=201)
+
+    def incidents():
+        return [(it["suspect"], it["files"]) for it in call("GET", "/incidents")["incidents"]]
+
+    assert incidents() == [({"connection": "cut"}, 200)]
+    path = "/devices/{device}/files/{start}/{end}".format(**call("GET", "/recovery")["files"][0])
+    call("PUT", path, b"counters", expect=201)
+    assert incidents() == [({"connection": "cut"}, 199)]
+
+
 def check_largest_network(filler):
     """The most connections and devices, with the longest ids, and every device 100 levels down."""
     ids = [f"{i}".rjust(200, filler) for i in range(50_000)]
@@ -166,6 +187,16 @@ def check_largest_network(filler):
     page = timed("its recovery list", lambda: call("GET", "/recovery?limit=1000"))
     assert len(page["files"]) == 1000 and page["total"] > 70_000
 
+    # A third device's file clears all hundred levels, and those two are left on their own for it.
+    key = call("POST", f"/devices/{ids[-3]}/key", expect=201)["key"]
+    timed("its upload", lambda: call("PUT", file_path(ids[-3], 3), b"counters", key, expect=201))
+    devices[-3]["connection"] = "elsewhere"
+    connections[-3] = {"id": "elsewhere"}
+    call("PUT", "/network", network, expect=204)
+    start, end = file_path("", 3).split("/")[-2:]
+    report = call("GET", f"/incidents?from={start}&to={end}")
+    assert [it["suspect"] for it in report["incidents"]] == [{"device": id} for id in ids[-2:]]
+
 
 server = start_server()
 try:
@@ -177,6 +208,7 @@ try:
     check_fleet()
     check_stalled_device()
     check_largest_file()
+    check_fetch_after_a_cut()
     check_largest_network("x")
     check_largest_network("y")  # This one replaces every row.
 finally:
