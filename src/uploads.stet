@@ -30,7 +30,8 @@ pub const quota = attachments.Options {
 }
 
 pub fn add_routes(edit router: http.Router<Text>) {
-  router.with(http.Options { max_body: max_file_bytes, stream_body: true }, group => {
+  // A long file may join thousands of clearances on each of its connections.
+  router.with(http.Options { max_body: max_file_bytes, stream_body: true, cpu: 10s }, group => {
     group.write_stream("PUT /devices/:device/files/:start/:end", upload)
   })
 

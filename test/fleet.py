@@ -60,9 +60,9 @@ def start_server(max_open_files=None):
     return server
 
 
-def file_path(device, periods_ago):
+def file_path(device, periods_ago, length=PERIOD):
     end = NOW - periods_ago * PERIOD
-    times = [time.strftime("%Y-%m-%dT%H:%M:%SZ", time.gmtime(t)) for t in (end - PERIOD, end)]
+    times = [time.strftime("%Y-%m-%dT%H:%M:%SZ", time.gmtime(t)) for t in (end - length, end)]
     return f"/devices/{device}/files/{times[0]}/{times[1]}"
 
 
@@ -165,6 +165,21 @@ def check_fetch_after_a_cut():
     assert incidents() == [({"connection": "cut"}, 199)]
 
 
+def check_longest_file():
+    """A month's file comes through a hundred levels, where a neighbor has sent every other file."""
+    ids = [f"{i}".rjust(200, "z") for i in range(100)]
+    connections = [{"id": ids[0]}] + [{"id": ids[i], "parent": ids[i - 1]} for i in range(1, 100)]
+    names = ["flapping", "monthly"]
+    devices = [{"id": it, "connection": ids[-1], "retention_seconds": 86400} for it in names]
+    call("PUT", "/network", {"connections": connections, "devices": devices}, expect=204)
+    flapping, monthly = (call("POST", f"/devices/{it}/key", expect=201)["key"] for it in names)
+    for periods_ago in range(0, 31 * 96, 2):
+        call("PUT", file_path("flapping", periods_ago), b"counters", flapping, expect=201)
+
+    path = file_path("monthly", 0, length=31 * 86400)
+    timed("longest file", lambda: call("PUT", path, b"counters", monthly, expect=201))
+
+
 def check_largest_network(filler):
     """The most connections and devices, with the longest ids, and every device 100 levels down."""
     ids = [f"{i}".rjust(200, filler) for i in range(50_000)]
@@ -209,6 +224,7 @@ try:
     check_stalled_device()
     check_largest_file()
     check_fetch_after_a_cut()
+    check_longest_file()
     check_largest_network("x")
     check_largest_network("y")  # This one replaces every row.
 finally:
