@@ -1,7 +1,7 @@
 // Groups missing files under the highest connection that explains them.
 import ./blame_terms {
   Pair, blame_adds_up, explains, had_no_uploads, have_failed, is_blamed_on, is_on_their_way,
-  spans_its_files, times_in_silences, times_reported,
+  spans_its_files, times_in_silences, times_reported, was_never_cleared,
 }
 import ./outages { Member, has_member, members_by_connection, points_here, shared_outages }
 import ./pieces { cut, times_in_pieces, times_in_runs }
@@ -84,6 +84,7 @@ pub fn find_incidents(tree: Tree, devices: [Evidence], uncleared: [List<Span>]) 
 
   // A connection is blamed only for a time in which every device behind it has no file.
   claim every incident in result { had_no_uploads(tree, devices, incident) }
+  claim every incident in result { was_never_cleared(uncleared, incident) }
   claim every incident in result { spans_its_files(incident) }
 
   // Each failed file is reported as often as it's given, which is once, and no other file is.
@@ -97,11 +98,12 @@ pub fn find_incidents(tree: Tree, devices: [Evidence], uncleared: [List<Span>]) 
   claim every incident in result { is_on_their_way(tree, devices, incident) }
 
   // A file that a connection explains goes under that one or a higher one.
-  spec has_order = every it in devices { is_in_order(it.sender.gaps) }
+  spec has_order = (every it in devices { is_in_order(it.sender.gaps) })
+    and every spans in uncleared { is_in_order(spans) }
   claim if has_order {
     every top in 0..tree.nodes.size {
       every pair: Pair {
-        if explains(tree, devices, top, pair) {
+        if explains(tree, devices, uncleared, top, pair) {
           any blamed: Int {
             is_behind(tree, top, blamed) and is_blamed_on(result, blamed, pair.device, pair.file)
           }
@@ -125,7 +127,7 @@ pub fn find_incidents(tree: Tree, devices: [Evidence], uncleared: [List<Span>]) 
     }
 
     invariant every it in incidents { had_no_uploads(tree, devices, it) and spans_its_files(it) }
-
+    invariant every it in incidents { was_never_cleared(uncleared, it) }
     invariant every it in incidents { is_on_their_way(tree, devices, it) }
     invariant every device in 0..devices.size {
       every file: Span {
@@ -139,7 +141,7 @@ pub fn find_incidents(tree: Tree, devices: [Evidence], uncleared: [List<Span>]) 
     invariant if has_order {
       every top in 0..at {
         every pair: Pair {
-          if explains(tree, devices, top, pair) {
+          if explains(tree, devices, uncleared, top, pair) {
             any blamed in 0..=top { is_blamed_on(incidents, blamed, pair.device, pair.file) }
           }
         }
@@ -149,10 +151,10 @@ pub fn find_incidents(tree: Tree, devices: [Evidence], uncleared: [List<Span>]) 
     // A clearance isn't passed up the tree, since the connection may have had another parent then.
     unheard = intersection(quiet[at], uncleared[at])
     prove every pair: Pair {
-      if has_order and explains(tree, devices, at, pair) {
+      if has_order and explains(tree, devices, uncleared, at, pair) {
         is_in_order(unheard)
           and is_within(pair.stretch, unheard)
-          and points_here(members[at], devices, pair)
+          and points_here(unheard, members[at], devices, pair)
       }
     }
 
@@ -168,7 +170,7 @@ pub fn find_incidents(tree: Tree, devices: [Evidence], uncleared: [List<Span>]) 
   prove every top in 0..tree.nodes.size {
     every pair: Pair {
       every blamed in 0..=top {
-        if explains(tree, devices, top, pair)
+        if explains(tree, devices, uncleared, top, pair)
             and is_blamed_on(incidents, blamed, pair.device, pair.file) {
           is_behind(tree, top, blamed)
         }
@@ -214,7 +216,7 @@ fn blame_connection(
   claim every pair: Pair {
     if is_in_order(quiet)
         and is_within(pair.stretch, quiet)
-        and points_here(members, devices, pair)
+        and points_here(quiet, members, devices, pair)
         and have_failed(devices, pair)
         and pair.device < unexplained.size
         and times_in_runs((old unexplained)[pair.device], pair.file) > 0 {
@@ -227,7 +229,7 @@ fn blame_connection(
   prove every pair: Pair {
     if is_in_order(quiet)
         and is_within(pair.stretch, quiet)
-        and points_here(members, devices, pair)
+        and points_here(quiet, members, devices, pair)
         and have_failed(devices, pair)
         and pair.device < unexplained.size {
       is_within(pair.file, outages)

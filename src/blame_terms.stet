@@ -15,6 +15,13 @@ pub spec fn had_no_uploads(tree: Tree, devices: [Evidence], incident: Incident) 
   }
 }
 
+// If the incident blames a connection, no file has ever come through it for any of that time.
+pub spec fn was_never_cleared(uncleared: [List<Span>], incident: Incident) -> Bool {
+  if incident.suspect is :connection(blamed) {
+    blamed < uncleared.size and is_within(incident.span, uncleared[blamed])
+  }
+}
+
 pub spec fn spans_its_files(incident: Incident) -> Bool {
   every it in incident.silences { incident.span.contains(it.files.span) }
 }
@@ -42,16 +49,33 @@ pub spec fn times_in_silences(silences: [Silence], device: Int, file: Span) -> I
 pub data Pair { device: Size, file: Span, other: Size, other_file: Span, stretch: Span }
   where device != other and stretch.contains(file) and stretch.contains(other_file)
 
+// The other device's file counts even if it has been fetched.
 pub spec fn have_failed(devices: [Evidence], pair: Pair) -> Bool {
   first = devices.get(pair.device) else return false
   second = devices.get(pair.other) else return false
-  times_in_runs(first.failed, pair.file) > 0 and times_in_runs(second.failed, pair.other_file) > 0
+  times_in_runs(first.failed, pair.file) > 0
+    and (times_in_runs(second.failed, pair.other_file) > 0
+      or times_in_runs(second.fetched, pair.other_file) > 0)
+}
+
+// Whether a device has files in the span that are awaited, and none that's overdue.
+pub spec fn is_not_due(device: Evidence, span: Span) -> Bool {
+  (any it in device.awaited { it.overlaps(span) })
+    and (every it in device.failed { not it.span.overlaps(span) })
+    and (every it in device.fetched { not it.span.overlaps(span) })
 }
 
 // Whether the connection `top` explains both of a pair's files.
-pub spec fn explains(tree: Tree, devices: [Evidence], top: Int, pair: Pair) -> Bool {
+pub spec fn explains(
+  tree: Tree,
+  devices: [Evidence],
+  uncleared: [List<Span>],
+  top: Int,
+  pair: Pair,
+) -> Bool {
   first = devices.get(pair.device) else return false
   second = devices.get(pair.other) else return false
+  never_cleared = uncleared.get(top) else return false
   are_behind =
     is_behind(tree, first.sender.connection, top) and is_behind(tree, second.sender.connection, top)
   none_was_heard = every it in devices {
@@ -59,7 +83,13 @@ pub spec fn explains(tree: Tree, devices: [Evidence], top: Int, pair: Pair) -> B
   }
 
   none_is_awaited = every it in devices {
-    if is_behind(tree, it.sender.connection, top) { not is_within(pair.stretch, it.awaited) }
+    if is_behind(tree, it.sender.connection, top) {
+      every span: Span {
+        if span.contains(pair.stretch) and is_within(span, it.sender.gaps) {
+          not is_not_due(it, span)
+        }
+      }
+    }
   }
 
   share_a_branch = any branch in 0..tree.nodes.size {
@@ -71,6 +101,7 @@ pub spec fn explains(tree: Tree, devices: [Evidence], top: Int, pair: Pair) -> B
   have_failed(devices, pair)
     and are_behind
     and none_was_heard
+    and is_within(pair.stretch, never_cleared)
     and (none_is_awaited or not share_a_branch)
 }
 

@@ -1,6 +1,7 @@
 // Remembers the time that each connection has carried a file for. That's kept by the connection's
 // id, apart from the network, so no later network can take it back.
 import server/store
+import ./quiet { is_in_order, is_within }
 import ./span { Second, Span, end_of_time, span_of }
 
 // A stretch of time for which a connection is cleared. It begins at the time in its key.
@@ -12,10 +13,68 @@ pub type Clearances = store.Table<(Text, Int), Clearance>
 
 // Returns, in order, the stretches that begin inside a span and the nearest on each side of those.
 pub fn stretches_around(cleared: Clearances, connection: Str, span: Span) -> List<Span> {
-  earlier = cleared.all().under(connection).before((connection, span.start)).reversed().limit(1)
-  inside = cleared.all().from((connection, span.start)).before((connection, span.end))
-  later = cleared.all().under(connection).from((connection, span.end)).limit(1)
-  rows = earlier.to_list() + inside.to_list() + later.to_list()
+  claim every it in result { cleared.row((connection, it.start))?.end == it.end }
+  claim every j in 0..result.size {
+    every i in 0..j { result[i].start < result[j].start }
+  }
+
+  claim every start: Int {
+    if cleared.row((connection, start)) is not none {
+      any it in result {
+        it.start == start or start < it.start < span.start or span.end <= it.start < start
+      }
+    }
+  }
+
+  earlier =
+    cleared.all().under(connection).before((connection, span.start)).reversed().limit(1).to_list()
+  inside = cleared.all().from((connection, span.start)).before((connection, span.end)).to_list()
+  later = cleared.all().under(connection).from((connection, span.end)).limit(1).to_list()
+  prove every (key, row) in earlier {
+    cleared.row(key) == row and key.0 == connection and key.1 < span.start
+  }
+
+  prove every (key, row) in inside { cleared.row(key) == row }
+  prove every (key, _) in inside { key.0 == connection and span.start <= key.1 < span.end }
+  prove every (key, row) in later {
+    cleared.row(key) == row and key.0 == connection and key.1 >= span.end
+  }
+
+  prove every j in 0..inside.size {
+    every i in 0..j { inside[i].0.1 < inside[j].0.1 }
+  }
+
+  prove every start: Int {
+    if cleared.row((connection, start)) is not none and span.start <= start < span.end {
+      any (key, _) in inside { key.1 == start }
+    }
+  }
+
+  prove every start: Int {
+    if cleared.row((connection, start)) is not none and start < span.start { earlier.size == 1 }
+  }
+
+  prove every start: Int {
+    if cleared.row((connection, start)) is not none and start < span.start {
+      earlier.size == 1 and earlier[0].0.1 >= start
+    }
+  }
+
+  prove every start: Int {
+    if cleared.row((connection, start)) is not none and start >= span.end { later.size == 1 }
+  }
+
+  prove every start: Int {
+    if cleared.row((connection, start)) is not none and start >= span.end {
+      later.size == 1 and later[0].0.1 <= start
+    }
+  }
+
+  rows = earlier + inside + later
+  prove every j in 0..rows.size {
+    every i in 0..j { rows[i].0.1 < rows[j].0.1 }
+  }
+
   rows.map((((_, start), row)) => span_of(start, row.end))
 }
 
@@ -24,29 +83,154 @@ pub fn is_cleared(cleared: Clearances, connection: Str, span: Span) -> Bool {
 }
 
 pub fn clear(edit cleared: Clearances, connection: Str, period: Span) {
+  claim if are_apart(old cleared) {
+    are_apart(cleared) and has_clearance(cleared, connection, period)
+  }
+
+  claim if are_apart(old cleared) { keeps_clearances(old cleared, cleared) }
+
+  // No other time is cleared, and no other connection.
+  claim every id: Text {
+    every span: Span {
+      if is_uncleared(old cleared, id, span) and not (id == connection and span.overlaps(period)) {
+        is_uncleared(cleared, id, span)
+      }
+    }
+  }
+
   neighbors = stretches_around(cleared, connection, period).filter(it => it.meets(period))
+  prove every it in neighbors {
+    cleared.row((connection, it.start))?.end == it.end and it.meets(period)
+  }
+
+  prove if are_apart(cleared) {
+    every start: Int {
+      if cleared.row((connection, start)) is some(row)
+          and start <= period.end
+          and period.start <= row.end {
+        any it in neighbors { it.start == start }
+      }
+    }
+  }
+
   if neighbors.any(it => it.contains(period)) { return }
 
   start = min(period.start, neighbors.first()?.start else period.start)
   end = max(period.end, neighbors.last()?.end else period.end)
-  for it in neighbors { cleared.remove((connection, it.start)) }
+  prove if are_apart(cleared) {
+    every it in neighbors { start <= it.start and it.end <= end }
+  }
+
+  for done, it in neighbors {
+    invariant every key: (Text, Int) {
+      cleared.row(key)
+        == if key.0 == connection and any gone in neighbors[..done] { gone.start == key.1 } {
+          none
+        } else {
+          (old cleared).row(key)
+        }
+    }
+
+    cleared.remove((connection, it.start))
+  }
+
   cleared.insert((connection, start), Clearance { end })
 }
 
 // Returns the spans in which a connection isn't cleared that overlap the window, in order and
 // whole.
 pub fn uncleared_during(cleared: Clearances, connection: Str, window: Span) -> List<Span> {
-  time_outside(stretches_around(cleared, connection, window)).filter(it => it.overlaps(window))
+  claim if are_apart(cleared) { is_its_uncleared_time(cleared, connection, result, window) }
+
+  stretches = stretches_around(cleared, connection, window)
+  prove if are_apart(cleared) { is_in_order(stretches) }
+  outside = time_outside(stretches)
+  prove if are_apart(cleared) {
+    every it in outside {
+      if it.overlaps(window) { is_uncleared(cleared, connection, it) }
+    }
+  }
+
+  outside.filter(it => it.overlaps(window))
 }
 
 // Returns all of the time that's in none of these spans, which have to be in order.
 pub fn time_outside(spans: [Span]) -> List<Span> {
+  claim if is_in_order(spans) {
+    is_in_order(result) and every span: Span {
+      is_within(span, result) == every it in spans { not it.overlaps(span) }
+    }
+  }
+
   var outside = List<Span>(), start: Second = 0
-  for span in spans {
+  for done, span in spans {
+    invariant start == if done == 0 { 0 } else { spans[done - 1].end }
+    invariant if is_in_order(spans) {
+      is_in_order(outside) and every it in outside {
+        it.end <= start and every other in spans { not other.overlaps(it) }
+      }
+    }
+
+    invariant every part: Span {
+      if part.start < start and every it in spans { not it.overlaps(part) } {
+        is_within(part, outside)
+      }
+    }
+
     if Span.between(start, span.start) is some(between) { outside.push(between) }
     start = span.end
   }
 
   if Span.between(start, end_of_time) is some(rest) { outside.push(rest) }
   outside
+}
+
+// No two of a connection's stretches meet. `State.rules` proves that every change keeps this true.
+pub spec fn are_apart(cleared: Clearances) -> Bool {
+  every connection: Text {
+    every start: Int {
+      if cleared.row((connection, start)) is some(row) {
+        0 <= start < row.end and every later: Int {
+          if start < later <= row.end { cleared.row((connection, later)) is none }
+        }
+      }
+    }
+  }
+}
+
+// Whether the connection is cleared for all of the span.
+pub spec fn has_clearance(cleared: Clearances, connection: Text, span: Span) -> Bool {
+  any start: Int {
+    cleared.row((connection, start)) is some(row) and start <= span.start and span.end <= row.end
+  }
+}
+
+// Whether the connection is cleared for none of the span.
+pub spec fn is_uncleared(cleared: Clearances, connection: Text, span: Span) -> Bool {
+  every start: Int {
+    if cleared.row((connection, start)) is some(row) { row.end <= span.start or span.end <= start }
+  }
+}
+
+pub spec fn keeps_clearances(before: Clearances, after: Clearances) -> Bool {
+  every connection: Text {
+    every span: Span {
+      if has_clearance(before, connection, span) { has_clearance(after, connection, span) }
+    }
+  }
+}
+
+pub spec fn is_its_uncleared_time(
+  cleared: Clearances,
+  id: Text,
+  spans: [Span],
+  window: Span,
+) -> Bool {
+  is_in_order(spans) and every span: Span {
+    if is_within(span, spans) {
+      is_uncleared(cleared, id, span)
+    } else {
+      not (span.overlaps(window) and is_uncleared(cleared, id, span))
+    }
+  }
 }

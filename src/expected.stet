@@ -1,5 +1,6 @@
 // The status of a file that hasn't come, as the saved rows decide it. Each report is proved against
 // this one definition, so that no two of them can disagree about a file.
+import ./by_hand { Batch, is_saved }
 import ./run { Run, has_file }
 import ./span { Second, Span, end_of_time }
 import ./state { GapRow, State }
@@ -19,6 +20,24 @@ pub spec fn has_status(state: State, id: Text, file: Span, now: Second, status: 
       is_expected(state, id, run)
         and has_file(run, file)
         and device.deadlines(run.period).status(file.end, now) == status
+    }
+}
+
+// The status that a file would have if an operator hadn't sent it.
+pub spec fn would_have_status(
+  state: State,
+  id: Text,
+  file: Span,
+  now: Second,
+  status: Status,
+) -> Bool {
+  state.devices.row(id) is some(device)
+    and device.connection is not none
+    and device.habits is not none
+    and any batch: Batch {
+      is_saved(state.fetched, id, batch)
+        and has_file(batch.files, file)
+        and device.deadlines(batch.period).status(file.end, now) == status
     }
 }
 

@@ -6,11 +6,12 @@ import server/verbs { Verbs }
 import ./access { Operator }
 import ./blame { Incident }
 import ./blame_terms { times_reported }
+import ./clearing { is_uncleared }
 import ./reports { PageSize, read_window }
+import ./senders { is_valid, sent_nothing }
 import ./span { Second, Span, second_of, timestamp }
 import ./state { State, database }
 import ./survey { Survey, has_failed, is_saved_tree }
-import ./tiling { has_no_file, is_tiled }
 import ./tree { Tree, is_behind }
 
 pub fn add_routes(edit router: http.Router<Text>) {
@@ -61,9 +62,9 @@ data Report { tree: Tree, ids: List<Text>, incidents: List<Incident> }
 fn Report.of(state: State, window: Span, now: Second) -> Report {
   claim is_saved_tree(state, result.tree)
 
-  // A connection is never blamed for a time for which a device behind it has a file, even if that
-  // device has been retired.
-  claim if is_tiled(state) {
+  // A connection is never blamed for a time that a file has come through it for, or that a device
+  // behind it has sent a file for, even if that device has been retired.
+  claim if is_valid(state) {
     every it in result.incidents { blames_only_silence(state, result.tree, it) }
   }
 
@@ -76,7 +77,7 @@ fn Report.of(state: State, window: Span, now: Second) -> Report {
     every i in 0..j { result.ids[i] != result.ids[j] }
   }
 
-  claim if is_tiled(state) {
+  claim if is_valid(state) {
     every device, id in result.ids {
       every file: Span {
         times_reported(result.incidents, device, file)
@@ -90,13 +91,13 @@ fn Report.of(state: State, window: Span, now: Second) -> Report {
   // Silences are judged whole and only then cut to the window, since a device with a long period
   // may have all of its missing files before it.
   found = blame.find_incidents(tree, devices, uncleared)
-  prove if is_tiled(state) {
+  prove if is_valid(state) {
     every it in found { blames_only_silence(state, tree, it) }
   }
 
   var incidents = List<Incident>()
   for done, whole in found {
-    invariant if is_tiled(state) {
+    invariant if is_valid(state) {
       every it in incidents { blames_only_silence(state, tree, it) }
     }
 
@@ -115,10 +116,11 @@ fn Report.of(state: State, window: Span, now: Second) -> Report {
 
 spec fn blames_only_silence(state: State, tree: Tree, incident: Incident) -> Bool {
   :connection(blamed) = incident.suspect else return true
-  every id: Text {
+  connection = tree.nodes.get(blamed)?.id else return false
+  is_uncleared(state.cleared, connection, incident.span) and every id: Text {
     every home, node in tree.nodes {
       if state.devices.row(id)?.last_connection() == node.id and is_behind(tree, home, blamed) {
-        has_no_file(state, id, incident.span)
+        sent_nothing(state, id, incident.span)
       }
     }
   }

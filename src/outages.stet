@@ -1,9 +1,8 @@
 // Decides in which of its quiet spans a connection is the likeliest thing to have failed.
 import ./blame { Evidence }
-import ./blame_terms { Pair, have_failed }
+import ./blame_terms { Pair, have_failed, is_not_due }
 import ./pieces { cut, times_in_runs }
 import ./quiet { is_in_order, is_within }
-import ./run { Run }
 import ./span { Span }
 import ./tree { Tree, is_behind, is_behind_both }
 
@@ -56,7 +55,7 @@ pub fn shared_outages(quiet: [Span], members: [Member], devices: [Evidence]) -> 
   claim every pair: Pair {
     if is_in_order(quiet)
         and is_within(pair.stretch, quiet)
-        and points_here(members, devices, pair)
+        and points_here(quiet, members, devices, pair)
         and have_failed(devices, pair) {
       is_within(pair.stretch, result)
     }
@@ -70,7 +69,7 @@ pub fn shared_outages(quiet: [Span], members: [Member], devices: [Evidence]) -> 
     invariant every pair: Pair {
       if is_in_order(quiet)
           and is_within(pair.stretch, quiet[..at])
-          and points_here(members, devices, pair)
+          and points_here(quiet, members, devices, pair)
           and have_failed(devices, pair) {
         is_within(pair.stretch, outages)
       }
@@ -94,13 +93,13 @@ pub fn shared_outages(quiet: [Span], members: [Member], devices: [Evidence]) -> 
 fn silent_members(quiet: [Span], members: [Member], devices: [Evidence]) -> List<List<Member>> {
   claim result.size == quiet.size
   claim if is_in_order(quiet) {
-    every it in members { is_noted(result, quiet, it, devices[it.device].overdue()) }
+    every it in members { is_noted(result, quiet, it, devices[it.device]) }
   }
 
   var silent = List<List<Member>>.filled(quiet.size, [])
   for done, member in members {
     invariant if is_in_order(quiet) {
-      every it in members[..done] { is_noted(silent, quiet, it, devices[it.device].overdue()) }
+      every it in members[..done] { is_noted(silent, quiet, it, devices[it.device]) }
     }
 
     pieces = cut(devices[member.device].overdue(), quiet)
@@ -123,6 +122,8 @@ fn is_one_branch(members: [Member]) -> Bool {
 
 // Whether the device has files in this span, and none of them is overdue yet.
 fn is_awaited(device: Evidence, span: Span) -> Bool {
+  claim if result { is_not_due(device, span) }
+
   device.awaited.any(it => it.overlaps(span))
     and not device.overdue().any(it => it.span.overlaps(span))
 }
@@ -142,23 +143,27 @@ pub spec fn is_member(tree: Tree, devices: [Evidence], top: Int, member: Member)
 }
 
 // Whether a pair's devices are members that leave no doubt that the fault isn't lower down.
-pub spec fn points_here(members: [Member], devices: [Evidence], pair: Pair) -> Bool {
+pub spec fn points_here(quiet: [Span], members: [Member], devices: [Evidence], pair: Pair) -> Bool {
   any first in members {
     any second in members {
       first.device == pair.device
         and second.device == pair.other
         and (first.branch is none or first.branch != second.branch or every it in members {
-          it.device < devices.size and not is_within(pair.stretch, devices[it.device].awaited)
+          it.device < devices.size and every span in quiet {
+            if span.contains(pair.stretch) { not is_not_due(devices[it.device], span) }
+          }
         })
     }
   }
 }
 
-// Whether a member is listed for each quiet span that holds one of these files.
-spec fn is_noted(silent: [List<Member>], quiet: [Span], member: Member, runs: [Run]) -> Bool {
+// Whether a member is listed for each quiet span that holds one of its overdue files.
+spec fn is_noted(silent: [List<Member>], quiet: [Span], member: Member, device: Evidence) -> Bool {
   silent.size == quiet.size and every at in 0..quiet.size {
     every file: Span {
-      if times_in_runs(runs, file) > 0 and quiet[at].contains(file) { silent[at].has(member) }
+      if times_in_runs(device.failed + device.fetched, file) > 0 and quiet[at].contains(file) {
+        silent[at].has(member)
+      }
     }
   }
 }

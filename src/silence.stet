@@ -1,11 +1,19 @@
 // A device's silence runs from one of its own files to the next. It's made of gaps, and of the
 // files that only an operator has sent.
-import ./by_hand { batch_at }
-import ./span { Span, span_of }
+import ./by_hand { batch_at, is_fetched }
+import ./quiet { is_in_order, is_within }
+import ./senders { is_valid, sent_nothing, was_heard }
+import ./span { Span, end_of_time, span_of }
 import ./state { State }
+import ./tiling { tile_end }
 
 // Extends a window to the ends of the device's silences that reach it.
 pub fn widen(state: State, device: Str, window: Span) -> Span {
+  claim result.contains(window)
+  claim if is_valid(state) {
+    not is_silent(state, device, result.start - 1) and not is_silent(state, device, result.end)
+  }
+
   var start = window.start, end = window.end
   while part_at(state, device, start - 1) is some(part) { start = part.start }
   while part_at(state, device, end) is some(part) { end = part.end }
@@ -15,7 +23,24 @@ pub fn widen(state: State, device: Str, window: Span) -> Span {
 
 // Returns the gap or the batch that holds this second.
 fn part_at(state: State, device: Str, second: Int) -> Span? {
+  claim if result is some(part) { part.start <= second < part.end }
+  claim if is_valid(state) and result is none { not is_silent(state, device, second) }
+
   latest = state.gaps.all().under(device).before((device, second + 1)).reversed().limit(1).to_list()
+  prove every (key, row) in latest {
+    state.gaps.row(key) == row and key.0 == device and key.1 <= second
+  }
+
+  prove every start: Int {
+    if state.gaps.row((device, start)) is not none and start <= second { latest.size == 1 }
+  }
+
+  prove every start: Int {
+    if state.gaps.row((device, start)) is not none and start <= second {
+      latest.size == 1 and latest[0].0.1 >= start
+    }
+  }
+
   if latest.first() is some(((_, start), gap)) and second < gap.end {
     return span_of(start, gap.end)
   }
@@ -25,8 +50,22 @@ fn part_at(state: State, device: Str, second: Int) -> Span? {
 
 // Returns the same time in order, with the spans that meet joined into one.
 pub fn joined(spans: [Span]) -> List<Span> {
+  claim never_meet(result)
+  claim every second: Int { is_covered(result, second) == is_covered(spans, second) }
+
+  sorted = spans.sorted_by(it => it.start)
+  prove every second: Int { is_covered(sorted, second) == is_covered(spans, second) }
   var whole = List<Span>()
-  for span in spans.sorted_by(it => it.start) {
+  for done, span in sorted {
+    invariant never_meet(whole)
+    invariant every it in whole {
+      every later in sorted[done..] { it.start <= later.start }
+    }
+
+    invariant every second: Int {
+      is_covered(whole, second) == is_covered(sorted[..done], second)
+    }
+
     if whole.last() is some(last) and span.start <= last.end {
       whole[whole.size - 1] = Span { start: last.start, end: max(last.end, span.end) }
     } else {
@@ -35,4 +74,80 @@ pub fn joined(spans: [Span]) -> List<Span> {
   }
 
   whole
+}
+
+// Whether a gap or a batch holds this second.
+pub spec fn is_silent(state: State, device: Text, second: Int) -> Bool {
+  is_fetched(state.fetched, device, second) or any start: Int {
+    state.gaps.row((device, start)) is some(gap) and start <= second < gap.end
+  }
+}
+
+// This is what lets the report read gaps and batches in place of files.
+pub proof fn is_silent_unless_heard(state: State, device: Text, second: Int) {
+  require is_valid(state), state.devices.row(device) is not none
+
+  claim if 0 <= second < end_of_time {
+    is_silent(state, device, second) != was_heard(state, device, second)
+  }
+
+  prove if 0 <= second < end_of_time {
+    any start: Int {
+      tile_end(state, device, start) is some(end) and start <= second < end
+    }
+  }
+}
+
+pub spec fn is_covered(spans: [Span], second: Int) -> Bool {
+  any it in spans { it.start <= second < it.end }
+}
+
+pub spec fn never_meet(spans: [Span]) -> Bool {
+  every j in 0..spans.size {
+    every i in 0..j { spans[i].end < spans[j].start }
+  }
+}
+
+// Whether the spans hold only silent time, and all of it that's in a widened window.
+pub spec fn are_its_silences(state: State, device: Text, spans: [Span], reach: Span) -> Bool {
+  never_meet(spans)
+    and not is_silent(state, device, reach.start - 1)
+    and not is_silent(state, device, reach.end)
+    and every second: Int {
+      if is_covered(spans, second) {
+        is_silent(state, device, second)
+      } else {
+        not (reach.start <= second < reach.end and is_silent(state, device, second))
+      }
+    }
+}
+
+pub proof fn silences_are_whole(state: State, device: Text, spans: [Span], reach: Span) {
+  require is_valid(state), state.devices.row(device) is not none
+  require are_its_silences(state, device, spans, reach)
+
+  claim every span: Span {
+    if is_within(span, spans) { sent_nothing(state, device, span) }
+  }
+
+  claim every span: Span {
+    if span.overlaps(reach) and sent_nothing(state, device, span) { is_within(span, spans) }
+  }
+
+  prove every second: Int {
+    if 0 <= second < end_of_time {
+      is_silent(state, device, second) != was_heard(state, device, second)
+    }
+  } by {
+    is_silent_unless_heard(state, device, second)
+  }
+
+  prove every span: Span {
+    if span.overlaps(reach) and sent_nothing(state, device, span) { is_within(span, spans) }
+  } by {
+    prove reach.contains(span)
+    prove every second in span.start..span.end { is_covered(spans, second) }
+    prove is_covered(spans, span.start)
+    prove every it in spans { not is_covered(spans, it.end) }
+  }
 }

@@ -5,10 +5,14 @@ import server/saved_state { Tx }
 import server/store
 import ./access { caller_id, operator_role }
 import ./by_hand { Batches, batch_at }
-import ./clearing { Clearances, is_cleared, stretches_around }
+import ./clearing {
+  Clearances, are_apart, has_clearance, is_cleared, is_uncleared, keeps_clearances,
+  stretches_around,
+}
 import ./gap { Gap, all_time, are_in_order }
 import ./name { Name }
 import ./rhythm { Habits, Rhythm }
+import ./senders { ancestor, is_on_path, is_valid, nothing_is_above_a_root }
 import ./span { Length, Second, Span, span_of }
 import ./status { Deadlines, Retention }
 import ./tiling { is_tiled }
@@ -91,10 +95,27 @@ pub fn State.tree(self) -> Tree {
 
 // Returns the connections that a device is behind, from its own up to the root.
 pub fn State.path(self, device: Str) -> List<Name> {
+  claim every connection in result { is_on_path(self, device, connection) }
+  claim every connection: Text {
+    if is_on_path(self, device, connection) {
+      any it in result { it == connection }
+    }
+  }
+
   var path = List<Name>(), next = @devices.get(device)?.last_connection()
+  spec first = next
   while next is some(connection) {
+    invariant ancestor(@connections, first, path.size) == next
+    invariant every levels, it in path { ancestor(@connections, first, levels) == it }
+
     path.push(connection)
     next = (@connections.get(connection) else panic("a path stays in the tree")).parent
+  }
+
+  prove every levels: Int {
+    if levels >= path.size { ancestor(@connections, first, levels) is none }
+  } by {
+    nothing_is_above_a_root(@connections, first, path.size, levels)
   }
 
   path
@@ -102,7 +123,44 @@ pub fn State.path(self, device: Str) -> List<Name> {
 
 // Records that a file for this period came through the connections that its device is behind now.
 pub fn State.clear_path(edit self, device: Str, period: Span) {
-  for connection in @path(device) { clearing.clear(edit @cleared, connection, period) }
+  claim if are_apart(old @cleared) {
+    are_apart(@cleared) and keeps_clearances(old @cleared, @cleared)
+  }
+
+  claim if are_apart(old @cleared) {
+    every id: Text {
+      if is_on_path(old self, device, id) { has_clearance(@cleared, id, period) }
+    }
+  }
+
+  claim every id: Text {
+    every span: Span {
+      if is_uncleared(old @cleared, id, span)
+          and not (span.overlaps(period) and is_on_path(old self, device, id)) {
+        is_uncleared(@cleared, id, span)
+      }
+    }
+  }
+
+  path = @path(device)
+  for done, connection in path {
+    invariant if are_apart(old @cleared) {
+      are_apart(@cleared)
+        and keeps_clearances(old @cleared, @cleared)
+        and every it in path[..done] { has_clearance(@cleared, it, period) }
+    }
+
+    invariant every id: Text {
+      every span: Span {
+        if is_uncleared(old @cleared, id, span)
+            and not (span.overlaps(period) and is_on_path(old self, device, id)) {
+          is_uncleared(@cleared, id, span)
+        }
+      }
+    }
+
+    clearing.clear(edit @cleared, connection, period)
+  }
 }
 
 // Fails with 404 unless the device is in the network.
@@ -330,9 +388,12 @@ pub State is saved_state.Stored {
       tx.guard_rule("a device's new file clears the connections that it came through", clears_path)
     }
 
-    // That files and gaps cover all of time and never overlap is also proved, for every route.
+    // It's also proved, for every route, that files and gaps cover all of time and never overlap,
+    // and that a connection stays cleared.
     if not tx.skips_proof {
       proved require if is_tiled(before) { is_tiled(after) }
+      proved require if is_valid(before) { is_valid(after) }
+      proved require if is_valid(before) { keeps_clearances(before.cleared, after.cleared) }
     }
   }
 }

@@ -1,15 +1,16 @@
 // Gathers from the saved rows all that blame is decided on.
 import ./blame { Evidence }
-import ./by_hand
-import ./clearing
-import ./expected { has_status, is_expected }
+import ./by_hand { Batch, is_fetched, is_saved }
+import ./clearing { is_its_uncleared_time }
+import ./expected { has_status, is_expected, would_have_status }
 import ./pieces { times_in_runs }
 import ./quiet { Sender, is_in_order, is_within }
 import ./run { Run, has_file }
-import ./silence
+import ./senders { has_file_at, is_valid, sent_nothing }
+import ./silence { are_its_silences, silences_are_whole }
 import ./span { Second, Span }
 import ./state { Device, Link, State }
-import ./tiling { gaps_are_where_no_file_is, has_no_file, is_tiled }
+import ./tiling { is_tiled }
 import ./tree { Connection, Tree, is_node_for }
 
 // `ids` has the id of each of `devices`, and `uncleared` has a list for each of the tree's nodes.
@@ -34,9 +35,16 @@ pub fn Survey.of(state: State, window: Span, now: Second) -> Survey {
     every i in 0..j { result.ids[i] != result.ids[j] }
   }
 
-  claim if is_tiled(state) {
+  claim if is_valid(state) {
     every at, id in result.ids {
       describes(state, result.tree, id, result.devices[at], window, now)
+    }
+  }
+
+  claim result.uncleared.size == result.tree.nodes.size
+  claim if is_valid(state) {
+    every at, node in result.tree.nodes {
+      is_its_uncleared_time(state.cleared, node.id, result.uncleared[at], window)
     }
   }
 
@@ -55,7 +63,7 @@ pub fn Survey.of(state: State, window: Span, now: Second) -> Survey {
       }
     }
 
-    invariant if is_tiled(state) {
+    invariant if is_valid(state) {
       every at, id in ids { describes(state, tree, id, devices[at], window, now) }
     }
 
@@ -80,7 +88,7 @@ fn evidence(
 ) -> Evidence {
   proved require state.devices.row(id) == device
 
-  claim if is_tiled(state) { describes(state, tree, id, result, window, now) }
+  claim if is_valid(state) { describes(state, tree, id, result, window, now) }
 
   connection = tree.position(device.last_connection() else panic("the device has a connection"))
     else panic("a device's connection is in the tree")
@@ -135,33 +143,106 @@ fn evidence(
   }
 
   batches = by_hand.batches_from(state.fetched, id, reach)
-  var fetched = List<Run>()
-  for batch in batches {
-    if device.is_retired() { continue }
+  prove if is_valid(state) { has_all_batches(state, id, batches, reach) }
+  (fetched, fetched_early) = judge_batches(state, id, device, batches, now)
+  silences = silence.joined(gaps.map(gap => gap.span) + batches.map(batch => batch.files.span))
+  prove if is_valid(state) { are_its_silences(state, id, silences, reach) }
+  prove if is_valid(state) { has_its_gaps(state, id, silences, window) } by {
+    silences_are_whole(state, id, silences, reach)
+  }
+
+  prove if is_valid(state) { has_its_failed_files(state, id, failed, window, now) }
+  prove if is_valid(state) { has_its_fetched_files(state, id, fetched, window, now) }
+  prove every file: Span {
+    if is_valid(state) and is_within(file, fetched_early) { not has_failed(state, id, file, now) }
+  } by {
+    prove is_fetched(state.fetched, id, file.start)
+    prove has_file_at(state, id, file.start)
+  }
+
+  prove if is_valid(state) {
+    has_its_awaited_files(state, id, awaited + fetched_early, window, now)
+  }
+
+  Evidence {
+    sender: Sender { connection, gaps: silences },
+    failed,
+    awaited: awaited + fetched_early,
+    fetched,
+  }
+}
+
+// Returns the files that would be missing or lost by now, and the time of those that wouldn't.
+fn judge_batches(
+  state: State,
+  id: Str,
+  device: Device,
+  batches: [Batch],
+  now: Second,
+) -> (List<Run>, List<Span>) {
+  proved require state.devices.row(id) == device
+  proved require every it in batches { is_saved(state.fetched, id, it) }
+
+  claim every files in result.0 {
+    every file: Span {
+      if has_file(files, file) { would_have_failed(state, id, file, now) }
+    }
+  }
+
+  claim every span in result.1 {
+    any it in batches { it.files.span.contains(span) }
+  }
+
+  claim every it in batches { is_judged(device, it, result.0, result.1, now) }
+
+  var overdue = List<Run>(), awaited = List<Span>()
+  if device.is_retired() { return (overdue, awaited) }
+
+  for done, batch in batches {
+    invariant every files in overdue {
+      every file: Span {
+        if has_file(files, file) { would_have_failed(state, id, file, now) }
+      }
+    }
+
+    invariant every span in awaited {
+      any it in batches { it.files.span.contains(span) }
+    }
+
+    invariant every it in batches[..done] { is_judged(device, it, overdue, awaited, now) }
 
     deadlines = device.deadlines(batch.period)
     if deadlines.awaited_files(batch.files, now) is some(files) { awaited.push(files.span) }
-    if deadlines.failed_files(batch.files, now) is some(files) { fetched.push(files) }
+    if deadlines.failed_files(batch.files, now) is some(files) { overdue.push(files) }
   }
 
-  spans = silence.joined(gaps.map(gap => gap.span) + batches.map(batch => batch.files.span))
-  prove if is_tiled(state) { has_its_gaps(state, id, spans, window) } by {
-    prove every span: Span {
-      if span.overlaps(window) and has_no_file(state, id, span) { is_within(span, spans) }
-    } by {
-      gaps_are_where_no_file_is(state, id, span)
-    }
+  (overdue, awaited)
+}
 
-    prove every span: Span {
-      if is_within(span, spans) { has_no_file(state, id, span) }
-    } by {
-      gaps_are_where_no_file_is(state, id, span)
+spec fn is_judged(
+  device: Device,
+  batch: Batch,
+  overdue: [Run],
+  awaited: [Span],
+  now: Second,
+) -> Bool {
+  every file: Span {
+    if has_file(batch.files, file) and device.habits is not none and not device.is_retired() {
+      if device.deadlines(batch.period).status(file.end, now) is :missing | :lost {
+        times_in_runs(overdue, file) > 0
+      } else {
+        is_within(file, awaited)
+      }
     }
   }
+}
 
-  prove if is_tiled(state) { has_its_failed_files(state, id, failed, window, now) }
-  prove if is_tiled(state) { has_its_awaited_files(state, id, awaited, window, now) }
-  Evidence { sender: Sender { connection, gaps: spans }, failed, awaited, fetched }
+spec fn has_all_batches(state: State, id: Text, batches: [Batch], reach: Span) -> Bool {
+  every start: Int {
+    if state.fetched.row((id, start)) is some(row) and start < reach.end and reach.start < row.end {
+      any it in batches { it.files.span.start == start }
+    }
+  }
 }
 
 // Whether each of the tree's nodes has the parent that's saved for it.
@@ -184,15 +265,16 @@ pub spec fn describes(
     and state.devices.row(id)?.last_connection() == tree.nodes[it.sender.connection].id
     and has_its_gaps(state, id, it.sender.gaps, window)
     and has_its_failed_files(state, id, it.failed, window, now)
+    and has_its_fetched_files(state, id, it.fetched, window, now)
     and has_its_awaited_files(state, id, it.awaited, window, now)
 }
 
 pub spec fn has_its_gaps(state: State, id: Text, gaps: [Span], window: Span) -> Bool {
   is_in_order(gaps) and every span: Span {
     if is_within(span, gaps) {
-      has_no_file(state, id, span)
+      sent_nothing(state, id, span)
     } else {
-      not (span.overlaps(window) and has_no_file(state, id, span))
+      not (span.overlaps(window) and sent_nothing(state, id, span))
     }
   }
 }
@@ -209,6 +291,22 @@ pub spec fn has_its_failed_files(
       times_in_runs(failed, file) == 1 and has_failed(state, id, file, now)
     } else {
       not (file.overlaps(window) and has_failed(state, id, file, now))
+    }
+  }
+}
+
+pub spec fn has_its_fetched_files(
+  state: State,
+  id: Text,
+  fetched: [Run],
+  window: Span,
+  now: Second,
+) -> Bool {
+  every file: Span {
+    if times_in_runs(fetched, file) > 0 {
+      would_have_failed(state, id, file, now)
+    } else {
+      not (file.overlaps(window) and would_have_failed(state, id, file, now))
     }
   }
 }
@@ -233,6 +331,14 @@ pub spec fn has_failed(state: State, id: Text, file: Span, now: Second) -> Bool 
   has_status(state, id, file, now, :missing) or has_status(state, id, file, now, :lost)
 }
 
+pub spec fn would_have_failed(state: State, id: Text, file: Span, now: Second) -> Bool {
+  would_have_status(state, id, file, now, :missing)
+    or would_have_status(state, id, file, now, :lost)
+}
+
 pub spec fn is_awaited(state: State, id: Text, file: Span, now: Second) -> Bool {
-  has_status(state, id, file, now, :pending) or has_status(state, id, file, now, :late)
+  has_status(state, id, file, now, :pending)
+    or has_status(state, id, file, now, :late)
+    or would_have_status(state, id, file, now, :pending)
+    or would_have_status(state, id, file, now, :late)
 }

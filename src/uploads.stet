@@ -8,11 +8,16 @@ import server/http { Request, Response, SignedIn }
 import server/rules
 import server/verbs { Verbs }
 import ./access
-import ./by_hand
+import ./by_hand { has_none_in, is_fetched }
+import ./clearing { has_clearance, is_uncleared, keeps_clearances }
 import ./gap { Gap }
 import ./rhythm
+import ./senders {
+  fetches_only_files, fetches_whole_files, has_file_at, is_on_path, is_valid,
+  no_batch_without_files, was_heard,
+}
 import ./span { Length, Second, Span, read_second, second_of, timestamp }
-import ./state { State, Upload, database }
+import ./state { GapRow, State, Upload, database }
 import ./tiling {
   expects_files, gaps_are_where_no_file_is, has_no_file, is_in_gap, is_tiled, has_sound_tiles,
   has_no_overlaps, has_no_holes, has_whole_gaps,
@@ -114,6 +119,36 @@ fn keep(
 
   claim if succeeds and is_tiled(old state) { is_tiled(state) }
 
+  claim if succeeds and is_valid(old state) {
+    is_valid(state) and keeps_clearances((old state).cleared, state.cleared)
+  }
+
+  // A device's upload clears every connection that it's behind, and nothing else is ever cleared.
+  claim if succeeds and is_from_device and is_valid(old state) {
+    every id: Text {
+      if is_on_path(old state, device, id) { has_clearance(state.cleared, id, period) }
+    }
+  }
+
+  claim every id: Text {
+    every span: Span {
+      if is_uncleared((old state).cleared, id, span) and not is_uncleared(state.cleared, id, span) {
+        is_from_device and span.overlaps(period) and is_on_path(old state, device, id)
+      }
+    }
+  }
+
+  // A file is its device's own once the device has sent it, and never before.
+  claim if succeeds and is_valid(old state) {
+    every id: Text {
+      every second: Int {
+        was_heard(state, id, second)
+          == (was_heard(old state, id, second)
+            or (is_from_device and id == device and period.start <= second < period.end))
+      }
+    }
+  }
+
   // However late it is, a file isn't refused if its period is free.
   claim if is_tiled(old state)
       and (old state).devices.row(device) is some(listed)
@@ -153,34 +188,68 @@ fn keep(
   gap = state.gaps_during(device, period).first_where(it => it.span.contains(period))
     else fail error.conflict("Another file covers part of that period.", code: "overlap")
 
+  prove if is_tiled(state) { has_no_file(state, device, period) }
+  prove if is_valid(state) { has_none_in(state.fetched, device, period) } by {
+    no_batch_without_files(state, device, period)
+  }
+
   // The file is judged by what was known before it came.
   var row = state.active_device(device)
   expected = gap.period else period.end - period.start
   was_late = row.habits is not none and row.deadlines(expected).status(period.end, now) != :pending
   kept = Upload { end: period.end, arrived: now, was_late, content }
-  state.uploads.insert((device, period.start), kept)
+  habits = rhythm.learn(row.habits, period, if is_from_device { now } else { none })
+  row.habits = habits
+  state.devices.put(device, row)
+  prove if is_tiled(old state) { is_tiled(state) }
+  fill_gap(edit state, device, gap, period, kept, habits.rhythm().period)
+  prove if is_tiled(old state) {
+    every id: Text {
+      every second: Int {
+        has_file_at(state, id, second)
+          == (has_file_at(old state, id, second)
+            or (id == device and period.start <= second < period.end))
+      }
+    }
+  }
+
   if is_from_device {
     state.clear_path(device, period)
   } else {
     by_hand.add(edit state.fetched, device, period, expected)
   }
 
-  habits = rhythm.learn(row.habits, period, if is_from_device { now } else { none })
-  fill_gap(edit state, device, gap, period, habits.rhythm().period)
-  row.habits = habits
-  state.devices.put(device, row)
+  prove if is_valid(old state) { fetches_only_files(state) }
+  prove if is_valid(old state) { fetches_whole_files(state) }
+  http.json_of(201, receipt(period, kept))
+}
+
+fn fill_gap(
+  edit state: State,
+  device: Str,
+  gap: Gap,
+  period: Span,
+  take file: Upload,
+  usual: Length,
+) {
+  proved require state.gaps.row((device, gap.span.start))
+    == GapRow { end: gap.span.end, period: gap.period }
+  proved require state.devices.row(device)?.habits is not none and file.end == period.end
+
+  claim if is_tiled(old state) { is_tiled(state) }
+  claim identical(state.uploads.row((device, period.start)), some(old file))
+  claim state.uploads.differs_only_at((old state).uploads, (device, period.start))
+
+  (earlier, later) = gap.fill(period, usual)
+  state.uploads.insert((device, period.start), file)
+  state.gaps.remove((device, gap.span.start))
+  if earlier is some(rest) { state.add_gap(device, rest) }
+  if later is some(rest) { state.add_gap(device, rest) }
+
   prove if is_tiled(old state) { has_sound_tiles(state) }
   prove if is_tiled(old state) { has_no_overlaps(state) }
   prove if is_tiled(old state) { has_no_holes(state) }
   prove if is_tiled(old state) { has_whole_gaps(state) }
-  http.json_of(201, receipt(period, kept))
-}
-
-fn fill_gap(edit state: State, device: Str, gap: Gap, period: Span, usual: Length) {
-  (earlier, later) = gap.fill(period, usual)
-  state.gaps.remove((device, gap.span.start))
-  if earlier is some(rest) { state.add_gap(device, rest) }
-  if later is some(rest) { state.add_gap(device, rest) }
 }
 
 data Receipt is Json {
