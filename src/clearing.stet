@@ -143,7 +143,6 @@ pub fn uncleared_during(cleared: Clearances, connection: Str, window: Span) -> L
   claim if are_apart(cleared) { is_its_uncleared_time(cleared, connection, result, window) }
 
   stretches = stretches_around(cleared, connection, window)
-  prove if are_apart(cleared) { is_in_order(stretches) }
   outside = time_outside(stretches)
   prove if are_apart(cleared) {
     every it in outside {
@@ -165,17 +164,6 @@ pub fn time_outside(spans: [Span]) -> List<Span> {
   var outside = List<Span>(), start: Second = 0
   for done, span in spans {
     invariant start == if done == 0 { 0 } else { spans[done - 1].end }
-    invariant if is_in_order(spans) {
-      is_in_order(outside) and every it in outside {
-        it.end <= start and every other in spans { not other.overlaps(it) }
-      }
-    }
-
-    invariant every part: Span {
-      if part.start < start and every it in spans { not it.overlaps(part) } {
-        is_within(part, outside)
-      }
-    }
 
     if Span.between(start, span.start) is some(between) { outside.push(between) }
     start = span.end

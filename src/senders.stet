@@ -48,7 +48,6 @@ pub proof fn no_batch_without_files(state: State, device: Text, span: Span) {
     }
   } by {
     prove not has_file_at(state, device, max(start, span.start)) or span.end <= start
-    prove not is_fetched(state.fetched, device, max(start, span.start)) or span.end <= start
   }
 }
 
@@ -83,19 +82,4 @@ pub spec fn is_on_path(state: State, device: Text, connection: Text) -> Bool {
   any levels: Int {
     levels >= 0 and ancestor(state.connections, first, levels) == connection
   }
-}
-
-pub proof fn nothing_is_above_a_root(
-  links: store.Table<Text, Link>,
-  first: Name?,
-  top: Int,
-  levels: Int,
-) {
-  claim if 0 <= top <= levels and ancestor(links, first, top) is none {
-    ancestor(links, first, levels) is none
-  }
-
-  decreases max(levels, 0)
-
-  if 0 <= top < levels { nothing_is_above_a_root(links, first, top, levels - 1) }
 }

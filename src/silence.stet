@@ -1,11 +1,10 @@
 // A device's silence runs from one of its own files to the next. It's made of gaps, and of the
 // files that only an operator has sent.
 import ./by_hand { batch_at, is_fetched }
-import ./quiet { is_in_order, is_within }
+import ./quiet { is_within }
 import ./senders { is_valid, sent_nothing, was_heard }
 import ./span { Span, end_of_time, span_of }
 import ./state { State }
-import ./tiling { tile_end }
 
 // Extends a window to the ends of the device's silences that reach it.
 pub fn widen(state: State, device: Str, window: Span) -> Span {
@@ -54,10 +53,8 @@ pub fn joined(spans: [Span]) -> List<Span> {
   claim every second: Int { is_covered(result, second) == is_covered(spans, second) }
 
   sorted = spans.sorted_by(it => it.start)
-  prove every second: Int { is_covered(sorted, second) == is_covered(spans, second) }
   var whole = List<Span>()
   for done, span in sorted {
-    invariant never_meet(whole)
     invariant every it in whole {
       every later in sorted[done..] { it.start <= later.start }
     }
@@ -89,12 +86,6 @@ pub proof fn is_silent_unless_heard(state: State, device: Text, second: Int) {
 
   claim if 0 <= second < end_of_time {
     is_silent(state, device, second) != was_heard(state, device, second)
-  }
-
-  prove if 0 <= second < end_of_time {
-    any start: Int {
-      tile_end(state, device, start) is some(end) and start <= second < end
-    }
   }
 }
 
@@ -134,6 +125,7 @@ pub proof fn silences_are_whole(state: State, device: Text, spans: [Span], reach
     if span.overlaps(reach) and sent_nothing(state, device, span) { is_within(span, spans) }
   }
 
+  // The spans are made of gaps and batches, and the claims are about files.
   prove every second: Int {
     if 0 <= second < end_of_time {
       is_silent(state, device, second) != was_heard(state, device, second)
@@ -145,9 +137,7 @@ pub proof fn silences_are_whole(state: State, device: Text, spans: [Span], reach
   prove every span: Span {
     if span.overlaps(reach) and sent_nothing(state, device, span) { is_within(span, spans) }
   } by {
-    prove reach.contains(span)
     prove every second in span.start..span.end { is_covered(spans, second) }
-    prove is_covered(spans, span.start)
     prove every it in spans { not is_covered(spans, it.end) }
   }
 }

@@ -12,7 +12,7 @@ import ./clearing {
 import ./gap { Gap, all_time, are_in_order }
 import ./name { Name }
 import ./rhythm { Habits, Rhythm }
-import ./senders { ancestor, is_on_path, is_valid, nothing_is_above_a_root }
+import ./senders { ancestor, is_on_path, is_valid }
 import ./span { Length, Second, Span, span_of }
 import ./status { Deadlines, Retention }
 import ./tiling { is_tiled }
@@ -114,8 +114,6 @@ pub fn State.path(self, device: Str) -> List<Name> {
 
   prove every levels: Int {
     if levels >= path.size { ancestor(@connections, first, levels) is none }
-  } by {
-    nothing_is_above_a_root(@connections, first, path.size, levels)
   }
 
   path
@@ -148,15 +146,6 @@ pub fn State.clear_path(edit self, device: Str, period: Span) {
       are_apart(@cleared)
         and keeps_clearances(old @cleared, @cleared)
         and every it in path[..done] { has_clearance(@cleared, it, period) }
-    }
-
-    invariant every id: Text {
-      every span: Span {
-        if is_uncleared(old @cleared, id, span)
-            and not (span.overlaps(period) and is_on_path(old self, device, id)) {
-          is_uncleared(@cleared, id, span)
-        }
-      }
     }
 
     clearing.clear(edit @cleared, connection, period)

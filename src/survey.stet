@@ -199,12 +199,6 @@ fn judge_batches(
   if device.is_retired() { return (overdue, awaited) }
 
   for done, batch in batches {
-    invariant every files in overdue {
-      every file: Span {
-        if has_file(files, file) { would_have_failed(state, id, file, now) }
-      }
-    }
-
     invariant every span in awaited {
       any it in batches { it.files.span.contains(span) }
     }

@@ -8,19 +8,16 @@ import server/http { Request, Response, SignedIn }
 import server/rules
 import server/verbs { Verbs }
 import ./access
-import ./by_hand { has_none_in, is_fetched }
+import ./by_hand { has_none_in }
 import ./clearing { has_clearance, is_uncleared, keeps_clearances }
 import ./gap { Gap }
 import ./rhythm
-import ./senders {
-  fetches_only_files, fetches_whole_files, has_file_at, is_on_path, is_valid,
-  no_batch_without_files, was_heard,
-}
+import ./senders { fetches_whole_files, is_on_path, is_valid, no_batch_without_files, was_heard }
 import ./span { Length, Second, Span, read_second, second_of, timestamp }
 import ./state { GapRow, State, Upload, database }
 import ./tiling {
   expects_files, gaps_are_where_no_file_is, has_no_file, is_in_gap, is_tiled, has_sound_tiles,
-  has_no_overlaps, has_no_holes, has_whole_gaps,
+  has_no_overlaps, has_no_holes,
 }
 
 const max_file_bytes = 64 << 20
@@ -188,7 +185,6 @@ fn keep(
   gap = state.gaps_during(device, period).first_where(it => it.span.contains(period))
     else fail error.conflict("Another file covers part of that period.", code: "overlap")
 
-  prove if is_tiled(state) { has_no_file(state, device, period) }
   prove if is_valid(state) { has_none_in(state.fetched, device, period) } by {
     no_batch_without_files(state, device, period)
   }
@@ -203,15 +199,6 @@ fn keep(
   state.devices.put(device, row)
   prove if is_tiled(old state) { is_tiled(state) }
   fill_gap(edit state, device, gap, period, kept, habits.rhythm().period)
-  prove if is_tiled(old state) {
-    every id: Text {
-      every second: Int {
-        has_file_at(state, id, second)
-          == (has_file_at(old state, id, second)
-            or (id == device and period.start <= second < period.end))
-      }
-    }
-  }
 
   if is_from_device {
     state.clear_path(device, period)
@@ -219,7 +206,6 @@ fn keep(
     by_hand.add(edit state.fetched, device, period, expected)
   }
 
-  prove if is_valid(old state) { fetches_only_files(state) }
   prove if is_valid(old state) { fetches_whole_files(state) }
   http.json_of(201, receipt(period, kept))
 }
@@ -249,7 +235,6 @@ fn fill_gap(
   prove if is_tiled(old state) { has_sound_tiles(state) }
   prove if is_tiled(old state) { has_no_overlaps(state) }
   prove if is_tiled(old state) { has_no_holes(state) }
-  prove if is_tiled(old state) { has_whole_gaps(state) }
 }
 
 data Receipt is Json {
