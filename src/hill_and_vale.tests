@@ -1,5 +1,6 @@
 // Who's blamed on one small network, as it changes and as its missing files come in.
-import server/scenarios { Reply, TestClient, kill, move_clock, start }
+import tasks
+import server/scenarios { Reply, TestClient, kill, move_clock, start, wait }
 import ./scene { file_path, minute, new_device_client, operator, send, supply, with_server }
 
 with scenarios
@@ -192,5 +193,39 @@ test "a fetched file clears nothing once its device is retired" {
     for period in [2, 3] { expect fetch("c", period).status() == 201 }
     expect supply(connections, others).status() == 204
     expect incidents() == [("hill", 4, 2)]
+  })
+}
+
+test "a file that a device and an operator send at the same time is the device's own" {
+  set_time_limit(120s)
+  with_c_on("hill", [1, 4, 5], devices => {
+    statuses = simulate(only: [], () => tasks.map_index(3, i => match i {
+      0 => send_period(devices[2], 2).status()
+      1 => fetch("c", 2).status()
+      else => fetch("c", 3).status()
+    }))
+
+    expect statuses.sorted() == [200, 201, 201]
+    put_c_on("vale")
+    expect incidents() == [("hill", 2, 2), ("a", 1, 1), ("b", 1, 1)]
+
+    // No file came through the spur, so only one that's the device's own can clear it.
+    expect supply(connections, "a<spur b<spur c<spur d<vale").status() == 204
+    expect incidents() == [("hill", 2, 2), ("a", 1, 1), ("b", 1, 1)]
+  })
+}
+
+test "a file that's on its way during a move clears the connections of when it's saved" {
+  with_c_on("hill", [1, 4, 5], devices => {
+    slow = devices[2].with_slow_body(4s)
+    (reply, _) = tasks.all(
+      () => send_period(slow, 2),
+      () => {
+        wait(2s)
+        put_c_on("vale")
+      },
+    )
+    expect reply.status() == 201
+    expect incidents() == [("hill", 4, 2), ("c", 1, 1)]
   })
 }
