@@ -1,21 +1,23 @@
 # Notes
 
 ## Open questions about the spec
-- **Does a file arrive again when its device repeats it?** It's taken to. A repeat that gets 200 after a move clears the new connections for good as well, since the device did send that file through them. The receipt keeps the first arrival.
-- **When would an operator's file have been missing, if nothing was expected for its time?** That's a device's first file, or one before its earliest. It's judged as if its own length were the device's period, so it counts as awaited or silent like any other.
+None.
 
 ## Rules that must always hold
 1. A connection is never blamed for a period in which a device behind it uploaded successfully. That holds for every file that a device sent through it, whatever networks are supplied afterward.
 2. Each expected file has exactly one status.
 3. A late upload fills its original period, and is never mistaken for the current one.
 4. A file that was accepted is never lost or changed.
-5. A file that never comes is on the recovery list before its device overwrites it, and the most urgent is first.
-6. Each missing file is in exactly one group, under the highest connection that explains it.
+5. A file that never comes is on the recovery list before its device overwrites it, and the most urgent is first. Work takes a file off the list only if it names the device and holds the file's whole period.
+6. Every missing or lost file is in exactly one incident: that of the work that covers it, or else under the highest connection that explains it. Work never moves a file's blame to a higher connection.
 7. No device can send or read another's files.
 8. Uploading a missing or lost file by hand, for the period that's listed, doesn't change who's blamed for any other file, unless it changes the device's learned period.
+9. Once work is deleted, every answer is as if it had never been recorded.
 
 ## Other rules
 - A device's own file clears connections for the period that it covers, and not for the time that it arrived. It clears any period that it overlaps, even if it's late or daily, and whatever is still missing then is grouped further down.
+- A file arrives again when its device repeats it. So a repeat that gets 200 after a move clears the new connections for good as well. The receipt keeps the first arrival.
+- An operator's file for a time when nothing was expected, such as a device's first, is judged as if its own length were the device's period. So it counts as awaited or silent like any other.
 - A connection is known by its id, so what's cleared for good stays cleared if it's moved, or removed and listed again. The latest network alone decides which silent devices are behind it.
 - A retired device's files also clear the connections that it was last behind. If its own connection is removed, they count for the next one up. A device that was retired before its place was recorded has no such connections, until it's listed and retired again.
 - A shared failure takes two devices, so a lone silence is put down to the device, even if it's alone on its connection.
@@ -38,3 +40,7 @@
 - Whether a file was late is decided as it arrives, and never changes. A device's first file isn't late.
 - A device may have 100 calls open at once, and gets 429 for any more.
 - Each device may store 1 TiB and ten million files. A period lasts 31 days at most, and a retention ten years.
+- Work can't be recorded for a retired device. Work that's already recorded keeps its names when they leave the network, and applies again if they come back.
+- Two pieces of work that only hold a file's period between them don't excuse it. A file that any work excuses is in no incident, even if earlier work covers it too.
+- Ids of work are compared byte by byte, so `B` is lower than `a`, and `w10` than `w9`. Incidents of work that tie on devices and end go by id.
+- Work is shown with its devices in the order that they were given, and without the fields that it doesn't have. In a `PUT`, a null counts as a field that's left out, and a note's characters are Unicode code points.
