@@ -2,7 +2,7 @@ import server/access_test { Customer }
 import server/request_search
 import server/scenarios { anonymous, count_writes_containing }
 import server/two_worlds
-import ./scene { file_path, minute, new_device_client, operator, send, supply, with_server }
+import ./scene { file_path, minute, new_device_client, operator, plan, send, supply, with_server }
 
 with scenarios
 
@@ -66,12 +66,16 @@ fn set_up_device(name: Str) -> Customer {
     expect operator().get(path).status() == 200
   }
 
+  for target in ["east", "[{access_test.names.first_items(2).join(" ")}]"] {
+    expect plan("{name}-work", target, 0, 60).status() is 200 | 201
+  }
+
   Customer {
     people: [device],
     staff: [operator()],
     staff_only: [
       "/network", "/devices", "/devices/:device", "/devices/:device/key", "/devices/:device/files",
-      "/incidents", "/recovery",
+      "/incidents", "/recovery", "/work", "/work/:id",
     ],
   }
 }

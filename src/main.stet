@@ -12,6 +12,7 @@ import ./access
 import ./incidents
 import ./network
 import ./old_files
+import ./planned_work
 import ./recovery_list
 import ./reports
 import ./state { database }
@@ -24,6 +25,7 @@ fn add_routes(edit router: http.Router<Text>) {
   access.add_routes(edit router)
   incidents.add_routes(edit router)
   network.add_routes(edit router)
+  planned_work.add_routes(edit router)
   recovery_list.add_routes(edit router)
   reports.add_routes(edit router)
   uploads.add_routes(edit router)

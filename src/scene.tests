@@ -55,3 +55,14 @@ pub fn file_path(device: Str, start: Int, end: Int) -> Text {
 pub fn send(device: TestClient, start: Int, end: Int, content: Str = "counters") -> Reply {
   device.put(file_path(device.name, start, end), content, :text)
 }
+
+// Records work between two minutes. Its target is a connection, or devices, as in "[a b]".
+pub fn plan(id: Str, target: Str, start: Int, end: Int) -> Reply {
+  times = json.object().put("start", minute(start)).put("end", minute(end))
+  body = match target.strip_prefix("[") {
+    some(devices) => times.put("devices", devices.trim_suffix("]").words().map<Text>(it => it))
+    none => times.put("connection", target)
+  }
+
+  operator().put("/work/{id}", body.finish())
+}

@@ -12,6 +12,7 @@ import ./clearing {
 import ./gap { Gap, all_time, are_in_order }
 import ./name { Name }
 import ./rhythm { Habits, Rhythm }
+import ./schedule { Schedule }
 import ./senders { ancestor, is_on_path, is_valid }
 import ./span { Length, Second, Span, span_of }
 import ./status { Deadlines, Retention }
@@ -76,6 +77,8 @@ pub type State {
   // The time that files have come through each connection for, including those that were removed.
   pub cleared: Clearances = store.Table(),
   pub has_cleared_old_files: Bool = false,
+
+  pub schedule: Schedule = Schedule(),
 }
 
 pub State is store.Tables
@@ -269,8 +272,16 @@ pub State is saved_state.Stored {
 
   fn rules(before: State, after: State, edit tx: Tx) {
     // A new table won't compile until it's listed here.
-    State { connections, devices, uploads, gaps, fetched, cleared, has_cleared_old_files: _ } =
-      after
+    State {
+      connections,
+      devices,
+      uploads,
+      gaps,
+      fetched,
+      cleared,
+      has_cleared_old_files: _,
+      schedule: planned,
+    } = after
 
     is_operator = tx.role >= operator_role
     may_send = is_operator or uploads.all_changes(before.uploads, ((device, _), _, _) => {
@@ -293,6 +304,9 @@ pub State is saved_state.Stored {
         ))
 
     tx.guard_rule("only an operator changes the network or a key", may_manage)
+
+    may_plan = is_operator or planned.work.all_changes(before.schedule.work, (_, _, _) => false)
+    tx.guard_rule("only an operator changes work", may_plan)
 
     none_removed = devices.all_changes(before.devices, (_, _, device) => device is not none)
     tx.guard_rule("a device is retired, and never removed", none_removed)

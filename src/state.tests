@@ -236,3 +236,15 @@ test "only a device makes a fetched file its own, and an operator clears nothing
   )
   expect not is_allowed(state, it => clearing.clear(edit it.cleared, "east", period))
 }
+
+test "only an operator records or deletes work" {
+  span = Span { start: 100, end: 200 }
+  work = schedule.Work { span, note: none, connection: none, devices: ["a"] }
+  var state = State {}
+  expect is_allowed(state, it => { _ = it.schedule.put("w", work) })
+  expect not is_allowed_for_a(state, it => { _ = it.schedule.put("w", work) })
+
+  _ = state.schedule.put("w", work)
+  expect is_allowed(state, it => { _ = it.schedule.remove("w") })
+  expect not is_allowed_for_a(state, it => { _ = it.schedule.remove("w") })
+}
