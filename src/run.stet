@@ -70,6 +70,15 @@ pub fn Run.ending_after(self, time: Int) -> Run? {
   @between(@edge_before(time), @span.end)
 }
 
+// Returns both runs as one, if the second carries on from the first.
+pub fn Run.followed_by(self, next: Run) -> Run? {
+  carries_on = next.span.start == @span.end
+    and next.period == @period
+    and (@span.end - @span.start) % @period == 0
+
+  if carries_on { @between(@span.start, next.span.end) } else { none }
+}
+
 // An edge is a time at which one of the files begins or ends. These two return the nearest edge on
 // that side of `time`, which may be `time` itself, or the nearest of all if that side has none.
 fn Run.edge_before(self, time: Int) -> Second {
