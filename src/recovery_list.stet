@@ -5,10 +5,11 @@ import time { Timestamp }
 import server/http { Request }
 import server/verbs { Verbs }
 import ./access { Operator }
+import ./cover { made_files }
 import ./expected { has_status, is_expected }
 import ./recovery { Backlog, Place }
 import ./reports { PageSize }
-import ./run { Run, has_file }
+import ./run { Run, extent_of, has_file }
 import ./span { Second, Span, second_of, timestamp }
 import ./state { Device, State, database }
 import ./tiling { is_tiled }
@@ -72,9 +73,25 @@ fn backlogs_of(state: State, id: Str, device: Device, now: Second) -> List<Backl
   claim every it in result { is_all_missing(state, it, now) }
   claim if is_tiled(state) { lists_every_missing_file(state, id, result, now) }
 
+  overdue = missing_by_age(state, id, device, now)
+  time_off = state.schedule.time_off(id, extent_of(overdue) else return [])
+  var backlogs = List<Backlog>()
+  for run in overdue {
+    for files in made_files(run, time_off) {
+      backlogs.push(Backlog { device: id, files, retention: device.retention })
+    }
+  }
+
+  backlogs
+}
+
+// Returns the files that are missing unless work excuses them.
+fn missing_by_age(state: State, id: Str, device: Device, now: Second) -> List<Run> {
+  proved require state.devices.row(id) == device and device.connection is not none
+
   still_kept = Span { start: max(now - device.retention, 0), end: now + 1 }
   gaps = state.gaps_during(id, still_kept)
-  var backlogs = List<Backlog>()
+  var overdue = List<Run>()
   for done, gap in gaps {
     invariant every earlier in gaps[..done] {
       every file: Span {
@@ -82,17 +99,16 @@ fn backlogs_of(state: State, id: Str, device: Device, now: Second) -> List<Backl
             and has_file(run, file)
             and device.habits is not none
             and device.deadlines(run.period).status(file.end, now) is :missing {
-          any it in backlogs { it.device == id and has_file(it.files, file) }
+          any it in overdue { has_file(it, file) }
         }
       }
     }
 
     run = gap.expected() else continue
-    files = device.deadlines(run.period).missing_files(run, now) else continue
-    backlogs.push(Backlog { device: id, files, retention: device.retention })
+    if device.deadlines(run.period).missing_files(run, now) is some(files) { overdue.push(files) }
   }
 
-  backlogs
+  overdue
 }
 
 // Whether a backlog has only files that are missing, and has its device's retention.

@@ -1,6 +1,7 @@
 // The planned work that operators have recorded. Nothing else that's saved depends on it, so
 // deleting it leaves no trace.
 import server/store
+import ./cover { Plan }
 import ./name { Name }
 import ./span { Span }
 
@@ -19,8 +20,14 @@ WorkIndexes is store.Indexes<Text, Work> {
   fn add_keys(edit self, id: Text, work: Work) { @latest_first.add((-work.span.start, id)) }
 }
 
+// The time of each piece of work, by a name that it lists, its end and its id. That order lets a
+// report skip the work that's over, and the work on other parts of the network.
+pub data Booking { span: Span }
+pub type Bookings = store.Table<(Text, Int, Text), Booking>
+
 pub type Schedule {
   pub readonly work: store.Table<Text, Work, store.InMemory, WorkIndexes> = store.Table(),
+  pub readonly switched_off: Bookings = store.Table(),  // by device
 }
 
 pub Schedule is store.Tables
@@ -30,13 +37,40 @@ pub fn Schedule.new() -> Schedule { Schedule {} }
 // Records work under an id. Returns whether that replaced any.
 pub fn Schedule.put(edit self, id: Str, take work: Work) -> Bool {
   did_replace = @remove(id)
+  book(edit @switched_off, work.devices, id, work.span)
   @work.insert(id, work)
   did_replace
 }
 
 // Returns false if there's no such work.
 pub fn Schedule.remove(edit self, id: Str) -> Bool {
-  if not @work.has(id) { return false }
+  work = @work.get(id) else return false
+  cancel(edit @switched_off, work.devices, id, work.span)
   @work.remove(id)
   true
+}
+
+fn book(edit bookings: Bookings, names: [Name], id: Str, span: Span) {
+  for name in names { bookings.put((name, span.end, id), Booking { span }) }
+}
+
+fn cancel(edit bookings: Bookings, names: [Name], id: Str, span: Span) {
+  for name in names { bookings.remove((name, span.end, id)) }
+}
+
+// Returns the work that switches a device off for any part of a span, by start and then by id.
+pub fn Schedule.time_off(self, device: Str, span: Span) -> List<Plan> {
+  var plans = booked(@switched_off, device, span, is_off: true)
+  plans.sort_by(it => (it.span.start, it.id[..]))
+  plans
+}
+
+fn booked(bookings: Bookings, name: Str, span: Span, is_off: Bool) -> List<Plan> {
+  rows = bookings.all()
+    .from((name, span.start + 1, ""))
+    .before((name, span.end + max_work_seconds, ""))
+    .to_list()
+
+  plans = rows.map((((_, _, id), booking)) => Plan { id, span: booking.span, is_off })
+  plans.filter(it => it.span.overlaps(span))
 }

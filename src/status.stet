@@ -13,6 +13,7 @@ pub type Status =
   | late     // It's overdue, but may well come by itself.
   | missing  // It has to be fetched, and the device still has it.
   | lost     // The device has overwritten it.
+  | excused  // It was never made, since work had the device switched off.
 
 // The ages at which a file that hasn't come changes its status, in seconds from its period's end.
 pub data Deadlines { late: Size, missing: Size, lost: Retention } where late <= missing < lost

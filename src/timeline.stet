@@ -59,6 +59,7 @@ fn awaited(
 
   claim every entry in result { shows_its_status(state, id, entry, now) }
 
+  time_off = state.schedule.time_off(id, window)
   var entries = List<Entry>()
   for gap in state.gaps_during(id, window) {
     run = gap.expected() else continue
@@ -70,7 +71,8 @@ fn awaited(
       }
 
       file = left.first_file()
-      status = deadlines.status(file.end, now)
+      is_excused = time_off.any(plan => plan.excuses(file))
+      status: Status = if is_excused { :excused } else { deadlines.status(file.end, now) }
       entries.push(Entry { start: timestamp(file.start), end: timestamp(file.end), status })
       rest = left.without_first_file()
     }
