@@ -14,19 +14,22 @@ import ./tree { Tree, earlier_is_higher, is_behind }
 // What's known of one device. A file that only an operator has sent counts as one that hasn't come.
 pub data Evidence {
   sender: Sender,
-  failed: List<Run>,    // its missing and lost files, in order
-  awaited: List<Span>,  // the time whose files are only pending or late
+  failed: List<Run>,   // its missing and lost files, in order
+  awaited: List<Run>,  // those that are only pending or late
 
   // The files that would be missing or lost but for an operator, in order. They help to pick
   // suspects, and are in no incident.
   fetched: List<Run> = [],
+
+  // The files that work covers, which count as not due. None of them is in `failed` or `fetched`.
+  covered: List<Run> = [],
 }
 
 // The files that show that the device is silent.
 pub fn Evidence.overdue(self) -> List<Run> { @failed + @fetched }
 
-// A position in the tree, or in the list of evidence.
-pub type Suspect = connection(Size) | device(Size)
+// A position in the tree or in the list of evidence, or the id of a piece of work.
+pub type Suspect = connection(Size) | device(Size) | work(Text)
 
 pub data Silence { device: Size, files: Run }
 
@@ -278,14 +281,14 @@ fn lone_incidents(devices: [Evidence], unexplained: [List<Run>]) -> List<Inciden
       }
     }
 
-    incidents.append(own_incidents(device, runs, devices[device].fetched))
+    incidents.append(own_incidents(device, runs, devices[device].fetched + devices[device].covered))
   }
 
   incidents
 }
 
-// Runs that have only fetched files between them are one silence, and so one incident.
-fn own_incidents(device: Size, runs: [Run], fetched: [Run]) -> List<Incident> {
+// Runs that have only fetched or covered files between them are one silence, and so one incident.
+fn own_incidents(device: Size, runs: [Run], unlisted: [Run]) -> List<Incident> {
   claim every it in result {
     it.suspect == :device(device)
       and spans_its_files(it)
@@ -298,7 +301,7 @@ fn own_incidents(device: Size, runs: [Run], fetched: [Run]) -> List<Incident> {
     }
   }
 
-  bridges = Set.of(joined(fetched.map(it => it.span)))
+  bridges = Set.of(joined(unlisted.map(it => it.span)))
   var incidents = List<Incident>(), silences = List<Silence>()
   for done, files in runs {
     invariant every it: Int {

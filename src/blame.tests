@@ -24,7 +24,7 @@ fn silent(connection: Str, start: Second, end: Second, period: Length = 15) -> E
 // A device whose files came up to `since`, and whose next isn't missing yet.
 fn heard(connection: Str, since: Second = 600) -> Evidence {
   span = Span { start: since, end: end_of_time }
-  Evidence { sender: sender(connection, span), failed: [], awaited: [span] }
+  Evidence { sender: sender(connection, span), failed: [], awaited: [Run { span, period: 15 }] }
 }
 
 fn blamed(devices: [Evidence], cleared: [Text] = []) -> List<Text> {
@@ -35,6 +35,7 @@ fn blamed(devices: [Evidence], cleared: [Text] = []) -> List<Text> {
     suspect = match incident.suspect {
       :connection(at) => "{tree.nodes[at].id}"
       :device(at) => "device {at}"
+      :work(_) => panic("no work is given")
     }
 
     "{suspect} {incident.span.start}-{incident.span.end}"

@@ -114,7 +114,8 @@ fn World.evidence(self, device: Size) -> Evidence {
     sender: Sender { connection: @homes[device], gaps },
     failed: joined(files.filter(it => it.fate is :failed))
       .map(span => Run { span, period: files[0].end }),
-    awaited: joined(files.filter(it => it.fate is :awaited)),
+    awaited: joined(files.filter(it => it.fate is :awaited))
+      .map(span => Run { span, period: files[0].end }),
   }
 }
 

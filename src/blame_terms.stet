@@ -32,6 +32,7 @@ pub spec fn is_on_their_way(tree: Tree, devices: [Evidence], incident: Incident)
     it.device < devices.size and match incident.suspect {
       :connection(blamed) => is_behind(tree, devices[it.device].sender.connection, blamed)
       :device(own) => it.device == own
+      :work(_) => false
     }
   }
 }
@@ -58,9 +59,10 @@ pub spec fn have_failed(devices: [Evidence], pair: Pair) -> Bool {
       or times_in_runs(second.fetched, pair.other_file) > 0)
 }
 
-// Whether a device has files in the span that are awaited, and none that's overdue.
+// Whether a device has files in the span that are awaited or covered, and none that's overdue.
 pub spec fn is_not_due(device: Evidence, span: Span) -> Bool {
-  (any it in device.awaited { it.overlaps(span) })
+  ((any it in device.awaited { it.span.overlaps(span) })
+      or (any it in device.covered { it.span.overlaps(span) }))
     and (every it in device.failed { not it.span.overlaps(span) })
     and (every it in device.fetched { not it.span.overlaps(span) })
 }

@@ -7,6 +7,7 @@ import ./access { Operator }
 import ./blame { Incident }
 import ./blame_terms { times_reported }
 import ./clearing { is_uncleared }
+import ./held_up
 import ./reports { PageSize, read_window }
 import ./senders { is_valid, sent_nothing }
 import ./span { Second, Span, second_of, timestamp }
@@ -22,7 +23,7 @@ pub fn add_routes(edit router: http.Router<Text>) {
 
 data IncidentQuery is http.Query { from: Text?, to: Text?, offset: Size = 0, limit: PageSize = 100 }
 
-type SuspectView = connection(Text) | device(Text)
+type SuspectView = connection(Text) | device(Text) | work(Text)
 
 data SilenceView { device: Text, start: Timestamp, end: Timestamp, files: Int }
 
@@ -43,15 +44,16 @@ fn list_incidents(_: Operator, request: Request, query: IncidentQuery) -> Incide
   database.read(request, state => {
     Report { tree, ids, incidents } = Report.of(state, window, now)
 
-    // The widest come first, and then the latest.
+    // Planned work comes last. Within each kind the widest come first, and then the latest.
     ranked = List
       .filled_by(incidents.size, at => {
-        (-incidents[at].device_count(), -incidents[at].span.end, at)
+        it = incidents[at]
+        (it.suspect is :work(_), -it.device_count(), -it.span.end, at)
       })
       .sorted()
 
     page = ranked[min(query.offset, ranked.size)..].first_items(query.limit)
-    views = page.map(((_, _, at)) => incident_view(incidents[at], tree, ids))
+    views = page.map(((_, _, _, at)) => incident_view(incidents[at], tree, ids))
     IncidentPage { total: incidents.size, incidents: views }
   })
 }
@@ -86,11 +88,13 @@ fn Report.of(state: State, window: Span, now: Second) -> Report {
     }
   }
 
-  Survey { tree, ids, devices, uncleared } = Survey.of(state, window, now)
+  Survey { tree, ids, devices: surveyed, uncleared } = Survey.of(state, window, now)
+  var devices = surveyed
+  planned = held_up.take_covered(state, tree, ids, edit devices)
 
   // Silences are judged whole and only then cut to the window, since a device with a long period
   // may have all of its missing files before it.
-  found = blame.find_incidents(tree, devices, uncleared)
+  found = blame.find_incidents(tree, devices, uncleared) + planned
   prove if is_valid(state) {
     every it in found { blames_only_silence(state, tree, it) }
   }
@@ -138,6 +142,7 @@ fn incident_view(incident: Incident, tree: Tree, device_ids: [Text]) -> Incident
     suspect: match incident.suspect {
       :connection(at) => :connection(tree.nodes[at].id)
       :device(at) => :device(device_ids[at])
+      :work(id) => :work(id)
     },
     start: timestamp(incident.span.start),
     end: timestamp(incident.span.end),

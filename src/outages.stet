@@ -124,7 +124,8 @@ fn is_one_branch(members: [Member]) -> Bool {
 fn is_awaited(device: Evidence, span: Span) -> Bool {
   claim if result { is_not_due(device, span) }
 
-  device.awaited.any(it => it.overlaps(span))
+  (device.awaited.any(it => it.span.overlaps(span))
+      or device.covered.any(it => it.span.overlaps(span)))
     and not device.overdue().any(it => it.span.overlaps(span))
 }
 

@@ -14,6 +14,10 @@ pub type Note = Text where it.char_count() <= 1000, "must be at most 1,000 chara
 pub data Work { span: Span, note: Note?, connection: Name?, devices: List<Name> }
   where span.end - span.start <= max_work_seconds and (connection is none) != devices.is_empty()
 
+fn Work.connections(self) -> List<Name> {
+  if @connection is some(id) { [id] } else { [] }
+}
+
 pub data WorkIndexes { latest_first: store.Index<(Int, Text)> }
 
 WorkIndexes is store.Indexes<Text, Work> {
@@ -28,6 +32,7 @@ pub type Bookings = store.Table<(Text, Int, Text), Booking>
 pub type Schedule {
   pub readonly work: store.Table<Text, Work, store.InMemory, WorkIndexes> = store.Table(),
   pub readonly switched_off: Bookings = store.Table(),  // by device
+  pub readonly cut_off: Bookings = store.Table(),       // by connection
 }
 
 pub Schedule is store.Tables
@@ -38,6 +43,7 @@ pub fn Schedule.new() -> Schedule { Schedule {} }
 pub fn Schedule.put(edit self, id: Str, take work: Work) -> Bool {
   did_replace = @remove(id)
   book(edit @switched_off, work.devices, id, work.span)
+  book(edit @cut_off, work.connections(), id, work.span)
   @work.insert(id, work)
   did_replace
 }
@@ -46,6 +52,7 @@ pub fn Schedule.put(edit self, id: Str, take work: Work) -> Bool {
 pub fn Schedule.remove(edit self, id: Str) -> Bool {
   work = @work.get(id) else return false
   cancel(edit @switched_off, work.devices, id, work.span)
+  cancel(edit @cut_off, work.connections(), id, work.span)
   @work.remove(id)
   true
 }
@@ -58,9 +65,17 @@ fn cancel(edit bookings: Bookings, names: [Name], id: Str, span: Span) {
   for name in names { bookings.remove((name, span.end, id)) }
 }
 
-// Returns the work that switches a device off for any part of a span, by start and then by id.
+// Returns the work that switches a device off for any part of a span.
 pub fn Schedule.time_off(self, device: Str, span: Span) -> List<Plan> {
+  @plans_for(device, [], span)
+}
+
+// Returns the work on a device or on any of these connections that overlaps a span, by start and
+// then by id.
+pub fn Schedule.plans_for(self, device: Str, connections: [Text], span: Span) -> List<Plan> {
   var plans = booked(@switched_off, device, span, is_off: true)
+  for id in connections { plans.append(booked(@cut_off, id, span, is_off: false)) }
+
   plans.sort_by(it => (it.span.start, it.id[..]))
   plans
 }

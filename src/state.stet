@@ -52,8 +52,11 @@ fn Device.settings(self) -> Device { Device { ..self, habits: none } }
 pub fn Device.deadlines(self, period: Length) -> Deadlines {
   claim result.lost == @retention and 4 * (result.lost - result.missing) >= @retention
 
-  habits = @habits else panic("nothing is expected of a device before its first file")
-  Deadlines.of(Rhythm { period, delay: habits.rhythm().delay }, @retention)
+  Deadlines.of(Rhythm { period, delay: @delay() }, @retention)
+}
+
+pub fn Device.delay(self) -> Second {
+  (@habits else panic("nothing is expected of a device before its first file")).rhythm().delay
 }
 
 // A file that came. Its period begins at the time in its key.

@@ -95,7 +95,7 @@ fn evidence(
 
   reach = silence.widen(state, id, window)
   gaps = state.gaps_during(id, reach)
-  var failed = List<Run>(), awaited = List<Span>()
+  var failed = List<Run>(), awaited = List<Run>()
   for done, gap in gaps {
     invariant if is_tiled(state) {
       every file: Span {
@@ -112,9 +112,9 @@ fn evidence(
     }
 
     invariant if is_tiled(state) {
-      every span in awaited {
+      every files in awaited {
         every file: Span {
-          if span.contains(file) { not has_failed(state, id, file, now) }
+          if files.span.contains(file) { not has_failed(state, id, file, now) }
         }
       }
     }
@@ -128,7 +128,7 @@ fn evidence(
           if device.deadlines(run.period).status(file.end, now) is :missing | :lost {
             times_in_runs(failed, file) > 0
           } else {
-            is_within(file, awaited)
+            is_inside(file, awaited)
           }
         }
       }
@@ -138,7 +138,7 @@ fn evidence(
 
     run = gap.expected() else continue
     deadlines = device.deadlines(run.period)
-    if deadlines.awaited_files(run, now) is some(files) { awaited.push(files.span) }
+    if deadlines.awaited_files(run, now) is some(files) { awaited.push(files) }
     if deadlines.failed_files(run, now) is some(files) { failed.push(files) }
   }
 
@@ -154,7 +154,7 @@ fn evidence(
   prove if is_valid(state) { has_its_failed_files(state, id, failed, window, now) }
   prove if is_valid(state) { has_its_fetched_files(state, id, fetched, window, now) }
   prove every file: Span {
-    if is_valid(state) and is_within(file, fetched_early) { not has_failed(state, id, file, now) }
+    if is_valid(state) and is_inside(file, fetched_early) { not has_failed(state, id, file, now) }
   } by {
     prove is_fetched(state.fetched, id, file.start)
     prove has_file_at(state, id, file.start)
@@ -172,14 +172,14 @@ fn evidence(
   }
 }
 
-// Returns the files that would be missing or lost by now, and the time of those that wouldn't.
+// Returns the files that would be missing or lost by now, and those that wouldn't.
 fn judge_batches(
   state: State,
   id: Str,
   device: Device,
   batches: [Batch],
   now: Second,
-) -> (List<Run>, List<Span>) {
+) -> (List<Run>, List<Run>) {
   proved require state.devices.row(id) == device
   proved require every it in batches { is_saved(state.fetched, id, it) }
 
@@ -189,24 +189,24 @@ fn judge_batches(
     }
   }
 
-  claim every span in result.1 {
-    any it in batches { it.files.span.contains(span) }
+  claim every files in result.1 {
+    any it in batches { it.files.span.contains(files.span) }
   }
 
   claim every it in batches { is_judged(device, it, result.0, result.1, now) }
 
-  var overdue = List<Run>(), awaited = List<Span>()
+  var overdue = List<Run>(), awaited = List<Run>()
   if device.is_retired() { return (overdue, awaited) }
 
   for done, batch in batches {
-    invariant every span in awaited {
-      any it in batches { it.files.span.contains(span) }
+    invariant every files in awaited {
+      any it in batches { it.files.span.contains(files.span) }
     }
 
     invariant every it in batches[..done] { is_judged(device, it, overdue, awaited, now) }
 
     deadlines = device.deadlines(batch.period)
-    if deadlines.awaited_files(batch.files, now) is some(files) { awaited.push(files.span) }
+    if deadlines.awaited_files(batch.files, now) is some(files) { awaited.push(files) }
     if deadlines.failed_files(batch.files, now) is some(files) { overdue.push(files) }
   }
 
@@ -217,7 +217,7 @@ spec fn is_judged(
   device: Device,
   batch: Batch,
   overdue: [Run],
-  awaited: [Span],
+  awaited: [Run],
   now: Second,
 ) -> Bool {
   every file: Span {
@@ -225,10 +225,14 @@ spec fn is_judged(
       if device.deadlines(batch.period).status(file.end, now) is :missing | :lost {
         times_in_runs(overdue, file) > 0
       } else {
-        is_within(file, awaited)
+        is_inside(file, awaited)
       }
     }
   }
+}
+
+pub spec fn is_inside(file: Span, runs: [Run]) -> Bool {
+  any it in runs { it.span.contains(file) }
 }
 
 spec fn has_all_batches(state: State, id: Text, batches: [Batch], reach: Span) -> Bool {
@@ -308,12 +312,12 @@ pub spec fn has_its_fetched_files(
 pub spec fn has_its_awaited_files(
   state: State,
   id: Text,
-  awaited: [Span],
+  awaited: [Run],
   window: Span,
   now: Second,
 ) -> Bool {
   every file: Span {
-    if is_within(file, awaited) {
+    if is_inside(file, awaited) {
       not has_failed(state, id, file, now)
     } else {
       not (file.overlaps(window) and is_awaited(state, id, file, now))

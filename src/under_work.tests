@@ -1,6 +1,6 @@
 // What the reports say of one small network while parts of it are under work.
-import server/scenarios { Reply, TestClient }
-import ./scene { minute, new_device_client, operator, plan, send, supply, with_server }
+import server/scenarios { Reply, TestClient, kill, move_clock, start }
+import ./scene { file_path, minute, new_device_client, operator, plan, send, supply, with_server }
 
 with scenarios
 
@@ -29,6 +29,15 @@ fn with_skipped(skipped: Str, scene: fn(TestClient)) {
 
     scene(devices[0])
   })
+}
+
+fn fetch(device: Str, period: Int) {
+  path = file_path(device, end_of(period - 1), end_of(period))
+  expect operator().put(path, "counters", :text).status() == 201
+}
+
+fn splice() {
+  expect plan("splice", "hill", middle_of(3), middle_of(5)).status() == 201
 }
 
 fn upgrade() {
@@ -96,5 +105,148 @@ test "work applies again when its device comes back, and even to a file that wou
     expect statuses("a", 4, 4) == ""
     _ = supply(connections, "a<vale", retention: 1m)
     expect statuses("a", 4, 4) == "excused"
+  })
+}
+
+// Each incident as its suspect and its silences, which are a device and a range of periods.
+fn incidents(query: Str = "") -> List<Text> {
+  reply = operator().get("/incidents?{query}")
+  List.filled_by(reply.int_at("incidents.size"), i => {
+    silences = List.filled_by(reply.int_at("incidents.{i}.silences.size"), j => {
+      at = "incidents.{i}.silences.{j}"
+      first = period_ending(reply.text_at("{at}.start")) + 1
+      last = period_ending(reply.text_at("{at}.end"))
+      "{reply.text_at("{at}.device")}{first}{if first == last { "" } else { "-{last}" }}"
+    })
+
+    suspect = reply.json_at("incidents.{i}.suspect").trim_chars(ascii_set(`{"}`))
+    "{suspect.replace(`":"`, " ")}: {silences.join(" ")}"
+  })
+}
+
+test "files that work held up are in its incident, and still to be recovered" {
+  with_skipped("a3 a4 b3 b4", _ => {
+    before = operator().get("/incidents").body
+    expect incidents() == ["connection hill: a3-4 b3-4"]
+    splice()
+    for _ in 0..2 {
+      expect incidents() == ["work splice: a3-4 b3-4"]
+      reply = operator().get("/incidents")
+      expect reply.json_at("incidents.0.suspect") == `{"work":"splice"}`
+      expect reply.int_at("incidents.0.files") == 4 and reply.int_at("incidents.0.devices") == 2
+      expect statuses("a", 3, 4) == "missing missing" and to_recover() == "a3 b3 a4 b4"
+      kill()
+      start([])
+    }
+
+    expect operator().delete("/work/splice").status() == 204
+    expect operator().get("/incidents").body == before
+    expect operator().delete("/work/splice").status() == 404
+  })
+}
+
+test "an overrun shows as a failure, until the work is extended" {
+  with_skipped("a3 a4 a5 a6 b3 b4 b5 b6", _ => {
+    splice()
+    expect incidents() == ["connection hill: a5-6 b5-6", "work splice: a3-4 b3-4"]
+    expect plan("splice", "hill", middle_of(3), middle_of(7)).status() == 200
+    expect incidents() == ["work splice: a3-6 b3-6"]
+  })
+}
+
+test "an excused file is in no incident, and those on each side of it are in the work's" {
+  with_skipped("a3 a4 a5", _ => {
+    upgrade()
+    expect incidents() == ["work upgrade: a3 a5"]
+    expect incidents("from={minute(end_of(3))}") == ["work upgrade: a5"]
+    expect incidents("from={minute(end_of(3))}&to={minute(end_of(4))}").is_empty()
+  })
+}
+
+test "covered files don't make a failure shared, or split a silence" {
+  with_skipped("a2 a3 a4 a5 a6 b4", _ => {
+    expect incidents()[0] == "connection hill: a4 b4"
+    upgrade()
+    expect incidents() == ["device a: a2 a6", "device b: b4", "work upgrade: a3 a5"]
+    expect to_recover() == "a2 a3 b4 a5 a6"
+  })
+}
+
+test "a failure isn't blamed higher because the other branch is under work, even once it's fetched" {
+  with_skipped("a3 a4 b3 b4 d3 d4 e3 e4", _ => {
+    expect incidents() == ["connection core: a3-4 b3-4 d3-4 e3-4"]
+    splice()
+    expect incidents() == ["connection vale: d3-4 e3-4", "work splice: a3-4 b3-4"]
+    for (device, period) in [("a", 3), ("a", 4), ("b", 3), ("b", 4)] { fetch(device, period) }
+    expect incidents() == ["connection vale: d3-4 e3-4"]
+  })
+}
+
+test "the earliest work gets a file, by the latest network" {
+  with_skipped("a3 a4", _ => {
+    splice()
+    expect plan("early", "[a]", middle_of(4), middle_of(5)).status() == 201
+    expect incidents() == ["work splice: a3-4"]
+    expect operator().get("/work").text_at("work.0.id") == "early"
+
+    _ = supply(connections, "a<vale b<hill d<vale e<vale")
+    expect incidents() == ["device a: a3", "work early: a4"]
+
+    expect plan("early", "[a]", middle_of(2), middle_of(5)).status() == 200
+    expect statuses("a", 3, 4) == "excused excused"
+    expect incidents().is_empty() and to_recover() == ""
+  })
+}
+
+test "of work that starts together the lowest id gets a file, and work's incidents are ranked" {
+  with_skipped("a2 b2 a4 d4 e6 d6", _ => {
+    for (id, target, period) in [
+      ("y", "core", 2),
+      ("z", "[a]", 2),
+      ("x", "hill", 4),
+      ("w", "vale", 4),
+      ("v", "[e]", 6),
+    ] {
+      _ = plan(id, target, middle_of(period), middle_of(period + 1))
+    }
+
+    expect incidents()
+      == ["device d: d6", "work y: a2 b2", "work v: e6", "work w: d4", "work x: a4"]
+    expect incidents("offset=1&limit=1") == ["work y: a2 b2"]
+  })
+}
+
+test "a file falls due by its device's present delay" {
+  with_server(() => {
+    _ = supply(connections, "a<hill")
+    a = new_device_client("a")
+    move_clock(10m)
+    for period in [5, 6, 8] { _ = send_period(a, period) }
+
+    // The seventh file ended at 08:45, and so fell due at 08:55.
+    move_clock(30m)
+    _ = plan("before", "hill", -15, -5)
+    expect incidents("to={minute(0)}") == ["device a: a7"]
+    _ = plan("then", "hill", -5, -4)
+    expect incidents("to={minute(0)}") == ["work then: a7"]
+  })
+}
+
+test "a covered file that's only late doesn't split a silence either" {
+  with_server(() => {
+    _ = supply(connections, "a<hill")
+    _ = send(new_device_client("a"), -60, 0)
+
+    // The hourly files to 10:00 and 11:00 don't come, and then the period drops to five minutes.
+    move_clock(150m)
+    for from in [120, 125] {
+      _ = operator().put(file_path("a", from, from + 5), "counters", :text)
+    }
+
+    expect operator().get("/incidents").int_at("total") == 2
+
+    _ = plan("splice", "hill", 120, 131)
+    reply = operator().get("/incidents")
+    expect reply.int_at("total") == 1 and reply.int_at("incidents.0.silences.size") == 2
   })
 }
