@@ -4,13 +4,14 @@ import json { Json }
 import random { Rng }
 import time { Timestamp }
 import server/scenarios { TestClient, move_clock, power_loss, start }
-import ./model { Device, File, MissingFile, Model }
-import ./scene { file_path, minute, new_device_client, opening, operator, with_server }
+import ./model { Device, File, MissingFile, Model, Work }
+import ./scene { file_path, minute, new_device_client, opening, operator, plan, with_server }
 
 with scenarios
 
 const connection_count = 5
 const device_count = 6
+const work_count = 8
 const periods = [5, 10, 15, 30]
 const retentions = [20, 60, 120, 600]
 
@@ -121,6 +122,41 @@ fn Play.disturb(edit self) {
   }
 }
 
+fn Play.change_work(edit self) {
+  id = "w{@rng.below(work_count)}"
+  if @rng.below(6) == 0 {
+    status = if @model.work.swap_remove(id) is none { 404 } else { 204 }
+    expect operator().delete("/work/{id}").status() == status
+    return
+  }
+
+  // Most times are multiples of five minutes, so that they tie with one another and with periods.
+  from = (@model.now - @rng.below(90) + 15) / 5 * 5 + @pick([0, 0, 0, 2])
+  var work = Work {
+    start: from,
+    end: from + @pick([1, 5, 15, 30, 90]),
+    connection: none,
+    devices: [],
+  }
+
+  if @rng.below(2) == 0 {
+    work.connection = @rng.below(connection_count)
+  } else {
+    for _ in 0..3 { work.devices.push_unique(@rng.below(device_count)) }
+  }
+
+  target = work.connection.map(at => "c{at}") else "[{work.devices.map(at => "d{at}").join(" ")}]"
+  status = if work.devices.any(at => @model.devices[at].is_retired) {
+    400
+  } else if @model.work.put(id, work) is none {
+    201
+  } else {
+    200
+  }
+
+  expect plan(id, target, work.start, work.end).status() == status
+}
+
 fn minutes(time: Timestamp) -> Int { (time.to_parts().0 - opening) / 60 }
 
 fn read<T: Json + Owned>(path: Str) -> T {
@@ -131,7 +167,7 @@ data ShownRhythm is Json { period_seconds: Int?, delay_seconds: Int? }
 data ShownFile { start: Timestamp, end: Timestamp, status: Text }
 data FilePage is Json { files: List<ShownFile>, next: Text? }
 
-fn check_device(device: Device, now: Int) {
+fn check_device(device: Device, expected: [File]) {
   if not device.came.is_empty() {
     expect read<ShownRhythm>("/devices/{device.id}")
       == ShownRhythm { period_seconds: device.period() * 60, delay_seconds: device.delay() * 60 }
@@ -147,7 +183,7 @@ fn check_device(device: Device, now: Int) {
     next = page.next
   }
 
-  expect files == device.files(now)
+  expect files == expected
 }
 
 data ShownMissingFile { device: Text, start: Timestamp, end: Timestamp, overwritten_at: Timestamp }
@@ -173,7 +209,7 @@ fn check_recovery(expected: [MissingFile]) {
   expect files == expected
 }
 
-type ShownSuspect = connection(Text) | device(Text)
+type ShownSuspect = connection(Text) | device(Text) | work(Text)
 data ShownSilence { device: Text, start: Timestamp, end: Timestamp, files: Int }
 
 data ShownIncident {
@@ -191,7 +227,12 @@ data IncidentPage is Json { total: Int, incidents: List<ShownIncident> }
 fn shown_suspects(model: Model, from: Int, to: Int) -> Map<(Text, Int), Text> {
   page = read<IncidentPage>("/incidents?limit=1000&from={minute(from)}&to={minute(to)}")
   expect page.total == page.incidents.size
-  expect page.incidents.map(it => (-it.devices, -minutes(it.end))).is_sorted()
+  expect page.incidents
+    .map(it => (it.suspect is :work(_), -it.devices, -minutes(it.end)))
+    .is_sorted()
+
+  planned = page.incidents.filter_map(it => if it.suspect is :work(id) { copy id } else { none })
+  expect Set.of(planned).size == planned.size
 
   var suspects = Map<(Text, Int), Text>()
   for incident in page.incidents {
@@ -200,7 +241,7 @@ fn shown_suspects(model: Model, from: Int, to: Int) -> Map<(Text, Int), Text> {
     expect incident.silences.map(it => minutes(it.start)).min() == minutes(incident.start)
     expect incident.silences.map(it => minutes(it.end)).max() == minutes(incident.end)
     suspect = match incident.suspect {
-      :connection(id) | :device(id) => id
+      :connection(id) | :device(id) | :work(id) => id
     }
 
     for silence in incident.silences {
@@ -214,6 +255,12 @@ fn shown_suspects(model: Model, from: Int, to: Int) -> Map<(Text, Int), Text> {
     }
   }
 
+  lone = page.incidents.filter_map(it => {
+    :device(id) = it.suspect else return none
+    (copy id, minutes(it.start), minutes(it.end))
+  })
+
+  expect lone.sorted() == model.lone_incidents(suspects)
   suspects
 }
 
@@ -222,7 +269,7 @@ fn check_incidents(model: Model, from: Int, to: Int) {
 }
 
 fn Play.check(edit self) {
-  for device in @model.devices { check_device(device, @model.now) }
+  for at, device in @model.devices { check_device(device, @model.files(at)) }
   check_recovery(@model.recovery_list())
   check_incidents(@model, earliest, @model.now)
   to = @model.now - @rng.below(@model.now)
@@ -242,8 +289,31 @@ test "the reports agree with a model while periods, retentions and the tree chan
   })
 }
 
-// This doesn't ask the model who's to blame.
-test "fetching a missing or lost file changes no other file's suspect" (seed: u64) {
+test "the reports agree with the model while work is recorded, changed and deleted" (seed: u64) {
+  set_time_limit(300s)
+  with_server(() => {
+    var play = Play.new(seed)
+    for step in 1..=24 {
+      play.pass_time()
+      play.change_work()
+      if step % 3 == 0 { play.check() }
+      play.disturb()
+    }
+  })
+}
+
+// Each of the reports, as it's sent.
+fn all_reports() -> List<Text> {
+  window = "limit=1000&from={minute(earliest)}"
+  paths = List.filled_by(device_count, at => "/devices/d{at}/files?{window}")
+    + ["/devices", "/incidents?{window}", "/recovery?limit=1000", "/work"]
+  paths.map(path => operator().get(path).body)
+}
+
+fn to_recover() -> List<ShownMissingFile> { read<RecoveryPage>("/recovery?limit=1000").files }
+
+// This looks only for the harm, and doesn't ask the model what work covers.
+test "work hides no file that was made, moves no blame higher, and leaves no trace" (seed: u64) {
   set_time_limit(300s)
   with_server(() => {
     var play = Play.new(seed)
@@ -251,6 +321,46 @@ test "fetching a missing or lost file changes no other file's suspect" (seed: u6
       play.pass_time()
       play.disturb()
     }
+
+    (reports, missing) = (all_reports(), to_recover())
+    suspects = shown_suspects(play.model, earliest, play.model.now)
+    for _ in 0..8 {
+      play.change_work()
+      shown = shown_suspects(play.model, earliest, play.model.now)
+      for (id, from), suspect in shown {
+        // From the lowest to the highest.
+        at = play.model.devices.find_where(it => it.id == id) else panic("it's a device")
+        ladder = [copy id] + play.model.path(at).map(it => "c{it}")
+        before = suspects.get((id, from)) else panic("work makes no file missing")
+        if ladder.find(suspect) is some(rung) { expect ladder[rung..].has(before) }
+      }
+
+      listed = to_recover()
+      expect listed.all(it => missing.has(it) and shown.has((it.device, minutes(it.start))))
+      for file in missing.filter(it => not listed.has(it)) {
+        expect play.model.work.any((_, it) => {
+          it.devices.any(at => "d{at}" == file.device)
+            and it.start <= minutes(file.start)
+            and minutes(file.end) <= it.end
+        })
+      }
+    }
+
+    for id, _ in play.model.work { expect operator().delete("/work/{id}").status() == 204 }
+    expect all_reports() == reports
+  })
+}
+
+// This doesn't ask the model who's to blame.
+fn check_fetching(seed: u64, work_changes: Int) {
+  with_server(() => {
+    var play = Play.new(seed)
+    for _ in 0..15 {
+      play.pass_time()
+      play.disturb()
+    }
+
+    for _ in 0..work_changes { play.change_work() }
 
     var suspects = shown_suspects(play.model, earliest, play.model.now)
     for _ in 0..15 {
@@ -269,4 +379,14 @@ test "fetching a missing or lost file changes no other file's suspect" (seed: u6
 
     play.check()
   })
+}
+
+test "fetching a missing or lost file changes no other file's suspect" (seed: u64) {
+  set_time_limit(300s)
+  check_fetching(seed, work_changes: 0)
+}
+
+test "fetching a file changes no other file's suspect under work either" (seed: u64) {
+  set_time_limit(300s)
+  check_fetching(seed, work_changes: 6)
 }

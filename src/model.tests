@@ -111,12 +111,15 @@ fn Device.evidence(self, now: Int) -> List<File> {
 // A file that a device sent, and the connections that it was behind at that moment.
 pub data Arrival { start: Int, end: Int, through: List<Size> }
 
+pub data Work { start: Int, end: Int, connection: Size?, devices: List<Size> }
+
 // A connection is a position in `parents`, and comes after its parent.
 pub data Model {
   now: Int,
   parents: List<Size?>,
   devices: List<Device>,
   arrivals: List<Arrival> = [],
+  work: Map<Text, Work> = Map(),
 }
 
 // Returns the HTTP status that the upload should get.
@@ -140,12 +143,41 @@ pub fn Model.path(self, device: Size) -> List<Size> {
   path
 }
 
+// A device's files, with those that work excuses.
+pub fn Model.files(self, device: Size) -> List<File> {
+  @devices[device].files(@now).map(file => {
+    was_off = @work.any((_, it) => {
+      it.devices.has(device) and it.start <= file.start and file.end <= it.end
+    })
+
+    if was_off and not file.has_come() { File { ..file, status: "excused" } } else { copy file }
+  })
+}
+
+// The work that gets a file which its device hasn't sent.
+fn Model.covering(self, device: Size, file: File) -> Text? {
+  if file.has_come() { return none }
+
+  due = file.end + @devices[device].delay()
+  covers = @work.entry_list().filter(entry => {
+    it = entry.value
+    is_named = it.devices.has(device)
+    is_behind = it.connection is some(connection) and @path(device).has(connection)
+    (it.start <= due < it.end and (is_named or is_behind))
+      or (is_named and file.overlaps(it.start, it.end))
+  })
+
+  covers.min_by(it => (it.value.start, it.key[..]))?.key
+}
+
 pub data MissingFile is Ordered { overwritten_at: Int, device: Text, start: Int, end: Int }
 
 pub fn Model.recovery_list(self) -> List<MissingFile> {
-  @devices
-    .flat_map(device => {
-      device.files(@now).filter(it => it.status == "missing").map(it => MissingFile {
+  List
+    .filled_by(@devices.size, at => at)
+    .flat_map(at => {
+      device = @devices[at]
+      @files(at).filter(it => it.status == "missing").map(it => MissingFile {
         overwritten_at: it.end + device.retention,
         device: device.id,
         start: it.start,
@@ -160,7 +192,10 @@ pub fn Model.recovery_list(self) -> List<MissingFile> {
 pub fn Model.suspects(self, from: Int, to: Int) -> Map<(Text, Int), Text> {
   var files = List<(Size, File)>()
   for at, device in @devices {
-    files.append(device.evidence(@now).map(file => (at, copy file)))
+    for file in device.evidence(@now) {
+      is_covered = @covering(at, file) is not none
+      files.push((at, if is_covered { File { ..file, status: "pending" } } else { copy file }))
+    }
   }
 
   var blamed = Map<(Size, Int), Size>()
@@ -192,16 +227,34 @@ pub fn Model.suspects(self, from: Int, to: Int) -> Map<(Text, Int), Text> {
   }
 
   var suspects = Map<(Text, Int), Text>()
-  for (device, file) in files {
-    is_to_come = not @devices[device].by_hand.has(file.start)
-    if is_to_come and file.has_failed() and file.overlaps(from, to) {
-      id = @devices[device].id
-      suspects[(copy id, file.start)] =
-        blamed.get((device, file.start)).map(it => "c{it}") else copy id
+  for at, device in @devices {
+    for file in @files(at).filter(it => it.has_failed() and it.overlaps(from, to)) {
+      suspects[(copy device.id, file.start)] =
+        @covering(at, file) else blamed.get((at, file.start)).map(it => "c{it}") else copy device.id
     }
   }
 
   suspects
+}
+
+// The device, start and end of each incident that's put down to a device, given the suspects.
+pub fn Model.lone_incidents(self, suspects: Map<(Text, Int), Text>) -> List<(Text, Int, Int)> {
+  var incidents = List<(Text, Int, Int)>()
+  for at, device in @devices {
+    var is_open = false
+    for file in device.evidence(@now) {
+      if suspects.get((device.id, file.start)) == device.id {
+        if not is_open { incidents.push((copy device.id, file.start, file.end)) }
+        incidents[incidents.size - 1].2 = file.end
+        is_open = true
+      } else {
+        was_fetched = device.by_hand.has(file.start) and file.has_failed()
+        is_open = is_open and (was_fetched or @covering(at, file) is not none)
+      }
+    }
+  }
+
+  incidents.sorted()
 }
 
 // A device that's attached directly is a branch of its own.
