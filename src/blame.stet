@@ -28,6 +28,15 @@ pub data Evidence {
 // The files that show that the device is silent.
 pub fn Evidence.overdue(self) -> List<Run> { @failed + @fetched }
 
+// Keeps only the overdue files that overlap a span.
+pub fn Evidence.during(self, span: Span) -> Evidence {
+  Evidence {
+    ..self,
+    failed: @failed.filter_map(it => it.overlapping(span)),
+    fetched: @fetched.filter_map(it => it.overlapping(span)),
+  }
+}
+
 // A position in the tree or in the list of evidence, or the id of a piece of work.
 pub type Suspect = connection(Size) | device(Size) | work(Text)
 

@@ -8,29 +8,63 @@ import ./tree { Tree }
 
 // Takes the covered files out of the devices' overdue ones, and returns an incident for each piece
 // of work that holds up any, in the order of their ids. `ids` has the id of each of `devices`.
+// Files that have no bearing on the window may be dropped.
 pub fn take_covered(
   state: State,
   tree: Tree,
   ids: [Text],
   edit devices: List<Evidence>,
+  window: Span,
 ) -> List<Incident> {
+  last_ends = tree.nodes.map(node => state.schedule.last_end_on(node.id))
   var held = List<Held>()
   for at, id in ids {
-    extent = extent_of(devices[at].overdue()) else continue
+    whole = devices[at]
+    first = whole.failed.first() else whole.fetched.first() else continue
     delay = (state.devices.get(id) else panic("it was surveyed")).delay()
-    until_due = Span { start: extent.start, end: min(extent.end + delay + 1, end_of_time) }
-    plans = state.schedule.plans_for(id, path(tree, devices[at].sender.connection), until_due)
-    held.append(set_aside(edit devices[at], at, plans, delay))
+
+    // A silence may have lasted for years, so it's only followed as far as it has to be.
+    var margin: Size = first.period
+    loop {
+      var near = whole.during(window.widened(margin))
+      var found = List<Held>()
+      if extent_of(near.overdue()) is some(extent) {
+        until_due = Span { start: extent.start, end: min(extent.end + delay + 1, end_of_time) }
+        path = busy_path(tree, last_ends, whole.sender.connection, extent.start)
+        found = set_aside(edit near, at, state.schedule.plans_for(id, path, until_due), delay)
+      }
+
+      if is_far_enough(whole, near, window, margin) {
+        devices[at] = near
+        held.append(found)
+        break
+      }
+
+      margin *= 4
+    }
   }
 
   group_by_work(held)
 }
 
-// Returns the ids of the connections from this one up to its root.
-fn path(tree: Tree, home: Size) -> List<Text> {
+// Whether the files beyond the margin can't change who's blamed in the window. That's so on a side
+// that has an uncovered file outside the window, since any outage that reaches from the window to
+// those files already has the device as silent.
+fn is_far_enough(whole: Evidence, near: Evidence, window: Span, margin: Size) -> Bool {
+  reach = window.widened(margin)
+  (overdue, uncovered) = (whole.overdue(), near.overdue())
+  has_start = overdue.all(it => it.span.start >= reach.start)
+    or uncovered.any(it => it.span.start + it.period <= window.start)
+  has_end = overdue.all(it => it.span.end <= reach.end)
+    or uncovered.any(it => it.span.end - it.period >= window.end)
+  has_start and has_end
+}
+
+// Returns the ids of the connections from `home` up to its root that have work after a time.
+fn busy_path(tree: Tree, last_ends: [Second?], home: Size, after: Second) -> List<Text> {
   var ids = List<Text>(), next: Size? = home
   while next is some(at) {
-    ids.push(tree.nodes[at].id)
+    if last_ends[at] is some(end) and end > after { ids.push(tree.nodes[at].id) }
     next = tree.nodes[at].parent
   }
 

@@ -90,7 +90,7 @@ fn Report.of(state: State, window: Span, now: Second) -> Report {
 
   Survey { tree, ids, devices: surveyed, uncleared } = Survey.of(state, window, now)
   var devices = surveyed
-  planned = held_up.take_covered(state, tree, ids, edit devices)
+  planned = held_up.take_covered(state, tree, ids, edit devices, window)
 
   // Silences are judged whole and only then cut to the window, since a device with a long period
   // may have all of its missing files before it.

@@ -3,7 +3,7 @@
 import server/store
 import ./cover { Plan }
 import ./name { Name }
-import ./span { Span }
+import ./span { Second, Span }
 
 // The longest that work may last, which is 31 days.
 pub const max_work_seconds = 2_678_400
@@ -78,6 +78,12 @@ pub fn Schedule.plans_for(self, device: Str, connections: [Text], span: Span) ->
 
   plans.sort_by(it => (it.span.start, it.id[..]))
   plans
+}
+
+// Returns when the last of the work on a connection ends, if it has any.
+pub fn Schedule.last_end_on(self, connection: Str) -> Second? {
+  latest = @cut_off.all().under(connection).reversed().limit(1).to_list()
+  (try latest.first()).1.span.end
 }
 
 fn booked(bookings: Bookings, name: Str, span: Span, is_off: Bool) -> List<Plan> {

@@ -24,6 +24,11 @@ pub fn Span.overlaps(self, other: Span) -> Bool { @start < other.end and other.s
 // Whether the two overlap, or one begins where the other ends.
 pub fn Span.meets(self, other: Span) -> Bool { @start <= other.end and other.start <= @end }
 
+// Adds a margin on each side, as far as time goes.
+pub fn Span.widened(self, margin: Size) -> Span {
+  Span { start: max(@start - margin, 0), end: min(@end + margin, end_of_time) }
+}
+
 // The span of a saved row, whose key holds its start.
 pub fn span_of(start: Int, end: Second) -> Span {
   Span { start: Second.of(start) else panic("a key holds a span's start"), end }

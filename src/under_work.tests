@@ -250,3 +250,20 @@ test "a covered file that's only late doesn't split a silence either" {
     expect reply.int_at("total") == 1 and reply.int_at("incidents.0.silences.size") == 2
   })
 }
+
+fn during(period: Int) -> Text {
+  "from={minute(end_of(period - 1))}&to={minute(end_of(period))}"
+}
+
+test "a silent device counts though its only uncovered file is far from the window" {
+  with_skipped("a2 a3 a4 a5 a6 a7 b2 b3 b4 b5 b6 b7", _ => {
+    move_clock(1h)
+    _ = plan("upgrade", "[a]", middle_of(3), end_of(7))
+    expect incidents(during(7)) == ["connection hill: b7"]
+    _ = plan("upgrade", "[a]", end_of(1), middle_of(6))
+    expect incidents(during(2)) == ["connection hill: b2"]
+
+    _ = plan("upgrade", "[a]", end_of(1), end_of(7))
+    expect incidents(during(7)) == ["device b: b7"] and incidents(during(2)) == ["device b: b2"]
+  })
+}

@@ -213,20 +213,21 @@ def check_largest_network(filler):
     assert [it["suspect"] for it in report["incidents"]] == [{"device": id} for id in ids[-2:]]
 
 
-server = start_server()
-try:
-    call("PUT", "/network", fleet(), expect=204)
-    timed(f"uploads from {DEVICES} devices", run_fleet)
-    server.kill()
-    server.wait()
-    server = timed("restart", lambda: start_server(max_open_files=2048))
-    check_fleet()
-    check_stalled_device()
-    check_largest_file()
-    check_fetch_after_a_cut()
-    check_longest_file()
-    check_largest_network("x")
-    check_largest_network("y")  # This one replaces every row.
-finally:
-    server.kill()
-    server.wait()
+if __name__ == "__main__":
+    server = start_server()
+    try:
+        call("PUT", "/network", fleet(), expect=204)
+        timed(f"uploads from {DEVICES} devices", run_fleet)
+        server.kill()
+        server.wait()
+        server = timed("restart", lambda: start_server(max_open_files=2048))
+        check_fleet()
+        check_stalled_device()
+        check_largest_file()
+        check_fetch_after_a_cut()
+        check_longest_file()
+        check_largest_network("x")
+        check_largest_network("y")  # This one replaces every row.
+    finally:
+        server.kill()
+        server.wait()
