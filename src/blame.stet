@@ -30,6 +30,16 @@ pub fn Evidence.overdue(self) -> List<Run> { @failed + @fetched }
 
 // Keeps only the overdue files that overlap a span.
 pub fn Evidence.during(self, span: Span) -> Evidence {
+  claim result.sender == @sender and result.awaited == @awaited
+  claim every file: Span {
+    if file.overlaps(span) {
+      times_in_runs(result.failed, file) == times_in_runs(@failed, file)
+        and times_in_runs(result.fetched, file) == times_in_runs(@fetched, file)
+    } else {
+      times_in_runs(result.failed, file) == 0 and times_in_runs(result.fetched, file) == 0
+    }
+  }
+
   Evidence {
     ..self,
     failed: @failed.filter_map(it => it.overlapping(span)),

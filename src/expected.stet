@@ -2,6 +2,7 @@
 // this one definition, so that no two of them can disagree about a file.
 import ./by_hand { Batch, is_saved }
 import ./run { Run, has_file }
+import ./schedule { is_excused }
 import ./span { Second, Span, end_of_time }
 import ./state { GapRow, State }
 import ./status { Status }
@@ -13,6 +14,25 @@ pub spec fn is_expected(state: State, id: Text, run: Run) -> Bool {
 }
 
 pub spec fn has_status(state: State, id: Text, file: Span, now: Second, status: Status) -> Bool {
+  if is_excused(state.schedule, id, file) {
+    status is :excused and any by_age: Status { has_status_by_age(state, id, file, now, by_age) }
+  } else {
+    has_status_by_age(state, id, file, now, status)
+  }
+}
+
+pub spec fn has_failed(state: State, id: Text, file: Span, now: Second) -> Bool {
+  has_status(state, id, file, now, :missing) or has_status(state, id, file, now, :lost)
+}
+
+// The status that a file has unless work excuses it.
+pub spec fn has_status_by_age(
+  state: State,
+  id: Text,
+  file: Span,
+  now: Second,
+  status: Status,
+) -> Bool {
   state.devices.row(id) is some(device)
     and device.connection is not none
     and device.habits is not none
@@ -57,6 +77,34 @@ pub proof fn has_at_most_one_status(
   claim if has_status(state, id, other, now, other_status) and other.overlaps(file) {
     other == file and other_status == status
   }
+
+  prove every by_age: Status {
+    every other_by_age: Status {
+      if has_status_by_age(state, id, file, now, by_age)
+          and has_status_by_age(state, id, other, now, other_by_age)
+          and other.overlaps(file) {
+        other == file and other_by_age == by_age
+      }
+    }
+  } by {
+    has_one_status_by_age(state, id, now, file, by_age, other, other_by_age)
+  }
+}
+
+proof fn has_one_status_by_age(
+  state: State,
+  id: Text,
+  now: Second,
+  file: Span,
+  status: Status,
+  other: Span,
+  other_status: Status,
+) {
+  require is_tiled(state), has_status_by_age(state, id, file, now, status)
+
+  claim if has_status_by_age(state, id, other, now, other_status) and other.overlaps(file) {
+    other == file and other_status == status
+  }
 }
 
 // Once a device has sent a file, each later second is in a file that came or in one with a status.
@@ -98,7 +146,9 @@ pub proof fn has_at_least_one_status(
       first = second - (second - start) % period
       file = Span { start: first, end: min(first + period, gap.end) }
       prove is_expected(state, id, run) and has_file(run, file)
-      prove has_status(state, id, file, now, device.deadlines(period).status(file.end, now))
+      by_age = device.deadlines(period).status(file.end, now)
+      prove has_status_by_age(state, id, file, now, by_age)
+      prove has_status(state, id, file, now, by_age) or has_status(state, id, file, now, :excused)
     }
   }
 }

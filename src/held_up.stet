@@ -1,10 +1,17 @@
 // Sets aside the files that planned work covers, before suspects are picked for the others.
 import ./blame { Evidence, Incident, Silence }
-import ./cover { Plan, sort_out }
-import ./run { Run, extent_of }
+import ./blame_terms { spans_its_files, times_in_silences, times_reported }
+import ./cover { Part, Plan, are_by_start, covers, excuses, has_fate, sort_out, times_in_parts }
+import ./pieces { times_in_runs }
+import ./run { Run, extent_of, has_file }
+import ./schedule { are_by_id, is_booked, is_excused }
 import ./span { Second, Span, end_of_time }
 import ./state { State }
-import ./tree { Tree }
+import ./tree { Tree, is_behind, is_behind_both }
+import ./work_terms {
+  Site, all_bear_on, are_last_ends, has_all_that_cover, is_covered, is_first_to_cover, is_set_aside,
+  site_of, times_held_up,
+}
 
 // Takes the covered files out of the devices' overdue ones, and returns an incident for each piece
 // of work that holds up any, in the order of their ids. `ids` has the id of each of `devices`.
@@ -16,35 +23,106 @@ pub fn take_covered(
   edit devices: List<Evidence>,
   window: Span,
 ) -> List<Incident> {
-  last_ends = tree.nodes.map(node => state.schedule.last_end_on(node.id))
-  var held = List<Held>()
-  for at, id in ids {
-    whole = devices[at]
-    first = whole.failed.first() else whole.fetched.first() else continue
-    delay = (state.devices.get(id) else panic("it was surveyed")).delay()
+  require ids.size == devices.size
 
-    // A silence may have lasted for years, so it's only followed as far as it has to be.
-    var margin: Size = first.period
-    loop {
-      var near = whole.during(window.widened(margin))
-      var found = List<Held>()
-      if extent_of(near.overdue()) is some(extent) {
-        until_due = Span { start: extent.start, end: min(extent.end + delay + 1, end_of_time) }
-        path = busy_path(tree, last_ends, whole.sender.connection, extent.start)
-        found = set_aside(edit near, at, state.schedule.plans_for(id, path, until_due), delay)
-      }
+  claim devices.size == (old devices).size
+  claim every at, it in devices { it.sender == (old devices)[at].sender }
+  claim every it in result { it.suspect is :work(_) and spans_its_files(it) }
 
-      if is_far_enough(whole, near, window, margin) {
-        devices[at] = near
-        held.append(found)
-        break
-      }
-
-      margin *= 4
+  claim if is_booked(state.schedule) {
+    every at, whole in old devices {
+      is_set_aside(state, tree, site_of(state, ids[at], whole), whole, devices[at], window)
     }
   }
 
+  claim if is_booked(state.schedule) {
+    every at, whole in old devices {
+      every file: Span {
+        if file.overlaps(window) {
+          times_reported(result, at, file)
+            == times_held_up(state, tree, site_of(state, ids[at], whole), whole, file)
+        }
+      }
+    }
+  }
+
+  claim if is_booked(state.schedule) {
+    every it in result {
+      every at, whole in old devices {
+        every file: Span {
+          if it.suspect is :work(work) and times_in_silences(it.silences, at, file) > 0 {
+            is_first_to_cover(state, tree, site_of(state, ids[at], whole), work, file)
+          }
+        }
+      }
+    }
+  }
+
+  last_ends = tree.nodes.map(node => state.schedule.last_end_on(node.id))
+  prove if is_booked(state.schedule) { are_last_ends(state.schedule, tree, last_ends) }
+
+  var held = List<Held>()
+  for done, id in ids {
+    invariant devices.size == (old devices).size
+    invariant every at in done..devices.size { devices[at] == (old devices)[at] }
+    invariant every at, it in devices { it.sender == (old devices)[at].sender }
+    invariant every it in held { it.silence.device < done }
+    invariant if is_booked(state.schedule) {
+      every at in 0..done {
+        whole = (old devices)[at]
+        is_set_aside(state, tree, site_of(state, ids[at], whole), whole, devices[at], window)
+      }
+    }
+
+    invariant if is_booked(state.schedule) {
+      every at in 0..done {
+        whole = (old devices)[at]
+        is_held_up(state, tree, site_of(state, ids[at], whole), whole, at, held, window)
+      }
+    }
+
+    if devices[done].failed.is_empty() and devices[done].fetched.is_empty() { continue }
+
+    (near, found) = follow_silences(state, tree, last_ends, id, done, devices[done], window)
+    devices[done] = near
+    held.append(found)
+  }
+
   group_by_work(held)
+}
+
+// Missing or lost files, and the id of the work that they're put down to.
+data Held { work: Text, silence: Silence }
+
+// Applies work to one device that has overdue files. Its silence may have lasted for years, so
+// that's only followed as far from the window as it has to be.
+fn follow_silences(
+  state: State,
+  tree: Tree,
+  last_ends: [Second?],
+  id: Str,
+  device: Size,
+  whole: Evidence,
+  window: Span,
+) -> (Evidence, List<Held>) {
+  spec site = site_of(state, id, whole)
+  claim result.0.sender == whole.sender and every it in result.1 { it.silence.device == device }
+  claim if is_booked(state.schedule) and are_last_ends(state.schedule, tree, last_ends) {
+    is_set_aside(state, tree, site, whole, result.0, window)
+      and is_held_up(state, tree, site, whole, device, result.1, window)
+  }
+
+  delay = (state.devices.get(id) else panic("it was surveyed")).delay()
+  prove delay == site.delay
+
+  var margin: Size = whole.overdue()[0].period
+  loop {
+    near = whole.during(window.widened(margin))
+    plans = find_plans(state, tree, last_ends, id, near, delay)
+    (rest, held) = set_aside(near, device, plans, delay)
+    if is_far_enough(whole, rest, window, margin) { return (rest, held) }
+    margin *= 4
+  }
 }
 
 // Whether the files beyond the margin can't change who's blamed in the window. That's so on a side
@@ -60,52 +138,187 @@ fn is_far_enough(whole: Evidence, near: Evidence, window: Span, margin: Size) ->
   has_start and has_end
 }
 
+// Returns the work that may cover any of a device's overdue files.
+fn find_plans(
+  state: State,
+  tree: Tree,
+  last_ends: [Second?],
+  id: Str,
+  evidence: Evidence,
+  delay: Second,
+) -> List<Plan> {
+  spec site = Site { device: id, home: evidence.sender.connection, delay }
+  claim are_by_start(result) and are_by_id(result)
+  claim if is_booked(state.schedule) and are_last_ends(state.schedule, tree, last_ends) {
+    all_bear_on(state, tree, site, result) and every file: Span {
+      if times_in_runs(evidence.failed, file) > 0 or times_in_runs(evidence.fetched, file) > 0 {
+        has_all_that_cover(state, tree, site, file, result)
+      }
+    }
+  }
+
+  extent = extent_of(evidence.overdue()) else return []
+  until_due = Span { start: extent.start, end: min(extent.end + delay + 1, end_of_time) }
+  path = busy_path(tree, last_ends, evidence.sender.connection, extent.start)
+  state.schedule.plans_for(id, path, until_due)
+}
+
 // Returns the ids of the connections from `home` up to its root that have work after a time.
 fn busy_path(tree: Tree, last_ends: [Second?], home: Size, after: Second) -> List<Text> {
+  claim every id in result {
+    any top, node in tree.nodes { node.id == id and is_behind(tree, home, top) }
+  }
+
+  claim every top, node in tree.nodes {
+    if is_behind(tree, home, top) and last_ends.get(top) is some(some(end)) and end > after {
+      any id in result { id == node.id }
+    }
+  }
+
   var ids = List<Text>(), next: Size? = home
   while next is some(at) {
-    if last_ends[at] is some(end) and end > after { ids.push(tree.nodes[at].id) }
-    next = tree.nodes[at].parent
+    invariant if next is some(above) { is_behind(tree, home, above) }
+    invariant every top, node in tree.nodes {
+      if is_behind(tree, home, top) and last_ends.get(top) is some(some(end)) and end > after {
+        (any id in ids { id == node.id }) or (next is some(above) and is_behind(tree, above, top))
+      }
+    }
+
+    node = tree.nodes[at]
+    if last_ends[at] is some(end) and end > after { ids.push(node.id) }
+    proof is_behind_both(tree, home, at, node.parent else at)
+    next = node.parent
   }
 
   ids
 }
 
-// Missing or lost files, and the id of the work that they're put down to.
-data Held { work: Text, silence: Silence }
-
-fn set_aside(edit evidence: Evidence, device: Size, plans: [Plan], delay: Second) -> List<Held> {
-  var held = List<Held>()
-  for run in replace(edit evidence.failed, []) {
-    for part in sort_out(run, plans, delay) {
-      files = part.files
-      if part.fate is :uncovered {
-        evidence.failed.push(files)
+// Returns the evidence with its covered files set aside, and those of them that are held up.
+fn set_aside(
+  evidence: Evidence,
+  device: Size,
+  plans: [Plan],
+  delay: Second,
+) -> (Evidence, List<Held>) {
+  claim result.0.sender == evidence.sender and result.0.awaited == evidence.awaited
+  claim every it in result.1 { it.silence.device == device }
+  claim if are_by_start(plans) {
+    every file: Span {
+      (failed, fetched) =
+        (times_in_runs(evidence.failed, file), times_in_runs(evidence.fetched, file))
+      if any it in plans { covers(it, delay, file) } {
+        times_in_runs(result.0.failed, file) == 0
+          and times_in_runs(result.0.fetched, file) == 0
+          and times_in_runs(result.0.covered, file) >= failed + fetched
+          and times_held(result.1, device, file)
+            == if any it in plans { excuses(it, file) } { 0 } else { failed }
       } else {
-        evidence.covered.push(files)
-      }
-
-      if part.fate is :held(at) {
-        held.push(Held { work: plans[at].id, silence: Silence { device, files } })
+        times_in_runs(result.0.failed, file) == failed
+          and times_in_runs(result.0.fetched, file) == fetched
+          and times_in_runs(result.0.covered, file) == 0
+          and times_held(result.1, device, file) == 0
       }
     }
   }
 
-  for run in replace(edit evidence.fetched, []) {
-    for part in sort_out(run, plans, delay) {
-      files = part.files
-      if part.fate is :uncovered {
-        evidence.fetched.push(files)
-      } else {
-        evidence.covered.push(files)
+  claim if are_by_start(plans) {
+    every it in result.1 {
+      every file: Span {
+        if has_file(it.silence.files, file) {
+          times_in_runs(evidence.failed, file) > 0 and any at, plan in plans {
+            plan.id == it.work and has_fate(plans, delay, file, :held(at))
+          }
+        }
       }
     }
   }
+
+  failed = sort_out_all(evidence.failed, plans, delay)
+  fetched = sort_out_all(evidence.fetched, plans, delay)
 
   // These aren't due either way, but they can be in the middle of a silence if a period changed.
-  for run in evidence.awaited {
-    for part in sort_out(run, plans, delay) {
-      if part.fate is not :uncovered { evidence.covered.push(part.files) }
+  awaited = sort_out_all(evidence.awaited, plans, delay)
+  prove every file: Span {
+    if are_by_start(plans) {
+      is_counted(failed, plans, delay, file)
+        and is_counted(fetched, plans, delay, file)
+        and is_counted(awaited, plans, delay, file)
+    }
+  } by {
+    count_fates(failed, plans, delay, file)
+    count_fates(fetched, plans, delay, file)
+    count_fates(awaited, plans, delay, file)
+  }
+
+  covered = covered_files(failed) + covered_files(fetched) + covered_files(awaited)
+  rest = Evidence {
+    ..evidence,
+    failed: uncovered_files(failed),
+    fetched: uncovered_files(fetched),
+    covered,
+  }
+
+  (rest, held_files(failed, device, plans))
+}
+
+fn sort_out_all(runs: [Run], plans: [Plan], delay: Second) -> List<Part> {
+  claim every file: Span { times_in_parts(result, file) == times_in_runs(runs, file) }
+  claim if are_by_start(plans) {
+    every it in result { has_its_fate(it, plans, delay) }
+  }
+
+  var parts = List<Part>()
+  for done, run in runs {
+    invariant every file: Span {
+      times_in_parts(parts, file) == times_in_runs(runs[..done], file)
+    }
+
+    parts.append(sort_out(run, plans, delay))
+  }
+
+  parts
+}
+
+fn uncovered_files(parts: [Part]) -> List<Run> {
+  claim every file: Span {
+    times_in_runs(result, file)
+      == parts.count(it => it.fate is :uncovered and has_file(it.files, file))
+  }
+
+  parts.filter(it => it.fate is :uncovered).map(it => it.files)
+}
+
+fn covered_files(parts: [Part]) -> List<Run> {
+  claim every file: Span {
+    times_in_runs(result, file)
+        + parts.count(it => it.fate is :uncovered and has_file(it.files, file))
+      == times_in_parts(parts, file)
+  }
+
+  parts.filter(it => it.fate is not :uncovered).map(it => it.files)
+}
+
+fn held_files(parts: [Part], device: Size, plans: [Plan]) -> List<Held> {
+  claim every file: Span {
+    times_held(result, device, file)
+      == parts.count(it => it.fate is :held(_) and has_file(it.files, file))
+  }
+
+  claim every it in result {
+    it.silence.device == device and any part in parts {
+      part.files == it.silence.files and part.fate is :held(at) and plans.get(at)?.id == it.work
+    }
+  }
+
+  var held = List<Held>()
+  for done, part in parts {
+    invariant every file: Span {
+      times_held(held, device, file)
+        == parts[..done].count(it => it.fate is :held(_) and has_file(it.files, file))
+    }
+
+    if part.fate is :held(at) {
+      held.push(Held { work: plans[at].id, silence: Silence { device, files: part.files } })
     }
   }
 
@@ -113,8 +326,27 @@ fn set_aside(edit evidence: Evidence, device: Size, plans: [Plan], delay: Second
 }
 
 fn group_by_work(held: [Held]) -> List<Incident> {
+  claim every it in result { it.suspect is :work(_) and spans_its_files(it) }
+  claim every it in result { comes_from(it, held) }
+  claim every device: Int {
+    every file: Span {
+      times_reported(result, device, file) == times_held(held, device, file)
+    }
+  }
+
+  sorted = held.sorted_by(it => it.work[..])
   var incidents = List<Incident>()
-  for it in held.sorted_by(it => it.work[..]) {
+  for done, it in sorted {
+    invariant every incident in incidents {
+      incident.suspect is :work(_) and spans_its_files(incident) and comes_from(incident, held)
+    }
+
+    invariant every device: Int {
+      every file: Span {
+        times_reported(incidents, device, file) == times_held(sorted[..done], device, file)
+      }
+    }
+
     span = it.silence.files.span
     if edit incidents.last() is some(last) and last.suspect == :work(it.work) {
       last.span = Span {
@@ -129,4 +361,60 @@ fn group_by_work(held: [Held]) -> List<Incident> {
   }
 
   incidents
+}
+
+spec fn times_held(held: [Held], device: Int, file: Span) -> Int {
+  held.count(it => it.silence.device == device and has_file(it.silence.files, file))
+}
+
+spec fn has_its_fate(part: Part, plans: [Plan], delay: Int) -> Bool {
+  every file: Span {
+    if has_file(part.files, file) { has_fate(plans, delay, file, part.fate) }
+  }
+}
+
+// Whether the parts that have a file are all uncovered, all held or neither, as its fate requires.
+spec fn is_counted(parts: [Part], plans: [Plan], delay: Int, file: Span) -> Bool {
+  is_covered_here = any it in plans { covers(it, delay, file) }
+  is_held = is_covered_here and every it in plans { not excuses(it, file) }
+  parts.count(it => it.fate is :uncovered and has_file(it.files, file))
+      == (if is_covered_here { 0 } else { times_in_parts(parts, file) })
+    and parts.count(it => it.fate is :held(_) and has_file(it.files, file))
+      == if is_held { times_in_parts(parts, file) } else { 0 }
+}
+
+proof fn count_fates(parts: [Part], plans: [Plan], delay: Second, file: Span) {
+  require every it in parts { has_its_fate(it, plans, delay) }
+
+  claim is_counted(parts, plans, delay, file)
+}
+
+spec fn comes_from(incident: Incident, held: [Held]) -> Bool {
+  every silence in incident.silences {
+    any it in held {
+      it.silence == silence and incident.suspect is :work(id) and id == it.work
+    }
+  }
+}
+
+// Whether the list has the device's held-up files in the window, each under the right work.
+spec fn is_held_up(
+  state: State,
+  tree: Tree,
+  site: Site,
+  whole: Evidence,
+  device: Int,
+  held: [Held],
+  window: Span,
+) -> Bool {
+  every file: Span {
+    (if file.overlaps(window) {
+      times_held(held, device, file) == times_held_up(state, tree, site, whole, file)
+    })
+      and every it in held {
+        if it.silence.device == device and has_file(it.silence.files, file) {
+          is_first_to_cover(state, tree, site, it.work, file)
+        }
+      }
+  }
 }

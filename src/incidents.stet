@@ -5,15 +5,18 @@ import server/http { Request }
 import server/verbs { Verbs }
 import ./access { Operator }
 import ./blame { Incident }
-import ./blame_terms { times_reported }
+import ./blame_terms { times_in_silences, times_reported }
 import ./clearing { is_uncleared }
+import ./expected { has_failed }
 import ./held_up
 import ./reports { PageSize, read_window }
+import ./schedule { is_booked }
 import ./senders { is_valid, sent_nothing }
 import ./span { Second, Span, second_of, timestamp }
 import ./state { State, database }
-import ./survey { Survey, has_failed, is_saved_tree }
+import ./survey { Survey, is_saved_tree }
 import ./tree { Tree, is_behind }
+import ./work_terms { is_covered, is_first_to_cover, site_at }
 
 pub fn add_routes(edit router: http.Router<Text>) {
   router.with(http.Options { cpu: 5s, memory: 1 << 30 }, group => {
@@ -79,13 +82,19 @@ fn Report.of(state: State, window: Span, now: Second) -> Report {
     every i in 0..j { result.ids[i] != result.ids[j] }
   }
 
-  claim if is_valid(state) {
+  claim if is_valid(state) and is_booked(state.schedule) {
     every device, id in result.ids {
       every file: Span {
         times_reported(result.incidents, device, file)
           == if file.overlaps(window) and has_failed(state, id, file, now) { 1 } else { 0 }
       }
     }
+  }
+
+  // A file that work covers is put down to the first work that does, and no other file is put down
+  // to work.
+  claim if is_valid(state) and is_booked(state.schedule) {
+    every it in result.incidents { follows_the_work(state, result.tree, result.ids, it) }
   }
 
   Survey { tree, ids, devices: surveyed, uncleared } = Survey.of(state, window, now)
@@ -99,10 +108,18 @@ fn Report.of(state: State, window: Span, now: Second) -> Report {
     every it in found { blames_only_silence(state, tree, it) }
   }
 
+  prove if is_valid(state) and is_booked(state.schedule) {
+    every it in found { follows_the_work(state, tree, ids, it) }
+  }
+
   var incidents = List<Incident>()
   for done, whole in found {
     invariant if is_valid(state) {
       every it in incidents { blames_only_silence(state, tree, it) }
+    }
+
+    invariant if is_valid(state) and is_booked(state.schedule) {
+      every it in incidents { follows_the_work(state, tree, ids, it) }
     }
 
     invariant every device in 0..ids.size {
@@ -125,6 +142,23 @@ spec fn blames_only_silence(state: State, tree: Tree, incident: Incident) -> Boo
     every home, node in tree.nodes {
       if state.devices.row(id)?.last_connection() == node.id and is_behind(tree, home, blamed) {
         sent_nothing(state, id, incident.span)
+      }
+    }
+  }
+}
+
+spec fn follows_the_work(state: State, tree: Tree, ids: [Text], incident: Incident) -> Bool {
+  every device, id in ids {
+    every home, node in tree.nodes {
+      every file: Span {
+        if state.devices.row(id)?.last_connection() == node.id
+            and times_in_silences(incident.silences, device, file) > 0 {
+          match incident.suspect {
+            :work(work) => is_first_to_cover(state, tree, site_at(state, id, home), work, file)
+            :connection(_) | :device(_) =>
+              not is_covered(state, tree, site_at(state, id, home), file)
+          }
+        }
       }
     }
   }

@@ -6,10 +6,11 @@ import server/http { Request }
 import server/verbs { Verbs }
 import ./access { Operator }
 import ./cover { made_files }
-import ./expected { has_status, is_expected }
+import ./expected { has_status, has_status_by_age, is_expected }
 import ./recovery { Backlog, Place }
 import ./reports { PageSize }
 import ./run { Run, extent_of, has_file }
+import ./schedule { is_booked, is_excused }
 import ./span { Second, Span, second_of, timestamp }
 import ./state { Device, State, database }
 import ./tiling { is_tiled }
@@ -47,14 +48,17 @@ fn parse_cursor(text: Str) -> Place? {
 }
 
 fn find_backlogs(state: State, now: Second) -> List<Backlog> {
-  claim every it in result { is_all_missing(state, it, now) }
-  claim if is_tiled(state) {
+  claim if is_booked(state.schedule) {
+    every it in result { is_all_missing(state, it, now) }
+  }
+
+  claim if is_tiled(state) and is_booked(state.schedule) {
     every id: Text { lists_every_missing_file(state, id, result, now) }
   }
 
   var backlogs = List<Backlog>()
   for row in state.devices.all() {
-    invariant if is_tiled(state) {
+    invariant if is_tiled(state) and is_booked(state.schedule) {
       every id: Text {
         _rest.rows_left().has(id) or lists_every_missing_file(state, id, backlogs, now)
       }
@@ -70,16 +74,30 @@ fn find_backlogs(state: State, now: Second) -> List<Backlog> {
 fn backlogs_of(state: State, id: Str, device: Device, now: Second) -> List<Backlog> {
   proved require state.devices.row(id) == device and device.connection is not none
 
-  claim every it in result { is_all_missing(state, it, now) }
-  claim if is_tiled(state) { lists_every_missing_file(state, id, result, now) }
+  claim if is_booked(state.schedule) {
+    every it in result { is_all_missing(state, it, now) }
+  }
+
+  claim if is_tiled(state) and is_booked(state.schedule) {
+    lists_every_missing_file(state, id, result, now)
+  }
 
   overdue = missing_by_age(state, id, device, now)
   time_off = state.schedule.time_off(id, extent_of(overdue) else return [])
   var backlogs = List<Backlog>()
-  for run in overdue {
-    for files in made_files(run, time_off) {
-      backlogs.push(Backlog { device: id, files, retention: device.retention })
+  for done, run in overdue {
+    invariant if is_booked(state.schedule) {
+      every earlier in overdue[..done] {
+        every file: Span {
+          if has_file(earlier, file) and not is_excused(state.schedule, id, file) {
+            any it in backlogs { it.device == id and has_file(it.files, file) }
+          }
+        }
+      }
     }
+
+    made = made_files(run, time_off)
+    backlogs.append(made.map(files => Backlog { device: id, files, retention: device.retention }))
   }
 
   backlogs
@@ -88,6 +106,20 @@ fn backlogs_of(state: State, id: Str, device: Device, now: Second) -> List<Backl
 // Returns the files that are missing unless work excuses them.
 fn missing_by_age(state: State, id: Str, device: Device, now: Second) -> List<Run> {
   proved require state.devices.row(id) == device and device.connection is not none
+
+  claim every it in result {
+    every file: Span {
+      if has_file(it, file) { has_status_by_age(state, id, file, now, :missing) }
+    }
+  }
+
+  claim if is_tiled(state) {
+    every file: Span {
+      if has_status_by_age(state, id, file, now, :missing) {
+        any it in result { has_file(it, file) }
+      }
+    }
+  }
 
   still_kept = Span { start: max(now - device.retention, 0), end: now + 1 }
   gaps = state.gaps_during(id, still_kept)

@@ -72,6 +72,13 @@ pub fn Run.ending_after(self, time: Int) -> Run? {
 
 // Returns both runs as one, if the second carries on from the first.
 pub fn Run.followed_by(self, next: Run) -> Run? {
+  claim every file: Span {
+    if result is not none {
+      has_file(result, file) == (has_file(self, file) or has_file(next, file))
+        and not (has_file(self, file) and has_file(next, file))
+    }
+  }
+
   carries_on = next.span.start == @span.end
     and next.period == @period
     and (@span.end - @span.start) % @period == 0
@@ -81,6 +88,8 @@ pub fn Run.followed_by(self, next: Run) -> Run? {
 
 // The shortest span that holds all of the runs, if there are any.
 pub fn extent_of(runs: [Run]) -> Span? {
+  claim every it in runs { result is some(extent) and extent.contains(it.span) }
+
   first = try runs.min_by(it => it.span.start)
   last = try runs.max_by(it => it.span.end)
   Span { start: first.span.start, end: last.span.end }

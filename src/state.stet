@@ -12,7 +12,7 @@ import ./clearing {
 import ./gap { Gap, all_time, are_in_order }
 import ./name { Name }
 import ./rhythm { Habits, Rhythm }
-import ./schedule { Schedule }
+import ./schedule { Schedule, is_booked }
 import ./senders { ancestor, is_on_path, is_valid }
 import ./span { Length, Second, Span, span_of }
 import ./status { Deadlines, Retention }
@@ -395,11 +395,12 @@ pub State is saved_state.Stored {
     }
 
     // It's also proved, for every route, that files and gaps cover all of time and never overlap,
-    // and that a connection stays cleared.
+    // that a connection stays cleared, and that work can be found by the names that it lists.
     if not tx.skips_proof {
       proved require if is_tiled(before) { is_tiled(after) }
       proved require if is_valid(before) { is_valid(after) }
       proved require if is_valid(before) { keeps_clearances(before.cleared, after.cleared) }
+      proved require if is_booked(before.schedule) { is_booked(after.schedule) }
     }
   }
 }

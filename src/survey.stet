@@ -2,7 +2,7 @@
 import ./blame { Evidence }
 import ./by_hand { Batch, is_fetched, is_saved }
 import ./clearing { is_its_uncleared_time }
-import ./expected { has_status, is_expected, would_have_status }
+import ./expected { has_status_by_age, is_expected, would_have_status }
 import ./pieces { times_in_runs }
 import ./quiet { Sender, is_in_order, is_within }
 import ./run { Run, has_file }
@@ -107,14 +107,14 @@ fn evidence(
 
     invariant every files in failed {
       every file: Span {
-        if has_file(files, file) { has_failed(state, id, file, now) }
+        if has_file(files, file) { has_failed_by_age(state, id, file, now) }
       }
     }
 
     invariant if is_tiled(state) {
       every files in awaited {
         every file: Span {
-          if files.span.contains(file) { not has_failed(state, id, file, now) }
+          if files.span.contains(file) { not has_failed_by_age(state, id, file, now) }
         }
       }
     }
@@ -154,10 +154,35 @@ fn evidence(
   prove if is_valid(state) { has_its_failed_files(state, id, failed, window, now) }
   prove if is_valid(state) { has_its_fetched_files(state, id, fetched, window, now) }
   prove every file: Span {
-    if is_valid(state) and is_inside(file, fetched_early) { not has_failed(state, id, file, now) }
+    if is_valid(state) and is_inside(file, fetched_early) {
+      not has_failed_by_age(state, id, file, now)
+    }
   } by {
     prove is_fetched(state.fetched, id, file.start)
     prove has_file_at(state, id, file.start)
+  }
+
+  prove every file: Span {
+    is_inside(file, awaited + fetched_early)
+      == (is_inside(file, awaited) or is_inside(file, fetched_early))
+  }
+
+  prove every file: Span {
+    if is_valid(state)
+        and file.overlaps(window)
+        and (has_status_by_age(state, id, file, now, :pending)
+          or has_status_by_age(state, id, file, now, :late)) {
+      is_inside(file, awaited)
+    }
+  }
+
+  prove every file: Span {
+    if is_valid(state)
+        and file.overlaps(window)
+        and (would_have_status(state, id, file, now, :pending)
+          or would_have_status(state, id, file, now, :late)) {
+      is_inside(file, fetched_early)
+    }
   }
 
   prove if is_valid(state) {
@@ -265,6 +290,7 @@ pub spec fn describes(
     and has_its_failed_files(state, id, it.failed, window, now)
     and has_its_fetched_files(state, id, it.fetched, window, now)
     and has_its_awaited_files(state, id, it.awaited, window, now)
+    and it.covered.is_empty()
 }
 
 pub spec fn has_its_gaps(state: State, id: Text, gaps: [Span], window: Span) -> Bool {
@@ -286,9 +312,9 @@ pub spec fn has_its_failed_files(
 ) -> Bool {
   every file: Span {
     if times_in_runs(failed, file) > 0 {
-      times_in_runs(failed, file) == 1 and has_failed(state, id, file, now)
+      times_in_runs(failed, file) == 1 and has_failed_by_age(state, id, file, now)
     } else {
-      not (file.overlaps(window) and has_failed(state, id, file, now))
+      not (file.overlaps(window) and has_failed_by_age(state, id, file, now))
     }
   }
 }
@@ -318,15 +344,16 @@ pub spec fn has_its_awaited_files(
 ) -> Bool {
   every file: Span {
     if is_inside(file, awaited) {
-      not has_failed(state, id, file, now)
+      not has_failed_by_age(state, id, file, now)
     } else {
       not (file.overlaps(window) and is_awaited(state, id, file, now))
     }
   }
 }
 
-pub spec fn has_failed(state: State, id: Text, file: Span, now: Second) -> Bool {
-  has_status(state, id, file, now, :missing) or has_status(state, id, file, now, :lost)
+pub spec fn has_failed_by_age(state: State, id: Text, file: Span, now: Second) -> Bool {
+  has_status_by_age(state, id, file, now, :missing)
+    or has_status_by_age(state, id, file, now, :lost)
 }
 
 pub spec fn would_have_failed(state: State, id: Text, file: Span, now: Second) -> Bool {
@@ -335,8 +362,8 @@ pub spec fn would_have_failed(state: State, id: Text, file: Span, now: Second) -
 }
 
 pub spec fn is_awaited(state: State, id: Text, file: Span, now: Second) -> Bool {
-  has_status(state, id, file, now, :pending)
-    or has_status(state, id, file, now, :late)
+  has_status_by_age(state, id, file, now, :pending)
+    or has_status_by_age(state, id, file, now, :late)
     or would_have_status(state, id, file, now, :pending)
     or would_have_status(state, id, file, now, :late)
 }

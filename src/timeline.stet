@@ -3,6 +3,7 @@ import json { Json }
 import time { Timestamp }
 import ./expected { has_status }
 import ./run { has_file }
+import ./schedule { is_booked }
 import ./span { Second, Span, timestamp }
 import ./state { Device, State, Upload }
 import ./status { Status }
@@ -57,7 +58,9 @@ fn awaited(
 ) -> List<Entry> {
   proved require state.devices.row(id) == device and device.connection is not none
 
-  claim every entry in result { shows_its_status(state, id, entry, now) }
+  claim if is_booked(state.schedule) {
+    every entry in result { shows_its_status(state, id, entry, now) }
+  }
 
   time_off = state.schedule.time_off(id, window)
   var entries = List<Entry>()
@@ -67,7 +70,7 @@ fn awaited(
     var rest = run.overlapping(window)
     while entries.size < limit and rest is some(left) {
       invariant every it: Span {
-        if has_file(rest, it) { has_file(run, it) }
+        if has_file(rest, it) { has_file(run, it) and it.overlaps(window) }
       }
 
       file = left.first_file()
