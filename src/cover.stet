@@ -43,14 +43,7 @@ fn Stretches.of(run: Run, plans: [Plan], tie: Tie) -> Stretches {
 
   var found = Stretches {}, rest: Run? = run
   for at, plan in plans {
-    invariant is_in_order(found.spans) and found.spans.size == found.plans.size
-    invariant every it in found.plans { it < at }
     invariant if are_by_start(plans) { are_first_ties(found, run, plans, tie, at) }
-    invariant every file: Span {
-      if has_file(rest, file) {
-        has_file(run, file) and every i in 0..at { not is_tied(plans[i], tie, file) }
-      }
-    }
 
     invariant if rest is some(left) {
       (every it in found.spans { it.end <= left.span.start }) and every file: Span {
@@ -68,16 +61,11 @@ fn Stretches.of(run: Run, plans: [Plan], tie: Tie) -> Stretches {
 
     left = rest else break
     tied = plan.tied_files(tie, left) else continue
-    prove every file: Span {
-      if has_file(run, file) and tied.span.contains(file) { is_first_tied(plans, at, tie, file) }
-    }
-
     found.spans.push(tied.span)
     found.plans.push(at)
 
     // The files before these are too early for this plan, and so for all of the later ones.
     rest = left.ending_after(tied.span.end)
-    prove if rest is some(later) { later.first_file().end > tied.span.end }
     prove if rest is some(later) { later.span.start >= tied.span.end }
   }
 
@@ -148,10 +136,6 @@ fn mark(parts: [Part], run: Run, plans: [Plan], tie: Tie) -> List<Part> {
       times_in_parts(marked, file) == times_in_parts(parts[..done], file)
     }
 
-    invariant if are_by_start(plans) {
-      every it in marked { is_marked(it, parts, run, plans, tie) }
-    }
-
     pieces = cut([part.files], tied.spans)
     for seen, piece in pieces {
       invariant every file: Span {
@@ -176,13 +160,7 @@ fn join_alike(parts: [Part]) -> List<Part> {
   claim every it in result { keeps_its_fate(it, parts) }
 
   var joined = List<Part>()
-  for done, part in parts {
-    invariant every file: Span {
-      times_in_parts(joined, file) == times_in_parts(parts[..done], file)
-    }
-
-    invariant every it in joined { keeps_its_fate(it, parts) }
-
+  for part in parts {
     if joined.last() is some(last)
         and last.fate == part.fate
         and last.files.followed_by(part.files) is some(files) {

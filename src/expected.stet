@@ -126,10 +126,6 @@ pub proof fn has_at_least_one_status(
         and any status: Status { has_status(state, id, file, now, status) }
     }
 
-  prove any start: Int {
-    tile_end(state, id, start) is some(end) and start <= second < end
-  }
-
   prove every start: Int {
     if state.gaps.row((id, start)) is some(gap) and start <= second < gap.end {
       any file: Span {
@@ -138,7 +134,6 @@ pub proof fn has_at_least_one_status(
       }
     }
   } by {
-    prove start > 0
     if state.gaps.row((id, start)) is some(gap)
         and gap.period is some(period)
         and state.devices.row(id) is some(device) {
@@ -146,9 +141,6 @@ pub proof fn has_at_least_one_status(
       first = second - (second - start) % period
       file = Span { start: first, end: min(first + period, gap.end) }
       prove is_expected(state, id, run) and has_file(run, file)
-      by_age = device.deadlines(period).status(file.end, now)
-      prove has_status_by_age(state, id, file, now, by_age)
-      prove has_status(state, id, file, now, by_age) or has_status(state, id, file, now, :excused)
     }
   }
 }

@@ -245,6 +245,7 @@ fn set_aside(
         and is_counted(awaited, plans, delay, file)
     }
   } by {
+    // Each file of a part has that part's fate, so the parts can be counted by their fates.
     count_fates(failed, plans, delay, file)
     count_fates(fetched, plans, delay, file)
     count_fates(awaited, plans, delay, file)
@@ -268,13 +269,7 @@ fn sort_out_all(runs: [Run], plans: [Plan], delay: Second) -> List<Part> {
   }
 
   var parts = List<Part>()
-  for done, run in runs {
-    invariant every file: Span {
-      times_in_parts(parts, file) == times_in_runs(runs[..done], file)
-    }
-
-    parts.append(sort_out(run, plans, delay))
-  }
+  for run in runs { parts.append(sort_out(run, plans, delay)) }
 
   parts
 }
@@ -311,12 +306,7 @@ fn held_files(parts: [Part], device: Size, plans: [Plan]) -> List<Held> {
   }
 
   var held = List<Held>()
-  for done, part in parts {
-    invariant every file: Span {
-      times_held(held, device, file)
-        == parts[..done].count(it => it.fate is :held(_) and has_file(it.files, file))
-    }
-
+  for part in parts {
     if part.fate is :held(at) {
       held.push(Held { work: plans[at].id, silence: Silence { device, files: part.files } })
     }
@@ -337,10 +327,6 @@ fn group_by_work(held: [Held]) -> List<Incident> {
   sorted = held.sorted_by(it => it.work[..])
   var incidents = List<Incident>()
   for done, it in sorted {
-    invariant every incident in incidents {
-      incident.suspect is :work(_) and spans_its_files(incident) and comes_from(incident, held)
-    }
-
     invariant every device: Int {
       every file: Span {
         times_reported(incidents, device, file) == times_held(sorted[..done], device, file)

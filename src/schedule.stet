@@ -66,21 +66,13 @@ pub fn Schedule.remove(edit self, id: Str) -> Bool {
 fn book(edit bookings: Bookings, names: [Name], id: Str, span: Span) {
   claim is_set(old bookings, bookings, names, id, span, Booking { span })
 
-  for done, name in names {
-    invariant is_set(old bookings, bookings, names[..done], id, span, Booking { span })
-
-    bookings.put((name, span.end, id), Booking { span })
-  }
+  for name in names { bookings.put((name, span.end, id), Booking { span }) }
 }
 
 fn cancel(edit bookings: Bookings, names: [Name], id: Str, span: Span) {
   claim is_set(old bookings, bookings, names, id, span, none)
 
-  for done, name in names {
-    invariant is_set(old bookings, bookings, names[..done], id, span, none)
-
-    bookings.remove((name, span.end, id))
-  }
+  for name in names { bookings.remove((name, span.end, id)) }
 }
 
 // Returns the work that switches a device off for any part of a span.
@@ -128,9 +120,6 @@ pub fn Schedule.last_end_on(self, connection: Str) -> Second? {
 
   latest = @cut_off.all().under(connection).reversed().limit(1).to_list()
   prove every (key, row) in latest { @cut_off.row(key) == row and key.0 == connection }
-  prove every key: (Text, Int, Text) {
-    if @cut_off.row(key) is not none and key.0 == connection { latest.size == 1 }
-  }
 
   prove every key: (Text, Int, Text) {
     if @cut_off.row(key) is not none and key.0 == connection {
