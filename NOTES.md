@@ -41,6 +41,7 @@ None.
 - A device may have 100 calls open at once, and gets 429 for any more.
 - Each device may store 1 TiB and ten million files. A period lasts 31 days at most, and a retention ten years.
 - Work can't be recorded for a retired device. Work that's already recorded keeps its names when they leave the network, and applies again if they come back.
+- A device that has both covered files and uncovered overdue ones in an outage counts as silent for all of it. So if work on one branch overruns while another branch is down, their parent can be blamed for the whole of that branch's outage, as it would be without the work.
 - Two pieces of work that only hold a file's period between them don't excuse it. A file that any work excuses is in no incident, even if earlier work covers it too.
 - Ids of work are compared byte by byte, so `B` is lower than `a`, and `w10` than `w9`. Incidents of work that tie on devices and end go by id.
 - Work is shown with its devices in the order that they were given, and without the fields that it doesn't have. In a `PUT`, a null counts as a field that's left out, and a note's characters are Unicode code points.
