@@ -50,14 +50,19 @@ test "a key isn't written to the disk" {
   })
 }
 
+fn supply_a_device_for_each_name() {
+  _ = supply("core east<core", access_test.names.map(name => "{name}<east").join(" "))
+}
+
 fn with_a_device_for_each_name(scene: fn()) {
   with_server(() => {
-    _ = supply("east", access_test.names.map(name => "{name}<east").join(" "))
+    supply_a_device_for_each_name()
     scene()
   })
 }
 
 fn set_up_device(name: Str) -> Customer {
+  supply_a_device_for_each_name()  // The tests vary only the requests that are made here.
   device = new_device_client(name)
   _ = send(device, -15, 0, "{name}'s counters")
   _ = device.get(file_path(name, -15, 0))
