@@ -1,18 +1,20 @@
 # Notes
 
 ## Open questions about the spec
-None.
+- **What should a grace do that's longer than three quarters of the device's retention?** Taken as the ticket words it, a grace as long as the retention would turn a file from `late` straight to `lost`, and one just short of it would list the file for only a moment. That breaks rule 5, which the ticket doesn't name. So such a grace is accepted and shown as it's given, but a file is still `missing` from three quarters of the retention: after 18 hours, if it's kept for a day. Is a quarter the right margin, and should such a network get 400 instead?
 
 ## Rules that must always hold
 1. A connection is never blamed for a period in which a device behind it uploaded successfully. That holds for every file that a device sent through it, whatever networks are supplied afterward.
 2. Each expected file has exactly one status.
 3. A late upload fills its original period, and is never mistaken for the current one.
 4. A file that was accepted is never lost or changed.
-5. A file that never comes is on the recovery list before its device overwrites it, and the most urgent is first. Work takes a file off the list only if it names the device and holds the file's whole period.
+5. A file that never comes is on the recovery list before its device overwrites it, whatever its grace, and the most urgent is first. Work takes a file off the list only if it names the device and holds the file's whole period.
 6. Every missing or lost file is in exactly one incident: that of the work that covers it, or else under the highest connection that explains it. Work never moves a file's blame to a higher connection.
 7. No device can send or read another's files.
 8. Uploading a missing or lost file by hand, for the period that's listed, doesn't change who's blamed for any other file, unless it changes the device's learned period.
 9. Once work is deleted, every answer is as if it had never been recorded.
+10. Grace never makes a file missing sooner, and never changes whether a file that came was late.
+11. Once a device's grace is taken away, every answer is as if it had never had any.
 
 ## Other rules
 - A device's own file clears connections for the period that it covers, and not for the time that it arrived. It clears any period that it overlaps, even if it's late or daily, and whatever is still missing then is grouped further down.
@@ -36,7 +38,8 @@ None.
 - Only a file that's newer than all of its device's others teaches the rhythm. One that an operator sends teaches the period, but not the delay.
 - Files that arrive less than half a period apart count as one delay, which is the first one's. In a device's very first burst it's the last one's.
 - Nothing is expected of a device before its earliest file. From then on, every second that no file covers belongs to an expected file, and the last one before a file that came may be short.
-- A gap between two files keeps the period that was usual when it opened. Its deadlines follow the device's present delay and retention.
+- A gap between two files keeps the period that was usual when it opened. Its deadlines follow the device's present delay, retention and grace.
+- Grace counts from each file's own end. So once an outage outlasts it, the device is silent for all of that outage in choosing suspects, though its newer files are still late.
 - Whether a file was late is decided as it arrives, and never changes. A device's first file isn't late.
 - A device may have 100 calls open at once, and gets 429 for any more.
 - Each device may store 1 TiB and ten million files. A period lasts 31 days at most, and a retention ten years.
