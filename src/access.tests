@@ -51,7 +51,7 @@ test "a key isn't written to the disk" {
 }
 
 fn supply_a_device_for_each_name() {
-  _ = supply("core east<core", access_test.names.map(name => "{name}<east").join(" "))
+  _ = supply("core east<core", access_test.names.map(name => "{name}<east+60").join(" "))
 }
 
 fn with_a_device_for_each_name(scene: fn()) {

@@ -8,7 +8,7 @@ import ./access { Operator }
 import ./gap
 import ./name { Name }
 import ./state { Device, Link, State, database }
-import ./status { Retention }
+import ./status { Grace, Retention }
 import ./tree { Connection, Flaw, Tree }
 
 pub fn add_routes(edit router: http.Router<Text>) {
@@ -18,7 +18,12 @@ pub fn add_routes(edit router: http.Router<Text>) {
   })
 }
 
-data ListedDevice { id: Name, connection: Name, retention_seconds: Retention }
+data ListedDevice {
+  id: Name,
+  connection: Name,
+  retention_seconds: Retention,
+  grace_seconds: Grace?,
+}
 
 type Connections = List<Connection> where it.size <= 50_000
 type Devices = List<ListedDevice> where it.size <= 50_000
@@ -28,7 +33,12 @@ data Network is Json { connections: Connections, devices: Devices }
 fn show_network(_: Operator, request: Request) -> Network {
   database.read(request, state => {
     devices = state.devices.all().to_list().filter_map(((id, device)) => {
-      ListedDevice { id, connection: try device.connection, retention_seconds: device.retention }
+      ListedDevice {
+        id,
+        connection: try device.connection,
+        retention_seconds: device.retention,
+        grace_seconds: device.grace,
+      }
     })
 
     Network { connections: state.list_connections(), devices }
@@ -104,22 +114,25 @@ fn replace_connections(edit state: State, connections: [Connection]) {
 }
 
 fn place_device(edit state: State, listed: ListedDevice) {
-  // The device gets its new place and retention, and keeps its key and what's been learned.
+  // The device gets its new place, retention and grace, and keeps its key and what's been learned.
   claim state.devices.row(listed.id) is some(placed)
     and placed.connection == listed.connection
     and placed.retention == listed.retention_seconds
+    and placed.grace == listed.grace_seconds
     and placed.key_hash == (old state).devices.row(listed.id)?.key_hash
     and placed.habits == (old state).devices.row(listed.id)?.habits
 
   connection = listed.connection
   retention = listed.retention_seconds
+  grace = listed.grace_seconds
   match state.devices.get(listed.id) {
     none => {
-      state.devices.insert(listed.id, Device { connection, retention })
+      state.devices.insert(listed.id, Device { connection, retention, grace })
       state.add_gap(listed.id, gap.all_time)
     }
-    some(device) => if device.connection != connection or device.retention != retention {
-      state.devices.put(listed.id, Device { ..device, connection, retention, retired_from: none })
+    some(device) => {
+      placed = Device { ..device, connection, retention, grace, retired_from: none }
+      if placed != device { state.devices.put(listed.id, placed) }
     }
   }
 }

@@ -24,6 +24,7 @@ data DeviceView {
   id: Text,
   connection: Text?,
   retention_seconds: Int,
+  grace_seconds: Int?,
   period_seconds: Int?,
   delay_seconds: Int?,
   newest_file_end: Timestamp?,
@@ -37,6 +38,7 @@ fn device_view(id: Str, device: Device) -> DeviceView {
     id,
     connection: device.connection,
     retention_seconds: device.retention,
+    grace_seconds: device.grace,
     period_seconds: rhythm?.period,
     delay_seconds: rhythm?.delay,
     newest_file_end: device.habits.map(habits => timestamp(habits.newest_end)),

@@ -22,7 +22,8 @@ pub fn new_device_client(id: Str) -> TestClient {
 }
 
 // Supplies a network. A connection is written as "id" or "id<parent", and a device as
-// "id<connection". Each device keeps its files for `retention`.
+// "id<connection". Each device keeps its files for `retention`. A device's grace follows it as
+// JSON, as in "a<hill+60".
 pub fn supply(connections: Str, devices: Str, retention: Duration = 24h) -> Reply {
   links = connections.words().map(word => match word.cut('<') {
     (id, some(parent)) => json.object().put("id", id).put("parent", parent).finish()
@@ -30,12 +31,14 @@ pub fn supply(connections: Str, devices: Str, retention: Duration = 24h) -> Repl
   })
 
   listed = devices.words().map(word => {
-    (id, connection) = word.cut('<')
-    json.object()
+    (place, grace) = word.cut('+')
+    (id, connection) = place.cut('<')
+    device = json.object()
       .put("id", id)
       .put("connection", connection else panic("a device has a connection"))
       .put("retention_seconds", retention.seconds())
       .finish()
+    grace.map(it => device.trim_suffix("}") + `,"grace_seconds":` + it + "}") else device
   })
 
   body = `{"connections":[` + links.join(",") + `],"devices":[` + listed.join(",") + "]}"

@@ -15,7 +15,7 @@ import ./rhythm { Habits, Rhythm }
 import ./schedule { Schedule, is_booked }
 import ./senders { ancestor, is_on_path, is_valid }
 import ./span { Length, Second, Span, span_of }
-import ./status { Deadlines, Retention }
+import ./status { Deadlines, Grace, Retention }
 import ./tiling { is_tiled }
 import ./tree { Connection, Tree }
 
@@ -25,6 +25,7 @@ pub data Device {
   // This is none once the device has left the network. Its row stays, in case it comes back.
   connection: Name?,
   retention: Retention,
+  grace: Grace? = none,
   key_hash: Text? = none,
   habits: Habits? = none,  // none until its first file
 

@@ -155,6 +155,7 @@ test "a device can't change the network or a key, even its own" {
   changed = each(
     Device { ..listed_device(), connection: "west" },
     Device { ..listed_device(), retention: 61 },
+    Device { ..listed_device(), grace: 30 },
     Device { ..listed_device(), key_hash: "00" },
   )
 

@@ -6,6 +6,10 @@ import ./span { Second, Span }
 // How long a device keeps a file after its period ends, in seconds. The most is ten years.
 pub type Retention = Int where 1 <= it <= 315_360_000
 
+// How long after its period ends a device's file may still come by itself, in seconds. The most is
+// a week.
+pub type Grace = Int where 1 <= it <= 604_800
+
 pub type Status =
   | received
   | received_late

@@ -54,6 +54,7 @@ server = start_server()
 try:
     assert suspects() == ["a b", "a b", "a b c", "hill"], suspects()
     assert call("GET", "/devices/c/files/2027-01-01T02:00:00Z/2027-01-01T03:00:00Z") == b"counters"
+    assert [it["grace_seconds"] for it in json.loads(call("GET", "/devices"))["devices"]] == [None] * 5
 
     # d's old files clear the hill only while it's there, even if the server restarts meanwhile.
     supply(a="hill", b="hill", c="hill", d="hill")
