@@ -53,7 +53,7 @@ fn Device.settings(self) -> Device { Device { ..self, habits: none } }
 pub fn Device.deadlines(self, period: Length) -> Deadlines {
   claim result.lost == @retention and 4 * (result.lost - result.missing) >= @retention
 
-  Deadlines.of(Rhythm { period, delay: @delay() }, @retention)
+  Deadlines.of(Rhythm { period, delay: @delay() }, @retention, @grace)
 }
 
 pub fn Device.delay(self) -> Second {

@@ -22,19 +22,22 @@ pub type Status =
 // The ages at which a file that hasn't come changes its status, in seconds from its period's end.
 pub data Deadlines { late: Size, missing: Size, lost: Retention } where late <= missing < lost
 
-// A file is late a quarter of a period after its usual time, and missing a whole period after that.
-pub fn Deadlines.of(rhythm: Rhythm, retention: Retention) -> Deadlines {
-  // Whatever was learned, operators have the last quarter of a file's life to recover it.
+// A file is late a quarter of a period after its usual time, and missing a whole period after that,
+// or once its device's grace is over if that's later.
+pub fn Deadlines.of(rhythm: Rhythm, retention: Retention, grace: Grace?) -> Deadlines {
+  // Whatever was learned or granted, operators have the last quarter of a file's life to recover
+  // it.
   claim result.lost == retention and 4 * (result.lost - result.missing) >= retention
 
   // Unless that's at stake, a file that keeps its usual time raises no alarm, and one that's only a
-  // period behind isn't missing.
+  // period behind, or still within its grace, isn't missing.
   claim if 4 * (rhythm.delay + 2 * rhythm.period) <= 3 * retention {
-    result.late > rhythm.delay and result.missing == result.late + rhythm.period
+    result.late > rhythm.delay
+      and result.missing == max(result.late + rhythm.period, min(grace else 0, retention * 3 / 4))
   }
 
   overdue = rhythm.delay + rhythm.period.ceil_div(4)
-  missing = min(overdue + rhythm.period, retention * 3 / 4)
+  missing = min(max(overdue + rhythm.period, grace else 0), retention * 3 / 4)
   Deadlines { late: min(overdue, missing), missing, lost: retention }
 }
 

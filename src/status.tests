@@ -1,6 +1,6 @@
 // The status of a 15-minute file that usually takes two minutes, and is kept for a day.
 fn status_at(age: Int) -> Status {
-  Deadlines.of(Rhythm { period: 900, delay: 120 }, 86_400).status(9000, 9000 + age)
+  Deadlines.of(Rhythm { period: 900, delay: 120 }, 86_400, grace: none).status(9000, 9000 + age)
 }
 
 test status_at {
@@ -13,8 +13,24 @@ test status_at {
   86_400 => :lost
 }
 
+// The same file's deadlines, if its device has a grace.
+fn deadlines_with(grace: Grace) -> (Int, Int, Int) {
+  deadlines = Deadlines.of(Rhythm { period: 900, delay: 120 }, 86_400, grace)
+  (deadlines.late, deadlines.missing, deadlines.lost)
+}
+
+test deadlines_with {
+  1       => (345, 1245, 86_400)
+  1245    => (345, 1245, 86_400)
+  1246    => (345, 1246, 86_400)
+  64_799  => (345, 64_799, 86_400)
+  64_801  => (345, 64_800, 86_400)
+  86_400  => (345, 64_800, 86_400)
+  604_800 => (345, 64_800, 86_400)
+}
+
 test "a device whose first file is from 1970 is still missed in time" {
-  deadlines = Deadlines.of(Rhythm { period: 900, delay: 1_800_000_000 }, 3600)
+  deadlines = Deadlines.of(Rhythm { period: 900, delay: 1_800_000_000 }, 3600, grace: none)
   expect deadlines == Deadlines { late: 2700, missing: 2700, lost: 3600 }
 }
 

@@ -4,19 +4,19 @@ import ./scene { file_path, minute, new_device_client, operator, plan, send, sup
 
 with scenarios
 
-const connections = "core hill<core vale<core"
+pub const connections = "core hill<core vale<core"
 
 // The periods are eight quarter-hours, and the eighth has just ended.
-fn end_of(period: Int) -> Int { (period - 8) * 15 }
-fn middle_of(period: Int) -> Int { end_of(period) - 7 }
+pub fn end_of(period: Int) -> Int { (period - 8) * 15 }
+pub fn middle_of(period: Int) -> Int { end_of(period) - 7 }
 
-fn send_period(device: TestClient, period: Int) -> Reply {
+pub fn send_period(device: TestClient, period: Int) -> Reply {
   send(device, end_of(period - 1), end_of(period))
 }
 
 // Each device sends all eight files but those that are listed, as in "a3 a4". The scene is given
 // the client of `a`.
-fn with_skipped(skipped: Str, scene: fn(TestClient)) {
+pub fn with_skipped(skipped: Str, scene: fn(TestClient)) {
   with_server(() => {
     _ = supply(connections, "a<hill b<hill d<vale e<vale")
     devices = ["a", "b", "d", "e"].map(id => new_device_client(id))
@@ -31,12 +31,12 @@ fn with_skipped(skipped: Str, scene: fn(TestClient)) {
   })
 }
 
-fn fetch(device: Str, period: Int) {
+pub fn fetch(device: Str, period: Int) {
   path = file_path(device, end_of(period - 1), end_of(period))
   expect operator().put(path, "counters", :text).status() == 201
 }
 
-fn splice() {
+pub fn splice() {
   expect plan("splice", "hill", middle_of(3), middle_of(5)).status() == 201
 }
 
@@ -44,7 +44,7 @@ fn upgrade() {
   expect plan("upgrade", "[a]", middle_of(3), middle_of(5)).status() == 201
 }
 
-fn statuses(device: Str, first: Int, last: Int) -> Text {
+pub fn statuses(device: Str, first: Int, last: Int) -> Text {
   window = "from={minute(end_of(first - 1))}&to={minute(end_of(last))}"
   reply = operator().get("/devices/{device}/files?{window}")
   List.filled_by(reply.int_at("files.size"), i => reply.text_at("files.{i}.status")).join(" ")
@@ -55,7 +55,7 @@ fn period_ending(time: Str) -> Int {
     else panic("it's one of them")
 }
 
-fn to_recover() -> Text {
+pub fn to_recover() -> Text {
   reply = operator().get("/recovery")
   List
     .filled_by(reply.int_at("total"), i => {
@@ -109,7 +109,7 @@ test "work applies again when its device comes back, and even to a file that wou
 }
 
 // Each incident as its suspect and its silences, which are a device and a range of periods.
-fn incidents(query: Str = "") -> List<Text> {
+pub fn incidents(query: Str = "") -> List<Text> {
   reply = operator().get("/incidents?{query}")
   List.filled_by(reply.int_at("incidents.size"), i => {
     silences = List.filled_by(reply.int_at("incidents.{i}.silences.size"), j => {
