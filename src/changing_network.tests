@@ -14,6 +14,7 @@ const device_count = 6
 const work_count = 8
 const periods = [5, 10, 15, 30]
 const retentions = [20, 60, 120, 600]
+const graces = [1, 15, 30, 50, 100, 10_080]
 
 // No file begins before this minute.
 const earliest = -120
@@ -46,7 +47,7 @@ fn Play.new(seed: u64) -> Play {
 }
 
 data ListedConnection { id: Text, parent: Text? }
-data ListedDevice { id: Text, connection: Text, retention_seconds: Int }
+data ListedDevice { id: Text, connection: Text, retention_seconds: Int, grace_seconds: Int? }
 data Network is Json { connections: List<ListedConnection>, devices: List<ListedDevice> }
 
 fn Play.supply(self) {
@@ -55,7 +56,12 @@ fn Play.supply(self) {
   })
 
   devices = @model.devices.filter(it => not it.is_retired).map(it => {
-    ListedDevice { id: it.id, connection: "c{it.connection}", retention_seconds: it.retention * 60 }
+    ListedDevice {
+      id: it.id,
+      connection: "c{it.connection}",
+      retention_seconds: it.retention * 60,
+      grace_seconds: it.grace.map(grace => grace * 60),
+    }
   })
 
   expect operator().put("/network", json.encode(Network { connections, devices })).status() == 204
@@ -120,6 +126,17 @@ fn Play.disturb(edit self) {
       start([])
     }
   }
+}
+
+// Gives a grace to some devices, and takes it from some others.
+fn Play.change_graces(edit self) {
+  for _ in 0..3 {
+    grace: Int? = if @rng.below(4) == 0 { none } else { @pick(graces) }
+    at = @rng.below(device_count)
+    @model.devices[at].grace = grace
+  }
+
+  @supply()
 }
 
 fn Play.change_work(edit self) {
@@ -302,6 +319,20 @@ test "the reports agree with the model while work is recorded, changed and delet
   })
 }
 
+test "the reports agree with the model while graces are given and taken away" (seed: u64) {
+  set_time_limit(300s)
+  with_server(() => {
+    var play = Play.new(seed)
+    for step in 1..=24 {
+      play.pass_time()
+      if step % 2 == 0 { play.change_graces() }
+      if step % 4 == 0 { play.change_work() }
+      if step % 3 == 0 { play.check() }
+      play.disturb()
+    }
+  })
+}
+
 // Each of the reports, as it's sent.
 fn all_reports() -> List<Text> {
   window = "limit=1000&from={minute(earliest)}"
@@ -311,6 +342,26 @@ fn all_reports() -> List<Text> {
 }
 
 fn to_recover() -> List<ShownMissingFile> { read<RecoveryPage>("/recovery?limit=1000").files }
+
+fn all_files() -> List<ShownFile> {
+  List
+    .filled_by(device_count, at => "/devices/d{at}/files?limit=1000&from={minute(earliest)}")
+    .flat_map(path => read<FilePage>(path).files)
+}
+
+fn check_blame_is_no_higher(
+  model: Model,
+  earlier: Map<(Text, Int), Text>,
+  shown: Map<(Text, Int), Text>,
+) {
+  for (id, from), suspect in shown {
+    // From the lowest to the highest.
+    at = model.devices.find_where(it => it.id == id) else panic("it's a device")
+    ladder = [copy id] + model.path(at).map(it => "c{it}")
+    before = earlier.get((id, from)) else panic("no more files are missing")
+    if ladder.find(suspect) is some(rung) { expect ladder[rung..].has(before) }
+  }
+}
 
 // This looks only for the harm, and doesn't ask the model what work covers.
 test "work hides no file that was made, moves no blame higher, and leaves no trace" (seed: u64) {
@@ -327,13 +378,7 @@ test "work hides no file that was made, moves no blame higher, and leaves no tra
     for _ in 0..8 {
       play.change_work()
       shown = shown_suspects(play.model, earliest, play.model.now)
-      for (id, from), suspect in shown {
-        // From the lowest to the highest.
-        at = play.model.devices.find_where(it => it.id == id) else panic("it's a device")
-        ladder = [copy id] + play.model.path(at).map(it => "c{it}")
-        before = suspects.get((id, from)) else panic("work makes no file missing")
-        if ladder.find(suspect) is some(rung) { expect ladder[rung..].has(before) }
-      }
+      check_blame_is_no_higher(play.model, suspects, shown)
 
       listed = to_recover()
       expect listed.all(it => missing.has(it) and shown.has((it.device, minutes(it.start))))
@@ -351,8 +396,76 @@ test "work hides no file that was made, moves no blame higher, and leaves no tra
   })
 }
 
+// Plays a history, with or without graces along the way, and returns the reports once they're gone.
+// The graces have their own random numbers, so the rest of the history is the same either way.
+fn reports_after(seed: u64, has_graces: Bool) -> List<Text> {
+  var reports = List<Text>()
+  with_server(() => {
+    var play = Play.new(seed), rng = random.new(seed)
+    for _ in 0..15 {
+      for edit device in play.model.devices {
+        device.grace = if has_graces { graces[rng.below(graces.size)] } else { none }
+      }
+
+      play.supply()
+      play.pass_time()
+      play.disturb()
+    }
+
+    // A retired device shows its last grace, so they're all listed again.
+    for edit device in play.model.devices {
+      device.grace = none
+      device.is_retired = false
+    }
+
+    play.supply()
+    reports = all_reports() + [operator().get("/network").body]
+  })
+
+  reports
+}
+
+test "once grace is taken away, the reports are those of a history that had none" (seed: u64) {
+  set_time_limit(300s)
+  expect reports_after(seed, has_graces: true) == reports_after(seed, has_graces: false)
+}
+
+// This looks only for the harm, and doesn't ask the model what grace does.
+test "grace only turns missing files into late ones, and moves no blame higher" (seed: u64) {
+  set_time_limit(300s)
+  with_server(() => {
+    var play = Play.new(seed)
+    for step in 1..=15 {
+      play.pass_time()
+      if step % 5 == 0 { play.change_work() }
+      play.disturb()
+    }
+
+    (files, missing) = (all_files(), to_recover())
+    suspects = shown_suspects(play.model, earliest, play.model.now)
+    for _ in 0..5 {
+      play.change_graces()
+      shown = all_files()
+      expect shown.size == files.size
+      for at, file in files {
+        expect shown[at] == file
+          or (file.status == "missing" and shown[at] == ShownFile { ..file, status: "late" })
+      }
+
+      listed = to_recover()
+      expect listed == missing.filter(it => listed.has(it))
+      expect listed.size == shown.count(it => it.status == "missing")
+      check_blame_is_no_higher(
+        play.model,
+        suspects,
+        shown_suspects(play.model, earliest, play.model.now),
+      )
+    }
+  })
+}
+
 // This doesn't ask the model who's to blame.
-fn check_fetching(seed: u64, work_changes: Int) {
+fn check_fetching(seed: u64, work_changes: Int, grace_changes: Int = 0) {
   with_server(() => {
     var play = Play.new(seed)
     for _ in 0..15 {
@@ -361,6 +474,7 @@ fn check_fetching(seed: u64, work_changes: Int) {
     }
 
     for _ in 0..work_changes { play.change_work() }
+    for _ in 0..grace_changes { play.change_graces() }
 
     var suspects = shown_suspects(play.model, earliest, play.model.now)
     for _ in 0..15 {
@@ -389,4 +503,9 @@ test "fetching a missing or lost file changes no other file's suspect" (seed: u6
 test "fetching a file changes no other file's suspect under work either" (seed: u64) {
   set_time_limit(300s)
   check_fetching(seed, work_changes: 6)
+}
+
+test "fetching a file changes no other file's suspect under grace either" (seed: u64) {
+  set_time_limit(300s)
+  check_fetching(seed, work_changes: 2, grace_changes: 2)
 }

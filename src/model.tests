@@ -11,6 +11,7 @@ pub data Device {
   id: Text,
   connection: Size,
   retention: Int,
+  grace: Int? = none,
   is_retired: Bool = false,
   came: List<File> = [],  // in order
   lengths: List<Int> = [],
@@ -37,7 +38,11 @@ fn Device.status(self, end: Int, period: Int, now: Int) -> Text {
   age = now - end
   quarters_behind = 4 * (age - @delay())
   if age >= @retention { return "lost" }
-  if quarters_behind >= 5 * period or 4 * age >= 3 * @retention { return "missing" }
+  if 4 * age >= 3 * @retention { return "missing" }
+  if quarters_behind >= 5 * period {
+    return if @grace is some(grace) and age < grace { "late" } else { "missing" }
+  }
+
   if quarters_behind >= period { "late" } else { "pending" }
 }
 
