@@ -3,8 +3,8 @@
 import ./by_hand { Batch, is_saved }
 import ./run { Run, has_file }
 import ./schedule { is_excused }
-import ./span { Second, Span, end_of_time }
-import ./state { GapRow, State }
+import ./span { Length, Second, Span, end_of_time }
+import ./state { Device, GapRow, State }
 import ./status { Status }
 import ./tiling { has_no_file, is_tiled, tile_end }
 
@@ -143,4 +143,23 @@ pub proof fn has_at_least_one_status(
       prove is_expected(state, id, run) and has_file(run, file)
     }
   }
+}
+
+// Compares a file's status with the one that it would have if its device had no grace.
+pub proof fn grace_only_puts_off_missing(device: Device, period: Length, end: Second, now: Second) {
+  require device.habits is not none
+
+  spec status = device.deadlines(period).status(end, now)
+  spec without = Device { ..device, grace: none }.deadlines(period).status(end, now)
+  spec is_in_grace = device.grace is some(grace) and now < end + grace
+  spec is_running_out = now >= end + device.retention * 3 / 4
+  claim status
+    == if without is :missing and is_in_grace and not is_running_out { :late } else { without }
+
+  // No file is missing or lost sooner, or pending for any longer or shorter.
+  claim if status is :missing | :lost { without == status }
+  claim (status is :pending) == (without is :pending)
+
+  // None is overwritten without having been missing.
+  claim if now == end + device.retention - 1 { status is :missing }
 }

@@ -14,7 +14,7 @@ import ./gap { Gap }
 import ./rhythm
 import ./senders { fetches_whole_files, is_on_path, is_valid, no_batch_without_files, was_heard }
 import ./span { Length, Second, Span, read_second, second_of, timestamp }
-import ./state { GapRow, State, Upload, database }
+import ./state { Device, GapRow, State, Upload, database }
 import ./tiling {
   expects_files, gaps_are_where_no_file_is, has_no_file, is_in_gap, is_tiled, has_sound_tiles,
   has_no_overlaps, has_no_holes,
@@ -114,6 +114,18 @@ fn keep(
     state.devices.row(device) == known
   }
 
+  // Whether a new file was late is decided as if its device had no grace.
+  claim if succeeds and is_tiled(old state) {
+    every start: Int {
+      if (old state).gaps.row((device, start)) is some(held)
+          and start <= period.start < held.end
+          and (old state).devices.row(device) is some(known) {
+        state.uploads.row((device, period.start))?.was_late
+          == is_late_without_grace(known, held.period, period, now)
+      }
+    }
+  }
+
   claim if succeeds and is_tiled(old state) { is_tiled(state) }
 
   claim if succeeds and is_valid(old state) {
@@ -208,6 +220,13 @@ fn keep(
 
   prove if is_valid(old state) { fetches_whole_files(state) }
   http.json_of(201, receipt(period, kept))
+}
+
+// `expected` is the period of the gap that the file fills.
+spec fn is_late_without_grace(device: Device, expected: Length?, file: Span, now: Second) -> Bool {
+  length = Length.of(expected else file.end - file.start) else return false
+  device.habits is not none
+    and now >= file.end + Device { ..device, grace: none }.deadlines(length).late
 }
 
 fn fill_gap(
