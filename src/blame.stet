@@ -15,7 +15,7 @@ import ./tree { Tree, earlier_is_higher, is_behind }
 pub data Evidence {
   sender: Sender,
   failed: List<Run>,   // its missing and lost files, in order
-  awaited: List<Run>,  // those that are only pending or late
+  awaited: List<Run>,  // those that are only pending or late, in order
 
   // The files that would be missing or lost but for an operator, in order. They help to pick
   // suspects, and are in no incident.

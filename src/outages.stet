@@ -62,6 +62,7 @@ pub fn shared_outages(quiet: [Span], members: [Member], devices: [Evidence]) -> 
   }
 
   silent = silent_members(quiet, members, devices)
+  watched = members.map(it => (it.device, overdue_until(devices[it.device])))
   var outages = List<Span>()
   for at, span in quiet {
     invariant if is_in_order(quiet) { is_in_order(outages) }
@@ -79,7 +80,8 @@ pub fn shared_outages(quiet: [Span], members: [Member], devices: [Evidence]) -> 
 
     // While the silence is all down one branch, a device whose file may still come could show that
     // the fault is lower down, so the connection isn't blamed yet.
-    if is_one_branch(silent[at]) and members.any(it => is_awaited(devices[it.device], span)) {
+    if is_one_branch(silent[at])
+        and watched.any(((device, until)) => is_awaited(devices[device], until, span)) {
       continue
     }
 
@@ -120,13 +122,31 @@ fn is_one_branch(members: [Member]) -> Bool {
   members.all(it => it.branch is not none and it.branch == members[0].branch)
 }
 
-// Whether the device has files in this span, and none of them is overdue yet.
-fn is_awaited(device: Evidence, span: Span) -> Bool {
-  claim if result { is_not_due(device, span) }
+// When the last of a device's overdue files ends.
+fn overdue_until(device: Evidence) -> Int {
+  claim has_none_overdue_after(device, result)
 
-  (device.awaited.any(it => it.span.overlaps(span))
+  max(
+    device.failed.max_by(it => it.span.end)?.span.end else 0,
+    device.fetched.max_by(it => it.span.end)?.span.end else 0,
+  )
+}
+
+// Whether the device has files in this span, and none of them is overdue yet. A long grace can hold
+// thousands of separate silences, so this doesn't go through them all. No overdue file ends after
+// `until`.
+fn is_awaited(device: Evidence, until: Int, span: Span) -> Bool {
+  claim if result and has_none_overdue_after(device, until) { is_not_due(device, span) }
+
+  next = device.awaited.get(device.awaited.partition_point(it => it.span.end <= span.start))
+  ((next is some(files) and files.span.overlaps(span))
       or device.covered.any(it => it.span.overlaps(span)))
-    and not device.overdue().any(it => it.span.overlaps(span))
+    and (until <= span.start or not device.overdue().any(it => it.span.overlaps(span)))
+}
+
+spec fn has_none_overdue_after(device: Evidence, time: Int) -> Bool {
+  (every it in device.failed { it.span.end <= time })
+    and every it in device.fetched { it.span.end <= time }
 }
 
 pub spec fn has_member(members: [Member], device: Int) -> Bool {

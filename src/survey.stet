@@ -189,12 +189,15 @@ fn evidence(
     has_its_awaited_files(state, id, awaited + fetched_early, window, now)
   }
 
-  Evidence {
-    sender: Sender { connection, gaps: silences },
-    failed,
-    awaited: awaited + fetched_early,
-    fetched,
-  }
+  all_awaited = in_order(awaited + fetched_early)
+
+  Evidence { sender: Sender { connection, gaps: silences }, failed, awaited: all_awaited, fetched }
+}
+
+fn in_order(runs: [Run]) -> List<Run> {
+  claim every file: Span { is_inside(file, result) == is_inside(file, runs) }
+
+  runs.sorted_by(it => it.span.start)
 }
 
 // Returns the files that would be missing or lost by now, and those that wouldn't.

@@ -80,6 +80,18 @@ test "a branch within its grace isn't due yet, even once its files are fetched" 
   })
 }
 
+test "a device is awaited in each of the outages that its grace holds" {
+  with_skipped("a2 b2 d2 a4 b4 d4 a6 b6 d6 e2 e4 e6", _ => {
+    for device in ["d", "e"] { fetch(device, 4) }
+    grant("d+7200 e+7200")
+    expect incidents()
+      == ["connection hill: a6 b6", "connection hill: a4 b4", "connection hill: a2 b2"]
+    grant("d+4000 e+4000")
+    expect incidents()
+      == ["connection core: a2 b2 d2 e2", "connection hill: a6 b6", "connection hill: a4 b4"]
+  })
+}
+
 test "work covers and excuses the same files under a grace" {
   with_skipped("a3 a4", _ => {
     grant("a+4000")
