@@ -61,7 +61,7 @@ def start_server(max_open_files=None):
 
 
 def file_path(device, periods_ago, length=PERIOD):
-    end = NOW - periods_ago * PERIOD
+    end = NOW - round(periods_ago * PERIOD)
     times = [time.strftime("%Y-%m-%dT%H:%M:%SZ", time.gmtime(t)) for t in (end - length, end)]
     return f"/devices/{device}/files/{times[0]}/{times[1]}"
 
