@@ -29,15 +29,17 @@ RecoveryPage is Json { writes_null = true }
 fn list_recovery(_: Operator, request: Request, query: RecoveryQuery) -> RecoveryPage {
   now = second_of(Clock.now())
   after = error.check_field("cursor", parse_cursor(query.cursor else "0:"), "isn't a cursor")
-  database.read(request, state => {
-    backlogs = find_backlogs(state, now)
-    listed = recovery.most_urgent(backlogs, after, query.limit + 1)
-    RecoveryPage {
-      total: backlogs.sum(backlog => backlog.files.file_count()),
-      files: listed.first_items(query.limit).map(first_file),
-      next: if listed.size > query.limit { cursor(listed[query.limit - 1].place()) } else { none },
-    }
-  })
+  database.read(request, state => find_page(state, now, after, query.limit))
+}
+
+fn find_page(state: State, now: Second, after: Place, limit: PageSize) -> RecoveryPage {
+  backlogs = find_backlogs(state, now)
+  listed = recovery.most_urgent(backlogs, after, limit + 1)
+  RecoveryPage {
+    total: backlogs.sum(backlog => backlog.files.file_count()),
+    files: listed.first_items(limit).map(first_file),
+    next: if listed.size > limit { cursor(listed[limit - 1].place()) } else { none },
+  }
 }
 
 fn cursor(place: Place) -> Text { "{place.overwritten_at}:{place.device}" }

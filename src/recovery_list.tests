@@ -1,5 +1,11 @@
+import random
+import tasks
 import server/scenarios { Reply, move_clock }
+import ./rhythm
 import ./scene { file_path, minute, new_device_client, operator, send, supply, with_server }
+import ./schedule { Work }
+import ./state { GapRow }
+import ./name
 
 with scenarios
 
@@ -85,4 +91,60 @@ test "a file is missing by the deadlines of its own period, and not the device's
     expect operator().get(files).text_at("files.0.status") == "missing"
     expect urgent(operator().get("/recovery?limit=1")) == ["a 09:00 13:00"]
   })
+}
+
+// The devices share these between them. At 24 bytes each, their runs alone would take 720 kB.
+const run_count = 30_000
+const page_memory = 400_000
+
+// `missing` has the overwrite time and the device of each missing file.
+data Broken { state: State = State {}, missing: List<(Int, Text)> = [] }
+
+// Every third minute of each device's silence has either a file that came, or work.
+fn broken_network(edit rng: random.Rng, device_count: Size, work_count: Size) -> Broken {
+  var network = Broken {}
+  width = 1 + rng.below(200)
+  ids = List.filled_by(device_count, at => at.zero_pad(width))
+  for id in ids {
+    retention = 100_000_000 + 60 * rng.below(1000)
+    habits = rhythm.learn(none, Span { start: 0, end: 60 }, none)
+    network.state.devices.insert(id, Device { connection: "east", retention, habits })
+
+    var start = 60
+    for run in 0..run_count / device_count {
+      network.missing.extend([2, 3].map(minute => (run * 180 + minute * 60 + retention, copy id)))
+      if run >= work_count {
+        network.state.gaps.insert((id, start), GapRow { end: run * 180 + 180, period: 60 })
+        start = run * 180 + 240
+      }
+    }
+  }
+
+  for run in 0..work_count {
+    span = Span { start: run * 180 + 180, end: run * 180 + 240 }
+    work = Work { span, note: none, connection: none, devices: ids.map<name.Name>(id => id) }
+    _ = network.state.schedule.put("w{run}", work)
+  }
+
+  network.missing.sort()
+  network
+}
+
+test "however the runs fall, any page is right, and takes little memory" (seed: u64) {
+  set_time_limit(120s)
+  var rng = random.new(seed)
+  (device_count, work_count) = [(1, 0), (3, 100), (100, 299), (5000, 0), (5000, 5)][rng.below(5)]
+  Broken { state, missing } = broken_network(edit rng, device_count, work_count)
+  last = rng.below(missing.size)
+  limit = 1 + rng.below(100)
+  after = Place { overwritten_at: missing[last].0, device: missing[last].1 }
+  shared = Frozen.of(state)
+  page = tasks.isolated(
+    limits: tasks.Limits { memory: page_memory },
+    () => find_page(shared, 10_000_000, after, limit),
+  )
+
+  expect page.total == missing.size
+  expect page.files.map(it => (it.overwritten_at.to_parts().0, copy it.device))
+    == missing[last + 1..].first_items(limit)
 }
