@@ -8,7 +8,7 @@
 2. Each expected file has exactly one status.
 3. A late upload fills its original period, and is never mistaken for the current one.
 4. A file that was accepted is never lost or changed.
-5. A file that never comes is on the recovery list before its device overwrites it, whatever its grace, and the most urgent is first. Work takes a file off the list only if it names the device and holds the file's whole period.
+5. A file that never comes is on the recovery list, and the list can be read, before its device overwrites it, whatever its grace, and the most urgent is first. Work takes a file off the list only if it names the device and holds the file's whole period.
 6. Every missing or lost file is in exactly one incident: that of the work that covers it, or else under the highest connection that explains it. Work never moves a file's blame to a higher connection.
 7. No device can send or read another's files.
 8. Uploading a missing or lost file by hand, for the period that's listed, doesn't change who's blamed for any other file, unless it changes the device's learned period.

@@ -7,13 +7,19 @@ import server/verbs { Verbs }
 import ./access { Operator }
 import ./cover { made_files }
 import ./expected { has_status, has_status_by_age, is_expected }
-import ./recovery { Backlog, Place }
+import ./recovery {
+  Backlog, Place, Shortlist, accounts_for, carries_on, is_after, is_crowded_out, is_listed,
+  is_most_urgent_first,
+}
 import ./reports { PageSize }
 import ./run { Run, extent_of, has_file }
 import ./schedule { is_booked, is_excused }
 import ./span { Second, Span, second_of, timestamp }
 import ./state { Device, State, database }
 import ./tiling { is_tiled }
+
+// A device may have millions of gaps, so they're read a few at a time.
+const gaps_at_once = 200
 
 pub fn add_routes(edit router: http.Router<Text>) {
   router.with(http.Options { cpu: 5s }, group => { group.read("GET /recovery", list_recovery) })
@@ -33,10 +39,9 @@ fn list_recovery(_: Operator, request: Request, query: RecoveryQuery) -> Recover
 }
 
 fn find_page(state: State, now: Second, after: Place, limit: PageSize) -> RecoveryPage {
-  backlogs = find_backlogs(state, now)
-  listed = recovery.most_urgent(backlogs, after, limit + 1)
+  (total, listed) = find_files(state, now, after, limit + 1)
   RecoveryPage {
-    total: backlogs.sum(backlog => backlog.files.file_count()),
+    total,
     files: listed.first_items(limit).map(first_file),
     next: if listed.size > limit { cursor(listed[limit - 1].place()) } else { none },
   }
@@ -49,42 +54,102 @@ fn parse_cursor(text: Str) -> Place? {
   Place { overwritten_at: try Second.of(try second.to_int()), device: try device }
 }
 
-fn find_backlogs(state: State, now: Second) -> List<Backlog> {
-  claim if is_booked(state.schedule) {
-    every it in result { is_all_missing(state, it, now) }
-  }
+// Returns how many files are missing, and the first `limit` of those that come after a place.
+fn find_files(state: State, now: Second, after: Place, limit: Size) -> (Int, List<Backlog>) {
+  claim is_most_urgent_first(result.1) and result.1.size <= limit
+  claim every it in result.1 { is_after(it, it.files.first_file(), after) }
+  claim if is_booked(state.schedule) { are_all_missing(state, result.1, now) }
 
+  // A missing file is left out only if the page is full of files that come no later.
   claim if is_tiled(state) and is_booked(state.schedule) {
-    every id: Text { lists_every_missing_file(state, id, result, now) }
+    every backlog: Backlog {
+      every file: Span {
+        if is_missing(state, backlog, file, now) and is_after(backlog, file, after) {
+          is_listed(backlog, file, result.1) or is_crowded_out(backlog, file, result.1, limit)
+        }
+      }
+    }
   }
 
-  var backlogs = List<Backlog>()
+  var total = 0, shortlist = Shortlist(after, limit)
   for row in state.devices.all() {
+    invariant shortlist.after == after and shortlist.limit == limit
+    invariant if is_booked(state.schedule) { are_all_missing(state, shortlist.kept.items(), now) }
     invariant if is_tiled(state) and is_booked(state.schedule) {
-      every id: Text {
-        _rest.rows_left().has(id) or lists_every_missing_file(state, id, backlogs, now)
+      every backlog: Backlog {
+        every file: Span {
+          if is_missing(state, backlog, file, now) and not _rest.rows_left().has(backlog.device) {
+            accounts_for(shortlist, backlog, file)
+          }
+        }
       }
     }
 
     (id, device) = (row.key(), row.value())
-    if not device.is_retired() { backlogs.append(backlogs_of(state, id, device, now)) }
+    if not device.is_retired() { total += add_device(edit shortlist, state, id, device, now) }
   }
 
-  backlogs
+  (total, shortlist.page())
 }
 
-fn backlogs_of(state: State, id: Str, device: Device, now: Second) -> List<Backlog> {
+// Adds a device's missing files to the shortlist, and returns how many it has.
+fn add_device(
+  edit shortlist: Shortlist,
+  state: State,
+  id: Str,
+  device: Device,
+  now: Second,
+) -> Int {
   proved require state.devices.row(id) == device and device.connection is not none
 
-  claim if is_booked(state.schedule) {
-    every it in result { is_all_missing(state, it, now) }
-  }
-
+  claim follows(old shortlist, shortlist, state, now)
   claim if is_tiled(state) and is_booked(state.schedule) {
-    lists_every_missing_file(state, id, result, now)
+    every backlog: Backlog {
+      every file: Span {
+        if backlog.device == id and is_missing(state, backlog, file, now) {
+          accounts_for(shortlist, backlog, file)
+        }
+      }
+    }
   }
 
-  overdue = missing_by_age(state, id, device, now)
+  var total = 0, start: Second = max(now - device.retention, 0)
+  while Span.between(start, now + 1) is some(rest) {
+    invariant follows(old shortlist, shortlist, state, now)
+    invariant if is_tiled(state) and is_booked(state.schedule) {
+      every backlog: Backlog {
+        every file: Span {
+          if backlog.device == id and is_missing(state, backlog, file, now) and file.end <= start {
+            accounts_for(shortlist, backlog, file)
+          }
+        }
+      }
+    }
+
+    window = state.first_gaps(id, rest, gaps_at_once)
+    backlogs = backlogs_of(state, id, device, now, window)
+    total += backlogs.sum(it => it.files.file_count())
+    shortlist.add_all(backlogs)
+    start = window.end
+  }
+
+  total
+}
+
+// Returns the missing files of those gaps that overlap the window.
+fn backlogs_of(state: State, id: Str, device: Device, now: Second, window: Span) -> List<Backlog> {
+  proved require state.devices.row(id) == device and device.connection is not none
+
+  claim if is_booked(state.schedule) { are_all_missing(state, result, now) }
+  claim if is_tiled(state) and is_booked(state.schedule) {
+    every file: Span {
+      if has_status(state, id, file, now, :missing) and file.overlaps(window) {
+        any it in result { it.device == id and has_file(it.files, file) }
+      }
+    }
+  }
+
+  overdue = missing_by_age(state, id, device, now, window)
   time_off = state.schedule.time_off(id, extent_of(overdue) else return [])
   var backlogs = List<Backlog>()
   for done, run in overdue {
@@ -106,7 +171,7 @@ fn backlogs_of(state: State, id: Str, device: Device, now: Second) -> List<Backl
 }
 
 // Returns the files that are missing unless work excuses them.
-fn missing_by_age(state: State, id: Str, device: Device, now: Second) -> List<Run> {
+fn missing_by_age(state: State, id: Str, device: Device, now: Second, window: Span) -> List<Run> {
   proved require state.devices.row(id) == device and device.connection is not none
 
   claim every it in result {
@@ -117,14 +182,13 @@ fn missing_by_age(state: State, id: Str, device: Device, now: Second) -> List<Ru
 
   claim if is_tiled(state) {
     every file: Span {
-      if has_status_by_age(state, id, file, now, :missing) {
+      if has_status_by_age(state, id, file, now, :missing) and file.overlaps(window) {
         any it in result { has_file(it, file) }
       }
     }
   }
 
-  still_kept = Span { start: max(now - device.retention, 0), end: now + 1 }
-  gaps = state.gaps_during(id, still_kept)
+  gaps = state.gaps_during(id, window)
   var overdue = List<Run>()
   for done, gap in gaps {
     invariant every earlier in gaps[..done] {
@@ -145,19 +209,26 @@ fn missing_by_age(state: State, id: Str, device: Device, now: Second) -> List<Ru
   overdue
 }
 
-// Whether a backlog has only files that are missing, and has its device's retention.
-spec fn is_all_missing(state: State, backlog: Backlog, now: Second) -> Bool {
-  state.devices.row(backlog.device)?.retention == backlog.retention and every file: Span {
-    if has_file(backlog.files, file) { has_status(state, backlog.device, file, now, :missing) }
+// Whether a file of the backlog's device is missing, and the backlog has that device's retention.
+spec fn is_missing(state: State, backlog: Backlog, file: Span, now: Second) -> Bool {
+  state.devices.row(backlog.device)?.retention == backlog.retention
+    and has_status(state, backlog.device, file, now, :missing)
+}
+
+spec fn are_all_missing(state: State, backlogs: [Backlog], now: Second) -> Bool {
+  every it in backlogs {
+    every file: Span {
+      if has_file(it.files, file) { is_missing(state, it, file, now) }
+    }
   }
 }
 
-spec fn lists_every_missing_file(state: State, id: Text, backlogs: [Backlog], now: Second) -> Bool {
-  every file: Span {
-    if has_status(state, id, file, now, :missing) {
-      any it in backlogs { it.device == id and has_file(it.files, file) }
+// Whether a shortlist has overlooked nothing since, and has taken on only missing files.
+spec fn follows(before: Shortlist, after: Shortlist, state: State, now: Second) -> Bool {
+  carries_on(before, after)
+    and if is_booked(state.schedule) and are_all_missing(state, before.kept.items(), now) {
+      are_all_missing(state, after.kept.items(), now)
     }
-  }
 }
 
 fn first_file(backlog: Backlog) -> MissingFile {

@@ -133,7 +133,7 @@ fn broken_network(edit rng: random.Rng, device_count: Size, work_count: Size) ->
 test "however the runs fall, any page is right, and takes little memory" (seed: u64) {
   set_time_limit(120s)
   var rng = random.new(seed)
-  (device_count, work_count) = [(1, 0), (3, 100), (100, 299), (5000, 0), (5000, 5)][rng.below(5)]
+  (device_count, work_count) = each((1, 0), (3, 100), (100, 299), (5000, 0), (5000, 5))
   Broken { state, missing } = broken_network(edit rng, device_count, work_count)
   last = rng.below(missing.size)
   limit = 1 + rng.below(100)

@@ -248,6 +248,17 @@ pub fn State.gaps_during(self, device: Str, window: Span) -> List<Gap> {
   gaps.filter(gap => gap.span.overlaps(window))
 }
 
+// Returns the start of a span, up to the end of the first `count` gaps that begin inside it.
+pub fn State.first_gaps(self, device: Str, span: Span, count: Size) -> Span {
+  claim result.start == span.start
+
+  for at, row in @gaps.all().from((device, span.start)).before((device, span.end)) {
+    if at + 1 == count { return Span { ..span, end: min(row.value().end, span.end) } }
+  }
+
+  span
+}
+
 pub fn State.add_gap(edit self, device: Str, gap: Gap) {
   @gaps.insert((device, gap.span.start), GapRow { end: gap.span.end, period: gap.period })
 }
