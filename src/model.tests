@@ -64,12 +64,13 @@ fn Device.receive(edit self, start: Int, end: Int, now: Int, is_by_hand: Bool) -
   is_late = first is not none and @status(end, period, now) != "pending"
   if is_by_hand { @by_hand[start] = period }
 
+  period_before = if first is none { 0 } else { @period() }
   if end > (newest else start) {
     @lengths.push(end - start)
     if not is_by_hand { @add_delay(max(now - end, 0), now) }
   }
 
-  for minute in (newest else start)..start { @periods[minute] = @period() }
+  for minute in (newest else start)..start { @periods[minute] = max(period_before, @period()) }
   for minute in end..(first else end) { @periods[minute] = @period() }
 
   @came.push(File { start, end, status: if is_late { "received_late" } else { "received" } })

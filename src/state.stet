@@ -14,7 +14,7 @@ import ./name { Name }
 import ./rhythm { Habits, Rhythm }
 import ./schedule { Schedule, is_booked }
 import ./senders { ancestor, is_on_path, is_valid }
-import ./span { Length, Second, Span, span_of }
+import ./span { Length, Second, Span, end_of_time, span_of }
 import ./status { Deadlines, Grace, Retention }
 import ./tiling { is_tiled }
 import ./tree { Connection, Tree }
@@ -374,6 +374,21 @@ pub State is saved_state.Stored {
       "files are expected in every gap but the one before the first",
       files_are_expected,
     )
+
+    periods_are_kept = gaps.all_changes(before.gaps, (_, old_gap, new_gap) => {
+      (was, now) = (old_gap else return true, new_gap else return true)
+      if was.end == end_of_time {
+        (now.period else 0) >= (was.period else 0)
+      } else {
+        now.period == was.period
+      }
+    })
+
+    kept_periods = tx.keeps_rule(
+      "a silence's period never gets shorter, and is fixed once it has ended",
+      periods_are_kept,
+    )
+    proved require kept_periods
 
     stays_cleared = cleared.all_changes(before.cleared, ((connection, start), was, _) => {
       is_cleared(cleared, connection, span_of(start, (was else return true).end))

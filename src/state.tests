@@ -1,6 +1,5 @@
 // Each test breaks a rule in `State.rules` on purpose, so that it's noticed if the rule is
 // weakened.
-import ./span { end_of_time }
 
 fn is_allowed(before: State, change: fn(edit State)) -> Bool {
   is_allowed_for("olga", operator_role, before, change)
@@ -136,6 +135,25 @@ test may_expect {
   0, 100    => false
   100, none => false
   100, 100  => true
+}
+
+// Puts a file from 200 to `end` in a gap whose period is 50, and gives this period to what's left.
+fn may_leave_period(end: Second, period: Length) -> Bool {
+  var state = State {}
+  state.gaps.insert(("a", 100), GapRow { end, period: 50 })
+  is_allowed_for_a(state, it => {
+    it.gaps.put(("a", 100), GapRow { end: 200, period })
+    it.uploads.insert(("a", 200), upload_until(end))
+  })
+}
+
+test may_leave_period {
+  end_of_time, 49 => false
+  end_of_time, 50 => true
+  end_of_time, 51 => true
+  300, 49         => false
+  300, 50         => true
+  300, 51         => false
 }
 
 fn may_send_for_a(who: Str) -> Bool {
