@@ -15,6 +15,7 @@
 9. Once work is deleted, every answer is as if it had never been recorded.
 10. Grace never makes a file missing sooner, and never changes whether a file that came was late.
 11. Once a device's grace is taken away, every answer is as if it had never had any.
+12. The file that ends a silence never shortens the period of that silence's files.
 
 ## Other rules
 - A device's own file clears connections for the period that it covers, and not for the time that it arrived. It clears any period that it overlaps, even if it's late or daily, and whatever is still missing then is grouped further down.
@@ -38,7 +39,8 @@
 - Only a file that's newer than all of its device's others teaches the rhythm. One that an operator sends teaches the period, but not the delay.
 - Files that arrive less than half a period apart count as one delay, which is the first one's. In a device's very first burst it's the last one's.
 - Nothing is expected of a device before its earliest file. From then on, every second that no file covers belongs to an expected file, and the last one before a file that came may be short.
-- A gap between two files keeps the period that was usual when it opened. Its deadlines follow the device's present delay, retention and grace.
+- A silence that has ended keeps its period, whatever comes later. Its deadlines follow the device's present delay, retention and grace.
+- If a file comes from before a device's earliest, the time between the two has the device's present period.
 - Grace counts from each file's own end. So once an outage outlasts it, the device is silent for all of that outage in choosing suspects, though its newer files are still late.
 - Whether a file was late is decided as it arrives, and never changes. A device's first file isn't late.
 - A device may have 100 calls open at once, and gets 429 for any more.

@@ -31,10 +31,13 @@ pub fn Gap.fill(self, file: Span, usual: Length) -> (Gap?, Gap?) {
 
   // A gap between two files keeps the period of its own day, so a new rhythm doesn't rewrite it.
   period = if @span.end == end_of_time { usual } else { @period else usual }
+
+  // A restart cuts files short on each side of a silence, so the longer period is the likelier.
+  silence_period = @period.map(before => max(before, period))
   earlier = Span.between(@span.start, file.start)
   later = Span.between(file.end, @span.end)
   (
-    earlier.map(span => Gap { span, period: @period.map(_ => period) }),
+    earlier.map(span => Gap { span, period: silence_period }),
     later.map(span => Gap { span, period }),
   )
 }

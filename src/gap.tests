@@ -19,6 +19,13 @@ test "a new period applies after the newest file, and not to an old gap" {
     == (some(gap(10, 20, 10)), some(gap(30, 40, 10)))
 }
 
+test "a silence that ends takes the longer of the periods on each side of it" {
+  expect gap(10, end_of_time, 10).fill(Span { start: 40, end: 45 }, 5)
+    == (some(gap(10, 40, 10)), some(gap(45, end_of_time, 5)))
+  expect gap(10, end_of_time, 10).fill(Span { start: 40, end: 60 }, 20)
+    == (some(gap(10, 40, 20)), some(gap(60, end_of_time, 20)))
+}
+
 test "the last late file closes its gap" {
   expect gap(10, 20, 10).fill(Span { start: 10, end: 20 }, 10) == (none, none)
 }
