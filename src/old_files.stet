@@ -1,16 +1,25 @@
 // Earlier releases didn't record which way a file came, so the network that's there at the first
 // start stands in for all the files that they stored.
 import server/rules
-import ./clearing { time_outside }
+import ./clearing { time_outside, uncleared_during }
 import ./gap { all_time }
+import ./name { Name }
+import ./quiet { Sender, intersection, quiet_spans }
 import ./span { Span }
 import ./state { State, database }
+import ./tree { Tree }
 
 // A change has a size limit.
-const rows_per_change = 100_000
+const rows_per_change = 10_000
+
+// Time that a connection has to be cleared for, and isn't yet for any part of. So clearing it
+// writes one row, and removes at most the one on each side.
+data Hole { connection: Frozen<Name>, span: Span }
+
+const rows_per_hole = 3
 
 // The work of one change.
-type Batch = List<(Text, Span)>
+type Batch = List<Hole>
 
 // This has to finish before any request is served. If it's cut short, it's safe to run again.
 pub fn clear_their_paths() {
@@ -23,18 +32,32 @@ pub fn clear_their_paths() {
   database.change(rules.no_caller(), (state, _) => state.has_cleared_old_files = true)
 }
 
-// Each span may write a row for every one of a hundred levels.
 fn plan(state: State, max_rows: Size) -> List<Batch> {
-  time_with_files(state).chunks(max_rows / 100).map(it => copy it)
+  tree = state.tree()
+  var holes = List<Hole>()
+  for at, quiet in quiet_spans(tree, senders(state, tree)) {
+    connection = Frozen.of(tree.nodes[at].id)
+    uncleared = uncleared_during(state.cleared, connection, all_time.span)
+    for span in intersection(time_outside(quiet), uncleared) {
+      holes.push(Hole { connection, span })
+    }
+  }
+
+  holes.chunks(max_rows / rows_per_hole).map(it => copy it)
+}
+
+fn senders(state: State, tree: Tree) -> List<Sender> {
+  state.devices.all().to_list().filter_map(((id, device)) => {
+    home = try device.last_connection()
+    Sender {
+      connection: tree.position(home) else panic("a device's connection is in the tree"),
+      gaps: state.gaps_during(id, all_time.span).map(gap => gap.span),
+    }
+  })
 }
 
 fn clear_batch(edit state: State, batch: Batch) {
-  for (device, span) in batch { state.clear_path(device, span) }
-}
-
-fn time_with_files(state: State) -> List<(Text, Span)> {
-  state.devices.all().keys().flat_map(id => {
-    gaps = state.gaps_during(id, all_time.span).map(gap => gap.span)
-    time_outside(gaps).map(span => (copy id, span))
-  })
+  for hole in batch {
+    clearing.clear(edit state.cleared, hole.connection, hole.span)
+  }
 }
