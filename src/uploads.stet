@@ -96,11 +96,12 @@ fn keep(
   now: Second,
   is_from_device: Bool,
 ) -> Response {
-  // Whenever it comes, a file is kept under its own period, and no other period gets one.
+  // Whenever it comes, a file is kept under its own period, and no other period gets one. An upload
+  // that succeeds never relies on a copy that was stored before, which may have been damaged.
   claim if succeeds {
     state.uploads.row((device, period.start)) is some(kept)
       and kept.end == period.end
-      and kept.content.sha256 == (old content).sha256
+      and identical(kept.content, old content)
   }
 
   claim every key: (Text, Int) {
