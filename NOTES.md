@@ -7,7 +7,7 @@
 1. A connection is never blamed for a period in which a device behind it uploaded successfully. That holds for every file that a device sent through it, whatever networks are supplied afterward.
 2. Each expected file has exactly one status.
 3. A late upload fills its original period, and is never mistaken for the current one.
-4. A file that was accepted is never lost or changed.
+4. A file that was accepted is never lost, and its bytes, period, receipt and status never change. After a repeat gets 200, its download gives those bytes.
 5. A file that never comes is on the recovery list, and the list can be read, before its device overwrites it, whatever its grace, and the most urgent is first. Work takes a file off the list only if it names the device and holds the file's whole period.
 6. Every missing or lost file is in exactly one incident: that of the work that covers it, or else under the highest connection that explains it. Work never moves a file's blame to a higher connection.
 7. No device can send or read another's files.
@@ -20,6 +20,9 @@
 ## Other rules
 - A device's own file clears connections for the period that it covers, and not for the time that it arrived. It clears any period that it overlaps, even if it's late or daily, and whatever is still missing then is grouped further down.
 - A file arrives again when its device repeats it. So a repeat that gets 200 after a move clears the new connections for good as well. The receipt keeps the first arrival.
+- An upload for a period that already has its file ignores any `idempotency-key`, so it gets 200 even under the first upload's key.
+- A repeat may use the small reserve that's left when memory is full. Past that it gets 507, since its copy can't be saved.
+- A repeat gives its file a new `etag`. So a download that had been cut off, and is resumed after a repeat, gets the whole file again.
 - An operator's file for a time when nothing was expected, such as a device's first, is judged as if its own length were the device's period. So it counts as awaited or silent like any other.
 - A connection is known by its id, so what's cleared for good stays cleared if it's moved, or removed and listed again. The latest network alone decides which silent devices are behind it.
 - A retired device's files also clear the connections that it was last behind. If its own connection is removed, they count for the next one up. A device that was retired before its place was recorded has no such connections, until it's listed and retired again.

@@ -63,6 +63,10 @@ pub fn Device.delay(self) -> Second {
 // A file that came. Its period begins at the time in its key.
 pub data Upload { end: Second, arrived: Second, was_late: Bool, content: attachments.File }
 
+pub fn Upload.has_bytes_of(self, content: attachments.File) -> Bool {
+  @content.sha256 == content.sha256 and @content.blob.size == content.blob.size
+}
+
 // A Gap, which begins at the time in its key.
 pub data GapRow { end: Second, period: Length? }
 
@@ -336,7 +340,15 @@ pub State is saved_state.Stored {
       places_are_kept,
     )
 
-    files_are_fixed = uploads.all_old_rows(before.uploads, _ => false)
+    // Only the copy on the disk may be replaced, by one with the same bytes.
+    files_are_fixed = uploads.all_changes(before.uploads, (_, old_file, new_file) => {
+      was = old_file else return true
+      now = new_file else return false
+      now == Upload { ..was, content: now.content }
+        and now.content.sha256 == was.content.sha256
+        and now.content.blob.size == was.content.blob.size
+    })
+
     kept_files = tx.keeps_rule("a file is never changed or removed", files_are_fixed)
     proved require kept_files
 
@@ -403,11 +415,15 @@ pub State is saved_state.Stored {
 
     tx.guard_rule("a connection's clearances never meet", clearances_are_apart)
 
-    senders_are_known = uploads.all_changes(before.uploads, ((device, start), _, _) => {
-      (batch_at(fetched, device, start) is not none) == is_operator
+    senders_are_known = uploads.all_changes(before.uploads, ((device, start), was, _) => {
+      was_heard = was is not none and batch_at(before.fetched, device, start) is none
+      (batch_at(fetched, device, start) is not none) == (is_operator and not was_heard)
     })
 
-    tx.guard_rule("a new file is marked as fetched just if an operator sent it", senders_are_known)
+    tx.guard_rule(
+      "a file is marked as fetched just if only operators have sent it",
+      senders_are_known,
+    )
 
     if is_operator {
       clears_nothing = cleared.all_changes(before.cleared, (_, _, _) => false)

@@ -50,10 +50,16 @@ fn with_one_file() -> State {
 }
 
 test "a file is never changed or removed" {
-  expect not is_allowed_for_a(
-    with_one_file(),
-    it => it.uploads.put(("a", 100), upload_until(200, "new")),
+  changed = each(
+    upload_until(200, "new"),
+    upload_until(200, "cOunters"),
+    Upload { ..upload_until(200), end: 199 },
+    Upload { ..upload_until(200), arrived: 201 },
+    Upload { ..upload_until(200), was_late: true },
   )
+
+  expect not is_allowed_for_a(with_one_file(), it => it.uploads.put(("a", 100), changed))
+  expect not is_allowed(with_one_file(), it => it.uploads.put(("a", 100), changed))
   expect not is_allowed_for_a(with_one_file(), it => it.uploads.remove(("a", 100)))
 }
 

@@ -58,14 +58,19 @@ fn upload(
   end: Str,
   request: Request,
 ) {
+  claim before find_file(_, owner, _) { access.check_acts_for(caller, owner) returned _ }
   claim before attachments.receive { access.check_acts_for(caller, device) returned _ }
 
   access.check_acts_for(caller, device)
   period = read_period(start, end)
   is_from_device = not access.is_operator(caller)
+
+  // A repeat may have a file to put right, so it's never answered from its idempotency key.
+  is_repeat = find_file(request, device, period) is not none
+  author = rules.caller(caller)
   attachments.receive(
     request,
-    rules.caller(caller),
+    if is_repeat { author.ignore_idempotency_key() } else { author },
     database.upload_folder(),
     max_file_bytes,
     edit out,
@@ -76,9 +81,14 @@ fn upload(
       copy device
     },
     (state, tx, content) => {
+      if is_repeat { tx.allow_when_full() }  // It only swaps one copy for another.
       keep(edit state, device, period, content, second_of(tx.now), is_from_device)
     },
   )
+}
+
+fn find_file(request: Request, device: Str, period: Span) -> Upload? {
+  database.read(request, state => state.upload_for(device, period))
 }
 
 // A file from the future would hide a silence that hasn't happened yet.
@@ -182,9 +192,12 @@ fn keep(
   }
 
   if state.upload_for(device, period) is some(earlier) {
-    if earlier.content.sha256 != content.sha256 {
+    if not earlier.has_bytes_of(content) {
       fail error.conflict("That period already has a different file.", code: "different_file")
     }
+
+    // The stored copy may have been damaged, so this one takes its place.
+    state.uploads.put((device, period.start), Upload { ..earlier, content })
 
     // An operator may have sent it before, or it may have come another way.
     if is_from_device {
@@ -289,8 +302,18 @@ fn download(
 
   access.check_acts_for(caller, device)
   period = read_period(start, end)
-  kept = error.found(database.read(request, state => state.upload_for(device, period)))
   name = "{device}_{period.start}_{period.end}"
   folder = database.upload_folder()
-  attachments.send(request, folder, kept.content, "application/octet-stream", name, edit out)
+  var content = error.found(find_file(request, device, period)).content
+  loop {
+    attachments.send(request, folder, content, "application/octet-stream", name, edit out) catch e {
+      // A repeat may have replaced that copy before it was opened.
+      latest = error.found(find_file(request, device, period)).content
+      if out.status() != 0 or latest == content { fail e }
+      content = latest
+      continue
+    }
+
+    return
+  }
 }
