@@ -1,7 +1,7 @@
 # Notes
 
 ## Open questions about the spec
-- **What should a grace do that's longer than three quarters of the device's retention?** Taken as the ticket words it, a grace as long as the retention would turn a file from `late` straight to `lost`, and one just short of it would list the file for only a moment. That breaks rule 5, which the ticket doesn't name. So such a grace is accepted and shown as it's given, but a file is still `missing` from three quarters of the retention: after 18 hours, if it's kept for a day. Is a quarter the right margin, and should such a network get 400 instead?
+None.
 
 ## Rules that must always hold
 1. A connection is never blamed for a period in which a device behind it uploaded successfully. That holds for every file that a device sent through it, whatever networks are supplied afterward.
@@ -44,6 +44,7 @@
 - Nothing is expected of a device before its earliest file. From then on, every second that no file covers belongs to an expected file, and the last one before a file that came may be short.
 - A silence that has ended keeps its period, whatever comes later. Its deadlines follow the device's present delay, retention and grace.
 - If a file comes from before a device's earliest, the time between the two has the device's present period.
+- A grace that's longer than three quarters of its device's retention is accepted and shown as it's given, though it's cut short there.
 - Grace counts from each file's own end. So once an outage outlasts it, the device is silent for all of that outage in choosing suspects, though its newer files are still late.
 - Whether a file was late is decided as it arrives, and never changes. A device's first file isn't late.
 - A device may have 100 calls open at once, and gets 429 for any more.
