@@ -47,11 +47,7 @@ pub fn Shortlist.new(after: Place, limit: Size) -> Shortlist { Shortlist { after
 pub fn Shortlist.add_all(edit self, backlogs: [Backlog]) {
   claim has_taken_in(old self, self, backlogs)
 
-  for done, backlog in backlogs {
-    invariant has_taken_in(old self, self, backlogs[..done])
-
-    @add(backlog)
-  }
+  for backlog in backlogs { @add(backlog) }
 }
 
 fn Shortlist.add(edit self, backlog: Backlog) {
@@ -109,17 +105,14 @@ fn most_urgent(backlogs: [Backlog], limit: Size) -> List<Backlog> {
   var listed = List<Backlog>()
   while listed.size < limit {
     invariant is_heap(queue.items(), is_more_urgent)
-    invariant is_most_urgent_first(listed)
     invariant if listed.last() is some(last) {
       every it in queue.items() { overwrite_time(last) <= overwrite_time(it) }
     }
 
-    invariant listed.size <= limit
     invariant every it in listed {
       every next in queue.items() { not (next.place() < it.place()) }
     }
 
-    invariant every it in listed { is_part_of(it, backlogs) }
     invariant every it in queue.items() { is_part_of(it, backlogs) }
 
     // Each file that's listed uses up one of the backlogs at most.

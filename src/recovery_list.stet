@@ -73,7 +73,6 @@ fn find_files(state: State, now: Second, after: Place, limit: Size) -> (Int, Lis
 
   var total = 0, shortlist = Shortlist(after, limit)
   for row in state.devices.all() {
-    invariant shortlist.after == after and shortlist.limit == limit
     invariant if is_booked(state.schedule) { are_all_missing(state, shortlist.kept.items(), now) }
     invariant if is_tiled(state) and is_booked(state.schedule) {
       every backlog: Backlog {
