@@ -2,7 +2,8 @@
 // only for the harm: blame on a connection for a period whose file came through it.
 import random { Rng }
 import server/scenarios { move_clock }
-import ./scene { minute, new_device_client, operator, send, supply, with_server }
+import ./replies { all_incidents }
+import ./scene { new_device_client, send, supply, window, with_server }
 
 with scenarios
 
@@ -32,11 +33,9 @@ fn supply_any(edit rng: Rng) -> Map<Text, List<Text>> {
 }
 
 fn blamed_connections(period: Int) -> List<Text> {
-  reply = operator().get("/incidents?from={minute(period * 15)}&to={minute(period * 15 + 15)}")
-  List
-    .filled_by(reply.int_at("total"), i => "incidents.{i}.suspect")
-    .filter(suspect => reply.json_at(suspect).contains("connection"))
-    .map(suspect => reply.text_at("{suspect}.connection"))
+  all_incidents(window(period * 15, period * 15 + 15))
+    .filter(it => it.suspect is :connection(_))
+    .map(it => it.suspect.id())
 }
 
 test "whatever networks follow, a connection isn't blamed for a file's period" (seed: u64) {

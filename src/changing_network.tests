@@ -2,10 +2,14 @@
 // of the server's reports with the model's as it goes.
 import json { Json }
 import random { Rng }
-import time { Timestamp }
 import server/scenarios { TestClient, move_clock, power_loss, start }
 import ./model { Device, File, MissingFile, Model, Work }
-import ./scene { file_path, minute, new_device_client, opening, operator, plan, with_server }
+import ./replies {
+  ShownFile, all_incidents, file_page, minutes, missing_files, read, recovery_page,
+}
+import ./scene {
+  file_path, minute, new_device_client, opening, operator, plan, window, with_server,
+}
 
 with scenarios
 
@@ -174,15 +178,7 @@ fn Play.change_work(edit self) {
   expect plan(id, target, work.start, work.end).status() == status
 }
 
-fn minutes(time: Timestamp) -> Int { (time.to_parts().0 - opening) / 60 }
-
-fn read<T: Json + Owned>(path: Str) -> T {
-  json.decode<T>(operator().get(path).body) catch e { panic("{e}") }
-}
-
 data ShownRhythm is Json { period_seconds: Int?, delay_seconds: Int? }
-data ShownFile { start: Timestamp, end: Timestamp, status: Text }
-data FilePage is Json { files: List<ShownFile>, next: Text? }
 
 fn check_device(device: Device, expected: [File]) {
   if not device.came.is_empty() {
@@ -192,7 +188,7 @@ fn check_device(device: Device, expected: [File]) {
 
   var files = List<File>(), next: Text? = minute(earliest)
   while next is some(from) {
-    page = read<FilePage>("/devices/{device.id}/files?limit=20&from={from}")
+    page = file_page(device.id, "limit=20&from={from}")
     for it in page.files {
       files.push(File { start: minutes(it.start), end: minutes(it.end), status: it.status })
     }
@@ -203,13 +199,10 @@ fn check_device(device: Device, expected: [File]) {
   expect files == expected
 }
 
-data ShownMissingFile { device: Text, start: Timestamp, end: Timestamp, overwritten_at: Timestamp }
-data RecoveryPage is Json { total: Int, files: List<ShownMissingFile>, next: Text? }
-
 fn check_recovery(expected: [MissingFile]) {
   var files = List<MissingFile>(), next: Text? = ""
   while next is some(cursor) {
-    page = read<RecoveryPage>("/recovery?limit=7&cursor={cursor}")
+    page = recovery_page("limit=7&cursor={cursor}")
     expect page.total == expected.size
     for it in page.files {
       files.push(MissingFile {
@@ -226,53 +219,32 @@ fn check_recovery(expected: [MissingFile]) {
   expect files == expected
 }
 
-type ShownSuspect = connection(Text) | device(Text) | work(Text)
-data ShownSilence { device: Text, start: Timestamp, end: Timestamp, files: Int }
-
-data ShownIncident {
-  suspect: ShownSuspect,
-  start: Timestamp,
-  end: Timestamp,
-  devices: Int,
-  files: Int,
-  silences: List<ShownSilence>,
-}
-
-data IncidentPage is Json { total: Int, incidents: List<ShownIncident> }
-
 // Checks that the report adds up, and returns each file's suspect, by its device and its start.
 fn shown_suspects(model: Model, from: Int, to: Int) -> Map<(Text, Int), Text> {
-  page = read<IncidentPage>("/incidents?limit=1000&from={minute(from)}&to={minute(to)}")
-  expect page.total == page.incidents.size
-  expect page.incidents
-    .map(it => (it.suspect is :work(_), -it.devices, -minutes(it.end)))
-    .is_sorted()
+  incidents = all_incidents("limit=1000&{window(from, to)}")
+  expect incidents.map(it => (it.suspect is :work(_), -it.devices, -minutes(it.end))).is_sorted()
 
-  planned = page.incidents.filter_map(it => if it.suspect is :work(id) { copy id } else { none })
+  planned = incidents.filter_map(it => if it.suspect is :work(id) { copy id } else { none })
   expect Set.of(planned).size == planned.size
 
   var suspects = Map<(Text, Int), Text>()
-  for incident in page.incidents {
+  for incident in incidents {
     expect incident.files == incident.silences.sum(it => it.files)
     expect incident.devices == Set.of(incident.silences.map(it => copy it.device)).size
     expect incident.silences.map(it => minutes(it.start)).min() == minutes(incident.start)
     expect incident.silences.map(it => minutes(it.end)).max() == minutes(incident.end)
-    suspect = match incident.suspect {
-      :connection(id) | :device(id) | :work(id) => id
-    }
-
-    for silence in incident.silences {
-      device = model.devices.first_where(it => it.id == silence.device) else panic("it's a device")
-      files = device.files(model.now)
-        .filter(it => it.overlaps(minutes(silence.start), minutes(silence.end)))
-      expect files.size == silence.files
+    for run in incident.silences {
+      device = model.devices.first_where(it => it.id == run.device) else panic("it's a device")
+      files =
+        device.files(model.now).filter(it => it.overlaps(minutes(run.start), minutes(run.end)))
+      expect files.size == run.files
       for file in files {
-        expect suspects.put((copy device.id, file.start), suspect) is none
+        expect suspects.put((copy device.id, file.start), incident.suspect.id()) is none
       }
     }
   }
 
-  lone = page.incidents.filter_map(it => {
+  lone = incidents.filter_map(it => {
     :device(id) = it.suspect else return none
     (copy id, minutes(it.start), minutes(it.end))
   })
@@ -335,18 +307,15 @@ test "the reports agree with the model while graces are given and taken away" (s
 
 // Each of the reports, as it's sent.
 fn all_reports() -> List<Text> {
-  window = "limit=1000&from={minute(earliest)}"
-  paths = List.filled_by(device_count, at => "/devices/d{at}/files?{window}")
-    + ["/devices", "/incidents?{window}", "/recovery?limit=1000", "/work"]
+  query = "limit=1000&from={minute(earliest)}"
+  paths = List.filled_by(device_count, at => "/devices/d{at}/files?{query}")
+    + ["/devices", "/incidents?{query}", "/recovery?limit=1000", "/work"]
   paths.map(path => operator().get(path).body)
 }
 
-fn to_recover() -> List<ShownMissingFile> { read<RecoveryPage>("/recovery?limit=1000").files }
-
 fn all_files() -> List<ShownFile> {
-  List
-    .filled_by(device_count, at => "/devices/d{at}/files?limit=1000&from={minute(earliest)}")
-    .flat_map(path => read<FilePage>(path).files)
+  query = "limit=1000&from={minute(earliest)}"
+  List.filled_by(device_count, at => "d{at}").flat_map(id => file_page(id, query).files)
 }
 
 fn check_blame_is_no_higher(
@@ -373,14 +342,14 @@ test "work hides no file that was made, moves no blame higher, and leaves no tra
       play.disturb()
     }
 
-    (reports, missing) = (all_reports(), to_recover())
+    (reports, missing) = (all_reports(), missing_files())
     suspects = shown_suspects(play.model, earliest, play.model.now)
     for _ in 0..8 {
       play.change_work()
       shown = shown_suspects(play.model, earliest, play.model.now)
       check_blame_is_no_higher(play.model, suspects, shown)
 
-      listed = to_recover()
+      listed = missing_files()
       expect listed.all(it => missing.has(it) and shown.has((it.device, minutes(it.start))))
       for file in missing.filter(it => not listed.has(it)) {
         expect play.model.work.any((_, it) => {
@@ -441,7 +410,7 @@ test "grace only turns missing files into late ones, and moves no blame higher" 
       play.disturb()
     }
 
-    (files, missing) = (all_files(), to_recover())
+    (files, missing) = (all_files(), missing_files())
     suspects = shown_suspects(play.model, earliest, play.model.now)
     for _ in 0..5 {
       play.change_graces()
@@ -452,7 +421,7 @@ test "grace only turns missing files into late ones, and moves no blame higher" 
           or (file.status == "missing" and shown[at] == ShownFile { ..file, status: "late" })
       }
 
-      listed = to_recover()
+      listed = missing_files()
       expect listed == missing.filter(it => listed.has(it))
       expect listed.size == shown.count(it => it.status == "missing")
       check_blame_is_no_higher(

@@ -1,6 +1,7 @@
 // Who's blamed on one small network, as it changes and as its missing files come in.
 import tasks
 import server/scenarios { Reply, TestClient, kill, move_clock, start, wait }
+import ./replies { all_incidents, file_page, incident_sizes, minutes, missing_files }
 import ./scene { file_path, minute, new_device_client, operator, send, supply, with_server }
 
 with scenarios
@@ -44,18 +45,7 @@ fn with_c_on(connection: Str, c_sends: [Int], scene: fn([TestClient])) {
   })
 }
 
-// Each incident as its suspect, its number of files and its number of devices.
-fn incidents() -> List<(Text, Int, Int)> {
-  reply = operator().get("/incidents")
-  List.filled_by(reply.int_at("total"), i => {
-    is_shared = reply.json_at("incidents.{i}.suspect").contains("connection")
-    suspect =
-      reply.text_at("incidents.{i}.suspect.{if is_shared { "connection" } else { "device" }}")
-    (suspect, reply.int_at("incidents.{i}.files"), reply.int_at("incidents.{i}.devices"))
-  })
-}
-
-const a_and_b: List<(Text, Int, Int)> = [("a", 2, 1), ("b", 2, 1)]
+const a_and_b: List<(Text, Int, Int)> = [("device a", 2, 1), ("device b", 2, 1)]
 
 fn restart() {
   kill()
@@ -64,33 +54,33 @@ fn restart() {
 
 test "a file goes on clearing its connection after its device is moved, and then retired" {
   with_c_on("hill", all_five, _ => {
-    expect incidents() == a_and_b
+    expect incident_sizes() == a_and_b
     put_c_on("vale")
-    expect incidents() == a_and_b
+    expect incident_sizes() == a_and_b
     restart()
-    expect incidents() == a_and_b
+    expect incident_sizes() == a_and_b
     expect supply(connections, others).status() == 204
-    expect incidents() == a_and_b
+    expect incident_sizes() == a_and_b
   })
 }
 
 test "a file goes on clearing a higher connection after its own is moved, and then removed" {
   with_c_on("spur", all_five, _ => {
-    expect incidents() == a_and_b
+    expect incident_sizes() == a_and_b
     put_c_on("spur", "core hill<core vale<core spur<vale")
-    expect incidents() == a_and_b
+    expect incident_sizes() == a_and_b
     put_c_on("vale", "core hill<core vale<core")
-    expect incidents() == a_and_b
+    expect incident_sizes() == a_and_b
   })
 }
 
 test "a file clears a connection that it didn't come through only while its device is behind it" {
   with_c_on("vale", all_five, _ => {
-    expect incidents() == [("hill", 4, 2)]
+    expect incident_sizes() == [("connection hill", 4, 2)]
     put_c_on("hill")
-    expect incidents() == a_and_b
+    expect incident_sizes() == a_and_b
     put_c_on("vale")
-    expect incidents() == [("hill", 4, 2)]
+    expect incident_sizes() == [("connection hill", 4, 2)]
   })
 }
 
@@ -99,7 +89,7 @@ test "a file that's sent after a move doesn't clear the old connection" {
     put_c_on("vale")
     for period in [2, 3] { expect send_period(devices[2], period).status() == 201 }
 
-    expect incidents() == [("hill", 4, 2)]
+    expect incident_sizes() == [("connection hill", 4, 2)]
   })
 }
 
@@ -107,7 +97,7 @@ test "a connection that's removed and listed again is still cleared" {
   with_c_on("hill", all_five, _ => {
     expect supply("core vale<core", "a<core b<core c<vale d<vale").status() == 204
     put_c_on("vale")
-    expect incidents() == a_and_b
+    expect incident_sizes() == a_and_b
   })
 }
 
@@ -117,50 +107,48 @@ test "a file that's sent again after a move clears both ways that it came" {
     expect send_period(devices[2], 2).status() == 200
     expect send_period(devices[2], 3, "other bytes").status() == 409
     put_c_on("vale")
-    expect incidents() == [("hill", 2, 2), ("a", 1, 1), ("b", 1, 1)]
+    expect incident_sizes() == [("connection hill", 2, 2), ("device a", 1, 1), ("device b", 1, 1)]
   })
 }
 
 // Each file on the recovery list as its device and its period.
 fn to_recover() -> List<(Text, Int)> {
-  reply = operator().get("/recovery")
-  List.filled_by(reply.int_at("total"), i => {
-    end = reply.text_at("files.{i}.end")
-    period = all_five.first_where(it => minute((it - 5) * 15) == end) else panic("it's one of them")
-    (reply.text_at("files.{i}.device"), period)
+  missing_files().map(file => {
+    period = all_five.first_where(it => (it - 5) * 15 == minutes(file.end))
+    (copy file.device, period else panic("it's one of them"))
   })
 }
 
 test "an outage stays whole as its files are fetched, until a device sends one itself" {
   with_c_on("hill", [1, 4, 5], devices => {
-    expect incidents() == [("hill", 6, 3)]
+    expect incident_sizes() == [("connection hill", 6, 3)]
     receipt = fetch("a", 2)
     expect receipt.status() == 201
-    expect incidents() == [("hill", 5, 3)]
+    expect incident_sizes() == [("connection hill", 5, 3)]
     expect to_recover() == [("b", 2), ("c", 2), ("a", 3), ("b", 3), ("c", 3)]
-    expect operator().get("/devices/a/files").text_at("files.1.status") == "received_late"
+    expect file_page("a").files[1].status == "received_late"
 
     for (device, period) in [("a", 3), ("b", 2), ("b", 3)] {
       expect fetch(device, period).status() == 201
     }
 
-    expect incidents() == [("hill", 2, 1)]
+    expect incident_sizes() == [("connection hill", 2, 1)]
     restart()
-    expect incidents() == [("hill", 2, 1)]
+    expect incident_sizes() == [("connection hill", 2, 1)]
 
     expect send_period(devices[0], 2, "other bytes").status() == 409
     expect fetch("a", 2).status() == 200
-    expect incidents() == [("hill", 2, 1)]
+    expect incident_sizes() == [("connection hill", 2, 1)]
 
     move_clock(1m)
     again = send_period(devices[0], 2)
     expect again.status() == 200 and again.body == receipt.body
-    expect operator().get("/devices/a/files").text_at("files.1.status") == "received_late"
-    expect incidents() == [("hill", 1, 1), ("c", 1, 1)]
-    expect operator().get("/incidents").text_at("incidents.1.end") == minute(-45)
+    expect file_page("a").files[1].status == "received_late"
+    expect incident_sizes() == [("connection hill", 1, 1), ("device c", 1, 1)]
+    expect all_incidents()[1].end == minute(-45)
 
     for period in [2, 3] { expect fetch("c", period).status() == 201 }
-    expect incidents().is_empty() and to_recover().is_empty()
+    expect incident_sizes().is_empty() and to_recover().is_empty()
   })
 }
 
@@ -170,11 +158,11 @@ test "a fetched file that its device then sends clears the connections of that m
     expect send_period(devices[2], 2).status() == 200
     put_c_on("vale")
     expect send_period(devices[2], 3).status() == 200
-    expect incidents() == [("hill", 2, 2), ("a", 1, 1), ("b", 1, 1)]
+    expect incident_sizes() == [("connection hill", 2, 2), ("device a", 1, 1), ("device b", 1, 1)]
 
     // It's the device's own now, so it also clears wherever the device is listed.
     put_c_on("hill")
-    expect incidents() == a_and_b
+    expect incident_sizes() == a_and_b
   })
 }
 
@@ -182,9 +170,9 @@ test "a file that its device sent stays its own when an operator sends it again"
   with_c_on("vale", all_five, _ => {
     put_c_on("hill")
     for period in [2, 3] { expect fetch("c", period).status() == 200 }
-    expect incidents() == a_and_b
+    expect incident_sizes() == a_and_b
     put_c_on("vale")
-    expect incidents() == [("hill", 4, 2)]
+    expect incident_sizes() == [("connection hill", 4, 2)]
   })
 }
 
@@ -192,7 +180,7 @@ test "a fetched file clears nothing once its device is retired" {
   with_c_on("hill", [1, 4, 5], _ => {
     for period in [2, 3] { expect fetch("c", period).status() == 201 }
     expect supply(connections, others).status() == 204
-    expect incidents() == [("hill", 4, 2)]
+    expect incident_sizes() == [("connection hill", 4, 2)]
   })
 }
 
@@ -207,11 +195,11 @@ test "a file that a device and an operator send at the same time is the device's
 
     expect statuses.sorted() == [200, 201, 201]
     put_c_on("vale")
-    expect incidents() == [("hill", 2, 2), ("a", 1, 1), ("b", 1, 1)]
+    expect incident_sizes() == [("connection hill", 2, 2), ("device a", 1, 1), ("device b", 1, 1)]
 
     // No file came through the spur, so only one that's the device's own can clear it.
     expect supply(connections, "a<spur b<spur c<spur d<vale").status() == 204
-    expect incidents() == [("hill", 2, 2), ("a", 1, 1), ("b", 1, 1)]
+    expect incident_sizes() == [("connection hill", 2, 2), ("device a", 1, 1), ("device b", 1, 1)]
   })
 }
 
@@ -226,6 +214,6 @@ test "a file that's on its way during a move clears the connections of when it's
       },
     )
     expect reply.status() == 201
-    expect incidents() == [("hill", 4, 2), ("c", 1, 1)]
+    expect incident_sizes() == [("connection hill", 4, 2), ("device c", 1, 1)]
   })
 }

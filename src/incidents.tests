@@ -1,4 +1,5 @@
 import server/scenarios { TestClient, move_clock }
+import ./replies { incident_page, minutes, missing_files, time_of_day }
 import ./scene { file_path, minute, new_device_client, operator, send, supply, with_server }
 
 with scenarios
@@ -7,12 +8,8 @@ const connections = "core east<core west<core hill<east lake<east"
 
 // Each incident as its suspect, its times of day and its number of files.
 fn incidents(query: Str = "") -> List<Text> {
-  reply = operator().get("/incidents?{query}")
-  List.filled_by(reply.int_at("incidents.size"), i => {
-    start = reply.text_at("incidents.{i}.start")
-    end = reply.text_at("incidents.{i}.end")
-    files = reply.int_at("incidents.{i}.files")
-    "{reply.json_at("incidents.{i}.suspect")} {start[11..16]}-{end[11..16]} x{files}"
+  incident_page(query).incidents.map(it => {
+    "{it.suspect.label()} {time_of_day(it.start)}-{time_of_day(it.end)} x{it.files}"
   })
 }
 
@@ -35,9 +32,12 @@ fn with_east_down(scene: fn([TestClient])) {
 
 test "silences are grouped under the highest connection with no uploads" {
   with_east_down(devices => {
-    expect incidents() == [`{"connection":"east"} 09:00-09:30 x6`]
+    expect incidents() == ["connection east 09:00-09:30 x6"]
+    expect incident_page().incidents[0].devices == 3
+
+    // This is how it's sent.
     reply = operator().get("/incidents")
-    expect reply.int_at("incidents.0.devices") == 3
+    expect reply.json_at("incidents.0.suspect") == `{"connection":"east"}`
     expect reply.json_at("incidents.0.silences.2")
       == `{"device":"l","start":"2027-03-01T09:00:00Z","end":"2027-03-01T09:30:00Z","files":2}`
     expect devices[0].get("/incidents").status() == 403
@@ -47,21 +47,19 @@ test "silences are grouped under the highest connection with no uploads" {
 test "a late file clears its connections for its own period, and for no other" {
   with_east_down(devices => {
     _ = send(devices[2], 0, 15)
-    expect incidents()
-      == [`{"connection":"east"} 09:15-09:30 x3`, `{"connection":"hill"} 09:00-09:15 x2`]
+    expect incidents() == ["connection east 09:15-09:30 x3", "connection hill 09:00-09:15 x2"]
 
     _ = send(devices[0], 0, 15)
-    expect incidents() == [`{"connection":"east"} 09:15-09:30 x3`, `{"device":"h2"} 09:00-09:15 x1`]
-    expect incidents("offset=1") == [`{"device":"h2"} 09:00-09:15 x1`]
+    expect incidents() == ["connection east 09:15-09:30 x3", "device h2 09:00-09:15 x1"]
+    expect incidents("offset=1") == ["device h2 09:00-09:15 x1"]
     expect incidents("limit=1").size == 1 and incidents("offset=9").is_empty()
-    expect operator().get("/incidents?limit=1").int_at("total") == 2
+    expect incident_page("limit=1").total == 2
   })
 }
 
 test "a window picks the files that overlap it" {
   with_east_down(_ => {
-    expect incidents("from={minute(20)}&to={minute(21)}")
-      == [`{"connection":"east"} 09:15-09:30 x3`]
+    expect incidents("from={minute(20)}&to={minute(21)}") == ["connection east 09:15-09:30 x3"]
     expect incidents("to={minute(0)}").is_empty()
   })
 }
@@ -69,7 +67,7 @@ test "a window picks the files that overlap it" {
 test "the latest network decides" {
   with_east_down(_ => {
     _ = supply(connections, "h1<hill h2<hill w<lake")
-    expect incidents() == [`{"connection":"hill"} 09:00-09:30 x4`]
+    expect incidents() == ["connection hill 09:00-09:30 x4"]
   })
 }
 
@@ -81,11 +79,11 @@ test "blame stays low until the other branch's longer file is missing too" {
 
     // `w`'s next file ends at 10:00, so it's late from 10:15 and missing from 11:15.
     move_clock(50m)
-    expect incidents() == [`{"connection":"east"} 09:00-09:30 x4`]
+    expect incidents() == ["connection east 09:00-09:30 x4"]
     move_clock(84m)
-    expect incidents() == [`{"connection":"east"} 09:00-10:45 x14`]
+    expect incidents() == ["connection east 09:00-10:45 x14"]
     move_clock(1m)
-    expect incidents() == [`{"connection":"core"} 09:00-10:45 x15`]
+    expect incidents() == ["connection core 09:00-10:45 x15"]
   })
 }
 
@@ -97,8 +95,8 @@ test "a silent device counts though its missing files are all before the window"
 
     // A daily file is missing 30 hours after it ends, by when it's out of the usual window.
     move_clock(60h)
-    expect incidents("from={minute(0)}") == [`{"connection":"hill"} 09:00-20:30 x239`]
-    expect incidents() == [`{"connection":"hill"} 21:00-20:30 x94`]
+    expect incidents("from={minute(0)}") == ["connection hill 09:00-20:30 x239"]
+    expect incidents() == ["connection hill 21:00-20:30 x94"]
   })
 }
 
@@ -114,22 +112,22 @@ test "a connection that stays down after a wider outage is blamed, whatever the 
     // from that first day.
     move_clock(60h)
     _ = send(w, 24 * 60, 48 * 60)
-    expect incidents() == [`{"connection":"hill"} 21:00-20:30 x94`]
+    expect incidents() == ["connection hill 21:00-20:30 x94"]
     expect incidents("from={minute(0)}")
-      == [`{"connection":"core"} 09:00-09:00 x98`, `{"connection":"hill"} 09:00-20:30 x142`]
+      == ["connection core 09:00-09:00 x98", "connection hill 09:00-20:30 x142"]
   })
 }
 
 test "a file still clears its connections once its device is retired" {
   with_east_down(devices => {
     for end in [15, 30] { _ = send(devices[2], end - 15, end) }
-    expect incidents() == [`{"connection":"hill"} 09:00-09:30 x4`]
+    expect incidents() == ["connection hill 09:00-09:30 x4"]
 
     // `l`'s files came through the east, even if the lake is closed too.
     _ = supply(connections, "h1<hill h2<hill w<west")
-    expect incidents() == [`{"connection":"hill"} 09:00-09:30 x4`]
+    expect incidents() == ["connection hill 09:00-09:30 x4"]
     _ = supply("core east<core west<core hill<east", "h1<hill h2<hill w<west")
-    expect incidents() == [`{"connection":"hill"} 09:00-09:30 x4`]
+    expect incidents() == ["connection hill 09:00-09:30 x4"]
   })
 }
 
@@ -150,12 +148,7 @@ test "files that a restart cut short don't raise an alarm for the next period" {
     expect operator().get("/devices/a").int_at("period_seconds") == 900
 
     // Only those six minutes are missing.
-    recovery = operator().get("/recovery")
-    expect recovery.int_at("total") == 2
-    for i in 0..2 {
-      expect recovery.text_at("files.{i}.start") == minute(-11)
-      expect recovery.text_at("files.{i}.end") == minute(-5)
-    }
+    expect missing_files().map(it => (minutes(it.start), minutes(it.end))) == [(-11, -5), (-11, -5)]
   })
 }
 
@@ -173,9 +166,9 @@ test "a file that's fetched early is awaited, and then silent from when it would
     move_clock(60m)
     fetch("w", 0, 60)
     move_clock(74m)
-    expect incidents() == [`{"connection":"east"} 09:00-10:45 x14`]
+    expect incidents() == ["connection east 09:00-10:45 x14"]
     move_clock(1m)
-    expect incidents() == [`{"connection":"core"} 09:00-10:45 x14`]
+    expect incidents() == ["connection core 09:00-10:45 x14"]
   })
 }
 
@@ -187,7 +180,7 @@ test "a fetched file counts though it's far outside the window" {
     move_clock(60h)
     fetch("daily", 0, 24 * 60)
     fetch("quarterly", 30 * 60, 30 * 60 + 15)
-    expect incidents() == [`{"connection":"hill"} 21:00-20:30 x94`]
+    expect incidents() == ["connection hill 21:00-20:30 x94"]
   })
 }
 
@@ -201,10 +194,10 @@ test "one device's silence stays one incident as files are fetched from the midd
     fetch("a", 45, 50)
     fetch("a", 50, 60)
     _ = send(a, 90, 105)
-    expect incidents() == [`{"device":"a"} 09:00-10:30 x4`]
+    expect incidents() == ["device a 09:00-10:30 x4"]
 
     // A file of its own does end a silence.
     expect send(a, 15, 30).status() == 200
-    expect incidents() == [`{"device":"a"} 09:30-10:30 x3`, `{"device":"a"} 09:00-09:15 x1`]
+    expect incidents() == ["device a 09:30-10:30 x3", "device a 09:00-09:15 x1"]
   })
 }

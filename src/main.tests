@@ -2,9 +2,9 @@
 // of the files that were sent. Times are in minutes from the start of the scene.
 import random
 import tasks
-import time
-import server/scenarios { Reply, TestClient, move_clock, power_loss, start }
-import ./scene { minute, new_device_client, opening, operator, send, supply, with_server }
+import server/scenarios { TestClient, move_clock, power_loss, start }
+import ./replies { all_incidents, file_page, minutes, recovery_page }
+import ./scene { minute, new_device_client, operator, send, supply, with_server }
 
 with scenarios
 
@@ -66,21 +66,16 @@ fn play(seed: u64, clients: [TestClient]) -> History {
   history
 }
 
-fn minute_at(reply: Reply, path: Str) -> Int {
-  ((time.parse(reply.text_at(path)) else panic("it's a time")).seconds() - opening) / 60
-}
-
 // Checks the status of each of a device's files, and returns the ends of those that have failed.
 fn History.check_files(self, unit: Unit) -> List<Int> {
   delay = operator().get("/devices/{unit.name}").int_at("delay_seconds")
-  reply = operator().get("/devices/{unit.name}/files?to={minute(@now)}")
-  expect reply.int_at("files.size") == @now / unit.period + 1
+  files = file_page(unit.name, "to={minute(@now)}").files
+  expect files.size == @now / unit.period + 1
 
   var failed = List<Int>()
-  for i in 0..=@now / unit.period {
+  for i, file in files {
     end = i * unit.period
-    expect minute_at(reply, "files.{i}.end") == end
-    expect minute_at(reply, "files.{i}.start") == end - unit.period
+    expect minutes(file.start) == end - unit.period and minutes(file.end) == end
 
     age = @now - end
     periods_behind = F64(age * 60 - delay) / F64(unit.period * 60)
@@ -96,7 +91,7 @@ fn History.check_files(self, unit: Unit) -> List<Int> {
       "pending"
     }
 
-    expect reply.text_at("files.{i}.status").replace("received_late", "received") == expected
+    expect file.status.replace("received_late", "received") == expected
     if expected is "missing" | "lost" { failed.push(end) }
   }
 
@@ -104,32 +99,24 @@ fn History.check_files(self, unit: Unit) -> List<Int> {
 }
 
 fn History.check_recovery(self, failed: [(Int, Text)]) {
-  reply = operator().get("/recovery")
-  listed = List.filled_by(reply.int_at("files.size"), i => {
-    (minute_at(reply, "files.{i}.end"), reply.text_at("files.{i}.device"))
-  })
-
+  listed = recovery_page().files.map(it => (minutes(it.end), copy it.device))
   expect listed == failed.filter(((end, _)) => end + retention > @now).sorted()
 }
 
 fn History.check_incidents(self, failed: [(Int, Text)]) {
-  reply = operator().get("/incidents")
   var grouped = List<(Int, Text)>()
-  for i in 0..reply.int_at("total") {
-    incident = "incidents.{i}"
-    if reply.json_at("{incident}.suspect").starts_with(`{"connection"`) {
-      blamed = reply.text_at("{incident}.suspect.connection")
-      (from, to) = (minute_at(reply, "{incident}.start"), minute_at(reply, "{incident}.end"))
+  for incident in all_incidents() {
+    if incident.suspect is :connection(blamed) {
+      (from, to) = (minutes(incident.start), minutes(incident.end))
       for (unit, end) in @sent {
         expect not (unit.is_behind(blamed) and from < end and end - unit.period < to)
       }
     }
 
-    for j in 0..reply.int_at("{incident}.silences.size") {
-      silence = "{incident}.silences.{j}"
-      unit = Unit.from_name(reply.text_at("{silence}.device")) else panic("it's a device")
-      for k in 1..=reply.int_at("{silence}.files") {
-        grouped.push((minute_at(reply, "{silence}.start") + k * unit.period, copy unit.name))
+    for run in incident.silences {
+      unit = Unit.from_name(run.device) else panic("it's a device")
+      for k in 1..=run.files {
+        grouped.push((minutes(run.start) + k * unit.period, copy unit.name))
       }
     }
   }

@@ -1,6 +1,7 @@
 import random
 import tasks
-import server/scenarios { Reply, move_clock }
+import server/scenarios { move_clock }
+import ./replies { recovery_page, time_of_day }
 import ./rhythm
 import ./scene { file_path, minute, new_device_client, operator, send, supply, with_server }
 import ./schedule { Work }
@@ -10,11 +11,9 @@ import ./name
 with scenarios
 
 // Each file as its device, and the times of day at which it ends and is overwritten.
-fn urgent(page: Reply) -> List<Text> {
-  List.filled_by(page.int_at("files.size"), i => {
-    end = page.text_at("files.{i}.end")
-    overwritten = page.text_at("files.{i}.overwritten_at")
-    "{page.text_at("files.{i}.device")} {end[11..16]} {overwritten[11..16]}"
+fn urgent(query: Str = "") -> List<Text> {
+  recovery_page(query).files.map(it => {
+    "{it.device} {time_of_day(it.end)} {time_of_day(it.overwritten_at)}"
   })
 }
 
@@ -31,17 +30,18 @@ test "the recovery list goes by when a file is overwritten, and not by its age" 
 
     move_clock(20m)
     first = operator().get("/recovery?limit=3")
-    expect urgent(first) == ["short 09:15 10:15", "short 09:30 10:30", "long 09:15 10:35"]
+    expect urgent("limit=3") == ["short 09:15 10:15", "short 09:30 10:30", "long 09:15 10:35"]
     expect first.int_at("total") == 4 and first.text_at("files.0.start") == minute(0)
 
     // Recovering a file doesn't move the next page.
     expect operator().put(file_path("short", 15, 30), "by hand").status() == 201
-    second = operator().get("/recovery?cursor={first.text_at("next")}")
-    expect urgent(second) == ["long 09:30 10:50"] and second.json_at("next") == "null"
+    second = "cursor={first.text_at("next")}"
+    expect urgent(second) == ["long 09:30 10:50"]
+    expect operator().get("/recovery?{second}").json_at("next") == "null"
 
     // By 10:16, one has been overwritten.
     move_clock(26m)
-    expect urgent(operator().get("/recovery?limit=2")) == ["long 09:15 10:35", "short 09:45 10:45"]
+    expect urgent("limit=2") == ["long 09:15 10:35", "short 09:45 10:45"]
     expect operator().get("/recovery?cursor=nonsense").status() == 400
   })
 }
@@ -51,10 +51,10 @@ test "a new retention reorders the list, though no device has moved" {
     _ = operator().put("/network", short_and_long_memories)
     for id in ["long", "short"] { _ = send(new_device_client(id), -15, 0) }
     move_clock(35m)
-    expect urgent(operator().get("/recovery")) == ["short 09:15 10:15", "long 09:15 10:35"]
+    expect urgent() == ["short 09:15 10:15", "long 09:15 10:35"]
 
     _ = operator().put("/network", short_and_long_memories.replace("3600", "7200"))
-    expect urgent(operator().get("/recovery")) == ["long 09:15 10:35", "short 09:15 11:15"]
+    expect urgent() == ["long 09:15 10:35", "short 09:15 11:15"]
   })
 }
 
@@ -64,11 +64,10 @@ test "a retired device's files are off the list until it comes back" {
     for id in ["a", "b"] { _ = send(new_device_client(id), -15, 0) }
     _ = supply("east", "b<east", retention: 2h)
     move_clock(35m)
-    page = operator().get("/recovery")
-    expect urgent(page) == ["b 09:15 11:15"] and page.int_at("total") == 1
+    expect urgent() == ["b 09:15 11:15"] and recovery_page().total == 1
 
     _ = supply("east", "a<east b<east", retention: 2h)
-    expect urgent(operator().get("/recovery")) == ["a 09:15 11:15", "b 09:15 11:15"]
+    expect urgent() == ["a 09:15 11:15", "b 09:15 11:15"]
   })
 }
 
@@ -85,11 +84,11 @@ test "a file is missing by the deadlines of its own period, and not the device's
     files = "/devices/a/files?from={minute(-60)}"
     expect operator().get("/devices/a").int_at("period_seconds") == 300
     expect operator().get(files).text_at("files.0.status") == "late"
-    expect urgent(operator().get("/recovery")).is_empty()
+    expect urgent().is_empty()
 
     move_clock(55m)
     expect operator().get(files).text_at("files.0.status") == "missing"
-    expect urgent(operator().get("/recovery?limit=1")) == ["a 09:00 13:00"]
+    expect urgent("limit=1") == ["a 09:00 13:00"]
   })
 }
 

@@ -1,4 +1,5 @@
 import server/scenarios { move_clock }
+import ./replies { file_page, time_of_day }
 import ./scene { file_path, minute, new_device_client, operator, send, supply, with_server }
 
 with scenarios
@@ -36,12 +37,8 @@ test "devices are listed in pages" {
 
 // Each of the device's files from a minute on, as the time of day at its end and its status.
 fn statuses(device: Str, from: Int) -> Text {
-  reply = operator().get("/devices/{device}/files?from={minute(from)}")
-  List
-    .filled_by(reply.int_at("files.size"), i => {
-      "{reply.text_at("files.{i}.end")[11..16]} {reply.text_at("files.{i}.status")}"
-    })
-    .join(", ")
+  files = file_page(device, "from={minute(from)}").files
+  files.map(it => "{time_of_day(it.end)} {it.status}").join(", ")
 }
 
 test "a file that doesn't come is pending, late, missing and at last lost" {

@@ -50,6 +50,9 @@ pub const opening = 1_803_891_600
 
 pub fn minute(minutes: Int) -> Text { "{timestamp(opening + minutes * 60)}" }
 
+// The query for a report on the time between two minutes.
+pub fn window(from: Int, to: Int) -> Text { "from={minute(from)}&to={minute(to)}" }
+
 pub fn file_path(device: Str, start: Int, end: Int) -> Text {
   "/devices/{device}/files/{minute(start)}/{minute(end)}"
 }

@@ -2,7 +2,8 @@
 // Nothing is moved, so the first network says which connections each file came through.
 import random { Rng }
 import server/scenarios { move_clock }
-import ./scene { minute, new_device_client, operator, send, supply, with_server }
+import ./replies { ShownSuspect, all_incidents }
+import ./scene { new_device_client, send, supply, window, with_server }
 
 with scenarios
 
@@ -49,25 +50,21 @@ fn Network.supply(self) {
 }
 
 // The highest connection that has two devices left, and that no file came through.
-fn Network.suspect(self, device: Device, period: Int) -> Text {
+fn Network.suspect(self, device: Device, period: Int) -> ShownSuspect {
   for connection in @remaining(device.path) {
     behind = @devices.filter(it => it.path.has(connection))
     if behind.count(it => @has(it)) >= 2 and not behind.any(it => it.sent.has(period)) {
-      return `{"connection":"` + connection + `"}`
+      return :connection(connection)
     }
   }
 
-  `{"device":"` + device.id + `"}`
+  :device(device.id)
 }
 
 fn Network.check(self, period: Int) {
-  reply = operator().get("/incidents?from={minute(period * 15)}&to={minute(period * 15 + 15)}")
-  var suspects = Map<Text, Text>()
-  for i in 0..reply.int_at("total") {
-    for j in 0..reply.int_at("incidents.{i}.silences.size") {
-      device = reply.text_at("incidents.{i}.silences.{j}.device")
-      suspects[device] = reply.json_at("incidents.{i}.suspect")
-    }
+  var suspects = Map<Text, ShownSuspect>()
+  for incident in all_incidents(window(period * 15, period * 15 + 15)) {
+    for run in incident.silences { suspects[run.device] = incident.suspect }
   }
 
   silent = @devices.filter(it => @has(it) and not it.sent.has(period))

@@ -1,6 +1,7 @@
 // Which files a silence is missing, when the files on each side of it have odd lengths.
 import server/scenarios { TestClient, power_loss, start }
-import ./scene { minute, new_device_client, operator, send, supply, with_server }
+import ./replies { incident_sizes, recovery_page }
+import ./scene { minute, new_device_client, operator, send, supply, window, with_server }
 
 with scenarios
 
@@ -34,11 +35,7 @@ fn with_files(text: Str, scene: fn(TestClient)) {
 
 // Checks the files up to 14:00. The device's later ones are missing or not by its learned delay.
 fn check_missing(text: Str) {
-  page = operator().get("/recovery")
-  listed = List.filled_by(page.int_at("files.size"), i => {
-    (page.text_at("files.{i}.start"), page.text_at("files.{i}.end"))
-  })
-
+  listed = recovery_page().files.map(it => (copy it.start, copy it.end))
   expect listed.filter(it => it.0 < minute(yesterday("14:00")))
     == periods(text).map(((from, to)) => (minute(from), minute(to)))
 }
@@ -47,9 +44,7 @@ test "a device that restarts on each side of a silence is missing its usual file
   with_files("08:15-09:30/15 09:30-09:37 09:37-09:45 12:40-12:45 12:45-14:00/15", a => {
     for _ in 0..2 {
       check_missing("09:45-12:30/15 12:30-12:40")
-      report = operator().get("/incidents?from={minute(yesterday("00:00"))}&to={minute(-540)}")
-      expect report.int_at("total") == 1 and report.int_at("incidents.0.files") == 12
-      expect report.text_at("incidents.0.suspect.device") == "a"
+      expect incident_sizes(window(yesterday("00:00"), -540)) == [("device a", 12, 1)]
       power_loss()
       start([])
     }

@@ -1,6 +1,9 @@
 // What the reports say of one small network while parts of it are under work.
 import server/scenarios { Reply, TestClient, kill, move_clock, start }
-import ./scene { file_path, minute, new_device_client, operator, plan, send, supply, with_server }
+import ./replies { all_incidents, file_page, incident_page, incident_sizes, minutes, missing_files }
+import ./scene {
+  file_path, minute, new_device_client, operator, plan, send, supply, window, with_server,
+}
 
 with scenarios
 
@@ -45,23 +48,16 @@ fn upgrade() {
 }
 
 pub fn statuses(device: Str, first: Int, last: Int) -> Text {
-  window = "from={minute(end_of(first - 1))}&to={minute(end_of(last))}"
-  reply = operator().get("/devices/{device}/files?{window}")
-  List.filled_by(reply.int_at("files.size"), i => reply.text_at("files.{i}.status")).join(" ")
+  file_page(device, window(end_of(first - 1), end_of(last))).files.map(it => it.status).join(" ")
 }
 
 fn period_ending(time: Str) -> Int {
-  List.filled_by(9, it => it).first_where(it => minute(end_of(it)) == time)
+  List.filled_by(9, it => it).first_where(it => end_of(it) == minutes(time))
     else panic("it's one of them")
 }
 
 pub fn to_recover() -> Text {
-  reply = operator().get("/recovery")
-  List
-    .filled_by(reply.int_at("total"), i => {
-      "{reply.text_at("files.{i}.device")}{period_ending(reply.text_at("files.{i}.end"))}"
-    })
-    .join(" ")
+  missing_files().map(it => "{it.device}{period_ending(it.end)}").join(" ")
 }
 
 test "a file that was never made is excused, and is taken as usual if it comes after all" {
@@ -110,17 +106,13 @@ test "work applies again when its device comes back, and even to a file that wou
 
 // Each incident as its suspect and its silences, which are a device and a range of periods.
 pub fn incidents(query: Str = "") -> List<Text> {
-  reply = operator().get("/incidents?{query}")
-  List.filled_by(reply.int_at("incidents.size"), i => {
-    silences = List.filled_by(reply.int_at("incidents.{i}.silences.size"), j => {
-      at = "incidents.{i}.silences.{j}"
-      first = period_ending(reply.text_at("{at}.start")) + 1
-      last = period_ending(reply.text_at("{at}.end"))
-      "{reply.text_at("{at}.device")}{first}{if first == last { "" } else { "-{last}" }}"
+  incident_page(query).incidents.map(incident => {
+    runs = incident.silences.map(run => {
+      (first, last) = (period_ending(run.start) + 1, period_ending(run.end))
+      "{run.device}{first}{if first == last { "" } else { "-{last}" }}"
     })
 
-    suspect = reply.json_at("incidents.{i}.suspect").trim_chars(ascii_set(`{"}`))
-    "{suspect.replace(`":"`, " ")}: {silences.join(" ")}"
+    "{incident.suspect.label()}: {runs.join(" ")}"
   })
 }
 
@@ -131,9 +123,7 @@ test "files that work held up are in its incident, and still to be recovered" {
     splice()
     for _ in 0..2 {
       expect incidents() == ["work splice: a3-4 b3-4"]
-      reply = operator().get("/incidents")
-      expect reply.json_at("incidents.0.suspect") == `{"work":"splice"}`
-      expect reply.int_at("incidents.0.files") == 4 and reply.int_at("incidents.0.devices") == 2
+      expect incident_sizes() == [("work splice", 4, 2)]
       expect statuses("a", 3, 4) == "missing missing" and to_recover() == "a3 b3 a4 b4"
       kill()
       start([])
@@ -243,17 +233,14 @@ test "a covered file that's only late doesn't split a silence either" {
       _ = operator().put(file_path("a", from, from + 5), "counters", :text)
     }
 
-    expect operator().get("/incidents").int_at("total") == 2
+    expect all_incidents().size == 2
 
     _ = plan("splice", "hill", 120, 131)
-    reply = operator().get("/incidents")
-    expect reply.int_at("total") == 1 and reply.int_at("incidents.0.silences.size") == 2
+    expect all_incidents().map(it => it.silences.size) == [2]
   })
 }
 
-fn during(period: Int) -> Text {
-  "from={minute(end_of(period - 1))}&to={minute(end_of(period))}"
-}
+fn during(period: Int) -> Text { window(end_of(period - 1), end_of(period)) }
 
 test "a silent device counts though its only uncovered file is far from the window" {
   with_skipped("a2 a3 a4 a5 a6 a7 b2 b3 b4 b5 b6 b7", _ => {
