@@ -2,13 +2,13 @@
 // of the server's reports with the model's as it goes.
 import json { Json }
 import random { Rng }
-import server/scenarios { TestClient, move_clock, power_loss, start }
+import server/scenarios { TestClient, power_loss, start }
 import ./model { Device, File, MissingFile, Model, Work }
 import ./replies {
   ShownFile, all_incidents, file_page, minutes, missing_files, read, recovery_page,
 }
 import ./scene {
-  file_path, minute, new_device_client, opening, operator, plan, window, with_server,
+  file_path, minute, move_clock_to, new_device_client, operator, plan, window, with_server,
 }
 
 with scenarios
@@ -77,11 +77,10 @@ fn Play.send(edit self, at: Size, from: Int, to: Int, is_by_hand: Bool = false) 
   expect status == @model.receive(at, from, to, is_by_hand)
 }
 
-// Each step begins on a minute, though the requests before it took a little time. The clock can
-// land some microseconds short of where it's sent, so it's sent a millisecond further.
+// Each step begins on a minute, though the requests before it took a little time.
 fn Play.pass_time(edit self) {
   @model.now += @pick([1, 5, 5, 10, 15])
-  move_clock(Moment.from_seconds(opening + @model.now * 60) + 1ms - Clock.now())
+  move_clock_to(@model.now)
   for at in 0..device_count {
     is_cut_off = @broken is some(connection) and @model.path(at).has(connection)
     while @senders[at].next_start + @senders[at].period + @senders[at].delay <= @model.now {

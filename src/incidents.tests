@@ -1,6 +1,6 @@
 import server/scenarios { TestClient, move_clock }
 import ./replies { incident_page, minutes, missing_files, time_of_day }
-import ./scene { file_path, minute, new_device_client, operator, send, supply, with_server }
+import ./scene { fetch, minute, new_device_client, operator, send, supply, with_server }
 
 with scenarios
 
@@ -152,10 +152,6 @@ test "files that a restart cut short don't raise an alarm for the next period" {
   })
 }
 
-fn fetch(device: Str, start: Int, end: Int) {
-  expect operator().put(file_path(device, start, end), "counters", :text).status() == 201
-}
-
 test "a file that's fetched early is awaited, and then silent from when it would be missing" {
   with_server(() => {
     _ = supply(connections, "h1<hill h2<hill w<west")
@@ -164,7 +160,7 @@ test "a file that's fetched early is awaited, and then silent from when it would
 
     // `w`'s file would have been missing from 11:15.
     move_clock(60m)
-    fetch("w", 0, 60)
+    expect fetch("w", 0, 60).status() == 201
     move_clock(74m)
     expect incidents() == ["connection east 09:00-10:45 x14"]
     move_clock(1m)
@@ -178,8 +174,8 @@ test "a fetched file counts though it's far outside the window" {
     _ = send(new_device_client("quarterly"), -15, 0)
     _ = send(new_device_client("daily"), -24 * 60, 0)
     move_clock(60h)
-    fetch("daily", 0, 24 * 60)
-    fetch("quarterly", 30 * 60, 30 * 60 + 15)
+    expect fetch("daily", 0, 24 * 60).status() == 201
+    expect fetch("quarterly", 30 * 60, 30 * 60 + 15).status() == 201
     expect incidents() == ["connection hill 21:00-20:30 x94"]
   })
 }
@@ -190,9 +186,9 @@ test "one device's silence stays one incident as files are fetched from the midd
     a = new_device_client("a")
     _ = send(a, -15, 0)
     move_clock(2h)
-    fetch("a", 15, 30)
-    fetch("a", 45, 50)
-    fetch("a", 50, 60)
+    expect fetch("a", 15, 30).status() == 201
+    expect fetch("a", 45, 50).status() == 201
+    expect fetch("a", 50, 60).status() == 201
     _ = send(a, 90, 105)
     expect incidents() == ["device a 09:00-10:30 x4"]
 

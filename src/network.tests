@@ -1,5 +1,5 @@
-import server/scenarios { Reply, anonymous, kill, start }
-import ./scene { bearer, operator, supply, with_server }
+import server/scenarios { Reply, anonymous }
+import ./scene { bearer, operator, restart, supply, with_server }
 
 with scenarios
 
@@ -9,8 +9,7 @@ test "a new network replaces the old one, and outlasts a crash" {
   with_server(() => {
     expect supply("core east<core", "a<east b<east").status() == 204
     expect supply("west", "b<west", retention: 1h).status() == 204
-    kill()
-    start([])
+    restart()
     network = operator().get("/network")
     expect network.json_at("connections") == `[{"id":"west"}]`
     expect network.json_at("devices") == `[{"id":"b","connection":"west","retention_seconds":3600}]`
@@ -82,8 +81,7 @@ test "a retired device shows its last grace, until it's listed again" {
   with_server(() => {
     _ = supply("hill", "a<hill+60")
     _ = supply("vale", "")
-    kill()
-    start([])
+    restart()
     expect grace_of("a") == "60"
     _ = supply("vale", "a<vale")
     expect grace_of("a") == "null"

@@ -1,6 +1,6 @@
 // Helpers for the tests that run the real server on a simulated network, disk and clock.
 import json
-import server/scenarios { Reply, TestClient, as_user }
+import server/scenarios { Reply, TestClient, as_user, kill, move_clock }
 import ./main
 import ./span { timestamp }
 
@@ -8,6 +8,11 @@ const operator_token = "an-operator-token-for-tests"
 
 pub fn with_server(scene: fn()) {
   scenarios.run(main.main, settings: ["OPERATOR_TOKENS=olga:{operator_token}"], scene)
+}
+
+pub fn restart() {
+  kill()
+  scenarios.start([])
 }
 
 pub fn bearer(name: Str, token: Str) -> TestClient {
@@ -50,6 +55,12 @@ pub const opening = 1_803_891_600
 
 pub fn minute(minutes: Int) -> Text { "{timestamp(opening + minutes * 60)}" }
 
+// Moves the clock to so many seconds after a minute. It can land some microseconds short of where
+// it's sent, so it's sent a millisecond further.
+pub fn move_clock_to(minutes: Int, seconds: Int = 0) {
+  move_clock(Moment.from_seconds(opening + minutes * 60 + seconds) + 1ms - Clock.now())
+}
+
 // The query for a report on the time between two minutes.
 pub fn window(from: Int, to: Int) -> Text { "from={minute(from)}&to={minute(to)}" }
 
@@ -60,6 +71,11 @@ pub fn file_path(device: Str, start: Int, end: Int) -> Text {
 // Has a device upload its file for the period between two minutes.
 pub fn send(device: TestClient, start: Int, end: Int, content: Str = "counters") -> Reply {
   device.put(file_path(device.name, start, end), content, :text)
+}
+
+// Has an operator upload it instead.
+pub fn fetch(device: Str, start: Int, end: Int) -> Reply {
+  operator().put(file_path(device, start, end), "counters", :text)
 }
 
 // Records work between two minutes. Its target is a connection, or devices, as in "[a b]".

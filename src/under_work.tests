@@ -1,70 +1,25 @@
-// What the reports say of one small network while parts of it are under work.
-import server/scenarios { Reply, TestClient, kill, move_clock, start }
-import ./replies { all_incidents, file_page, incident_page, incident_sizes, minutes, missing_files }
+// What the reports say of hill and vale while parts of them are under work.
+import server/scenarios { move_clock }
+import ./hill_and_vale {
+  connections, during, end_of, fetch_period, incidents, middle_of, send_period, splice, statuses,
+  to_recover, with_skipped,
+}
+import ./replies { all_incidents, incident_sizes }
 import ./scene {
-  file_path, minute, new_device_client, operator, plan, send, supply, window, with_server,
+  fetch, minute, new_device_client, operator, plan, restart, send, supply, with_server,
 }
 
 with scenarios
-
-pub const connections = "core hill<core vale<core"
-
-// The periods are eight quarter-hours, and the eighth has just ended.
-pub fn end_of(period: Int) -> Int { (period - 8) * 15 }
-pub fn middle_of(period: Int) -> Int { end_of(period) - 7 }
-
-pub fn send_period(device: TestClient, period: Int) -> Reply {
-  send(device, end_of(period - 1), end_of(period))
-}
-
-// Each device sends all eight files but those that are listed, as in "a3 a4". The scene is given
-// the client of `a`.
-pub fn with_skipped(skipped: Str, scene: fn(TestClient)) {
-  with_server(() => {
-    _ = supply(connections, "a<hill b<hill d<vale e<vale")
-    devices = ["a", "b", "d", "e"].map(id => new_device_client(id))
-    for period in 1..=8 {
-      for device in devices {
-        if skipped.words().has("{device.name}{period}") { continue }
-        expect send_period(device, period).status() == 201
-      }
-    }
-
-    scene(devices[0])
-  })
-}
-
-pub fn fetch(device: Str, period: Int) {
-  path = file_path(device, end_of(period - 1), end_of(period))
-  expect operator().put(path, "counters", :text).status() == 201
-}
-
-pub fn splice() {
-  expect plan("splice", "hill", middle_of(3), middle_of(5)).status() == 201
-}
 
 fn upgrade() {
   expect plan("upgrade", "[a]", middle_of(3), middle_of(5)).status() == 201
 }
 
-pub fn statuses(device: Str, first: Int, last: Int) -> Text {
-  file_page(device, window(end_of(first - 1), end_of(last))).files.map(it => it.status).join(" ")
-}
-
-fn period_ending(time: Str) -> Int {
-  List.filled_by(9, it => it).first_where(it => end_of(it) == minutes(time))
-    else panic("it's one of them")
-}
-
-pub fn to_recover() -> Text {
-  missing_files().map(it => "{it.device}{period_ending(it.end)}").join(" ")
-}
-
 test "a file that was never made is excused, and is taken as usual if it comes after all" {
-  with_skipped("a3 a4 a5", a => {
+  with_skipped("a3 a4 a5", clients => {
     upgrade()
     expect statuses("a", 3, 5) == "missing excused missing" and to_recover() == "a3 a5"
-    expect send_period(a, 4).status() == 201
+    expect send_period(clients["a"], 4).status() == 201
     expect statuses("a", 3, 5) == "missing received_late missing"
   })
 }
@@ -104,18 +59,6 @@ test "work applies again when its device comes back, and even to a file that wou
   })
 }
 
-// Each incident as its suspect and its silences, which are a device and a range of periods.
-pub fn incidents(query: Str = "") -> List<Text> {
-  incident_page(query).incidents.map(incident => {
-    runs = incident.silences.map(run => {
-      (first, last) = (period_ending(run.start) + 1, period_ending(run.end))
-      "{run.device}{first}{if first == last { "" } else { "-{last}" }}"
-    })
-
-    "{incident.suspect.label()}: {runs.join(" ")}"
-  })
-}
-
 test "files that work held up are in its incident, and still to be recovered" {
   with_skipped("a3 a4 b3 b4", _ => {
     before = operator().get("/incidents").body
@@ -125,8 +68,7 @@ test "files that work held up are in its incident, and still to be recovered" {
       expect incidents() == ["work splice: a3-4 b3-4"]
       expect incident_sizes() == [("work splice", 4, 2)]
       expect statuses("a", 3, 4) == "missing missing" and to_recover() == "a3 b3 a4 b4"
-      kill()
-      start([])
+      restart()
     }
 
     expect operator().delete("/work/splice").status() == 204
@@ -167,7 +109,10 @@ test "a failure isn't blamed higher because the other branch is under work, even
     expect incidents() == ["connection core: a3-4 b3-4 d3-4 e3-4"]
     splice()
     expect incidents() == ["connection vale: d3-4 e3-4", "work splice: a3-4 b3-4"]
-    for (device, period) in [("a", 3), ("a", 4), ("b", 3), ("b", 4)] { fetch(device, period) }
+    for (device, period) in [("a", 3), ("a", 4), ("b", 3), ("b", 4)] {
+      expect fetch_period(device, period).status() == 201
+    }
+
     expect incidents() == ["connection vale: d3-4 e3-4"]
   })
 }
@@ -229,18 +174,13 @@ test "a covered file that's only late doesn't split a silence either" {
 
     // The hourly files to 10:00 and 11:00 don't come, and then the period drops to five minutes.
     move_clock(150m)
-    for from in [120, 125] {
-      _ = operator().put(file_path("a", from, from + 5), "counters", :text)
-    }
-
+    for from in [120, 125] { _ = fetch("a", from, from + 5) }
     expect all_incidents().size == 2
 
     _ = plan("splice", "hill", 120, 131)
     expect all_incidents().map(it => it.silences.size) == [2]
   })
 }
-
-fn during(period: Int) -> Text { window(end_of(period - 1), end_of(period)) }
 
 test "a silent device counts though its only uncovered file is far from the window" {
   with_skipped("a2 a3 a4 a5 a6 a7 b2 b3 b4 b5 b6 b7", _ => {
