@@ -2,7 +2,8 @@
 import random
 import tasks
 import server/scenarios { TestClient, main_host, power_loss, start, wait }
-import ./scene { file_path, new_device_client, operator, send, supply, with_server }
+import ./hill_and_vale { connections, d_alone, with_network }
+import ./scene { fetch, file_path, new_device_client, operator, send, supply, with_server }
 
 with scenarios
 
@@ -54,6 +55,25 @@ test "a damaged file is put right by a repeat" {
     start([])
     expect a.get(path).body == "counters"
     expect operator().get("/devices/a/files").text_at("files.0.status") == "received"
+  })
+}
+
+test "a retired device's damaged file is put right only once the device is listed again" {
+  with_network(d_alone, clients => {
+    path = file_path("a", -15, 0)
+    receipt = send(clients["a"], -15, 0)
+    expect receipt.status() == 201
+    damage(stored_copies()[0], :deleted, at: 0)
+
+    expect supply(connections, "b<hill d<vale").status() == 204
+    expect send(clients["a"], -15, 0).status() == 401
+    expect fetch("a", -15, 0).status() == 404
+    expect operator().get(path).status() == 503
+
+    expect supply(connections, d_alone).status() == 204
+    repeat = fetch("a", -15, 0)
+    expect repeat.status() == 200 and repeat.body == receipt.body
+    expect operator().get(path).body == "counters"
   })
 }
 

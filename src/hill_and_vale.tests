@@ -7,6 +7,7 @@ import ./scene { fetch, new_device_client, plan, send, supply, window, with_serv
 
 pub const connections = "core hill<core vale<core"
 pub const two_on_each = "a<hill b<hill d<vale e<vale"
+pub const d_alone = "a<hill b<hill d<vale"
 
 // These give the minute of the scene.
 pub fn start_of(period: Int) -> Int { end_of(period - 1) }
@@ -27,6 +28,15 @@ pub fn fetch_period(device: Str, period: Int) -> Reply {
 // Each device's client, by its id.
 pub type Clients = Map<Text, TestClient>
 
+// Supplies the network, and gives each device its key. None has sent anything yet.
+pub fn with_network(devices: Str, tree: Str = connections, scene: fn(Clients)) {
+  with_server(() => {
+    expect supply(tree, devices).status() == 204
+    ids = devices.words().map<Text>(it => it.cut('<').0)
+    scene(Map.of(ids, id => (copy id, new_device_client(id))))
+  })
+}
+
 // Each device sends all eight files but those that are listed, as in "a3 a4".
 pub fn with_skipped(
   skipped: Str,
@@ -34,10 +44,7 @@ pub fn with_skipped(
   tree: Str = connections,
   scene: fn(Clients),
 ) {
-  with_server(() => {
-    expect supply(tree, devices).status() == 204
-    ids = devices.words().map<Text>(it => it.cut('<').0)
-    clients = Map.of(ids, id => (copy id, new_device_client(id)))
+  with_network(devices, tree, clients => {
     for period in 1..=8 {
       for id, client in clients {
         if skipped.words().has("{id}{period}") { continue }

@@ -1,5 +1,6 @@
 import server/scenarios { TestClient, move_clock }
-import ./replies { incident_page, minutes, missing_files, time_of_day }
+import ./hill_and_vale { d_alone, end_of, start_of, with_network }
+import ./replies { incident_page, incident_sizes, minutes, missing_files, time_of_day }
 import ./scene { fetch, minute, new_device_client, operator, send, supply, with_server }
 
 with scenarios
@@ -149,6 +150,24 @@ test "files that a restart cut short don't raise an alarm for the next period" {
 
     // Only those six minutes are missing.
     expect missing_files().map(it => (minutes(it.start), minutes(it.end))) == [(-11, -5), (-11, -5)]
+  })
+}
+
+test "a period that ends a second early leaves a missing file of that second" {
+  with_network(d_alone, clients => {
+    last_second = minute(end_of(3), seconds: -1)
+    for id, client in clients {
+      for period in 1..=8 {
+        end = if period == 3 and id != "d" { last_second } else { minute(end_of(period)) }
+        path = "/devices/{id}/files/{minute(start_of(period))}/{end}"
+        expect client.put(path, "counters", :text).status() == 201
+      }
+    }
+
+    missing = missing_files()
+    expect missing.map(it => it.device) == ["a", "b"]
+    expect missing.all(it => it.start == last_second and it.end == minute(end_of(3)))
+    expect incident_sizes() == [("connection hill", 2, 2)]
   })
 }
 

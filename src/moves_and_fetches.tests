@@ -2,23 +2,23 @@
 import tasks
 import server/scenarios { move_clock, wait }
 import ./hill_and_vale {
-  Clients, connections, end_of, fetch_period, send_period, statuses, to_recover, with_skipped,
+  Clients, connections, d_alone, end_of, fetch_period, send_period, statuses, to_recover,
+  with_network, with_skipped,
 }
 import ./replies { all_incidents, incident_sizes }
-import ./scene { minute, restart, supply }
+import ./scene { fetch, minute, move_clock_to, restart, send, supply }
 
 with scenarios
 
 const with_spur: Text = "{connections} spur<hill"
-const others = "a<hill b<hill d<vale"
 
 fn put_c_on(connection: Str, tree: Str = with_spur) {
-  expect supply(tree, "{others} c<{connection}").status() == 204
+  expect supply(tree, "{d_alone} c<{connection}").status() == 204
 }
 
 // `a` and `b` skip the second and third periods, and `c` skips the files that are listed.
 fn with_c_on(connection: Str, skipped: Str = "", scene: fn(Clients)) {
-  with_skipped("a2 a3 b2 b3 {skipped}", "{others} c<{connection}", with_spur, scene)
+  with_skipped("a2 a3 b2 b3 {skipped}", "{d_alone} c<{connection}", with_spur, scene)
 }
 
 const a_and_b: List<(Text, Int, Int)> = [("device a", 2, 1), ("device b", 2, 1)]
@@ -30,7 +30,7 @@ test "a file goes on clearing its connection after its device is moved, and then
     expect incident_sizes() == a_and_b
     restart()
     expect incident_sizes() == a_and_b
-    expect supply(with_spur, others).status() == 204
+    expect supply(with_spur, d_alone).status() == 204
     expect incident_sizes() == a_and_b
   })
 }
@@ -142,7 +142,7 @@ test "a file that its device sent stays its own when an operator sends it again"
 test "a fetched file clears nothing once its device is retired" {
   with_c_on("hill", skipped: "c2 c3", _ => {
     for period in [2, 3] { expect fetch_period("c", period).status() == 201 }
-    expect supply(with_spur, others).status() == 204
+    expect supply(with_spur, d_alone).status() == 204
     expect incident_sizes() == [("connection hill", 4, 2)]
   })
 }
@@ -178,5 +178,21 @@ test "a file that's on its way during a move clears the connections of when it's
     )
     expect reply.status() == 201
     expect incident_sizes() == [("connection hill", 4, 2), ("device c", 1, 1)]
+  })
+}
+
+test "a fetched file is judged by the period that was expected, and not by its own length" {
+  with_network(d_alone, clients => {
+    for (id, from) in [("a", -15), ("b", -15), ("d", -60)] {
+      expect send(clients[id], from, 0).status() == 201
+    }
+
+    // By the hour, a file that ends at 09:15 would be missing from 10:30.
+    move_clock_to(60)
+    expect fetch("d", 0, 15).status() == 201
+    move_clock_to(89)
+    expect incident_sizes() == [("connection hill", 8, 2)]
+    move_clock_to(90)
+    expect incident_sizes() == [("connection core", 8, 2)]
   })
 }

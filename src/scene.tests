@@ -53,7 +53,9 @@ pub fn supply(connections: Str, devices: Str, retention: Duration = 24h) -> Repl
 // Scenes count time in minutes from when they begin, which is 09:00 on 2027-03-01.
 pub const opening = 1_803_891_600
 
-pub fn minute(minutes: Int) -> Text { "{timestamp(opening + minutes * 60)}" }
+pub fn minute(minutes: Int, seconds: Int = 0) -> Text {
+  "{timestamp(opening + minutes * 60 + seconds)}"
+}
 
 // Moves the clock to so many seconds after a minute. It can land some microseconds short of where
 // it's sent, so it's sent a millisecond further.

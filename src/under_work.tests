@@ -1,8 +1,9 @@
 // What the reports say of hill and vale while parts of them are under work.
+import json
 import server/scenarios { move_clock }
 import ./hill_and_vale {
-  connections, during, end_of, fetch_period, incidents, middle_of, send_period, splice, statuses,
-  to_recover, with_skipped,
+  connections, d_alone, during, end_of, fetch_period, incidents, middle_of, send_period, splice,
+  start_of, statuses, to_recover, with_skipped,
 }
 import ./replies { all_incidents, incident_sizes }
 import ./scene {
@@ -148,6 +149,22 @@ test "of work that starts together the lowest id gets a file, and work's inciden
     expect incidents()
       == ["device d: d6", "work y: a2 b2", "work v: e6", "work w: d4", "work x: a4"]
     expect incidents("offset=1&limit=1") == ["work y: a2 b2"]
+  })
+}
+
+test "work's ids are compared byte by byte, and its null fields are left out" {
+  with_skipped("a3 b3", d_alone, _ => {
+    (start, end) = (json.quote(minute(start_of(3))), json.quote(minute(end_of(4))))
+    fields = `"start":` + start + `,"end":` + end + `,"connection":"hill"`
+    for id in ["a", "B"] {
+      created = operator().put("/work/{id}", "\{" + fields + `,"devices":null,"note":null}`)
+      expect created.status() == 201
+      expect created.body == `{"id":` + json.quote(id) + "," + fields + "}"
+      expect operator().get("/work/{id}").body == created.body
+    }
+
+    expect operator().get("/work").text_at("work.0.id") == "B"
+    expect incident_sizes() == [("work B", 2, 2)]
   })
 }
 

@@ -1,5 +1,6 @@
 import tasks
 import server/scenarios { anonymous, power_loss, start, wait }
+import ./hill_and_vale { d_alone, with_network }
 import ./scene { file_path, minute, new_device_client, operator, send, supply, with_server }
 
 with scenarios
@@ -38,6 +39,21 @@ test "a file can be sent again, but not changed or overlapped" {
 
     expect send(a, -45, -30).status() == 201 and send(a, -15, 0).status() == 201
     expect a.get(file_path("a", -30, -15)).body == "one"
+  })
+}
+
+test "a download can be resumed, but starts afresh after a repeat" {
+  with_network(d_alone, clients => {
+    (a, path) = (clients["a"], file_path("a", -15, 0))
+    expect send(a, -15, 0, "counters").status() == 201
+    etag = a.get(path).header("etag")
+    resuming = a.with_header("range", "bytes=4-").with_header("if-range", etag)
+    rest = resuming.get(path)
+    expect rest.status() == 206 and rest.body == "ters"
+
+    expect send(a, -15, 0, "counters").status() == 200
+    whole = resuming.get(path)
+    expect whole.status() == 200 and whole.body == "counters" and whole.header("etag") != etag
   })
 }
 

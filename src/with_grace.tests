@@ -4,6 +4,7 @@ import ./hill_and_vale {
   two_on_each, with_skipped,
 }
 import server/scenarios
+import ./replies { incident_sizes }
 import ./scene { minute, move_clock_to, operator, plan, restart, supply }
 
 with scenarios
@@ -92,6 +93,13 @@ test "a device is awaited in each of the outages that its grace holds" {
     grant("d+4000 e+4000")
     expect incidents()
       == ["connection core: a2 b2 d2 e2", "connection hill: a6 b6", "connection hill: a4 b4"]
+  })
+}
+
+test "a device is still awaited when the first of the files that its grace holds is fetched" {
+  with_skipped("a3 a4 b3 b4 d2 d3 d4", "a<hill b<hill d<vale+7200", _ => {
+    expect fetch_period("d", 2).status() == 201
+    expect incident_sizes() == [("connection hill", 4, 2)]
   })
 }
 
