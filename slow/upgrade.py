@@ -1,6 +1,8 @@
 #!/usr/bin/env python3
-"""Starts the built server on a lot of data from before clearances, which it has that release write."""
-import contextlib
+"""Starts the built server on a lot of data from before clearances, which it has that release write.
+
+It's too slow for the gate. Run `stet build`, and then run it by hand.
+"""
 import os
 import shutil
 import subprocess
@@ -8,13 +10,16 @@ import sys
 import time
 
 sys.dont_write_bytecode = True
-from harness import PROGRAM, PROJECT
-from fleet import NOW, PERIOD, TOKEN, call, file_path, start_server, timed
+sys.path.append(os.path.join(os.path.dirname(os.path.abspath(__file__)), "..", "test"))
+from harness import (
+    DAY, HOUR, NOW, PERIOD, PROJECT, Server, call, chain, device, file_path, issue_key, launch,
+    long_ids, set_up_by_hand, supply, timed,
+)
 
-LAST_HOUR = NOW % 3600 / PERIOD  # in periods ago
+LAST_HOUR = NOW % HOUR / PERIOD  # in periods ago
 FILES = {
     "a": [file_path("a", LAST_HOUR + 2 * it) for it in reversed(range(15_000))],
-    "b": [file_path("b", LAST_HOUR + 96 * it, length=86400) for it in reversed(range(321))],
+    "b": [file_path("b", LAST_HOUR + 96 * it, length=DAY) for it in reversed(range(321))],
 }
 
 
@@ -29,38 +34,21 @@ def release(commit):
     return program
 
 
-@contextlib.contextmanager
-def serving(program):
-    os.environ["PROGRAM"] = program
-    server = timed("start", start_server)
-    try:
-        yield
-    finally:
-        server.terminate()
-        server.wait()
-
-
-def begin_start(program):
-    settings = {**os.environ, "OPERATOR_TOKENS": f"olga:{TOKEN}", "DATA": "data"}
-    return subprocess.Popen([program], env=settings, stderr=subprocess.PIPE)
-
-
 def write_old_data():
     """A hundred levels down, a sends every other quarter-hour, and b every day. Returns the keys."""
-    ids = [f"{i}".rjust(200, "x") for i in range(100)]
-    connections = [{"id": ids[0]}] + [{"id": ids[i], "parent": ids[i - 1]} for i in range(1, 100)]
-    devices = [{"id": id, "connection": ids[-1], "retention_seconds": 30 * 86400} for id in FILES]
-    with serving(release("4051795")):
-        call("PUT", "/network", {"connections": connections, "devices": devices}, expect=204)
-        keys = {id: call("POST", f"/devices/{id}/key", expect=201)["key"] for id in FILES}
+    ids = long_ids(100)
+    with Server(release("4051795")) as server:
+        supply(chain(ids), [device(id, ids[-1], 30 * DAY) for id in FILES])
+        keys = {id: issue_key(id) for id in FILES}
         for id, paths in FILES.items():
             for path in paths:
                 call("PUT", path, path.encode(), keys[id], expect=201)
+        server.stop()
     return keys
 
 
 def check_new_release(keys):
-    with serving(PROGRAM):
+    with Server() as server:
         for id, paths in FILES.items():
             for path in paths:
                 assert call("GET", path, token=keys[id]) == path.encode()
@@ -71,9 +59,10 @@ def check_new_release(keys):
         network["devices"].append({**network["devices"][1], "id": "c"})
         check_only_devices_are_blamed()
         network["devices"][1]["connection"] = "elsewhere"
-        call("PUT", "/network", network, expect=204)
+        supply(**network)
         call("PUT", FILES["a"][0].replace("/a/", "/c/"), b"counters", expect=201)
         check_only_devices_are_blamed()
+        server.stop()
 
 
 def check_only_devices_are_blamed():
@@ -84,17 +73,18 @@ def check_only_devices_are_blamed():
     assert all("device" in it for it in suspects) and suspects.count({"device": "a"}) == 14_998
 
 
-keys = timed("the old data", write_old_data)
-shutil.copytree("data", "untouched")
-check_new_release(keys)
+with set_up_by_hand():
+    keys = timed("the old data", write_old_data)
+    shutil.copytree("data", "untouched")
+    check_new_release(keys)
 
-shutil.rmtree("data")
-os.rename("untouched", "data")
-failed = begin_start(release("2c6129b"))
-assert b"a change can write at most" in timed("a start that fails", failed.communicate)[1]
-for seconds in [2, 5, 10]:
-    killed = begin_start(PROGRAM)
-    time.sleep(seconds)
-    killed.kill()
-    killed.wait()
-check_new_release(keys)
+    shutil.rmtree("data")
+    os.rename("untouched", "data")
+    failed = launch(release("2c6129b"), stderr=subprocess.PIPE)
+    assert b"a change can write at most" in timed("a start that fails", failed.communicate)[1]
+    for seconds in [2, 5, 10]:
+        killed = launch(stderr=subprocess.PIPE)
+        time.sleep(seconds)
+        killed.kill()
+        killed.wait()
+    check_new_release(keys)

@@ -1,17 +1,14 @@
 #!/usr/bin/env python3
 """Runs the built server with a fleet under work, years of old work, and the largest work."""
 import sys
-import time
-from concurrent.futures import ThreadPoolExecutor
 
 sys.dont_write_bytecode = True
-from fleet import DEVICES, NOW, PERIOD, call, file_path, fleet, start_server, timed
+from harness import (
+    FLEET_SIZE, Server, ago, best_time, call, chain, device, file_path, in_parallel, issue_key,
+    long_ids, supply, supply_fleet, timed,
+)
 
 YEAR = 365 * 96  # in periods
-
-
-def ago(periods):
-    return time.strftime("%Y-%m-%dT%H:%M:%SZ", time.gmtime(NOW - int(periods * PERIOD)))
 
 
 def plan(id, start, end, expect=201, **fields):
@@ -19,22 +16,17 @@ def plan(id, start, end, expect=201, **fields):
     return call("PUT", f"/work/{id}", {"start": ago(start), "end": ago(end), **fields}, expect=expect)
 
 
-def in_parallel(work, count):
-    with ThreadPoolExecutor(16) as pool:
-        list(pool.map(work, range(count)))
-
-
 def run_device(number):
     """The first 300 skip two files, and so do ring5 and d999. Ring6 has been dead for a year."""
-    device = f"d{number}"
+    id = f"d{number}"
     if number // 100 == 6:
         # By hand, so that its usual delay isn't a year.
-        return call("PUT", file_path(device, YEAR), b"counters", expect=201)
+        return call("PUT", file_path(id, YEAR), b"counters", expect=201)
 
-    key = call("POST", f"/devices/{device}/key", expect=201)["key"]
+    key = issue_key(id)
     skips = number < 300 or number // 100 == 5 or number == 999
     for periods_ago in [0, 1, 2, 5] if skips else [0, 1, 2, 3, 4, 5]:
-        call("PUT", file_path(device, periods_ago), b"counters", key, expect=201)
+        call("PUT", file_path(id, periods_ago), b"counters", key, expect=201)
 
 
 def incidents():
@@ -54,16 +46,7 @@ def check_fleet_under_work():
 
 
 def report_times():
-    """The best of several tries, so that a busy machine doesn't count."""
-    times = {}
-    for path in ["/incidents", "/recovery", "/devices/d600/files"]:
-        tries = []
-        for _ in range(15):
-            began = time.monotonic()
-            call("GET", path)
-            tries.append(time.monotonic() - began)
-        times[path] = min(tries)
-    return times
+    return {path: best_time(path, tries=15) for path in ["/incidents", "/recovery", "/devices/d600/files"]}
 
 
 def add_old_work(number):
@@ -76,7 +59,7 @@ def add_old_work(number):
 def check_old_work():
     whole_year = f"/incidents?from={ago(YEAR)}"
     expected, total, before = incidents(), call("GET", whole_year)["total"], report_times()
-    timed("10,000 pieces of old work", lambda: in_parallel(add_old_work, 10_000))
+    timed("10,000 pieces of old work", lambda: in_parallel(add_old_work, range(10_000)))
     assert incidents() == expected
     for path, seconds in report_times().items():
         print(f"{path}: {before[path] * 1000:.1f} ms, and then {seconds * 1000:.1f} ms")
@@ -89,11 +72,9 @@ def check_old_work():
 
 def check_largest_work():
     """The most devices, with the longest ids, a hundred levels down and with work on every level."""
-    ids = [f"{i}".rjust(200, "x") for i in range(5001)]
-    connections = [{"id": ids[0]}] + [{"id": ids[i], "parent": ids[i - 1]} for i in range(1, 100)]
-    devices = [{"id": id, "connection": ids[99], "retention_seconds": 86400} for id in ids]
-    call("PUT", "/network", {"connections": connections, "devices": devices}, expect=204)
-    in_parallel(lambda i: call("PUT", file_path(ids[i], 5), b"counters", expect=201), 5000)
+    ids = long_ids(5001)
+    supply(chain(ids[:100]), [device(id, ids[99]) for id in ids])
+    in_parallel(lambda id: call("PUT", file_path(id, 5), b"counters", expect=201), ids[:5000])
 
     largest = {"devices": ids[:5000], "note": "\N{WRENCH}" * 1000}
     timed("largest work", lambda: plan(ids[0], 31 * 96 + 4, 4, **largest))
@@ -109,17 +90,11 @@ def check_largest_work():
     assert timed("work on every level", incidents) == [({"work": "level0"}, 10_000)]
 
 
-server = start_server()
-try:
-    call("PUT", "/network", fleet(), expect=204)
-    in_parallel(run_device, DEVICES)
+with Server() as server:
+    supply_fleet()
+    in_parallel(run_device, range(FLEET_SIZE))
     check_fleet_under_work()
     check_old_work()
-    server.kill()
-    server.wait()
-    server = timed("restart", start_server)
+    server.restart()
     assert timed("the last page", lambda: call("GET", "/work?offset=10000"))["total"] == 10_002
     check_largest_work()
-finally:
-    server.kill()
-    server.wait()

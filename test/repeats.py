@@ -1,14 +1,12 @@
 #!/usr/bin/env python3
 """Runs the built server with repeats of the largest file, and of one that's being downloaded."""
 import glob
-import http.client
 import os
 import sys
 import time
-from concurrent.futures import ThreadPoolExecutor
 
 sys.dont_write_bytecode = True
-from fleet import PORT, TOKEN, call, file_path, fleet, start_server, timed
+from harness import TOKEN, Server, call, connect, file_path, in_parallel, issue_key, supply_fleet, timed
 
 
 def stored_copies():
@@ -31,7 +29,7 @@ def check_largest_file():
     wait_for_copies(1)
 
     # The copy that this download has begun on is deleted before it goes on.
-    connection = http.client.HTTPConnection("127.0.0.1", PORT, timeout=120)
+    connection = connect()
     connection.request("GET", path, headers={"authorization": f"Bearer {TOKEN}"})
     download = connection.getresponse()
     beginning = download.read(1000)
@@ -41,7 +39,7 @@ def check_largest_file():
 
 
 def check_repeats_among_downloads():
-    path, key = file_path("d1", 1), call("POST", "/devices/d1/key", expect=201)["key"]
+    path, key = file_path("d1", 1), issue_key("d1")
     receipt = call("PUT", path, b"counters", key, expect=201)
 
     def repeat_or_download(number):
@@ -50,16 +48,11 @@ def check_repeats_among_downloads():
         else:
             assert call("GET", path, token=key) == b"counters"
 
-    with ThreadPoolExecutor(32) as pool:
-        timed("1,000 repeats", lambda: list(pool.map(repeat_or_download, range(4000))))
+    timed("1,000 repeats", lambda: in_parallel(repeat_or_download, range(4000), threads=32))
     wait_for_copies(2)
 
 
-server = start_server()
-try:
-    call("PUT", "/network", fleet(), expect=204)
+with Server():
+    supply_fleet()
     check_largest_file()
     check_repeats_among_downloads()
-finally:
-    server.kill()
-    server.wait()
