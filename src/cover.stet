@@ -1,5 +1,5 @@
 // Decides which of a device's files planned work excuses, and which it holds up.
-import ./pieces { cut, times_in_pieces, times_in_runs }
+import ./pieces { cut, times_in_pieces }
 import ./quiet { is_in_order, is_within }
 import ./run { Run, has_file }
 import ./span { Second, Span }

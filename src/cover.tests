@@ -1,6 +1,6 @@
 import random
 
-// The ticket's rules, for one file.
+// README.md's rules for planned work, applied to one file.
 fn plain_fate(file: Span, plans: [Plan], delay: Int) -> Fate {
   if plans.any(it => it.is_off and it.span.start <= file.start and file.end <= it.span.end) {
     return :excused

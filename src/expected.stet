@@ -6,7 +6,7 @@ import ./schedule { is_excused }
 import ./span { Length, Second, Span, end_of_time }
 import ./state { Device, GapRow, State }
 import ./status { Status }
-import ./tiling { has_no_file, is_tiled, tile_end }
+import ./tiling { has_no_file, is_tiled }
 
 // Whether one of the device's gaps expects just these files.
 pub spec fn is_expected(state: State, id: Text, run: Run) -> Bool {

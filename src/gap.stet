@@ -1,5 +1,5 @@
 import ./run { Run }
-import ./span { Length, Second, Span, end_of_time }
+import ./span { Length, Span, end_of_time }
 
 // A stretch of time between two of a device's files, or before its first or after its last. Its
 // files and its gaps cover all of time, and never overlap.

@@ -1,3 +1,5 @@
+import ./span { Second }
+
 fn gap(start: Second, end: Second, period: Length?) -> Gap {
   Gap { span: Span { start, end }, period }
 }

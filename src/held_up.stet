@@ -4,13 +4,13 @@ import ./blame_terms { spans_its_files, times_in_silences, times_reported }
 import ./cover { Part, Plan, are_by_start, covers, excuses, has_fate, sort_out, times_in_parts }
 import ./pieces { times_in_runs }
 import ./run { Run, extent_of, has_file }
-import ./schedule { are_by_id, is_booked, is_excused }
+import ./schedule { are_by_id, is_booked }
 import ./span { Second, Span, end_of_time }
 import ./state { State }
 import ./tree { Tree, is_behind, is_behind_both }
 import ./work_terms {
-  Site, all_bear_on, are_last_ends, has_all_that_cover, is_covered, is_first_to_cover, is_set_aside,
-  site_of, times_held_up,
+  Site, all_bear_on, are_last_ends, has_all_that_cover, is_first_to_cover, is_set_aside, site_of,
+  times_held_up,
 }
 
 // Takes the covered files out of the devices' overdue ones, and returns an incident for each piece

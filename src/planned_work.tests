@@ -1,7 +1,7 @@
 import json
 import tasks
 import server/scenarios { Reply, power_loss, start }
-import ./scene { minute, new_device_client, operator, plan, supply, with_server }
+import ./scene { new_device_client, operator, plan, supply, with_server }
 
 with scenarios
 

@@ -6,7 +6,7 @@ import server/http { Request }
 import server/verbs { Verbs }
 import ./access { Operator }
 import ./cover { made_files }
-import ./expected { has_status, has_status_by_age, is_expected }
+import ./expected { has_status, has_status_by_age }
 import ./recovery {
   Backlog, Place, Shortlist, accounts_for, carries_on, is_after, is_crowded_out, is_listed,
   is_most_urgent_first,

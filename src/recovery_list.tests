@@ -1,12 +1,12 @@
 import random
 import tasks
 import server/scenarios { move_clock }
+import ./name
 import ./replies { recovery_page, time_of_day }
 import ./rhythm
 import ./scene { file_path, minute, new_device_client, operator, send, supply, with_server }
 import ./schedule { Work }
 import ./state { GapRow }
-import ./name
 
 with scenarios
 

@@ -2,14 +2,14 @@
 import ./blame { Evidence }
 import ./by_hand { Batch, is_fetched, is_saved }
 import ./clearing { is_its_uncleared_time }
-import ./expected { has_status_by_age, is_expected, would_have_status }
+import ./expected { has_status_by_age, would_have_status }
 import ./pieces { times_in_runs }
 import ./quiet { Sender, is_in_order, is_within }
 import ./run { Run, has_file }
 import ./senders { has_file_at, is_valid, sent_nothing }
 import ./silence { are_its_silences, silences_are_whole }
 import ./span { Second, Span }
-import ./state { Device, Link, State }
+import ./state { Device, State }
 import ./tiling { is_tiled }
 import ./tree { Connection, Tree, is_node_for }
 

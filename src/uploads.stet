@@ -16,8 +16,8 @@ import ./senders { fetches_whole_files, is_on_path, is_valid, no_batch_without_f
 import ./span { Length, Second, Span, read_second, second_of, timestamp }
 import ./state { Device, GapRow, State, Upload, database }
 import ./tiling {
-  expects_files, gaps_are_where_no_file_is, has_no_file, is_in_gap, is_tiled, has_sound_tiles,
-  has_no_overlaps, has_no_holes,
+  gaps_are_where_no_file_is, has_no_file, has_no_holes, has_no_overlaps, has_sound_tiles, is_in_gap,
+  is_tiled,
 }
 
 const max_file_bytes = 64 << 20
