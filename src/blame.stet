@@ -5,10 +5,11 @@ import ./blame_terms {
 }
 import ./outages { Member, has_member, members_by_connection, points_here, shared_outages }
 import ./pieces { cut, times_in_pieces, times_in_runs }
-import ./quiet { Sender, intersection, is_in_order, is_within, quiet_spans }
+import ./quiet { Sender, quiet_spans }
 import ./run { Run, has_file }
-import ./silence { joined }
+import ./silence
 import ./span { Span }
+import ./span_lists { intersection, is_in_order, is_within, joined }
 import ./tree { Tree, earlier_is_higher, is_behind }
 
 // What's known of one device. A file that only an operator has sent counts as one that hasn't come.

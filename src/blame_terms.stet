@@ -1,9 +1,9 @@
 // The terms that the claims about blame are written in.
 import ./blame { Evidence, Incident, Silence }
 import ./pieces { times_in_runs }
-import ./quiet { is_within }
 import ./run { has_file }
 import ./span { Span }
+import ./span_lists { is_within }
 import ./tree { Tree, is_behind }
 
 // If the incident blames a connection, every device behind it is in a gap for all of that time.

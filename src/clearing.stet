@@ -1,8 +1,8 @@
 // Remembers the time that each connection has carried a file for. That's kept by the connection's
 // id, apart from the network, so no later network can take it back.
 import server/store
-import ./quiet { is_in_order, is_within }
-import ./span { Second, Span, end_of_time, span_of }
+import ./span { Second, Span, span_of }
+import ./span_lists { is_in_order, is_within, time_outside }
 
 // A stretch of time for which a connection is cleared. It begins at the time in its key.
 pub data Clearance { end: Second }
@@ -151,26 +151,6 @@ pub fn uncleared_during(cleared: Clearances, connection: Str, window: Span) -> L
   }
 
   outside.filter(it => it.overlaps(window))
-}
-
-// Returns all of the time that's in none of these spans, which have to be in order.
-pub fn time_outside(spans: [Span]) -> List<Span> {
-  claim if is_in_order(spans) {
-    is_in_order(result) and every span: Span {
-      is_within(span, result) == every it in spans { not it.overlaps(span) }
-    }
-  }
-
-  var outside = List<Span>(), start: Second = 0
-  for done, span in spans {
-    invariant start == if done == 0 { 0 } else { spans[done - 1].end }
-
-    if Span.between(start, span.start) is some(between) { outside.push(between) }
-    start = span.end
-  }
-
-  if Span.between(start, end_of_time) is some(rest) { outside.push(rest) }
-  outside
 }
 
 // No two of a connection's stretches meet. `State.rules` proves that every change keeps this true.

@@ -1,3 +1,5 @@
+import ./span { end_of_time }
+
 type Early = Int where 0 <= it <= 20
 
 data Pick { connection: Bool, from: Early, to: Early }

@@ -1,8 +1,8 @@
 // Decides which of a device's files planned work excuses, and which it holds up.
 import ./pieces { cut, times_in_pieces }
-import ./quiet { is_in_order, is_within }
 import ./run { Run, has_file }
 import ./span { Second, Span }
+import ./span_lists { is_in_order, is_within }
 
 // A piece of work as it bears on one device, which it either switches off or cuts off. A list of
 // plans goes by start and then by id, so the first that covers a file is the one that gets it.

@@ -1,11 +1,12 @@
 // Earlier releases didn't record which way a file came, so the network that's there at the first
 // start stands in for all the files that they stored.
 import server/rules
-import ./clearing { time_outside, uncleared_during }
+import ./clearing { uncleared_during }
 import ./gap { all_time }
 import ./name { Name }
-import ./quiet { Sender, intersection, quiet_spans }
+import ./quiet { Sender, quiet_spans }
 import ./span { Span }
+import ./span_lists { intersection, time_outside }
 import ./state { State, database }
 import ./tree { Tree }
 

@@ -2,8 +2,9 @@
 import ./blame { Evidence }
 import ./blame_terms { Pair, have_failed, is_not_due }
 import ./pieces { cut, times_in_runs }
-import ./quiet { is_in_order, is_within }
+import ./quiet
 import ./span { Span }
+import ./span_lists { is_in_order, is_within }
 import ./tree { Tree, is_behind, is_behind_both }
 
 // A device behind a connection, and the child connection that leads to it. That's none if the

@@ -1,7 +1,7 @@
 // Cuts runs of files along a list of spans.
-import ./quiet { is_in_order, is_within }
 import ./run { Run, has_file }
 import ./span { Span }
+import ./span_lists { is_in_order, is_within }
 
 // `within` is the position of the span that these files lie inside, if any.
 pub data Piece { files: Run, within: Size? }

@@ -1,29 +1,16 @@
 // Finds the times for which no file came through each connection.
 import ./span { Span, end_of_time }
+import ./span_lists { are_within, intersection, is_in_order, is_within }
 import ./tree { Tree, is_behind, is_behind_both }
 
 // A device's connection, as a position in the tree, and the gaps between its own files, in order.
 pub data Sender { connection: Size, gaps: List<Span> }
-
-pub spec fn is_within(span: Span, spans: [Span]) -> Bool {
-  any other in spans { other.start <= span.start and span.end <= other.end }
-}
-
-pub spec fn is_in_order(spans: [Span]) -> Bool {
-  every j in 0..spans.size {
-    every i in 0..j { spans[i].end <= spans[j].start }
-  }
-}
 
 // Whether every device behind the connection `top` is in a gap for the whole of a span.
 pub spec fn is_quiet(tree: Tree, senders: [Sender], top: Int, span: Span) -> Bool {
   every sender in senders {
     if is_behind(tree, sender.connection, top) { is_within(span, sender.gaps) }
   }
-}
-
-spec fn are_within(inner: [Span], outer: [Span]) -> Bool {
-  every span in inner { is_within(span, outer) }
 }
 
 // Returns each connection's quiet spans, in order, and each as long as it can be.
@@ -104,30 +91,4 @@ proof fn narrows_all_the_way(tree: Tree, quiet: [List<Span>], at: Int, top: Int,
   if at != top and tree.nodes[at].parent is some(parent) {
     narrows_all_the_way(tree, quiet, parent, top, gaps)
   }
-}
-
-// Both lists have to be in order.
-pub fn intersection(left: [Span], right: [Span]) -> List<Span> {
-  claim are_within(result, left) and are_within(result, right)
-  spec has_order = is_in_order(left) and is_in_order(right)
-  claim if has_order { is_in_order(result) }
-  claim if has_order {
-    every span: Span {
-      if is_within(span, left) and is_within(span, right) { is_within(span, result) }
-    }
-  }
-
-  var common = List<Span>(), i = 0, j = 0
-  while i < left.size and j < right.size {
-    invariant if has_order and i < left.size and j < right.size {
-      every it in common { it.end <= max(left[i].start, right[j].start) }
-    }
-
-    start = max(left[i].start, right[j].start)
-    end = min(left[i].end, right[j].end)
-    if start < end { common.push(Span { start, end }) }
-    if left[i].end < right[j].end { i += 1 } else { j += 1 }
-  }
-
-  common
 }

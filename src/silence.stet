@@ -1,9 +1,9 @@
 // A device's silence runs from one of its own files to the next. It's made of gaps, and of the
 // files that only an operator has sent.
 import ./by_hand { batch_at, is_fetched }
-import ./quiet { is_within }
 import ./senders { is_valid, sent_nothing, was_heard }
 import ./span { Span, end_of_time, span_of }
+import ./span_lists { holds_second, is_within, never_meet }
 import ./state { State }
 
 // Extends a window to the ends of the device's silences that reach it.
@@ -47,32 +47,6 @@ fn part_at(state: State, device: Str, second: Int) -> Span? {
   batch_at(state.fetched, device, second)?.files.span
 }
 
-// Returns the same time in order, with the spans that meet joined into one.
-pub fn joined(spans: [Span]) -> List<Span> {
-  claim never_meet(result)
-  claim every second: Int { is_covered(result, second) == is_covered(spans, second) }
-
-  sorted = spans.sorted_by(it => it.start)
-  var whole = List<Span>()
-  for done, span in sorted {
-    invariant every it in whole {
-      every later in sorted[done..] { it.start <= later.start }
-    }
-
-    invariant every second: Int {
-      is_covered(whole, second) == is_covered(sorted[..done], second)
-    }
-
-    if whole.last() is some(last) and span.start <= last.end {
-      whole[whole.size - 1] = Span { start: last.start, end: max(last.end, span.end) }
-    } else {
-      whole.push(span)
-    }
-  }
-
-  whole
-}
-
 // Whether a gap or a batch holds this second.
 pub spec fn is_silent(state: State, device: Text, second: Int) -> Bool {
   is_fetched(state.fetched, device, second) or any start: Int {
@@ -89,23 +63,13 @@ pub proof fn is_silent_unless_heard(state: State, device: Text, second: Int) {
   }
 }
 
-pub spec fn is_covered(spans: [Span], second: Int) -> Bool {
-  any it in spans { it.start <= second < it.end }
-}
-
-pub spec fn never_meet(spans: [Span]) -> Bool {
-  every j in 0..spans.size {
-    every i in 0..j { spans[i].end < spans[j].start }
-  }
-}
-
 // Whether the spans hold only silent time, and all of it that's in a widened window.
 pub spec fn are_its_silences(state: State, device: Text, spans: [Span], reach: Span) -> Bool {
   never_meet(spans)
     and not is_silent(state, device, reach.start - 1)
     and not is_silent(state, device, reach.end)
     and every second: Int {
-      if is_covered(spans, second) {
+      if holds_second(spans, second) {
         is_silent(state, device, second)
       } else {
         not (reach.start <= second < reach.end and is_silent(state, device, second))
@@ -137,7 +101,7 @@ pub proof fn silences_are_whole(state: State, device: Text, spans: [Span], reach
   prove every span: Span {
     if span.overlaps(reach) and sent_nothing(state, device, span) { is_within(span, spans) }
   } by {
-    prove every second in span.start..span.end { is_covered(spans, second) }
-    prove every it in spans { not is_covered(spans, it.end) }
+    prove every second in span.start..span.end { holds_second(spans, second) }
+    prove every it in spans { not holds_second(spans, it.end) }
   }
 }

@@ -4,11 +4,12 @@ import ./by_hand { Batch, is_fetched, is_saved }
 import ./clearing { is_its_uncleared_time }
 import ./expected { has_status_by_age, would_have_status }
 import ./pieces { times_in_runs }
-import ./quiet { Sender, is_in_order, is_within }
+import ./quiet { Sender }
 import ./run { Run, has_file }
 import ./senders { has_file_at, is_valid, sent_nothing }
 import ./silence { are_its_silences, silences_are_whole }
 import ./span { Second, Span }
+import ./span_lists { is_in_order, is_within, joined }
 import ./state { Device, State }
 import ./tiling { is_tiled }
 import ./tree { Connection, Tree, is_node_for }
@@ -145,7 +146,7 @@ fn evidence(
   batches = by_hand.batches_from(state.fetched, id, reach)
   prove if is_valid(state) { has_all_batches(state, id, batches, reach) }
   (fetched, fetched_early) = judge_batches(state, id, device, batches, now)
-  silences = silence.joined(gaps.map(gap => gap.span) + batches.map(batch => batch.files.span))
+  silences = joined(gaps.map(gap => gap.span) + batches.map(batch => batch.files.span))
   prove if is_valid(state) { are_its_silences(state, id, silences, reach) }
   prove if is_valid(state) { has_its_gaps(state, id, silences, window) } by {
     silences_are_whole(state, id, silences, reach)
