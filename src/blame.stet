@@ -1,13 +1,12 @@
 // Groups missing files under the highest connection that explains them.
 import ./blame_terms {
   Pair, blame_adds_up, explains, had_no_uploads, have_failed, is_blamed_on, is_on_their_way,
-  spans_its_files, times_in_silences, times_reported, was_never_cleared,
+  spans_its_files, times_in_failed_runs, times_reported, was_never_cleared,
 }
 import ./outages { Member, has_member, members_by_connection, points_here, shared_outages }
 import ./pieces { cut, times_in_pieces, times_in_runs }
 import ./quiet { Sender, quiet_spans }
 import ./run { Run, has_file }
-import ./silence
 import ./span { Span }
 import ./span_lists { intersection, is_in_order, is_within, joined }
 import ./tree { Tree, earlier_is_higher, is_behind }
@@ -51,13 +50,14 @@ pub fn Evidence.during(self, span: Span) -> Evidence {
 // A position in the tree or in the list of evidence, or the id of a piece of work.
 pub type Suspect = connection(Size) | device(Size) | work(Text)
 
-pub data Silence { device: Size, files: Run }
+// Consecutive files of one device that are missing or lost.
+pub data FailedRun { device: Size, files: Run }
 
-// `span` runs from the start of the first of the silences to the end of the last. They're in the
+// `span` runs from the start of the first of the runs to the end of the last. They're in the
 // order of their devices.
-pub data Incident { suspect: Suspect, span: Span, silences: List<Silence> }
+pub data Incident { suspect: Suspect, span: Span, runs: List<FailedRun> }
 
-pub fn Incident.device_count(self) -> Size { count_devices(@silences) }
+pub fn Incident.device_count(self) -> Size { count_devices(@runs) }
 
 // Keeps only the files that overlap the window.
 pub fn Incident.during(self, window: Span) -> Incident? {
@@ -68,36 +68,36 @@ pub fn Incident.during(self, window: Span) -> Incident? {
 
   claim every device: Int {
     every file: Span {
-      shown = if result is some(part) { times_in_silences(part.silences, device, file) } else { 0 }
-      shown == if file.overlaps(window) { times_in_silences(@silences, device, file) } else { 0 }
+      shown = if result is some(part) { times_in_failed_runs(part.runs, device, file) } else { 0 }
+      shown == if file.overlaps(window) { times_in_failed_runs(@runs, device, file) } else { 0 }
     }
   }
 
-  var silences = List<Silence>()
-  for done, it in @silences {
+  var runs = List<FailedRun>()
+  for done, it in @runs {
     invariant if spans_its_files(self) {
-      every kept in silences { @span.contains(kept.files.span) }
+      every kept in runs { @span.contains(kept.files.span) }
     }
 
     invariant every device: Int {
       every file: Span {
-        times_in_silences(silences, device, file)
+        times_in_failed_runs(runs, device, file)
           == if file.overlaps(window) {
-            times_in_silences(@silences[..done], device, file)
+            times_in_failed_runs(@runs[..done], device, file)
           } else {
             0
           }
       }
     }
 
-    if it.files.overlapping(window) is some(files) { silences.push(Silence { ..it, files }) }
+    if it.files.overlapping(window) is some(files) { runs.push(FailedRun { ..it, files }) }
   }
 
-  if silences.is_empty() { return none }
-  Incident { suspect: @suspect, span: extent(silences), silences }
+  if runs.is_empty() { return none }
+  Incident { suspect: @suspect, span: extent(runs), runs }
 }
 
-fn count_devices(silences: [Silence]) -> Size { Set.of(silences.map(it => it.device)).size }
+fn count_devices(runs: [FailedRun]) -> Size { Set.of(runs.map(it => it.device)).size }
 
 // Puts each failed file in one incident. `uncleared` has, for each connection, the time for which
 // no file has ever come through it, in order.
@@ -121,7 +121,7 @@ pub fn find_incidents(tree: Tree, devices: [Evidence], uncleared: [List<Span>]) 
   claim every incident in result { is_on_their_way(tree, devices, incident) }
 
   // A file that a connection explains goes under that one or a higher one.
-  spec has_order = (every it in devices { is_in_order(it.sender.gaps) })
+  spec has_order = (every it in devices { is_in_order(it.sender.silences) })
     and every spans in uncleared { is_in_order(spans) }
   claim if has_order {
     every top in 0..tree.nodes.size {
@@ -227,7 +227,7 @@ fn blame_connection(
   }
 
   claim every it in result {
-    every silence in it.silences { has_member(members, silence.device) }
+    every run in it.runs { has_member(members, run.device) }
   }
 
   claim every device in 0..unexplained.size {
@@ -248,7 +248,7 @@ fn blame_connection(
   }
 
   outages = shared_outages(quiet, members, devices)
-  taken = take_silences(edit unexplained, members, outages)
+  taken = take_failed_runs(edit unexplained, members, outages)
   prove every pair: Pair {
     if is_in_order(quiet)
         and is_within(pair.stretch, quiet)
@@ -262,16 +262,16 @@ fn blame_connection(
   }
 
   var incidents = List<Incident>()
-  for done, silences in taken {
+  for done, runs in taken {
     invariant every device in 0..unexplained.size {
       every file: Span {
         times_reported(incidents, device, file) == times_taken(taken[..done], device, file)
       }
     }
 
-    if silences.is_empty() { continue }  // A higher connection has taken them all.
+    if runs.is_empty() { continue }  // A higher connection has taken them all.
 
-    incidents.push(Incident { suspect: :connection(connection), span: extent(silences), silences })
+    incidents.push(Incident { suspect: :connection(connection), span: extent(runs), runs })
   }
 
   incidents
@@ -283,7 +283,7 @@ fn lone_incidents(devices: [Evidence], unexplained: [List<Run>]) -> List<Inciden
     it.suspect is :device(own)
       and own < unexplained.size
       and spans_its_files(it)
-      and every silence in it.silences { silence.device == own }
+      and every run in it.runs { run.device == own }
   }
 
   claim every device in 0..unexplained.size {
@@ -312,7 +312,7 @@ fn own_incidents(device: Size, runs: [Run], unlisted: [Run]) -> List<Incident> {
   claim every it in result {
     it.suspect == :device(device)
       and spans_its_files(it)
-      and every silence in it.silences { silence.device == device }
+      and every run in it.runs { run.device == device }
   }
 
   claim every it: Int {
@@ -322,44 +322,40 @@ fn own_incidents(device: Size, runs: [Run], unlisted: [Run]) -> List<Incident> {
   }
 
   bridges = Set.of(joined(unlisted.map(it => it.span)))
-  var incidents = List<Incident>(), silences = List<Silence>()
+  var incidents = List<Incident>(), gathered = List<FailedRun>()
   for done, files in runs {
     invariant every it: Int {
       every file: Span {
-        times_reported(incidents, it, file) + times_in_silences(silences, it, file)
+        times_reported(incidents, it, file) + times_in_failed_runs(gathered, it, file)
           == if it == device { times_in_runs(runs[..done], file) } else { 0 }
       }
     }
 
-    invariant done < runs.size or silences.is_empty()
+    invariant done < runs.size or gathered.is_empty()
 
-    silences.push(Silence { device, files })
+    gathered.push(FailedRun { device, files })
     if runs.get(done + 1) is some(next)
         and Span.between(files.span.end, next.span.start) is some(between)
         and bridges.has(between) {
       continue
     }
 
-    span = extent(silences)
-    incidents.push(Incident {
-      suspect: :device(device),
-      span,
-      silences: replace(edit silences, []),
-    })
+    span = extent(gathered)
+    incidents.push(Incident { suspect: :device(device), span, runs: replace(edit gathered, []) })
   }
 
   incidents
 }
 
 // Takes the members' files that lie inside each outage out of `unexplained`, and returns them.
-fn take_silences(
+fn take_failed_runs(
   edit unexplained: List<List<Run>>,
   members: [Member],
   outages: [Span],
-) -> List<List<Silence>> {
+) -> List<List<FailedRun>> {
   claim result.size == outages.size
-  claim every at, silences in result {
-    every it in silences { outages[at].contains(it.files.span) }
+  claim every at, runs in result {
+    every it in runs { outages[at].contains(it.files.span) }
   }
 
   claim unexplained.size == (old unexplained).size
@@ -370,15 +366,15 @@ fn take_silences(
     }
   }
 
-  claim every silences in result {
-    every it in silences { has_member(members, it.device) }
+  claim every runs in result {
+    every it in runs { has_member(members, it.device) }
   }
 
   claim if is_in_order(outages) {
     every it in members { has_none_inside(unexplained, it.device, outages) }
   }
 
-  var taken = List<List<Silence>>.filled(outages.size, [])
+  var taken = List<List<FailedRun>>.filled(outages.size, [])
   if outages.is_empty() { return taken }
 
   for finished, member in members {
@@ -395,8 +391,8 @@ fn take_silences(
 
     pieces = cut(replace(edit unexplained[member.device], []), outages)
     for done, piece in pieces {
-      invariant every silences in taken {
-        every it in silences { has_member(members, it.device) }
+      invariant every runs in taken {
+        every it in runs { has_member(members, it.device) }
       }
 
       invariant if is_in_order(outages) {
@@ -413,7 +409,7 @@ fn take_silences(
       }
 
       match piece.within {
-        some(at) => taken[at].push(Silence { device: member.device, files: piece.files })
+        some(at) => taken[at].push(FailedRun { device: member.device, files: piece.files })
         none => unexplained[member.device].push(piece.files)
       }
     }
@@ -422,19 +418,19 @@ fn take_silences(
   taken
 }
 
-// The shortest span that holds all of the silences.
-fn extent(silences: [Silence]) -> Span {
-  claim every it in silences { result.contains(it.files.span) }
-  claim any it in silences { it.files.span.start == result.start }
-  claim any it in silences { it.files.span.end == result.end }
+// The shortest span that holds all of the runs.
+fn extent(runs: [FailedRun]) -> Span {
+  claim every it in runs { result.contains(it.files.span) }
+  claim any it in runs { it.files.span.start == result.start }
+  claim any it in runs { it.files.span.end == result.end }
 
-  first = silences.min_by(it => it.files.span.start) else panic("an outage has silences")
-  last = silences.max_by(it => it.files.span.end) else panic("an outage has silences")
+  first = runs.min_by(it => it.files.span.start) else panic("an outage has runs")
+  last = runs.max_by(it => it.files.span.end) else panic("an outage has runs")
   Span { start: first.files.span.start, end: last.files.span.end }
 }
 
-spec fn times_taken(taken: [List<Silence>], device: Int, file: Span) -> Int {
-  taken.sum(silences => times_in_silences(silences, device, file))
+spec fn times_taken(taken: [List<FailedRun>], device: Int, file: Span) -> Int {
+  taken.sum(runs => times_in_failed_runs(runs, device, file))
 }
 
 spec fn has_none_inside(unexplained: [List<Run>], device: Int, spans: [Span]) -> Bool {

@@ -11,8 +11,11 @@ fn network() -> Tree {
   ])
 }
 
-fn sender(connection: Str, gap: Span) -> Sender {
-  Sender { connection: network().position(connection) else panic("it's listed"), gaps: [gap] }
+fn sender(connection: Str, silence: Span) -> Sender {
+  Sender {
+    connection: network().position(connection) else panic("it's listed"),
+    silences: [silence],
+  }
 }
 
 // A device whose files from `start` to `end` are missing, and whose others all came.

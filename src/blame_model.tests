@@ -109,9 +109,9 @@ fn joined(files: [File]) -> List<Span> {
 
 fn World.evidence(self, device: Size) -> Evidence {
   files = @files.filter(it => it.device == device)
-  gaps = joined(files.filter(it => it.fate is not :came))
+  silences = joined(files.filter(it => it.fate is not :came))
   Evidence {
-    sender: Sender { connection: @homes[device], gaps },
+    sender: Sender { connection: @homes[device], silences },
     failed: joined(files.filter(it => it.fate is :failed))
       .map(span => Run { span, period: files[0].end }),
     awaited: joined(files.filter(it => it.fate is :awaited))
@@ -125,10 +125,10 @@ test "each failed file is in one incident, under the suspect that the model pick
   var suspects = Map<(Size, Size), Suspect>()
   uncleared = List<List<Span>>.filled(world.tree.nodes.size, [all_time.span])
   for incident in find_incidents(world.tree, devices, uncleared) {
-    for silence in incident.silences {
-      for start in silence.files.span.start..silence.files.span.end by silence.files.period {
-        expect not suspects.has((silence.device, start))
-        suspects[(silence.device, start)] = incident.suspect
+    for run in incident.runs {
+      for start in run.files.span.start..run.files.span.end by run.files.period {
+        expect not suspects.has((run.device, start))
+        suspects[(run.device, start)] = incident.suspect
       }
     }
   }

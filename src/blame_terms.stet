@@ -1,16 +1,18 @@
 // The terms that the claims about blame are written in.
-import ./blame { Evidence, Incident, Silence }
+import ./blame { Evidence, Incident, FailedRun }
 import ./pieces { times_in_runs }
 import ./run { has_file }
 import ./span { Span }
 import ./span_lists { is_within }
 import ./tree { Tree, is_behind }
 
-// If the incident blames a connection, every device behind it is in a gap for all of that time.
+// If the incident blames a connection, every device behind it is silent for all of that time.
 pub spec fn had_no_uploads(tree: Tree, devices: [Evidence], incident: Incident) -> Bool {
   if incident.suspect is :connection(blamed) {
     blamed < tree.nodes.size and every it in devices {
-      if is_behind(tree, it.sender.connection, blamed) { is_within(incident.span, it.sender.gaps) }
+      if is_behind(tree, it.sender.connection, blamed) {
+        is_within(incident.span, it.sender.silences)
+      }
     }
   }
 }
@@ -23,12 +25,12 @@ pub spec fn was_never_cleared(uncleared: [List<Span>], incident: Incident) -> Bo
 }
 
 pub spec fn spans_its_files(incident: Incident) -> Bool {
-  every it in incident.silences { incident.span.contains(it.files.span) }
+  every it in incident.runs { incident.span.contains(it.files.span) }
 }
 
 // Whether the suspect is the silent device itself, or a connection that each of them is behind.
 pub spec fn is_on_their_way(tree: Tree, devices: [Evidence], incident: Incident) -> Bool {
-  every it in incident.silences {
+  every it in incident.runs {
     it.device < devices.size and match incident.suspect {
       :connection(blamed) => is_behind(tree, devices[it.device].sender.connection, blamed)
       :device(own) => it.device == own
@@ -39,11 +41,11 @@ pub spec fn is_on_their_way(tree: Tree, devices: [Evidence], incident: Incident)
 
 // How many times the incidents list one of a device's files.
 pub spec fn times_reported(incidents: [Incident], device: Int, file: Span) -> Int {
-  incidents.sum(incident => times_in_silences(incident.silences, device, file))
+  incidents.sum(incident => times_in_failed_runs(incident.runs, device, file))
 }
 
-pub spec fn times_in_silences(silences: [Silence], device: Int, file: Span) -> Int {
-  silences.count(it => it.device == device and has_file(it.files, file))
+pub spec fn times_in_failed_runs(runs: [FailedRun], device: Int, file: Span) -> Int {
+  runs.count(it => it.device == device and has_file(it.files, file))
 }
 
 // Two devices with a file each, and a stretch of time that holds both files.
@@ -81,13 +83,13 @@ pub spec fn explains(
   are_behind =
     is_behind(tree, first.sender.connection, top) and is_behind(tree, second.sender.connection, top)
   none_was_heard = every it in devices {
-    if is_behind(tree, it.sender.connection, top) { is_within(pair.stretch, it.sender.gaps) }
+    if is_behind(tree, it.sender.connection, top) { is_within(pair.stretch, it.sender.silences) }
   }
 
   none_is_awaited = every it in devices {
     if is_behind(tree, it.sender.connection, top) {
       every span: Span {
-        if span.contains(pair.stretch) and is_within(span, it.sender.gaps) {
+        if span.contains(pair.stretch) and is_within(span, it.sender.silences) {
           not is_not_due(it, span)
         }
       }
@@ -111,7 +113,7 @@ pub spec fn is_blamed_on(incidents: [Incident], connection: Int, device: Int, fi
   any it in incidents {
     it.suspect is :connection(blamed)
       and blamed == connection
-      and times_in_silences(it.silences, device, file) > 0
+      and times_in_failed_runs(it.runs, device, file) > 0
   }
 }
 

@@ -19,10 +19,10 @@ pub fn Gap.fill(self, file: Span, usual: Length) -> (Gap?, Gap?) {
 
   // The file fills its own period and no other, and no second is left out or counted twice.
   claim every second: Int {
-    times_covered(result.0?.span, second)
-        + times_covered(file, second)
-        + times_covered(result.1?.span, second)
-      == times_covered(@span, second)
+    times_holding(result.0?.span, second)
+        + times_holding(file, second)
+        + times_holding(result.1?.span, second)
+      == times_holding(@span, second)
   }
 
   // From a device's first file on, something is always expected.
@@ -32,17 +32,17 @@ pub fn Gap.fill(self, file: Span, usual: Length) -> (Gap?, Gap?) {
   // A gap between two files keeps the period of its own day, so a new rhythm doesn't rewrite it.
   period = if @span.end == end_of_time { usual } else { @period else usual }
 
-  // A restart cuts files short on each side of a silence, so the longer period is the likelier.
-  silence_period = @period.map(before => max(before, period))
+  // A restart cuts files short on each side of a gap, so the longer period is the likelier.
+  earlier_period = @period.map(before => max(before, period))
   earlier = Span.between(@span.start, file.start)
   later = Span.between(file.end, @span.end)
   (
-    earlier.map(span => Gap { span, period: silence_period }),
+    earlier.map(span => Gap { span, period: earlier_period }),
     later.map(span => Gap { span, period }),
   )
 }
 
-spec fn times_covered(span: Span?, second: Int) -> Int {
+spec fn times_holding(span: Span?, second: Int) -> Int {
   if span is some(it) and it.start <= second < it.end { 1 } else { 0 }
 }
 

@@ -1,6 +1,6 @@
 // Sets aside the files that planned work covers, before suspects are picked for the others.
-import ./blame { Evidence, Incident, Silence }
-import ./blame_terms { spans_its_files, times_in_silences, times_reported }
+import ./blame { Evidence, Incident, FailedRun }
+import ./blame_terms { spans_its_files, times_in_failed_runs, times_reported }
 import ./cover { Part, Plan, are_by_start, covers, excuses, has_fate, sort_out, times_in_parts }
 import ./pieces { times_in_runs }
 import ./run { Run, extent_of, has_file }
@@ -50,7 +50,7 @@ pub fn take_covered(
     every it in result {
       every at, whole in old devices {
         every file: Span {
-          if it.suspect is :work(work) and times_in_silences(it.silences, at, file) > 0 {
+          if it.suspect is :work(work) and times_in_failed_runs(it.runs, at, file) > 0 {
             is_first_to_cover(state, tree, site_of(state, ids[at], whole), work, file)
           }
         }
@@ -66,7 +66,7 @@ pub fn take_covered(
     invariant devices.size == (old devices).size
     invariant every at in done..devices.size { devices[at] == (old devices)[at] }
     invariant every at, it in devices { it.sender == (old devices)[at].sender }
-    invariant every it in held { it.silence.device < done }
+    invariant every it in held { it.run.device < done }
     invariant if is_booked(state.schedule) {
       every at in 0..done {
         whole = (old devices)[at]
@@ -92,7 +92,7 @@ pub fn take_covered(
 }
 
 // Missing or lost files, and the id of the work that they're put down to.
-data Held { work: Text, silence: Silence }
+data Held { work: Text, run: FailedRun }
 
 // Applies work to one device that has overdue files. Its silence may have lasted for years, so
 // that's only followed as far from the window as it has to be.
@@ -106,7 +106,7 @@ fn follow_silences(
   window: Span,
 ) -> (Evidence, List<Held>) {
   spec site = site_of(state, id, whole)
-  claim result.0.sender == whole.sender and every it in result.1 { it.silence.device == device }
+  claim result.0.sender == whole.sender and every it in result.1 { it.run.device == device }
   claim if is_booked(state.schedule) and are_last_ends(state.schedule, tree, last_ends) {
     is_set_aside(state, tree, site, whole, result.0, window)
       and is_held_up(state, tree, site, whole, device, result.1, window)
@@ -201,7 +201,7 @@ fn set_aside(
   delay: Second,
 ) -> (Evidence, List<Held>) {
   claim result.0.sender == evidence.sender and result.0.awaited == evidence.awaited
-  claim every it in result.1 { it.silence.device == device }
+  claim every it in result.1 { it.run.device == device }
   claim if are_by_start(plans) {
     every file: Span {
       (failed, fetched) =
@@ -224,7 +224,7 @@ fn set_aside(
   claim if are_by_start(plans) {
     every it in result.1 {
       every file: Span {
-        if has_file(it.silence.files, file) {
+        if has_file(it.run.files, file) {
           times_in_runs(evidence.failed, file) > 0 and any at, plan in plans {
             plan.id == it.work and has_fate(plans, delay, file, :held(at))
           }
@@ -300,15 +300,15 @@ fn held_files(parts: [Part], device: Size, plans: [Plan]) -> List<Held> {
   }
 
   claim every it in result {
-    it.silence.device == device and any part in parts {
-      part.files == it.silence.files and part.fate is :held(at) and plans.get(at)?.id == it.work
+    it.run.device == device and any part in parts {
+      part.files == it.run.files and part.fate is :held(at) and plans.get(at)?.id == it.work
     }
   }
 
   var held = List<Held>()
   for part in parts {
     if part.fate is :held(at) {
-      held.push(Held { work: plans[at].id, silence: Silence { device, files: part.files } })
+      held.push(Held { work: plans[at].id, run: FailedRun { device, files: part.files } })
     }
   }
 
@@ -333,16 +333,16 @@ fn group_by_work(held: [Held]) -> List<Incident> {
       }
     }
 
-    span = it.silence.files.span
+    span = it.run.files.span
     if edit incidents.last() is some(last) and last.suspect == :work(it.work) {
       last.span = Span {
         start: min(last.span.start, span.start),
         end: max(last.span.end, span.end),
       }
 
-      last.silences.push(it.silence)
+      last.runs.push(it.run)
     } else {
-      incidents.push(Incident { suspect: :work(it.work), span, silences: [it.silence] })
+      incidents.push(Incident { suspect: :work(it.work), span, runs: [it.run] })
     }
   }
 
@@ -350,7 +350,7 @@ fn group_by_work(held: [Held]) -> List<Incident> {
 }
 
 spec fn times_held(held: [Held], device: Int, file: Span) -> Int {
-  held.count(it => it.silence.device == device and has_file(it.silence.files, file))
+  held.count(it => it.run.device == device and has_file(it.run.files, file))
 }
 
 spec fn has_its_fate(part: Part, plans: [Plan], delay: Int) -> Bool {
@@ -376,9 +376,9 @@ proof fn count_fates(parts: [Part], plans: [Plan], delay: Second, file: Span) {
 }
 
 spec fn comes_from(incident: Incident, held: [Held]) -> Bool {
-  every silence in incident.silences {
+  every run in incident.runs {
     any it in held {
-      it.silence == silence and incident.suspect is :work(id) and id == it.work
+      it.run == run and incident.suspect is :work(id) and id == it.work
     }
   }
 }
@@ -398,7 +398,7 @@ spec fn is_held_up(
       times_held(held, device, file) == times_held_up(state, tree, site, whole, file)
     })
       and every it in held {
-        if it.silence.device == device and has_file(it.silence.files, file) {
+        if it.run.device == device and has_file(it.run.files, file) {
           is_first_to_cover(state, tree, site, it.work, file)
         }
       }

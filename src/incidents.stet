@@ -5,7 +5,7 @@ import server/http { Request }
 import server/verbs { Verbs }
 import ./access { Operator }
 import ./blame { Incident }
-import ./blame_terms { times_in_silences, times_reported }
+import ./blame_terms { times_in_failed_runs, times_reported }
 import ./clearing { is_uncleared }
 import ./expected { has_failed }
 import ./held_up
@@ -28,7 +28,7 @@ data IncidentQuery is http.Query { from: Text?, to: Text?, offset: Size = 0, lim
 
 type SuspectView = connection(Text) | device(Text) | work(Text)
 
-data SilenceView { device: Text, start: Timestamp, end: Timestamp, files: Int }
+data FailedRunView { device: Text, start: Timestamp, end: Timestamp, files: Int }
 
 data IncidentView {
   suspect: SuspectView,
@@ -36,7 +36,7 @@ data IncidentView {
   end: Timestamp,
   devices: Int,
   files: Int,
-  silences: List<SilenceView>,
+  silences: List<FailedRunView>,  // The API's word. One silence may hold several of these.
 }
 
 data IncidentPage is Json { total: Int, incidents: List<IncidentView> }
@@ -152,7 +152,7 @@ spec fn follows_the_work(state: State, tree: Tree, ids: [Text], incident: Incide
     every home, node in tree.nodes {
       every file: Span {
         if state.devices.row(id)?.last_connection() == node.id
-            and times_in_silences(incident.silences, device, file) > 0 {
+            and times_in_failed_runs(incident.runs, device, file) > 0 {
           match incident.suspect {
             :work(work) => is_first_to_cover(state, tree, site_at(state, id, home), work, file)
             :connection(_) | :device(_) =>
@@ -165,11 +165,11 @@ spec fn follows_the_work(state: State, tree: Tree, ids: [Text], incident: Incide
 }
 
 fn incident_view(incident: Incident, tree: Tree, device_ids: [Text]) -> IncidentView {
-  silences = incident.silences.map(silence => SilenceView {
-    device: device_ids[silence.device],
-    start: timestamp(silence.files.span.start),
-    end: timestamp(silence.files.span.end),
-    files: silence.files.file_count(),
+  runs = incident.runs.map(run => FailedRunView {
+    device: device_ids[run.device],
+    start: timestamp(run.files.span.start),
+    end: timestamp(run.files.span.end),
+    files: run.files.file_count(),
   })
 
   IncidentView {
@@ -181,7 +181,7 @@ fn incident_view(incident: Incident, tree: Tree, device_ids: [Text]) -> Incident
     start: timestamp(incident.span.start),
     end: timestamp(incident.span.end),
     devices: incident.device_count(),
-    files: silences.sum(silence => silence.files),
-    silences,
+    files: runs.sum(run => run.files),
+    silences: runs,
   }
 }

@@ -52,7 +52,7 @@ fn senders(state: State, tree: Tree) -> List<Sender> {
     home = try device.last_connection()
     Sender {
       connection: tree.position(home) else panic("a device's connection is in the tree"),
-      gaps: state.gaps_during(id, all_time.span).map(gap => gap.span),
+      silences: state.gaps_during(id, all_time.span).map(gap => gap.span),
     }
   })
 }

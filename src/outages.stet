@@ -134,7 +134,7 @@ fn overdue_until(device: Evidence) -> Int {
 }
 
 // Whether the device has files in this span, and none of them is overdue yet. A long grace can hold
-// thousands of separate silences, so this doesn't go through them all. No overdue file ends after
+// thousands of separate runs, so this doesn't go through them all. No overdue file ends after
 // `until`.
 fn is_awaited(device: Evidence, until: Int, span: Span) -> Bool {
   claim if result and has_none_overdue_after(device, until) { is_not_due(device, span) }

@@ -3,13 +3,13 @@ import ./span { Span, end_of_time }
 import ./span_lists { are_within, intersection, is_in_order, is_within }
 import ./tree { Tree, is_behind, is_behind_both }
 
-// A device's connection, as a position in the tree, and the gaps between its own files, in order.
-pub data Sender { connection: Size, gaps: List<Span> }
+// A device's connection, as a position in the tree, and its silences, in order.
+pub data Sender { connection: Size, silences: List<Span> }
 
-// Whether every device behind the connection `top` is in a gap for the whole of a span.
+// Whether every device behind the connection `top` is silent for the whole of a span.
 pub spec fn is_quiet(tree: Tree, senders: [Sender], top: Int, span: Span) -> Bool {
   every sender in senders {
-    if is_behind(tree, sender.connection, top) { is_within(span, sender.gaps) }
+    if is_behind(tree, sender.connection, top) { is_within(span, sender.silences) }
   }
 }
 
@@ -19,27 +19,27 @@ pub fn quiet_spans(tree: Tree, senders: [Sender]) -> List<List<Span>> {
 
   claim result.size == tree.nodes.size
 
-  // While a connection is quiet, every device behind it is in a gap.
+  // While a connection is quiet, every device behind it is silent.
   claim every top in 0..tree.nodes.size {
     every sender in senders {
-      if is_behind(tree, sender.connection, top) { are_within(result[top], sender.gaps) }
+      if is_behind(tree, sender.connection, top) { are_within(result[top], sender.silences) }
     }
   }
 
   // And whenever they all are, it's quiet.
-  spec has_order = every sender in senders { is_in_order(sender.gaps) }
+  spec has_order = every sender in senders { is_in_order(sender.silences) }
   claim if has_order { misses_no_quiet(tree, senders, result) }
 
   var quiet = List<List<Span>>.filled(tree.nodes.size, [Span { start: 0, end: end_of_time }])
   for done, sender in senders {
-    invariant every it in senders[..done] { are_within(quiet[it.connection], it.gaps) }
+    invariant every it in senders[..done] { are_within(quiet[it.connection], it.silences) }
 
-    quiet[sender.connection] = intersection(quiet[sender.connection], sender.gaps)
+    quiet[sender.connection] = intersection(quiet[sender.connection], sender.silences)
   }
 
   // Children come after their parents, so each is finished before it's used.
   for child in reverse 0..tree.nodes.size {
-    invariant every it in senders { are_within(quiet[it.connection], it.gaps) }
+    invariant every it in senders { are_within(quiet[it.connection], it.silences) }
     invariant narrows_upward(tree, quiet, child)
 
     if tree.nodes[child].parent is some(parent) {
@@ -55,10 +55,10 @@ pub fn quiet_spans(tree: Tree, senders: [Sender]) -> List<List<Span>> {
 
   prove every top in 0..tree.nodes.size {
     every sender in senders {
-      if is_behind(tree, sender.connection, top) { are_within(quiet[top], sender.gaps) }
+      if is_behind(tree, sender.connection, top) { are_within(quiet[top], sender.silences) }
     }
   } by {
-    narrows_all_the_way(tree, quiet, sender.connection, top, sender.gaps)
+    narrows_all_the_way(tree, quiet, sender.connection, top, sender.silences)
   }
 
   quiet
@@ -81,14 +81,14 @@ spec fn narrows_upward(tree: Tree, quiet: [List<Span>], first: Int) -> Bool {
   }
 }
 
-proof fn narrows_all_the_way(tree: Tree, quiet: [List<Span>], at: Int, top: Int, gaps: [Span]) {
+proof fn narrows_all_the_way(tree: Tree, quiet: [List<Span>], at: Int, top: Int, silences: [Span]) {
   require narrows_upward(tree, quiet, 0), 0 <= at < quiet.size, 0 <= top < quiet.size
-  require are_within(quiet[at], gaps)
+  require are_within(quiet[at], silences)
 
-  claim if is_behind(tree, at, top) { are_within(quiet[top], gaps) }
+  claim if is_behind(tree, at, top) { are_within(quiet[top], silences) }
   decreases at
 
   if at != top and tree.nodes[at].parent is some(parent) {
-    narrows_all_the_way(tree, quiet, parent, top, gaps)
+    narrows_all_the_way(tree, quiet, parent, top, silences)
   }
 }

@@ -10,9 +10,9 @@ test "a connection is quiet only while every device below it is" {
   ])
 
   quiet = quiet_spans(tree, [
-    Sender { connection: 3, gaps: spans([(0, 10), (20, 30)]) },
-    Sender { connection: 3, gaps: spans([(5, 40)]) },
-    Sender { connection: 0, gaps: spans([(25, 40)]) },
+    Sender { connection: 3, silences: spans([(0, 10), (20, 30)]) },
+    Sender { connection: 3, silences: spans([(5, 40)]) },
+    Sender { connection: 0, silences: spans([(25, 40)]) },
   ])
 
   expect quiet[0] == spans([(25, 30)])

@@ -64,7 +64,7 @@ pub proof fn is_silent_unless_heard(state: State, device: Text, second: Int) {
 }
 
 // Whether the spans hold only silent time, and all of it that's in a widened window.
-pub spec fn are_its_silences(state: State, device: Text, spans: [Span], reach: Span) -> Bool {
+pub spec fn hold_its_silent_time(state: State, device: Text, spans: [Span], reach: Span) -> Bool {
   never_meet(spans)
     and not is_silent(state, device, reach.start - 1)
     and not is_silent(state, device, reach.end)
@@ -79,7 +79,7 @@ pub spec fn are_its_silences(state: State, device: Text, spans: [Span], reach: S
 
 pub proof fn silences_are_whole(state: State, device: Text, spans: [Span], reach: Span) {
   require is_valid(state), state.devices.row(device) is not none
-  require are_its_silences(state, device, spans, reach)
+  require hold_its_silent_time(state, device, spans, reach)
 
   claim every span: Span {
     if is_within(span, spans) { sent_nothing(state, device, span) }

@@ -76,7 +76,7 @@ pub type State {
   pub uploads: store.Table<(Text, Int), Upload, store.OnDisk> = store.Table(),  // by device, start
 
   // The time that `uploads` doesn't cover, with the same keys. Reports on the whole network read
-  // only this, so their cost goes by the number of silences and not by the number of files.
+  // only this, so their cost goes by the number of gaps and not by the number of files.
   pub gaps: store.Table<(Text, Int), GapRow> = store.Table(),
 
   // Which of `uploads` only an operator has sent. All the others are their devices' own.
@@ -268,7 +268,7 @@ pub fn State.add_gap(edit self, device: Str, gap: Gap) {
 }
 
 // Whether a device's files and gaps follow one another from the start of a span to its end.
-fn State.covers(self, device: Str, span: Span) -> Bool {
+fn State.leaves_no_hole(self, device: Str, span: Span) -> Bool {
   var at = span.start
   while at < span.end {
     key = (copy device, at)
@@ -367,16 +367,16 @@ pub State is saved_state.Stored {
     tx.guard_rule("a device's files and gaps never overlap", files_are_apart and gaps_are_apart)
 
     // Files stay, so time can only go uncovered when a device is added or a gap changes.
-    new_devices_are_covered = devices.all_changes(before.devices, (id, old_device, _) => {
-      old_device is not none or after.covers(id, all_time.span)
+    new_devices_are_whole = devices.all_changes(before.devices, (id, old_device, _) => {
+      old_device is not none or after.leaves_no_hole(id, all_time.span)
     })
 
-    old_gaps_are_covered = gaps.all_changes(before.gaps, ((device, start), old_gap, _) => {
-      after.covers(device, span_of(start, (old_gap else return true).end))
+    old_gaps_are_replaced = gaps.all_changes(before.gaps, ((device, start), old_gap, _) => {
+      after.leaves_no_hole(device, span_of(start, (old_gap else return true).end))
     })
 
-    is_covered = new_devices_are_covered and old_gaps_are_covered
-    tx.guard_rule("a device's files and gaps cover all of time", is_covered)
+    no_time_is_lost = new_devices_are_whole and old_gaps_are_replaced
+    tx.guard_rule("a device's files and gaps cover all of time", no_time_is_lost)
 
     files_are_expected = gaps.all_changes(before.gaps, ((_, start), _, gap) => {
       ((gap else return true).period is none) == (start == 0)
@@ -397,7 +397,7 @@ pub State is saved_state.Stored {
     })
 
     kept_periods = tx.keeps_rule(
-      "a silence's period never gets shorter, and is fixed once it has ended",
+      "a gap's period never gets shorter, and is fixed once it has ended",
       periods_are_kept,
     )
     proved require kept_periods

@@ -7,7 +7,7 @@ import ./pieces { times_in_runs }
 import ./quiet { Sender }
 import ./run { Run, has_file }
 import ./senders { has_file_at, is_valid, sent_nothing }
-import ./silence { are_its_silences, silences_are_whole }
+import ./silence { hold_its_silent_time, silences_are_whole }
 import ./span { Second, Span }
 import ./span_lists { is_in_order, is_within, joined }
 import ./state { Device, State }
@@ -147,8 +147,8 @@ fn evidence(
   prove if is_valid(state) { has_all_batches(state, id, batches, reach) }
   (fetched, fetched_early) = judge_batches(state, id, device, batches, now)
   silences = joined(gaps.map(gap => gap.span) + batches.map(batch => batch.files.span))
-  prove if is_valid(state) { are_its_silences(state, id, silences, reach) }
-  prove if is_valid(state) { has_its_gaps(state, id, silences, window) } by {
+  prove if is_valid(state) { hold_its_silent_time(state, id, silences, reach) }
+  prove if is_valid(state) { has_its_silences(state, id, silences, window) } by {
     silences_are_whole(state, id, silences, reach)
   }
 
@@ -192,7 +192,7 @@ fn evidence(
 
   all_awaited = in_order(awaited + fetched_early)
 
-  Evidence { sender: Sender { connection, gaps: silences }, failed, awaited: all_awaited, fetched }
+  Evidence { sender: Sender { connection, silences }, failed, awaited: all_awaited, fetched }
 }
 
 fn in_order(runs: [Run]) -> List<Run> {
@@ -290,16 +290,16 @@ pub spec fn describes(
 ) -> Bool {
   it.sender.connection < tree.nodes.size
     and state.devices.row(id)?.last_connection() == tree.nodes[it.sender.connection].id
-    and has_its_gaps(state, id, it.sender.gaps, window)
+    and has_its_silences(state, id, it.sender.silences, window)
     and has_its_failed_files(state, id, it.failed, window, now)
     and has_its_fetched_files(state, id, it.fetched, window, now)
     and has_its_awaited_files(state, id, it.awaited, window, now)
     and it.covered.is_empty()
 }
 
-pub spec fn has_its_gaps(state: State, id: Text, gaps: [Span], window: Span) -> Bool {
-  is_in_order(gaps) and every span: Span {
-    if is_within(span, gaps) {
+pub spec fn has_its_silences(state: State, id: Text, silences: [Span], window: Span) -> Bool {
+  is_in_order(silences) and every span: Span {
+    if is_within(span, silences) {
       sent_nothing(state, id, span)
     } else {
       not (span.overlaps(window) and sent_nothing(state, id, span))

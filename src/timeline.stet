@@ -28,9 +28,10 @@ pub fn list(
 ) -> List<Entry> {
   proved require state.devices.row(id) == device
 
-  var entries = state.uploads_during(id, window, limit).map(((span, it)) => received(span, it))
+  var entries =
+    state.uploads_during(id, window, limit).map(((span, it)) => received_entry(span, it))
   if not device.is_retired() {
-    entries.append(awaited(state, id, device, window, now, limit))
+    entries.append(absent_entries(state, id, device, window, now, limit))
   }
 
   entries.sort_by(entry => entry.start)
@@ -38,7 +39,7 @@ pub fn list(
   entries
 }
 
-fn received(period: Span, upload: Upload) -> Entry {
+fn received_entry(period: Span, upload: Upload) -> Entry {
   Entry {
     start: timestamp(period.start),
     end: timestamp(period.end),
@@ -48,7 +49,8 @@ fn received(period: Span, upload: Upload) -> Entry {
   }
 }
 
-fn awaited(
+// The files that haven't come, whatever their status is.
+fn absent_entries(
   state: State,
   id: Str,
   device: Device,
