@@ -22,7 +22,7 @@ fn check_fetching(seed: u64, work_changes: Int, grace_changes: Int = 0) {
       file = play.model.devices[at].files(play.model.now).first_where(it => it.start == from)
         else panic("it's listed")
       period = play.model.devices[at].period()
-      play.send(at, file.start, file.end, is_by_hand: true)
+      play.send(at, file.start, file.end, is_fetch: true)
 
       _ = suspects.swap_remove((id, from))
       shown = shown_suspects(play.model)

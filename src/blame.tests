@@ -21,13 +21,21 @@ fn sender(connection: Str, silence: Span) -> Sender {
 // A device whose files from `start` to `end` are missing, and whose others all came.
 fn silent(connection: Str, start: Second, end: Second, period: Length = 15) -> Evidence {
   span = Span { start, end }
-  Evidence { sender: sender(connection, span), failed: [Run { span, period }], awaited: [] }
+  Evidence {
+    sender: sender(connection, span),
+    failed: [Run { span, file_length: period }],
+    awaited: [],
+  }
 }
 
 // A device whose files came up to `since`, and whose next isn't missing yet.
 fn heard(connection: Str, since: Second = 600) -> Evidence {
   span = Span { start: since, end: end_of_time }
-  Evidence { sender: sender(connection, span), failed: [], awaited: [Run { span, period: 15 }] }
+  Evidence {
+    sender: sender(connection, span),
+    failed: [],
+    awaited: [Run { span, file_length: 15 }],
+  }
 }
 
 fn blamed(devices: [Evidence], cleared: [Text] = []) -> List<Text> {

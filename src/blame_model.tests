@@ -113,9 +113,9 @@ fn World.evidence(self, device: Size) -> Evidence {
   Evidence {
     sender: Sender { connection: @homes[device], silences },
     failed: joined(files.filter(it => it.fate is :failed))
-      .map(span => Run { span, period: files[0].end }),
+      .map(span => Run { span, file_length: files[0].end }),
     awaited: joined(files.filter(it => it.fate is :awaited))
-      .map(span => Run { span, period: files[0].end }),
+      .map(span => Run { span, file_length: files[0].end }),
   }
 }
 
@@ -126,7 +126,7 @@ test "each failed file is in one incident, under the suspect that the model pick
   uncleared = List<List<Span>>.filled(world.tree.nodes.size, [all_time.span])
   for incident in find_incidents(world.tree, devices, uncleared) {
     for run in incident.runs {
-      for start in run.files.span.start..run.files.span.end by run.files.period {
+      for start in run.files.span.start..run.files.span.end by run.files.file_length {
         expect not suspects.has((run.device, start))
         suspects[(run.device, start)] = incident.suspect
       }

@@ -1,5 +1,5 @@
 // The terms that the claims about blame are written in.
-import ./blame { Evidence, Incident, FailedRun }
+import ./blame { Evidence, FailedRun, Incident }
 import ./pieces { times_in_runs }
 import ./run { has_file }
 import ./span { Span }

@@ -16,15 +16,15 @@ fn plain_fate(file: Span, plans: [Plan], delay: Int) -> Fate {
 
 fn files_of(run: Run) -> List<Span> {
   List.filled_by(run.file_count(), at => {
-    start = run.span.start + at * run.period
-    Span { start, end: min(start + run.period, run.span.end) }
+    start = run.span.start + at * run.file_length
+    Span { start, end: min(start + run.file_length, run.span.end) }
   })
 }
 
 test "a run is sorted out as each of its files would be, in as few parts as can be" (seed: u64) {
   var rng = random.new(seed)
   for _ in 0..50 {
-    run = Run { span: Span { start: 5, end: 6 + rng.below(30) }, period: 1 + rng.below(6) }
+    run = Run { span: Span { start: 5, end: 6 + rng.below(30) }, file_length: 1 + rng.below(6) }
     delay = rng.below(3) * rng.below(8)
     var plans = List<Plan>()
     for _ in 0..rng.below(6) {
@@ -49,7 +49,7 @@ test "a run is sorted out as each of its files would be, in as few parts as can 
 // and whether it switches the device off.
 fn fates(work: [(Second, Second, Bool)], delay: Second = 0) -> List<Fate> {
   plans = work.map(((start, end, is_off)) => Plan { id: "w", span: Span { start, end }, is_off })
-  parts = sort_out(Run { span: Span { start: 10, end: 50 }, period: 10 }, plans, delay)
+  parts = sort_out(Run { span: Span { start: 10, end: 50 }, file_length: 10 }, plans, delay)
   parts.flat_map(part => List.filled(part.files.file_count(), part.fate))
 }
 

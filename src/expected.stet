@@ -1,7 +1,7 @@
 // The status of a file that hasn't come, as the saved rows decide it. Each report is proved against
 // this one definition, so that no two of them can disagree about a file.
-import ./by_hand { Batch, is_saved }
-import ./run { Run, has_file }
+import ./fetching { is_saved }
+import ./run { DueRun, Run, has_file }
 import ./schedule { is_excused }
 import ./span { Length, Second, Span, end_of_time }
 import ./state { Device, GapRow, State }
@@ -10,7 +10,7 @@ import ./tiling { has_no_file, is_tiled }
 
 // Whether one of the device's gaps expects just these files.
 pub spec fn is_expected(state: State, id: Text, run: Run) -> Bool {
-  state.gaps.row((id, run.span.start)) == GapRow { end: run.span.end, period: run.period }
+  state.gaps.row((id, run.span.start)) == GapRow { end: run.span.end, period: run.file_length }
 }
 
 pub spec fn has_status(state: State, id: Text, file: Span, now: Second, status: Status) -> Bool {
@@ -39,7 +39,7 @@ pub spec fn has_status_by_age(
     and any run: Run {
       is_expected(state, id, run)
         and has_file(run, file)
-        and device.deadlines(run.period).status(file.end, now) == status
+        and device.deadlines(run.file_length).status(file.end, now) == status
     }
 }
 
@@ -54,10 +54,10 @@ pub spec fn would_have_status(
   state.devices.row(id) is some(device)
     and device.connection is not none
     and device.habits is not none
-    and any batch: Batch {
-      is_saved(state.fetched, id, batch)
-        and has_file(batch.files, file)
-        and device.deadlines(batch.period).status(file.end, now) == status
+    and any due: DueRun {
+      is_saved(state.fetched, id, due)
+        and has_file(due.files, file)
+        and device.deadlines(due.expected_period).status(file.end, now) == status
     }
 }
 
@@ -137,7 +137,7 @@ pub proof fn has_at_least_one_status(
     if state.gaps.row((id, start)) is some(gap)
         and gap.period is some(period)
         and state.devices.row(id) is some(device) {
-      run = Run { span: Span { start, end: gap.end }, period }
+      run = Run { span: Span { start, end: gap.end }, file_length: period }
       first = second - (second - start) % period
       file = Span { start: first, end: min(first + period, gap.end) }
       prove is_expected(state, id, run) and has_file(run, file)

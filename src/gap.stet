@@ -10,7 +10,7 @@ pub data Gap { span: Span, period: Length? }
 // The only gap of a device that has sent nothing.
 pub const all_time = Gap { span: Span { start: 0, end: end_of_time }, period: none }
 
-pub fn Gap.expected(self) -> Run? { Run { span: @span, period: try @period } }
+pub fn Gap.expected(self) -> Run? { Run { span: @span, file_length: try @period } }
 
 // Returns what's left of the gap on each side of a file that has come. `usual` is the device's
 // period, as learned with that file.

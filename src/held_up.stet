@@ -1,5 +1,5 @@
 // Sets aside the files that planned work covers, before suspects are picked for the others.
-import ./blame { Evidence, Incident, FailedRun }
+import ./blame { Evidence, FailedRun, Incident }
 import ./blame_terms { spans_its_files, times_in_failed_runs, times_reported }
 import ./cover { Part, Plan, are_by_start, covers, excuses, has_fate, sort_out, times_in_parts }
 import ./pieces { times_in_runs }
@@ -115,7 +115,7 @@ fn follow_silences(
   delay = (state.devices.get(id) else panic("it was surveyed")).delay()
   prove delay == site.delay
 
-  var margin: Size = whole.overdue()[0].period
+  var margin: Size = whole.overdue()[0].file_length
   loop {
     near = whole.during(window.widened(margin))
     plans = find_plans(state, tree, last_ends, id, near, delay)
@@ -132,9 +132,9 @@ fn is_far_enough(whole: Evidence, near: Evidence, window: Span, margin: Size) ->
   reach = window.widened(margin)
   (overdue, uncovered) = (whole.overdue(), near.overdue())
   has_start = overdue.all(it => it.span.start >= reach.start)
-    or uncovered.any(it => it.span.start + it.period <= window.start)
+    or uncovered.any(it => it.span.start + it.file_length <= window.start)
   has_end = overdue.all(it => it.span.end <= reach.end)
-    or uncovered.any(it => it.span.end - it.period >= window.end)
+    or uncovered.any(it => it.span.end - it.file_length >= window.end)
   has_start and has_end
 }
 

@@ -69,10 +69,10 @@ pub fn Play.supply(self) {
   expect operator().put("/network", json.encode(Network { connections, devices })).status() == 204
 }
 
-pub fn Play.send(edit self, at: Size, from: Int, to: Int, is_by_hand: Bool = false) {
-  client = if is_by_hand { operator() } else { @equipment[at].client }
+pub fn Play.send(edit self, at: Size, from: Int, to: Int, is_fetch: Bool = false) {
+  client = if is_fetch { operator() } else { @equipment[at].client }
   status = client.put(file_path("d{at}", from, to), "counters", :text).status()
-  expect status == @model.receive(at, from, to, is_by_hand)
+  expect status == @model.receive(at, from, to, is_fetch)
 }
 
 // Each step begins on a minute, though the requests before it took a little time.
@@ -108,7 +108,7 @@ fn Play.change_network(edit self, at: Size) {
 
 pub fn Play.disturb(edit self) {
   at = @rng.below(device_count)
-  is_by_hand = @rng.below(2) == 0
+  is_fetch = @rng.below(2) == 0
   match @rng.below(12) {
     0..=1 => @broken = @rng.below(connection_count)
     2 => @broken = none
@@ -116,11 +116,11 @@ pub fn Play.disturb(edit self) {
     5..=7 => @change_network(at)
     8..=9 => {
       ended = @model.devices[at].files(@model.now).filter(it => it.end <= @model.now)
-      if @rng.choice(ended) is some(file) { @send(at, file.start, file.end, is_by_hand) }
+      if @rng.choice(ended) is some(file) { @send(at, file.start, file.end, is_fetch) }
     }
     10 => {
       to = @model.now - @rng.below(60)
-      @send(at, to - @pick([1, 7, 40]), to, is_by_hand)
+      @send(at, to - @pick([1, 7, 40]), to, is_fetch)
     }
     else => {
       power_loss()

@@ -20,7 +20,7 @@ pub data Device {
   periods: Map<Int, Int> = Map(),  // the period that's expected at each minute between two files
 
   // The files that only an operator has sent, by their start, and the period that each was due by.
-  by_hand: Map<Int, Int> = Map(),
+  fetched: Map<Int, Int> = Map(),
 }
 
 pub fn Device.period(self) -> Int {
@@ -46,13 +46,13 @@ fn Device.status(self, end: Int, period: Int, now: Int) -> Text {
   if quarters_behind >= period { "late" } else { "pending" }
 }
 
-fn Device.receive(edit self, start: Int, end: Int, now: Int, is_by_hand: Bool) -> Int {
+fn Device.receive(edit self, start: Int, end: Int, now: Int, is_fetch: Bool) -> Int {
   if @is_retired {
-    return if is_by_hand { 404 } else { 401 }
+    return if is_fetch { 404 } else { 401 }
   }
 
   if @came.any(it => it.start == start and it.end == end) {
-    if not is_by_hand { _ = @by_hand.swap_remove(start) }
+    if not is_fetch { _ = @fetched.swap_remove(start) }
     return 200
   }
 
@@ -62,12 +62,12 @@ fn Device.receive(edit self, start: Int, end: Int, now: Int, is_by_hand: Bool) -
   newest = @came.last()?.end
   period = if start < (first else end) { end - start } else { @periods.get(start) else @period() }
   is_late = first is not none and @status(end, period, now) != "pending"
-  if is_by_hand { @by_hand[start] = period }
+  if is_fetch { @fetched[start] = period }
 
   period_before = if first is none { 0 } else { @period() }
   if end > (newest else start) {
     @lengths.push(end - start)
-    if not is_by_hand { @add_delay(max(now - end, 0), now) }
+    if not is_fetch { @add_delay(max(now - end, 0), now) }
   }
 
   for minute in (newest else start)..start { @periods[minute] = max(period_before, @period()) }
@@ -109,7 +109,7 @@ pub fn Device.files(self, now: Int) -> List<File> {
 // come.
 fn Device.evidence(self, now: Int) -> List<File> {
   @files(now).filter_map(file => {
-    period = @by_hand.get(file.start) else return copy file
+    period = @fetched.get(file.start) else return copy file
     if @is_retired { none } else { File { ..file, status: @status(file.end, period, now) } }
   })
 }
@@ -129,9 +129,9 @@ pub data Model {
 }
 
 // Returns the HTTP status that the upload should get.
-pub fn Model.receive(edit self, device: Size, start: Int, end: Int, is_by_hand: Bool) -> Int {
-  status = @devices[device].receive(start, end, @now, is_by_hand)
-  if status is 200 | 201 and not is_by_hand {
+pub fn Model.receive(edit self, device: Size, start: Int, end: Int, is_fetch: Bool) -> Int {
+  status = @devices[device].receive(start, end, @now, is_fetch)
+  if status is 200 | 201 and not is_fetch {
     @arrivals.push(Arrival { start, end, through: @path(device) })
   }
 
@@ -254,7 +254,7 @@ pub fn Model.lone_incidents(self, suspects: Map<(Text, Int), Text>) -> List<(Tex
         incidents[incidents.size - 1].2 = file.end
         is_open = true
       } else {
-        was_fetched = device.by_hand.has(file.start) and file.has_failed()
+        was_fetched = device.fetched.has(file.start) and file.has_failed()
         is_open = is_open and (was_fetched or @covering(at, file) is not none)
       }
     }

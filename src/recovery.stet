@@ -226,7 +226,8 @@ pub spec fn has_taken_in(before: Shortlist, after: Shortlist, backlogs: [Backlog
 
 // When the device overwrites the backlog's first file.
 spec fn overwrite_time(backlog: Backlog) -> Int {
-  min(backlog.files.span.start + backlog.files.period, backlog.files.span.end) + backlog.retention
+  min(backlog.files.span.start + backlog.files.file_length, backlog.files.span.end)
+    + backlog.retention
 }
 
 // Whether one of a backlog's files comes after a place in the list, or before it.

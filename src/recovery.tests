@@ -13,7 +13,7 @@ test "the pages are every file once, in the order of a plain sort" (shapes: [Sha
   var backlogs = List<Backlog>(), expected = List<(Int, Text)>()
   for at, shape in shapes {
     end = shape.start + shape.length
-    files = Run { span: Span { start: shape.start, end }, period: shape.period }
+    files = Run { span: Span { start: shape.start, end }, file_length: shape.period }
     backlogs.push(Backlog { device: "d{at}", files, retention: shape.retention })
     for start in shape.start..end by shape.period {
       expected.push((min(start + shape.period, end) + shape.retention, "d{at}"))
@@ -31,7 +31,7 @@ test "the pages are every file once, in the order of a plain sort" (shapes: [Sha
 }
 
 test "a page of a huge backlog is found at once" {
-  files = Run { span: Span { start: 0, end: 300_000_000 }, period: 1 }
+  files = Run { span: Span { start: 0, end: 300_000_000 }, file_length: 1 }
   backlogs = [Backlog { device: "a", files, retention: 10 }]
   listed = page_of(backlogs, Place { overwritten_at: 200_000_010, device: "a" }, 2)
   expect listed.map(backlog => backlog.files.first_file().end) == [200_000_001, 200_000_002]

@@ -195,14 +195,16 @@ fn missing_by_age(state: State, id: Str, device: Device, now: Second, window: Sp
         if earlier.expected() is some(run)
             and has_file(run, file)
             and device.habits is not none
-            and device.deadlines(run.period).status(file.end, now) is :missing {
+            and device.deadlines(run.file_length).status(file.end, now) is :missing {
           any it in overdue { has_file(it, file) }
         }
       }
     }
 
     run = gap.expected() else continue
-    if device.deadlines(run.period).missing_files(run, now) is some(files) { overdue.push(files) }
+    if device.deadlines(run.file_length).missing_files(run, now) is some(files) {
+      overdue.push(files)
+    }
   }
 
   overdue

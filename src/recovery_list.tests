@@ -34,7 +34,7 @@ test "the recovery list goes by when a file is overwritten, and not by its age" 
     expect first.int_at("total") == 4 and first.text_at("files.0.start") == minute(0)
 
     // Recovering a file doesn't move the next page.
-    expect operator().put(file_path("short", 15, 30), "by hand").status() == 201
+    expect operator().put(file_path("short", 15, 30), "fetched").status() == 201
     second = "cursor={first.text_at("next")}"
     expect urgent(second) == ["long 09:30 10:50"]
     expect operator().get("/recovery?{second}").json_at("next") == "null"

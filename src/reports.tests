@@ -14,7 +14,7 @@ test "a device's rhythm is learned from its own uploads" {
     _ = send(a, -15, 0)
     _ = send(a, -300, -240)
     move_clock(1h)
-    _ = operator().put(file_path("a", 0, 15), "recovered by hand")
+    _ = operator().put(file_path("a", 0, 15), "fetched")
 
     _ = supply("west", "a<west")
     shown = operator().get("/devices/a")

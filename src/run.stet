@@ -1,24 +1,27 @@
 import ./span { Length, Second, Span }
 
-// Consecutive files that a device was expected to send. Each covers `period` seconds, except that
-// the last may be shorter. Runs are cut by arithmetic, so a year's silence costs no more than an
-// hour's.
-pub data Run { span: Span, period: Length }
+// Consecutive files of one device. Each covers `file_length` seconds, except that the last may be
+// shorter. Runs are cut by arithmetic, so a year's silence costs no more than an hour's.
+pub data Run { span: Span, file_length: Length }
+
+// Files, and the period that was expected of their device. That sets their deadlines, whatever
+// their own length is.
+pub data DueRun { files: Run, expected_period: Length }
 
 // Whether there's a run, and `file` is one of its files.
 pub spec fn has_file(run: Run?, file: Span) -> Bool {
   run is some(it)
     and it.span.start <= file.start
-    and (file.start - it.span.start) % it.period == 0
-    and file.end == min(file.start + it.period, it.span.end)
+    and (file.start - it.span.start) % it.file_length == 0
+    and file.end == min(file.start + it.file_length, it.span.end)
 }
 
-pub fn Run.file_count(self) -> Int { (@span.end - @span.start).ceil_div(@period) }
+pub fn Run.file_count(self) -> Int { (@span.end - @span.start).ceil_div(@file_length) }
 
 pub fn Run.first_file(self) -> Span {
   claim has_file(self, result) and result.start == @span.start
 
-  Span { start: @span.start, end: min(@span.start + @period, @span.end) }
+  Span { start: @span.start, end: min(@span.start + @file_length, @span.end) }
 }
 
 pub fn Run.without_first_file(self) -> Run? {
@@ -80,8 +83,8 @@ pub fn Run.followed_by(self, next: Run) -> Run? {
   }
 
   carries_on = next.span.start == @span.end
-    and next.period == @period
-    and (@span.end - @span.start) % @period == 0
+    and next.file_length == @file_length
+    and (@span.end - @span.start) % @file_length == 0
 
   if carries_on { @between(@span.start, next.span.end) } else { none }
 }
@@ -100,14 +103,14 @@ pub fn extent_of(runs: [Run]) -> Span? {
 fn Run.edge_before(self, time: Int) -> Second {
   if time <= @span.start { return @span.start }
   if time >= @span.end { return @span.end }
-  time - (time - @span.start) % @period
+  time - (time - @span.start) % @file_length
 }
 
 fn Run.edge_after(self, time: Int) -> Second {
   edge = @edge_before(time)
-  if edge >= time { edge } else { min(edge + @period, @span.end) }
+  if edge >= time { edge } else { min(edge + @file_length, @span.end) }
 }
 
 fn Run.between(self, start: Second, end: Second) -> Run? {
-  Run { span: try Span.between(start, end), period: @period }
+  Run { span: try Span.between(start, end), file_length: @file_length }
 }

@@ -9,12 +9,12 @@ fn files_of(run: Run?) -> List<Span> {
 }
 
 test "the last file of a run may be short" {
-  run = Run { span: Span { start: 10, end: 35 }, period: 10 }
+  run = Run { span: Span { start: 10, end: 35 }, file_length: 10 }
   expect files_of(run).map(file => (file.start, file.end)) == [(10, 20), (20, 30), (30, 35)]
 }
 
 test "every way of cutting a small run agrees with filtering its files" {
-  run = Run { span: Span { start: 3, end: each(4..12) }, period: each(1..6) }
+  run = Run { span: Span { start: 3, end: each(4..12) }, file_length: each(1..6) }
   files = files_of(run)
   expect run.file_count() == files.size
   for start in 0..14 {

@@ -1,21 +1,21 @@
 // What the proofs know of who sent the saved files, and of which way they came. `State.rules`
 // proves that every change keeps it true.
 import server/store
-import ./by_hand { are_disjoint, has_none_in, is_fetched, is_undivided }
 import ./clearing { are_apart }
+import ./fetching { are_disjoint, has_none_in, is_fetched, is_undivided }
 import ./name { Name }
 import ./span { Span }
 import ./state { Link, State }
 import ./tiling { has_no_file, is_tiled }
 
 pub spec fn is_valid(state: State) -> Bool {
-  is_tiled(state) and are_apart(state.cleared) and batches_hold_files(state)
+  is_tiled(state) and are_apart(state.cleared) and fetched_rows_hold_files(state)
 }
 
 pub proof fn new_state_is_valid() { claim is_valid(State {}) }
 
-// A batch is made of whole files that came.
-pub spec fn batches_hold_files(state: State) -> Bool {
+// A row of fetched files is made of whole files that came.
+pub spec fn fetched_rows_hold_files(state: State) -> Bool {
   are_disjoint(state.fetched) and fetches_only_files(state) and fetches_whole_files(state)
 }
 
@@ -37,8 +37,8 @@ pub spec fn fetches_whole_files(state: State) -> Bool {
   }
 }
 
-pub proof fn no_batch_without_files(state: State, device: Text, span: Span) {
-  require batches_hold_files(state), has_no_file(state, device, span)
+pub proof fn none_fetched_without_files(state: State, device: Text, span: Span) {
+  require fetched_rows_hold_files(state), has_no_file(state, device, span)
 
   claim has_none_in(state.fetched, device, span)
 

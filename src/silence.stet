@@ -1,6 +1,6 @@
-// A device's silence runs from one of its own files to the next. It's made of gaps, and of the
-// files that only an operator has sent.
-import ./by_hand { batch_at, is_fetched }
+// A device's silence runs from one of its own files to the next. It's made of gaps, and of fetched
+// files.
+import ./fetching { is_fetched, run_at }
 import ./senders { is_valid, sent_nothing, was_heard }
 import ./span { Span, end_of_time, span_of }
 import ./span_lists { holds_second, is_within, never_meet }
@@ -20,7 +20,7 @@ pub fn widen(state: State, device: Str, window: Span) -> Span {
   Span { start, end }
 }
 
-// Returns the gap or the batch that holds this second.
+// Returns the gap or the run of fetched files that holds this second.
 fn part_at(state: State, device: Str, second: Int) -> Span? {
   claim if result is some(part) { part.start <= second < part.end }
   claim if is_valid(state) and result is none { not is_silent(state, device, second) }
@@ -44,17 +44,17 @@ fn part_at(state: State, device: Str, second: Int) -> Span? {
     return span_of(start, gap.end)
   }
 
-  batch_at(state.fetched, device, second)?.files.span
+  run_at(state.fetched, device, second)?.files.span
 }
 
-// Whether a gap or a batch holds this second.
+// Whether a gap or a fetched file holds this second.
 pub spec fn is_silent(state: State, device: Text, second: Int) -> Bool {
   is_fetched(state.fetched, device, second) or any start: Int {
     state.gaps.row((device, start)) is some(gap) and start <= second < gap.end
   }
 }
 
-// This is what lets the report read gaps and batches in place of files.
+// This is what lets the report read gaps and fetched runs in place of files.
 pub proof fn is_silent_unless_heard(state: State, device: Text, second: Int) {
   require is_valid(state), state.devices.row(device) is not none
 
@@ -89,7 +89,7 @@ pub proof fn silences_are_whole(state: State, device: Text, spans: [Span], reach
     if span.overlaps(reach) and sent_nothing(state, device, span) { is_within(span, spans) }
   }
 
-  // The spans are made of gaps and batches, and the claims are about files.
+  // The spans are made of gaps and fetched runs, and the claims are about files.
   prove every second: Int {
     if 0 <= second < end_of_time {
       is_silent(state, device, second) != was_heard(state, device, second)

@@ -4,11 +4,11 @@ import server/attachments
 import server/saved_state { Tx }
 import server/store
 import ./access { caller_id, operator_role }
-import ./by_hand { Batches, batch_at }
 import ./clearing {
   Clearances, are_apart, has_clearance, is_cleared, is_uncleared, keeps_clearances,
   stretches_around,
 }
+import ./fetching { FetchedRows, run_at }
 import ./gap { Gap, all_time, are_in_order }
 import ./name { Name }
 import ./rhythm { Habits, Rhythm }
@@ -80,7 +80,7 @@ pub type State {
   pub gaps: store.Table<(Text, Int), GapRow> = store.Table(),
 
   // Which of `uploads` only an operator has sent. All the others are their devices' own.
-  pub fetched: Batches = store.Table(),
+  pub fetched: FetchedRows = store.Table(),
 
   // The time that files have come through each connection for, including those that were removed.
   pub cleared: Clearances = store.Table(),
@@ -416,8 +416,8 @@ pub State is saved_state.Stored {
     tx.guard_rule("a connection's clearances never meet", clearances_are_apart)
 
     senders_are_known = uploads.all_changes(before.uploads, ((device, start), was, _) => {
-      was_heard = was is not none and batch_at(before.fetched, device, start) is none
-      (batch_at(fetched, device, start) is not none) == (is_operator and not was_heard)
+      was_heard = was is not none and run_at(before.fetched, device, start) is none
+      (run_at(fetched, device, start) is not none) == (is_operator and not was_heard)
     })
 
     tx.guard_rule(

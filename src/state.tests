@@ -236,7 +236,7 @@ fn may_mark(who: Str, role: Int, is_marked: Bool) -> Bool {
   is_allowed_for(who, role, State {}, it => {
     it.uploads.insert(("a", 100), upload_until(200))
     if is_marked {
-      by_hand.add(edit it.fetched, "a", Span { start: 100, end: 200 }, 100)
+      fetching.add(edit it.fetched, "a", Span { start: 100, end: 200 }, 100)
     }
   })
 }
@@ -251,13 +251,13 @@ test may_mark {
 test "only a device makes a fetched file its own, and an operator clears nothing" {
   var state = with_one_file()
   period = Span { start: 100, end: 200 }
-  by_hand.add(edit state.fetched, "a", period, 100)
-  expect is_allowed_for_a(state, it => by_hand.remove(edit it.fetched, "a", period))
+  fetching.add(edit state.fetched, "a", period, 100)
+  expect is_allowed_for_a(state, it => fetching.remove(edit it.fetched, "a", period))
   expect not is_allowed_for(
     "device:b",
     0,
     state,
-    it => by_hand.remove(edit it.fetched, "a", period),
+    it => fetching.remove(edit it.fetched, "a", period),
   )
   expect not is_allowed(state, it => clearing.clear(edit it.cleared, "east", period))
 }

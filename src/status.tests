@@ -36,7 +36,7 @@ test "a device whose first file is from 1970 is still missed in time" {
 
 test "a run's missing and lost files are those with that status, to the second" {
   deadlines = Deadlines { late: 1, missing: 3, lost: 9 }
-  run = Run { span: Span { start: 2, end: 13 }, period: 4 }
+  run = Run { span: Span { start: 2, end: 13 }, file_length: 4 }
   now = each(0..25)
   for (start, end) in [(2, 6), (6, 10), (10, 13)] {
     file = Span { start, end }

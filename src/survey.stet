@@ -1,11 +1,11 @@
 // Gathers from the saved rows all that blame is decided on.
 import ./blame { Evidence }
-import ./by_hand { Batch, is_fetched, is_saved }
 import ./clearing { is_its_uncleared_time }
 import ./expected { has_status_by_age, would_have_status }
+import ./fetching { is_fetched, is_saved }
 import ./pieces { times_in_runs }
 import ./quiet { Sender }
-import ./run { Run, has_file }
+import ./run { DueRun, Run, has_file }
 import ./senders { has_file_at, is_valid, sent_nothing }
 import ./silence { hold_its_silent_time, silences_are_whole }
 import ./span { Second, Span }
@@ -126,7 +126,7 @@ fn evidence(
             and has_file(run, file)
             and device.habits is not none
             and not device.is_retired() {
-          if device.deadlines(run.period).status(file.end, now) is :missing | :lost {
+          if device.deadlines(run.file_length).status(file.end, now) is :missing | :lost {
             times_in_runs(failed, file) > 0
           } else {
             is_inside(file, awaited)
@@ -138,15 +138,15 @@ fn evidence(
     if device.is_retired() { continue }  // Nothing is expected of it.
 
     run = gap.expected() else continue
-    deadlines = device.deadlines(run.period)
+    deadlines = device.deadlines(run.file_length)
     if deadlines.awaited_files(run, now) is some(files) { awaited.push(files) }
     if deadlines.failed_files(run, now) is some(files) { failed.push(files) }
   }
 
-  batches = by_hand.batches_from(state.fetched, id, reach)
-  prove if is_valid(state) { has_all_batches(state, id, batches, reach) }
-  (fetched, fetched_early) = judge_batches(state, id, device, batches, now)
-  silences = joined(gaps.map(gap => gap.span) + batches.map(batch => batch.files.span))
+  fetched_runs = fetching.runs_from(state.fetched, id, reach)
+  prove if is_valid(state) { has_all_fetched(state, id, fetched_runs, reach) }
+  (fetched, fetched_early) = judge_fetched(state, id, device, fetched_runs, now)
+  silences = joined(gaps.map(gap => gap.span) + fetched_runs.map(due => due.files.span))
   prove if is_valid(state) { hold_its_silent_time(state, id, silences, reach) }
   prove if is_valid(state) { has_its_silences(state, id, silences, window) } by {
     silences_are_whole(state, id, silences, reach)
@@ -202,15 +202,15 @@ fn in_order(runs: [Run]) -> List<Run> {
 }
 
 // Returns the files that would be missing or lost by now, and those that wouldn't.
-fn judge_batches(
+fn judge_fetched(
   state: State,
   id: Str,
   device: Device,
-  batches: [Batch],
+  fetched_runs: [DueRun],
   now: Second,
 ) -> (List<Run>, List<Run>) {
   proved require state.devices.row(id) == device
-  proved require every it in batches { is_saved(state.fetched, id, it) }
+  proved require every it in fetched_runs { is_saved(state.fetched, id, it) }
 
   claim every files in result.0 {
     every file: Span {
@@ -219,24 +219,24 @@ fn judge_batches(
   }
 
   claim every files in result.1 {
-    any it in batches { it.files.span.contains(files.span) }
+    any it in fetched_runs { it.files.span.contains(files.span) }
   }
 
-  claim every it in batches { is_judged(device, it, result.0, result.1, now) }
+  claim every it in fetched_runs { is_judged(device, it, result.0, result.1, now) }
 
   var overdue = List<Run>(), awaited = List<Run>()
   if device.is_retired() { return (overdue, awaited) }
 
-  for done, batch in batches {
+  for done, due in fetched_runs {
     invariant every files in awaited {
-      any it in batches { it.files.span.contains(files.span) }
+      any it in fetched_runs { it.files.span.contains(files.span) }
     }
 
-    invariant every it in batches[..done] { is_judged(device, it, overdue, awaited, now) }
+    invariant every it in fetched_runs[..done] { is_judged(device, it, overdue, awaited, now) }
 
-    deadlines = device.deadlines(batch.period)
-    if deadlines.awaited_files(batch.files, now) is some(files) { awaited.push(files) }
-    if deadlines.failed_files(batch.files, now) is some(files) { overdue.push(files) }
+    deadlines = device.deadlines(due.expected_period)
+    if deadlines.awaited_files(due.files, now) is some(files) { awaited.push(files) }
+    if deadlines.failed_files(due.files, now) is some(files) { overdue.push(files) }
   }
 
   (overdue, awaited)
@@ -244,14 +244,14 @@ fn judge_batches(
 
 spec fn is_judged(
   device: Device,
-  batch: Batch,
+  due: DueRun,
   overdue: [Run],
   awaited: [Run],
   now: Second,
 ) -> Bool {
   every file: Span {
-    if has_file(batch.files, file) and device.habits is not none and not device.is_retired() {
-      if device.deadlines(batch.period).status(file.end, now) is :missing | :lost {
+    if has_file(due.files, file) and device.habits is not none and not device.is_retired() {
+      if device.deadlines(due.expected_period).status(file.end, now) is :missing | :lost {
         times_in_runs(overdue, file) > 0
       } else {
         is_inside(file, awaited)
@@ -264,10 +264,10 @@ pub spec fn is_inside(file: Span, runs: [Run]) -> Bool {
   any it in runs { it.span.contains(file) }
 }
 
-spec fn has_all_batches(state: State, id: Text, batches: [Batch], reach: Span) -> Bool {
+spec fn has_all_fetched(state: State, id: Text, fetched_runs: [DueRun], reach: Span) -> Bool {
   every start: Int {
     if state.fetched.row((id, start)) is some(row) and start < reach.end and reach.start < row.end {
-      any it in batches { it.files.span.start == start }
+      any it in fetched_runs { it.files.span.start == start }
     }
   }
 }

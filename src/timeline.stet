@@ -68,7 +68,7 @@ fn absent_entries(
   var entries = List<Entry>()
   for gap in state.gaps_during(id, window) {
     run = gap.expected() else continue
-    deadlines = device.deadlines(run.period)
+    deadlines = device.deadlines(run.file_length)
     var rest = run.overlapping(window)
     while entries.size < limit and rest is some(left) {
       invariant every it: Span {

@@ -8,11 +8,13 @@ import server/http { Request, Response, SignedIn }
 import server/rules
 import server/verbs { Verbs }
 import ./access
-import ./by_hand { has_none_in }
 import ./clearing { has_clearance, is_uncleared, keeps_clearances }
+import ./fetching { has_none_in }
 import ./gap { Gap }
 import ./rhythm
-import ./senders { fetches_whole_files, is_on_path, is_valid, no_batch_without_files, was_heard }
+import ./senders {
+  fetches_whole_files, is_on_path, is_valid, none_fetched_without_files, was_heard,
+}
 import ./span { Length, Second, Span, read_second, second_of, timestamp }
 import ./state { Device, GapRow, State, Upload, database }
 import ./tiling {
@@ -201,7 +203,7 @@ fn keep(
 
     // An operator may have sent it before, or it may have come another way.
     if is_from_device {
-      by_hand.remove(edit state.fetched, device, period)
+      fetching.remove(edit state.fetched, device, period)
       state.clear_path(device, period)
     }
 
@@ -212,7 +214,7 @@ fn keep(
     else fail error.conflict("Another file covers part of that period.", code: "overlap")
 
   prove if is_valid(state) { has_none_in(state.fetched, device, period) } by {
-    no_batch_without_files(state, device, period)
+    none_fetched_without_files(state, device, period)
   }
 
   // The file is judged by what was known before it came.
@@ -229,7 +231,7 @@ fn keep(
   if is_from_device {
     state.clear_path(device, period)
   } else {
-    by_hand.add(edit state.fetched, device, period, expected)
+    fetching.add(edit state.fetched, device, period, expected)
   }
 
   prove if is_valid(old state) { fetches_whole_files(state) }

@@ -20,7 +20,7 @@ def run_device(number):
     """The first 300 skip two files, and so do ring5 and d999. Ring6 has been dead for a year."""
     id = f"d{number}"
     if number // 100 == 6:
-        # By hand, so that its usual delay isn't a year.
+        # It's fetched, so that its usual delay isn't a year.
         return call("PUT", file_path(id, YEAR), b"counters", expect=201)
 
     key = issue_key(id)

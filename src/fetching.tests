@@ -12,32 +12,35 @@ const files: List<(Second, Second, Length)> = [
 
 type Position = Int where 0 <= it < 8
 
-test "the batches hold just the files that are left, in the fewest rows" (steps: List<Position>) {
-  var batches: Batches = store.Table(), present = Set<Int>()
-  add(edit batches, "another", Span { start: 0, end: 10 }, 10)
+test "the runs hold just the files that are left, in the fewest rows" (steps: List<Position>) {
+  var fetched: FetchedRows = store.Table(), present = Set<Int>()
+  add(edit fetched, "another", Span { start: 0, end: 10 }, 10)
   for at in steps {
     (start, end, period) = files[at]
     if present.swap_remove(at) {
-      remove(edit batches, "device", Span { start, end })
+      remove(edit fetched, "device", Span { start, end })
     } else {
-      add(edit batches, "device", Span { start, end }, period)
+      add(edit fetched, "device", Span { start, end }, period)
       present.add(at)
     }
   }
 
-  var expected = List<Batch>()
+  var expected = List<DueRun>()
   for at in present.keys().sorted() {
     (start, end, period) = files[at]
     if at is 1 | 2 | 3 | 6 and present.has(at - 1) {
       expected[expected.size - 1].files.span.end = end
     } else {
-      expected.push(Batch { files: Run { span: Span { start, end }, period: end - start }, period })
+      expected.push(DueRun {
+        files: Run { span: Span { start, end }, file_length: end - start },
+        expected_period: period,
+      })
     }
   }
 
-  expect batches_from(batches, "device", Span { start: 0, end: 100 }) == expected
+  expect runs_from(fetched, "device", Span { start: 0, end: 100 }) == expected
   for second in 0..70 {
-    expect batch_at(batches, "device", second)
+    expect run_at(fetched, "device", second)
       == expected.first_where(it => it.files.span.start <= second < it.files.span.end)
   }
 }
