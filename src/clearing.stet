@@ -1,6 +1,7 @@
 // Remembers the time that each connection has carried a file for. That's kept by the connection's
 // id, apart from the network, so no later network can take it back.
 import server/store
+import ./rows { beginning_in, first_from, last_before }
 import ./span { Second, Span, span_of }
 import ./span_lists { is_in_order, is_within, time_outside }
 
@@ -26,56 +27,14 @@ pub fn stretches_around(cleared: Clearances, connection: Str, span: Span) -> Lis
     }
   }
 
-  earlier =
-    cleared.all().under(connection).before((connection, span.start)).reversed().limit(1).to_list()
-  inside = cleared.all().from((connection, span.start)).before((connection, span.end)).to_list()
-  later = cleared.all().under(connection).from((connection, span.end)).limit(1).to_list()
-  prove every (key, row) in earlier {
-    cleared.row(key) == row and key.0 == connection and key.1 < span.start
-  }
-
-  prove every (key, row) in inside { cleared.row(key) == row }
-  prove every (key, _) in inside { key.0 == connection and span.start <= key.1 < span.end }
-  prove every (key, row) in later {
-    cleared.row(key) == row and key.0 == connection and key.1 >= span.end
-  }
-
-  prove every j in 0..inside.size {
-    every i in 0..j { inside[i].0.1 < inside[j].0.1 }
-  }
-
-  prove every start: Int {
-    if cleared.row((connection, start)) is not none and span.start <= start < span.end {
-      any (key, _) in inside { key.1 == start }
-    }
-  }
-
-  prove every start: Int {
-    if cleared.row((connection, start)) is not none and start < span.start { earlier.size == 1 }
-  }
-
-  prove every start: Int {
-    if cleared.row((connection, start)) is not none and start < span.start {
-      earlier.size == 1 and earlier[0].0.1 >= start
-    }
-  }
-
-  prove every start: Int {
-    if cleared.row((connection, start)) is not none and start >= span.end { later.size == 1 }
-  }
-
-  prove every start: Int {
-    if cleared.row((connection, start)) is not none and start >= span.end {
-      later.size == 1 and later[0].0.1 <= start
-    }
-  }
-
-  rows = earlier + inside + later
+  var rows = beginning_in(cleared, connection, span)
+  if last_before(cleared, connection, span.start) is some(earlier) { rows.insert(0, earlier) }
+  if first_from(cleared, connection, span.end) is some(later) { rows.push(later) }
   prove every j in 0..rows.size {
-    every i in 0..j { rows[i].0.1 < rows[j].0.1 }
+    every i in 0..j { rows[i].0 < rows[j].0 }
   }
 
-  rows.map((((_, start), row)) => span_of(start, row.end))
+  rows.map(((start, row)) => span_of(start, row.end))
 }
 
 pub fn is_cleared(cleared: Clearances, connection: Str, span: Span) -> Bool {

@@ -1,6 +1,7 @@
 // Keeps track of the fetched files, which are those that only an operator has sent. They prove
 // nothing about a connection, so blame treats them as files that haven't come.
 import server/store
+import ./rows { beginning_in, last_before }
 import ./run { DueRun, Run }
 import ./span { Length, Second, Span, span_of }
 
@@ -32,22 +33,7 @@ pub fn run_at(fetched: FetchedRows, device: Str, second: Int) -> DueRun? {
 
   claim if are_disjoint(fetched) { (result is not none) == is_fetched(fetched, device, second) }
 
-  latest = fetched.all().under(device).before((device, second + 1)).reversed().limit(1).to_list()
-  prove every (key, row) in latest {
-    fetched.row(key) == row and key.0 == device and key.1 <= second
-  }
-
-  prove every start: Int {
-    if fetched.row((device, start)) is not none and start <= second { latest.size == 1 }
-  }
-
-  prove every start: Int {
-    if fetched.row((device, start)) is not none and start <= second {
-      latest.size == 1 and latest[0].0.1 >= start
-    }
-  }
-
-  ((_, start), row) = try latest.first()
+  (start, row) = try last_before(fetched, device, second + 1)
   if second < row.end { run_of(start, row) } else { none }
 }
 
@@ -60,16 +46,7 @@ pub fn runs_from(fetched: FetchedRows, device: Str, span: Span) -> List<DueRun> 
     }
   }
 
-  rows = fetched.all().from((device, span.start)).before((device, span.end)).to_list()
-  prove every (key, row) in rows { fetched.row(key) == row }
-  prove every (key, _) in rows { key.0 == device }
-  prove every start: Int {
-    if fetched.row((device, start)) is not none and span.start <= start < span.end {
-      any (key, _) in rows { key.1 == start }
-    }
-  }
-
-  rows.map((((_, start), row)) => run_of(start, row))
+  beginning_in(fetched, device, span).map(((start, row)) => run_of(start, row))
 }
 
 // Records a new file, which was expected with this period.

@@ -1,6 +1,7 @@
 // A device's silence runs from one of its own files to the next. It's made of gaps, and of fetched
 // files.
 import ./fetching { is_fetched, run_at }
+import ./rows { last_before }
 import ./senders { is_valid, sent_nothing, was_heard }
 import ./span { Span, end_of_time, span_of }
 import ./span_lists { holds_second, is_within, never_meet }
@@ -25,22 +26,7 @@ fn part_at(state: State, device: Str, second: Int) -> Span? {
   claim if result is some(part) { part.start <= second < part.end }
   claim if is_valid(state) and result is none { not is_silent(state, device, second) }
 
-  latest = state.gaps.all().under(device).before((device, second + 1)).reversed().limit(1).to_list()
-  prove every (key, row) in latest {
-    state.gaps.row(key) == row and key.0 == device and key.1 <= second
-  }
-
-  prove every start: Int {
-    if state.gaps.row((device, start)) is not none and start <= second { latest.size == 1 }
-  }
-
-  prove every start: Int {
-    if state.gaps.row((device, start)) is not none and start <= second {
-      latest.size == 1 and latest[0].0.1 >= start
-    }
-  }
-
-  if latest.first() is some(((_, start), gap)) and second < gap.end {
+  if last_before(state.gaps, device, second + 1) is some((start, gap)) and second < gap.end {
     return span_of(start, gap.end)
   }
 

@@ -12,6 +12,7 @@ import ./fetching { FetchedRows, run_at }
 import ./gap { Gap, all_time, are_in_order }
 import ./name { Name }
 import ./rhythm { Habits, Rhythm }
+import ./rows { beginning_in, last_before }
 import ./schedule { Schedule, is_booked }
 import ./senders { ancestor, is_on_path, is_valid }
 import ./span { Length, Second, Span, end_of_time, span_of }
@@ -210,40 +211,13 @@ pub fn State.gaps_during(self, device: Str, window: Span) -> List<Gap> {
     }
   }
 
-  earlier = @gaps.all().under(device).before((device, window.start)).reversed().limit(1).to_list()
-  inside = @gaps.all().from((device, window.start)).before((device, window.end)).to_list()
-  prove every (key, row) in earlier {
-    @gaps.row(key) == row and key.0 == device and key.1 < window.start
-  }
-
-  prove every (key, row) in inside { @gaps.row(key) == row }
-  prove every (key, _) in inside { key.0 == device and window.start <= key.1 < window.end }
-  prove every start: Int {
-    if @gaps.row((device, start)) is not none and window.start <= start < window.end {
-      any (key, _) in inside { key.1 == start }
-    }
-  }
-
-  prove every j in 0..inside.size {
-    every i in 0..j { inside[i].0.1 < inside[j].0.1 }
-  }
-
-  prove every start: Int {
-    if @gaps.row((device, start)) is not none and start < window.start { earlier.size == 1 }
-  }
-
-  prove every start: Int {
-    if @gaps.row((device, start)) is not none and start < window.start {
-      earlier.size == 1 and earlier[0].0.1 >= start
-    }
-  }
-
-  rows = earlier + inside
+  var rows = beginning_in(@gaps, device, window)
+  if last_before(@gaps, device, window.start) is some(earlier) { rows.insert(0, earlier) }
   prove every j in 0..rows.size {
-    every i in 0..j { rows[i].0.1 < rows[j].0.1 }
+    every i in 0..j { rows[i].0 < rows[j].0 }
   }
 
-  gaps = rows.map((((_, start), row)) => Gap { span: span_of(start, row.end), period: row.period })
+  gaps = rows.map(((start, row)) => Gap { span: span_of(start, row.end), period: row.period })
   prove every gap in gaps {
     @gaps.row((device, gap.span.start)) == GapRow { end: gap.span.end, period: gap.period }
   }
