@@ -8,7 +8,7 @@ import ./pieces { cut, times_in_pieces, times_in_runs }
 import ./quiet { Sender, quiet_spans }
 import ./run { Run, has_file }
 import ./span { Span }
-import ./span_lists { intersection, is_in_order, is_within, joined }
+import ./span_lists { extent, intersection, is_in_order, is_within, joined }
 import ./tree { Tree, earlier_is_higher, is_behind }
 
 // What's known of one device. A file that only an operator has sent counts as one that hasn't come.
@@ -57,6 +57,15 @@ pub data FailedRun { device: Size, files: Run }
 // order of their devices.
 pub data Incident { suspect: Suspect, span: Span, runs: List<FailedRun> }
 
+pub fn Incident.of(take suspect: Suspect, take runs: List<FailedRun>) -> Incident {
+  claim result.suspect == old suspect and result.runs == old runs and spans_its_files(result)
+  claim any it in result.runs { it.files.span.start == result.span.start }
+  claim any it in result.runs { it.files.span.end == result.span.end }
+
+  span = extent(runs, it => it.files.span) else panic("an incident has files")
+  Incident { suspect, span, runs }
+}
+
 pub fn Incident.device_count(self) -> Size { count_devices(@runs) }
 
 // Keeps only the files that overlap the window.
@@ -94,7 +103,7 @@ pub fn Incident.during(self, window: Span) -> Incident? {
   }
 
   if runs.is_empty() { return none }
-  Incident { suspect: @suspect, span: extent(runs), runs }
+  Incident.of(@suspect, runs)
 }
 
 fn count_devices(runs: [FailedRun]) -> Size { Set.of(runs.map(it => it.device)).size }
@@ -271,7 +280,7 @@ fn blame_connection(
 
     if runs.is_empty() { continue }  // A higher connection has taken them all.
 
-    incidents.push(Incident { suspect: :connection(connection), span: extent(runs), runs })
+    incidents.push(Incident.of(:connection(connection), runs))
   }
 
   incidents
@@ -340,8 +349,7 @@ fn own_incidents(device: Size, runs: [Run], unlisted: [Run]) -> List<Incident> {
       continue
     }
 
-    span = extent(gathered)
-    incidents.push(Incident { suspect: :device(device), span, runs: replace(edit gathered, []) })
+    incidents.push(Incident.of(:device(device), replace(edit gathered, [])))
   }
 
   incidents
@@ -416,17 +424,6 @@ fn take_failed_runs(
   }
 
   taken
-}
-
-// The shortest span that holds all of the runs.
-fn extent(runs: [FailedRun]) -> Span {
-  claim every it in runs { result.contains(it.files.span) }
-  claim any it in runs { it.files.span.start == result.start }
-  claim any it in runs { it.files.span.end == result.end }
-
-  first = runs.min_by(it => it.files.span.start) else panic("an outage has runs")
-  last = runs.max_by(it => it.files.span.end) else panic("an outage has runs")
-  Span { start: first.files.span.start, end: last.files.span.end }
 }
 
 spec fn times_taken(taken: [List<FailedRun>], device: Int, file: Span) -> Int {

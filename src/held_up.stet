@@ -3,9 +3,10 @@ import ./blame { Evidence, FailedRun, Incident }
 import ./blame_terms { spans_its_files, times_in_failed_runs, times_reported }
 import ./cover { Part, Plan, are_by_start, covers, excuses, has_fate, sort_out, times_in_parts }
 import ./pieces { times_in_runs }
-import ./run { Run, extent_of, has_file }
+import ./run { Run, has_file }
 import ./schedule { are_by_id, is_booked }
 import ./span { Second, Span, end_of_time }
+import ./span_lists { extent }
 import ./state { State }
 import ./tree { Tree, is_behind, is_behind_both }
 import ./work_terms {
@@ -157,9 +158,9 @@ fn find_plans(
     }
   }
 
-  extent = extent_of(evidence.overdue()) else return []
-  until_due = Span { start: extent.start, end: min(extent.end + delay + 1, end_of_time) }
-  path = busy_path(tree, last_ends, evidence.sender.connection, extent.start)
+  overdue = extent(evidence.overdue(), it => it.span) else return []
+  until_due = Span { start: overdue.start, end: min(overdue.end + delay + 1, end_of_time) }
+  path = busy_path(tree, last_ends, evidence.sender.connection, overdue.start)
   state.schedule.plans_for(id, path, until_due)
 }
 
@@ -325,24 +326,22 @@ fn group_by_work(held: [Held]) -> List<Incident> {
   }
 
   sorted = held.sorted_by(it => it.work[..])
-  var incidents = List<Incident>()
+  var incidents = List<Incident>(), gathered = List<FailedRun>()
   for done, it in sorted {
     invariant every device: Int {
       every file: Span {
-        times_reported(incidents, device, file) == times_held(sorted[..done], device, file)
+        times_reported(incidents, device, file) + times_in_failed_runs(gathered, device, file)
+          == times_held(sorted[..done], device, file)
       }
     }
 
-    span = it.run.files.span
-    if edit incidents.last() is some(last) and last.suspect == :work(it.work) {
-      last.span = Span {
-        start: min(last.span.start, span.start),
-        end: max(last.span.end, span.end),
-      }
+    invariant every run in gathered {
+      done < sorted.size and any from in held { from.run == run and from.work == sorted[done].work }
+    }
 
-      last.runs.push(it.run)
-    } else {
-      incidents.push(Incident { suspect: :work(it.work), span, runs: [it.run] })
+    gathered.push(it.run)
+    if sorted.get(done + 1)?.work != it.work {
+      incidents.push(Incident.of(:work(it.work), replace(edit gathered, [])))
     }
   }
 

@@ -12,9 +12,10 @@ import ./recovery {
   is_most_urgent_first,
 }
 import ./reports { PageSize }
-import ./run { Run, extent_of, has_file }
+import ./run { Run, has_file }
 import ./schedule { is_booked, is_excused }
 import ./span { Second, Span, second_of, timestamp }
+import ./span_lists { extent }
 import ./state { Device, State, database }
 import ./tiling { is_tiled }
 
@@ -149,7 +150,7 @@ fn backlogs_of(state: State, id: Str, device: Device, now: Second, window: Span)
   }
 
   overdue = missing_by_age(state, id, device, now, window)
-  time_off = state.schedule.time_off(id, extent_of(overdue) else return [])
+  time_off = state.schedule.time_off(id, extent(overdue, it => it.span) else return [])
   var backlogs = List<Backlog>()
   for done, run in overdue {
     invariant if is_booked(state.schedule) {

@@ -89,15 +89,6 @@ pub fn Run.followed_by(self, next: Run) -> Run? {
   if carries_on { @between(@span.start, next.span.end) } else { none }
 }
 
-// The shortest span that holds all of the runs, if there are any.
-pub fn extent_of(runs: [Run]) -> Span? {
-  claim every it in runs { result is some(extent) and extent.contains(it.span) }
-
-  first = try runs.min_by(it => it.span.start)
-  last = try runs.max_by(it => it.span.end)
-  Span { start: first.span.start, end: last.span.end }
-}
-
 // An edge is a time at which one of the files begins or ends. These two return the nearest edge on
 // that side of `time`, which may be `time` itself, or the nearest of all if that side has none.
 fn Run.edge_before(self, time: Int) -> Second {

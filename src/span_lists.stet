@@ -1,5 +1,5 @@
 // Plain work on lists of spans.
-import ./span { Second, Span, end_of_time }
+import ./span { Second, Span, end_of_time, span_of }
 
 // Returns the time that's in both lists, which have to be in order.
 pub fn intersection(left: [Span], right: [Span]) -> List<Span> {
@@ -71,6 +71,20 @@ pub fn time_outside(spans: [Span]) -> List<Span> {
 
   if Span.between(start, end_of_time) is some(rest) { outside.push(rest) }
   outside
+}
+
+// Returns the shortest span that holds each item's span, if there are any items.
+pub fn extent<Item>(items: [Item], span_of: pure fn(Item) -> Span) -> Span? {
+  claim (result is none) == items.is_empty()
+  claim if result is some(whole) {
+    (every it in items { whole.contains(span_of(it)) })
+      and (any it in items { span_of(it).start == whole.start })
+      and any it in items { span_of(it).end == whole.end }
+  }
+
+  first = try items.min_by(it => span_of(it).start)
+  last = try items.max_by(it => span_of(it).end)
+  Span { start: span_of(first).start, end: span_of(last).end }
 }
 
 pub spec fn is_within(span: Span, spans: [Span]) -> Bool {
