@@ -1,21 +1,18 @@
-// The stored data, and the rules that every change to it has to pass.
+// The stored data. state_rules.stet has the rules that every change to it has to pass.
 import error
 import server/attachments
 import server/saved_state { Tx }
 import server/store
-import ./access { caller_id, operator_role }
-import ./clearing {
-  Clearances, are_apart, has_clearance, is_cleared, is_uncleared, keeps_clearances,
-  stretches_around,
-}
-import ./fetching { FetchedRows, run_at }
-import ./gap { Gap, all_time, are_in_order }
+import ./clearing { Clearances, are_apart, has_clearance, is_uncleared, keeps_clearances }
+import ./fetching { FetchedRows }
+import ./gap { Gap, are_in_order }
 import ./name { Name }
 import ./rhythm { Habits, Rhythm }
 import ./rows { beginning_in, last_before }
 import ./schedule { Schedule, is_booked }
 import ./senders { ancestor, is_on_path, is_valid }
-import ./span { Length, Second, Span, end_of_time, span_of }
+import ./span { Length, Second, Span, span_of }
+import ./state_rules
 import ./status { Deadlines, Grace, Retention }
 import ./tiling { is_tiled }
 import ./tree { Connection, Tree }
@@ -46,9 +43,6 @@ pub fn Device.is_retired(self) -> Bool { @connection is none }
 
 // The device's files clear this connection and those above it, even once it's retired.
 pub fn Device.last_connection(self) -> Name? { @connection else @retired_from }
-
-// What operators decide, as against what's learned.
-fn Device.settings(self) -> Device { Device { ..self, habits: none } }
 
 // Returns the deadlines for this device's files of the given length.
 pub fn Device.deadlines(self, period: Length) -> Deadlines {
@@ -241,19 +235,6 @@ pub fn State.add_gap(edit self, device: Str, gap: Gap) {
   @gaps.insert((device, gap.span.start), GapRow { end: gap.span.end, period: gap.period })
 }
 
-// Whether a device's files and gaps follow one another from the start of a span to its end.
-fn State.leaves_no_hole(self, device: Str, span: Span) -> Bool {
-  var at = span.start
-  while at < span.end {
-    key = (copy device, at)
-    end = @gaps.get(key)?.end else @uploads.get(key)?.end else return false
-    if end <= at { return false }
-    at = end
-  }
-
-  true
-}
-
 pub State is saved_state.Stored {
   keeps_files = true
 
@@ -264,152 +245,25 @@ pub State is saved_state.Stored {
   }
 
   fn rules(before: State, after: State, edit tx: Tx) {
-    // A new table won't compile until it's listed here.
+    // A new table won't compile until it's listed here, so that its rules aren't forgotten.
     State {
-      connections,
-      devices,
-      uploads,
-      gaps,
-      fetched,
-      cleared,
+      connections: _,
+      devices: _,
+      uploads: _,
+      gaps: _,
+      fetched: _,
+      cleared: _,
       has_cleared_old_files: _,
-      schedule: planned,
+      schedule: _,
     } = after
 
-    is_operator = tx.role >= operator_role
-    may_send = is_operator or uploads.all_changes(before.uploads, ((device, _), _, _) => {
-      tx.user_id == caller_id(device)
-    })
-
-    tx.guard_rule("only a device or an operator adds its files", may_send)
-
-    may_claim = is_operator or fetched.all_changes(before.fetched, ((device, _), _, _) => {
-      tx.user_id == caller_id(device)
-    })
-
-    tx.guard_rule("only a device makes a fetched file its own", may_claim)
-
-    may_manage = is_operator
-      or (connections.all_changes(before.connections, (_, _, _) => false)
-        and devices.all_changes(
-          before.devices,
-          (_, was, now) => was?.settings() == now?.settings(),
-        ))
-
-    tx.guard_rule("only an operator changes the network or a key", may_manage)
-
-    may_plan = is_operator or planned.work.all_changes(before.schedule.work, (_, _, _) => false)
-    tx.guard_rule("only an operator changes work", may_plan)
-
-    none_removed = devices.all_changes(before.devices, (_, _, device) => device is not none)
-    tx.guard_rule("a device is retired, and never removed", none_removed)
-
-    places_are_kept = devices.all_changes(before.devices, (_, was, now) => {
-      last = was?.last_connection() else return true
-      now?.connection is not none or now?.retired_from == last or not connections.has(last)
-    })
-
-    tx.guard_rule(
-      "a retired device keeps its last connection, while that's listed",
-      places_are_kept,
-    )
-
-    // Only the copy on the disk may be replaced, by one with the same bytes.
-    files_are_fixed = uploads.all_changes(before.uploads, (_, old_file, new_file) => {
-      was = old_file else return true
-      now = new_file else return false
-      now == Upload { ..was, content: now.content }
-        and now.content.sha256 == was.content.sha256
-        and now.content.blob.size == was.content.blob.size
-    })
-
-    kept_files = tx.keeps_rule("a file is never changed or removed", files_are_fixed)
-    proved require kept_files
-
-    files_are_apart = uploads.all_changes(before.uploads, ((device, start), _, upload) => {
-      period = span_of(start, (upload else return true).end)
-      after.uploads_during(device, period, limit: 2).size == 1
-        and after.gaps_during(device, period).is_empty()
-    })
-
-    gaps_are_apart = gaps.all_changes(before.gaps, ((device, start), _, gap) => {
-      span = span_of(start, (gap else return true).end)
-      after.gaps_during(device, span).size == 1
-        and after.uploads_during(device, span, limit: 1).is_empty()
-    })
-
-    tx.guard_rule("a device's files and gaps never overlap", files_are_apart and gaps_are_apart)
-
-    // Files stay, so time can only go uncovered when a device is added or a gap changes.
-    new_devices_are_whole = devices.all_changes(before.devices, (id, old_device, _) => {
-      old_device is not none or after.leaves_no_hole(id, all_time.span)
-    })
-
-    old_gaps_are_replaced = gaps.all_changes(before.gaps, ((device, start), old_gap, _) => {
-      after.leaves_no_hole(device, span_of(start, (old_gap else return true).end))
-    })
-
-    no_time_is_lost = new_devices_are_whole and old_gaps_are_replaced
-    tx.guard_rule("a device's files and gaps cover all of time", no_time_is_lost)
-
-    files_are_expected = gaps.all_changes(before.gaps, ((_, start), _, gap) => {
-      ((gap else return true).period is none) == (start == 0)
-    })
-
-    tx.guard_rule(
-      "files are expected in every gap but the one before the first",
-      files_are_expected,
-    )
-
-    periods_are_kept = gaps.all_changes(before.gaps, (_, old_gap, new_gap) => {
-      (was, now) = (old_gap else return true, new_gap else return true)
-      if was.end == end_of_time {
-        (now.period else 0) >= (was.period else 0)
-      } else {
-        now.period == was.period
-      }
-    })
-
-    kept_periods = tx.keeps_rule(
-      "a gap's period never gets shorter, and is fixed once it has ended",
-      periods_are_kept,
-    )
-    proved require kept_periods
-
-    stays_cleared = cleared.all_changes(before.cleared, ((connection, start), was, _) => {
-      is_cleared(cleared, connection, span_of(start, (was else return true).end))
-    })
-
-    tx.guard_rule("a connection that's cleared stays cleared", stays_cleared)
-
-    clearances_are_apart = cleared.all_changes(before.cleared, ((connection, start), _, row) => {
-      span = span_of(start, (row else return true).end)
-      stretches_around(cleared, connection, span).count(it => it.meets(span)) == 1
-    })
-
-    tx.guard_rule("a connection's clearances never meet", clearances_are_apart)
-
-    senders_are_known = uploads.all_changes(before.uploads, ((device, start), was, _) => {
-      was_heard = was is not none and run_at(before.fetched, device, start) is none
-      (run_at(fetched, device, start) is not none) == (is_operator and not was_heard)
-    })
-
-    tx.guard_rule(
-      "a file is marked as fetched just if only operators have sent it",
-      senders_are_known,
-    )
-
-    if is_operator {
-      clears_nothing = cleared.all_changes(before.cleared, (_, _, _) => false)
-      tx.guard_rule("an operator never clears a connection", clears_nothing)
-    } else {
-      clears_path = uploads.all_changes(before.uploads, ((device, start), _, upload) => {
-        period = span_of(start, (upload else return true).end)
-        after.path(device).all(connection => is_cleared(cleared, connection, period))
-      })
-
-      tx.guard_rule("a device's new file clears the connections that it came through", clears_path)
-    }
+    state_rules.guard_access(before, after, edit tx)
+    state_rules.guard_devices(before, after, edit tx)
+    state_rules.guard_files(before, after, edit tx)
+    state_rules.guard_tiling(before, after, edit tx)
+    state_rules.guard_periods(before, after, edit tx)
+    state_rules.guard_clearances(before, after, edit tx)
+    state_rules.guard_senders(before, after, edit tx)
 
     // It's also proved, for every route, that files and gaps cover all of time and never overlap,
     // that a connection stays cleared, and that work can be found by the names that it lists.

@@ -1,5 +1,12 @@
 // Each test breaks a rule in `State.rules` on purpose, so that it's noticed if the rule is
 // weakened.
+import server/attachments
+import ./clearing
+import ./fetching
+import ./name { Name }
+import ./schedule
+import ./span { Length, Second }
+import ./state { GapRow, Link }
 
 fn is_allowed(before: State, change: fn(edit State)) -> Bool {
   is_allowed_for("olga", operator_role, before, change)
