@@ -1,4 +1,4 @@
-import ./run { Run }
+import ./run { DueRun, Run }
 import ./span { Length, Span, end_of_time }
 
 // A stretch of time between two of a device's files, or before its first or after its last. Its
@@ -11,6 +11,11 @@ pub data Gap { span: Span, period: Length? }
 pub const all_time = Gap { span: Span { start: 0, end: end_of_time }, period: none }
 
 pub fn Gap.expected(self) -> Run? { Run { span: @span, file_length: try @period } }
+
+// A gap's files are as long as the period that's expected in it.
+pub fn Gap.due(self) -> DueRun? {
+  @expected().map(files => DueRun { files, expected_period: files.file_length })
+}
 
 // Returns what's left of the gap on each side of a file that has come. `usual` is the device's
 // period, as learned with that file.

@@ -14,7 +14,8 @@ import ./schedule { is_booked }
 import ./senders { is_valid, sent_nothing }
 import ./span { Second, Span, second_of, timestamp }
 import ./state { State, database }
-import ./survey { Survey, is_saved_tree }
+import ./survey { Survey }
+import ./survey_terms { is_saved_tree }
 import ./tree { Tree, is_behind }
 import ./work_terms { is_covered, is_first_to_cover, site_at }
 
