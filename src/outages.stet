@@ -1,6 +1,7 @@
 // Decides in which of its quiet spans a connection is the likeliest thing to have failed.
 import ./blame { Evidence }
 import ./blame_terms { Pair, have_failed, is_not_due }
+import ./outlook { Outlook }
 import ./pieces { cut, times_in_runs }
 import ./quiet
 import ./span { Span }
@@ -63,7 +64,7 @@ pub fn shared_outages(quiet: [Span], members: [Member], devices: [Evidence]) -> 
   }
 
   silent = silent_members(quiet, members, devices)
-  watched = members.map(it => (it.device, overdue_until(devices[it.device])))
+  outlooks = members.map(it => Outlook.of(devices[it.device]))
   var outages = List<Span>()
   for at, span in quiet {
     invariant if is_in_order(quiet) { is_in_order(outages) }
@@ -81,10 +82,7 @@ pub fn shared_outages(quiet: [Span], members: [Member], devices: [Evidence]) -> 
 
     // While the silence is all down one branch, a device whose file may still come could show that
     // the fault is lower down, so the connection isn't blamed yet.
-    if is_one_branch(silent[at])
-        and watched.any(((device, until)) => is_awaited(devices[device], until, span)) {
-      continue
-    }
+    if is_one_branch(silent[at]) and outlooks.any(it => it.may_still_send(span)) { continue }
 
     outages.push(span)
   }
@@ -121,33 +119,6 @@ fn silent_members(quiet: [Span], members: [Member], devices: [Evidence]) -> List
 
 fn is_one_branch(members: [Member]) -> Bool {
   members.all(it => it.branch is not none and it.branch == members[0].branch)
-}
-
-// When the last of a device's overdue files ends.
-fn overdue_until(device: Evidence) -> Int {
-  claim has_none_overdue_after(device, result)
-
-  max(
-    device.failed.max_by(it => it.span.end)?.span.end else 0,
-    device.fetched.max_by(it => it.span.end)?.span.end else 0,
-  )
-}
-
-// Whether the device has files in this span, and none of them is overdue yet. A long grace can hold
-// thousands of separate runs, so this doesn't go through them all. No overdue file ends after
-// `until`.
-fn is_awaited(device: Evidence, until: Int, span: Span) -> Bool {
-  claim if result and has_none_overdue_after(device, until) { is_not_due(device, span) }
-
-  next = device.awaited.get(device.awaited.partition_point(it => it.span.end <= span.start))
-  ((next is some(files) and files.span.overlaps(span))
-      or device.covered.any(it => it.span.overlaps(span)))
-    and (until <= span.start or not device.overdue().any(it => it.span.overlaps(span)))
-}
-
-spec fn has_none_overdue_after(device: Evidence, time: Int) -> Bool {
-  (every it in device.failed { it.span.end <= time })
-    and every it in device.fetched { it.span.end <= time }
 }
 
 pub spec fn has_member(members: [Member], device: Int) -> Bool {
