@@ -45,13 +45,13 @@ pub type Shortlist {
 pub fn Shortlist.new(after: Place, limit: Size) -> Shortlist { Shortlist { after, limit } }
 
 pub fn Shortlist.add_all(edit self, backlogs: [Backlog]) {
-  claim has_taken_in(old self, self, backlogs)
+  claim loses_no_file(old self, self) and gains_just(old self, self, backlogs)
 
   for backlog in backlogs { @add(backlog) }
 }
 
 fn Shortlist.add(edit self, backlog: Backlog) {
-  claim has_taken_in(old self, self, [backlog])
+  claim loses_no_file(old self, self) and gains_just(old self, self, [backlog])
 
   rest = backlog.after(@after) else return
   if @kept.size < @limit {
@@ -205,7 +205,7 @@ pub spec fn accounts_for(shortlist: Shortlist, backlog: Backlog, file: Span) -> 
 }
 
 // Whether a shortlist is for the same page as it was, and accounts for all that it did.
-pub spec fn carries_on(before: Shortlist, after: Shortlist) -> Bool {
+pub spec fn loses_no_file(before: Shortlist, after: Shortlist) -> Bool {
   after.after == before.after and after.limit == before.limit and every backlog: Backlog {
     every file: Span {
       if accounts_for(before, backlog, file) { accounts_for(after, backlog, file) }
@@ -213,10 +213,9 @@ pub spec fn carries_on(before: Shortlist, after: Shortlist) -> Bool {
   }
 }
 
-// Whether it now accounts for the backlogs' files too, and has gained no others.
-pub spec fn has_taken_in(before: Shortlist, after: Shortlist, backlogs: [Backlog]) -> Bool {
-  carries_on(before, after)
-    and (every it in after.kept.items() { before.kept.items().has(it) or is_part_of(it, backlogs) })
+// Whether it now accounts for the backlogs' files, and has gained no others.
+pub spec fn gains_just(before: Shortlist, after: Shortlist, backlogs: [Backlog]) -> Bool {
+  (every it in after.kept.items() { before.kept.items().has(it) or is_part_of(it, backlogs) })
     and every backlog in backlogs {
       every file: Span {
         if has_file(backlog.files, file) { accounts_for(after, backlog, file) }

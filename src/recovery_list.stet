@@ -8,8 +8,8 @@ import ./access { Operator }
 import ./cover { made_files }
 import ./expected { has_status, has_status_by_age }
 import ./recovery {
-  Backlog, Place, Shortlist, accounts_for, carries_on, is_after, is_crowded_out, is_listed,
-  is_most_urgent_first,
+  Backlog, Place, Shortlist, accounts_for, is_after, is_crowded_out, is_listed,
+  is_most_urgent_first, loses_no_file,
 }
 import ./reports { PageSize }
 import ./run { Run, has_file }
@@ -102,7 +102,8 @@ fn add_device(
 ) -> Int {
   proved require state.devices.row(id) == device and device.connection is not none
 
-  claim follows(old shortlist, shortlist, state, now)
+  claim loses_no_file(old shortlist, shortlist)
+    and gains_only_missing_files(old shortlist, shortlist, state, now)
   claim if is_tiled(state) and is_booked(state.schedule) {
     every backlog: Backlog {
       every file: Span {
@@ -115,7 +116,8 @@ fn add_device(
 
   var total = 0, start: Second = max(now - device.retention, 0)
   while Span.between(start, now + 1) is some(rest) {
-    invariant follows(old shortlist, shortlist, state, now)
+    invariant loses_no_file(old shortlist, shortlist)
+      and gains_only_missing_files(old shortlist, shortlist, state, now)
     invariant if is_tiled(state) and is_booked(state.schedule) {
       every backlog: Backlog {
         every file: Span {
@@ -225,12 +227,15 @@ spec fn are_all_missing(state: State, backlogs: [Backlog], now: Second) -> Bool 
   }
 }
 
-// Whether a shortlist has overlooked nothing since, and has taken on only missing files.
-spec fn follows(before: Shortlist, after: Shortlist, state: State, now: Second) -> Bool {
-  carries_on(before, after)
-    and if is_booked(state.schedule) and are_all_missing(state, before.kept.items(), now) {
-      are_all_missing(state, after.kept.items(), now)
-    }
+spec fn gains_only_missing_files(
+  before: Shortlist,
+  after: Shortlist,
+  state: State,
+  now: Second,
+) -> Bool {
+  if is_booked(state.schedule) and are_all_missing(state, before.kept.items(), now) {
+    are_all_missing(state, after.kept.items(), now)
+  }
 }
 
 fn first_file(backlog: Backlog) -> MissingFile {
