@@ -9,7 +9,7 @@ import ./blame_terms { times_in_failed_runs, times_reported }
 import ./clearing { is_uncleared }
 import ./expected { has_failed }
 import ./held_up
-import ./reports { PageSize, read_window }
+import ./queries { PageSize, read_window }
 import ./schedule { is_booked }
 import ./senders { is_valid, sent_nothing }
 import ./span { Second, Span, second_of, timestamp }

@@ -9,12 +9,12 @@ import server/http
 import server/saved_state
 import server/saved_state_disk
 import ./access
+import ./device_reports
 import ./incidents
 import ./network
 import ./old_files
 import ./planned_work
 import ./recovery_list
-import ./reports
 import ./state { database }
 import ./uploads
 
@@ -23,11 +23,11 @@ const store_options = saved_state.Options { files: uploads.quota, max_change_byt
 
 fn add_routes(edit router: http.Router<Text>) {
   access.add_routes(edit router)
+  device_reports.add_routes(edit router)
   incidents.add_routes(edit router)
   network.add_routes(edit router)
   planned_work.add_routes(edit router)
   recovery_list.add_routes(edit router)
-  reports.add_routes(edit router)
   uploads.add_routes(edit router)
   router.health("/healthz", () => true)
 }

@@ -7,7 +7,7 @@ import server/rules
 import server/verbs { Verbs }
 import ./access { Operator }
 import ./name { Name }
-import ./reports { PageSize }
+import ./queries { PageSize }
 import ./schedule { Note, Work, max_work_seconds }
 import ./span { Span, read_second, timestamp }
 import ./state { State, database }

@@ -7,11 +7,11 @@ import server/verbs { Verbs }
 import ./access { Operator }
 import ./cover { made_files }
 import ./expected { has_status, has_status_by_age }
+import ./queries { PageSize }
 import ./recovery {
   Backlog, Place, Shortlist, accounts_for, is_after, is_crowded_out, is_listed,
   is_most_urgent_first, loses_no_file,
 }
-import ./reports { PageSize }
 import ./run { Run, has_file }
 import ./schedule { is_booked, is_excused }
 import ./span { Second, Span, second_of, timestamp }

@@ -5,7 +5,8 @@ import time { Timestamp }
 import server/http { Request }
 import server/verbs { Verbs }
 import ./access { Operator }
-import ./span { Second, Span, read_second, second_of, timestamp }
+import ./queries { PageSize, read_window }
+import ./span { second_of, timestamp }
 import ./state { Device, database }
 import ./timeline
 
@@ -14,8 +15,6 @@ pub fn add_routes(edit router: http.Router<Text>) {
   router.read("GET /devices/:device", show_device)
   router.read("GET /devices/:device/files", list_files)
 }
-
-pub type PageSize = Int where 1 <= it <= 1000
 
 data Paging is http.Query { cursor: Text = "", limit: PageSize = 100 }
 
@@ -57,15 +56,6 @@ fn list_devices(_: Operator, request: Request, paging: Paging) -> DevicePage {
 
 fn show_device(_: Operator, request: Request, device: Str) -> DeviceView {
   device_view(device, error.found(database.read(request, state => state.devices.get(device))))
-}
-
-const seconds_in_day = 86_400
-
-// A window ends now and lasts a day, unless the query says otherwise.
-pub fn read_window(from: Text?, to: Text?, now: Second) -> Span {
-  end = if to is some(text) { read_second("to", text) } else { now }
-  start = if from is some(text) { read_second("from", text) } else { max(end - seconds_in_day, 0) }
-  Span.between(start, end) else fail error.bad_request("`from` must be before `to`.", "bad_window")
 }
 
 data FileQuery is http.Query { from: Text?, to: Text?, limit: PageSize = 100 }
