@@ -16,9 +16,6 @@
 ## Other rules
 ### Uploads
 - An empty file is refused, since it would take the real one's place for good.
-- A period may end up to five minutes after the server's time, to allow for a fast clock. It may be any time in the past.
-- A device may have 100 calls open at once, and gets 429 for any more.
-- Each device may store 1 TiB and ten million files. A period lasts 31 days at most, and a retention ten years.
 - An upload for a period that already has its file ignores any `idempotency-key`, so a repeat gets 200 even under the first upload's key.
 - A repeat gives its file a new `etag`, so a download that was cut off, and is resumed after a repeat, gets the whole file again.
 - A repeat may use the small reserve that's left when memory is full. Past that it gets 507, since its copy can't be saved.
