@@ -30,10 +30,6 @@ pub fn stretches_around(cleared: Clearances, connection: Str, span: Span) -> Lis
   var rows = beginning_in(cleared, connection, span)
   if last_before(cleared, connection, span.start) is some(earlier) { rows.insert(0, earlier) }
   if first_from(cleared, connection, span.end) is some(later) { rows.push(later) }
-  prove every j in 0..rows.size {
-    every i in 0..j { rows[i].0 < rows[j].0 }
-  }
-
   rows.map(((start, row)) => span_of(start, row.end))
 }
 

@@ -76,6 +76,8 @@ fn keep_repeat(
 }
 
 fn keep_new(edit state: State, delivery: Delivery, take content: attachments.File) -> Upload {
+  claim if has_room_for(old state, delivery) { succeeds }
+
   Delivery { device, period, now, is_from_device } = delivery
   prove if has_room_for(state, delivery) { is_in_gap(state, device, period) } by {
     gaps_are_where_no_file_is(state, device, period)
@@ -131,6 +133,7 @@ fn fill_gap(
   if earlier is some(rest) { state.add_gap(device, rest) }
   if later is some(rest) { state.add_gap(device, rest) }
 
+  // The file and what's left of the gap take just the gap's place.
   prove if is_tiled(old state) { has_sound_tiles(state) }
   prove if is_tiled(old state) { has_no_overlaps(state) }
   prove if is_tiled(old state) { has_no_holes(state) }

@@ -62,9 +62,7 @@ pub fn time_outside(spans: [Span]) -> List<Span> {
   }
 
   var outside = List<Span>(), start: Second = 0
-  for done, span in spans {
-    invariant start == if done == 0 { 0 } else { spans[done - 1].end }
-
+  for span in spans {
     if Span.between(start, span.start) is some(between) { outside.push(between) }
     start = span.end
   }

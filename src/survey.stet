@@ -11,7 +11,7 @@ import ./span_lists { joined }
 import ./state { Device, State }
 import ./survey_terms {
   describes, has_all_fetched, has_its_awaited_files, has_its_failed_files, has_its_fetched_files,
-  has_its_silences, is_inside, is_saved_tree,
+  has_its_silences, is_awaited, is_inside, is_saved_tree, would_be_awaited,
 }
 import ./tree { Tree }
 import ./verdicts { judge_fetched, judge_gaps }
@@ -112,6 +112,14 @@ fn evidence(
   prove if is_valid(state) { has_its_failed_files(state, id, absent.overdue, window, now) }
   prove if is_valid(state) {
     has_its_fetched_files(state, id, fetched.overdue, window, now)
+  }
+
+  // A file that's awaited is in one list or the other, by whether it has been fetched.
+  prove every file: Span {
+    if is_valid(state) and file.overlaps(window) {
+      (if is_awaited(state, id, file, now) { is_inside(file, absent.awaited) })
+        and if would_be_awaited(state, id, file, now) { is_inside(file, fetched.awaited) }
+    }
   }
 
   awaited = merged(absent.awaited, fetched.awaited)

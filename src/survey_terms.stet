@@ -87,7 +87,8 @@ pub spec fn has_its_awaited_files(
     if is_inside(file, awaited) {
       not has_failed_by_age(state, id, file, now)
     } else {
-      not (file.overlaps(window) and is_awaited(state, id, file, now))
+      not (file.overlaps(window)
+        and (is_awaited(state, id, file, now) or would_be_awaited(state, id, file, now)))
     }
   }
 }
@@ -105,7 +106,10 @@ pub spec fn would_have_failed(state: State, id: Text, file: Span, now: Second) -
 pub spec fn is_awaited(state: State, id: Text, file: Span, now: Second) -> Bool {
   has_status_by_age(state, id, file, now, :pending)
     or has_status_by_age(state, id, file, now, :late)
-    or would_have_status(state, id, file, now, :pending)
+}
+
+pub spec fn would_be_awaited(state: State, id: Text, file: Span, now: Second) -> Bool {
+  would_have_status(state, id, file, now, :pending)
     or would_have_status(state, id, file, now, :late)
 }
 

@@ -4,7 +4,7 @@ import error
 import json { Json }
 import time { Timestamp }
 import server/attachments
-import server/http { Request, Response, SignedIn }
+import server/http { Request, SignedIn }
 import server/rules
 import server/verbs { Verbs }
 import ./access
