@@ -37,15 +37,17 @@ pub fn with_network(devices: Str, tree: Str = connections, scene: fn(Clients)) {
   })
 }
 
-// Each device sends all eight files but those that are listed, as in "a3 a4".
+// Each device sends its files from the period `first` on, except for those that are listed, as in
+// "a3 a4".
 pub fn with_skipped(
   skipped: Str,
   devices: Str = two_on_each,
   tree: Str = connections,
+  first: Int = 1,
   scene: fn(Clients),
 ) {
   with_network(devices, tree, clients => {
-    for period in 1..=8 {
+    for period in first..=8 {
       for id, client in clients {
         if skipped.words().has("{id}{period}") { continue }
         expect send_period(client, period).status() == 201

@@ -16,9 +16,10 @@ fn put_c_on(connection: Str, tree: Str = with_spur) {
   expect supply(tree, "{d_alone} c<{connection}").status() == 204
 }
 
-// `a` and `b` skip the second and third periods, and `c` skips the files that are listed.
+// `a` and `b` skip the fifth and sixth periods, and `c` skips the files that are listed. The files
+// begin with the fourth, since the shorter a scene is, the more orders of a race are tried.
 fn with_c_on(connection: Str, skipped: Str = "", scene: fn(Clients)) {
-  with_skipped("a2 a3 b2 b3 {skipped}", "{d_alone} c<{connection}", with_spur, scene)
+  with_skipped("a5 a6 b5 b6 {skipped}", "{d_alone} c<{connection}", with_spur, first: 4, scene)
 }
 
 const a_and_b: List<(Text, Int, Int)> = [("device a", 2, 1), ("device b", 2, 1)]
@@ -56,9 +57,9 @@ test "a file clears a connection that it didn't come through only while its devi
 }
 
 test "a file that's sent after a move doesn't clear the old connection" {
-  with_c_on("hill", skipped: "c2 c3", clients => {
+  with_c_on("hill", skipped: "c5 c6", clients => {
     put_c_on("vale")
-    for period in [2, 3] { expect send_period(clients["c"], period).status() == 201 }
+    for period in [5, 6] { expect send_period(clients["c"], period).status() == 201 }
 
     expect incident_sizes() == [("connection hill", 4, 2)]
   })
@@ -75,23 +76,23 @@ test "a connection that's removed and listed again is still cleared" {
 test "a file that's sent again after a move clears both ways that it came" {
   with_c_on("vale", clients => {
     put_c_on("hill")
-    expect send_period(clients["c"], 2).status() == 200
-    expect send_period(clients["c"], 3, "other bytes").status() == 409
+    expect send_period(clients["c"], 5).status() == 200
+    expect send_period(clients["c"], 6, "other bytes").status() == 409
     put_c_on("vale")
     expect incident_sizes() == [("connection hill", 2, 2), ("device a", 1, 1), ("device b", 1, 1)]
   })
 }
 
 test "an outage stays whole as its files are fetched, until a device sends one itself" {
-  with_c_on("hill", skipped: "c2 c3", clients => {
+  with_c_on("hill", skipped: "c5 c6", clients => {
     expect incident_sizes() == [("connection hill", 6, 3)]
-    receipt = fetch_period("a", 2)
+    receipt = fetch_period("a", 5)
     expect receipt.status() == 201
     expect incident_sizes() == [("connection hill", 5, 3)]
-    expect to_recover() == "b2 c2 a3 b3 c3"
-    expect statuses("a", 2, 2) == "received_late"
+    expect to_recover() == "b5 c5 a6 b6 c6"
+    expect statuses("a", 5, 5) == "received_late"
 
-    for (device, period) in [("a", 3), ("b", 2), ("b", 3)] {
+    for (device, period) in [("a", 6), ("b", 5), ("b", 6)] {
       expect fetch_period(device, period).status() == 201
     }
 
@@ -99,28 +100,28 @@ test "an outage stays whole as its files are fetched, until a device sends one i
     restart()
     expect incident_sizes() == [("connection hill", 2, 1)]
 
-    expect send_period(clients["a"], 2, "other bytes").status() == 409
-    expect fetch_period("a", 2).status() == 200
+    expect send_period(clients["a"], 5, "other bytes").status() == 409
+    expect fetch_period("a", 5).status() == 200
     expect incident_sizes() == [("connection hill", 2, 1)]
 
     move_clock(1m)
-    again = send_period(clients["a"], 2)
+    again = send_period(clients["a"], 5)
     expect again.status() == 200 and again.body == receipt.body
-    expect statuses("a", 2, 2) == "received_late"
+    expect statuses("a", 5, 5) == "received_late"
     expect incident_sizes() == [("connection hill", 1, 1), ("device c", 1, 1)]
-    expect all_incidents()[1].end == minute(end_of(2))
+    expect all_incidents()[1].end == minute(end_of(5))
 
-    for period in [2, 3] { expect fetch_period("c", period).status() == 201 }
+    for period in [5, 6] { expect fetch_period("c", period).status() == 201 }
     expect incident_sizes().is_empty() and to_recover().is_empty()
   })
 }
 
 test "a fetched file that its device then sends clears the connections of that moment" {
-  with_c_on("hill", skipped: "c2 c3", clients => {
-    for period in [2, 3] { expect fetch_period("c", period).status() == 201 }
-    expect send_period(clients["c"], 2).status() == 200
+  with_c_on("hill", skipped: "c5 c6", clients => {
+    for period in [5, 6] { expect fetch_period("c", period).status() == 201 }
+    expect send_period(clients["c"], 5).status() == 200
     put_c_on("vale")
-    expect send_period(clients["c"], 3).status() == 200
+    expect send_period(clients["c"], 6).status() == 200
     expect incident_sizes() == [("connection hill", 2, 2), ("device a", 1, 1), ("device b", 1, 1)]
 
     // It's the device's own now, so it also clears wherever the device is listed.
@@ -132,7 +133,7 @@ test "a fetched file that its device then sends clears the connections of that m
 test "a file that its device sent stays its own when an operator sends it again" {
   with_c_on("vale", _ => {
     put_c_on("hill")
-    for period in [2, 3] { expect fetch_period("c", period).status() == 200 }
+    for period in [5, 6] { expect fetch_period("c", period).status() == 200 }
     expect incident_sizes() == a_and_b
     put_c_on("vale")
     expect incident_sizes() == [("connection hill", 4, 2)]
@@ -140,8 +141,8 @@ test "a file that its device sent stays its own when an operator sends it again"
 }
 
 test "a fetched file clears nothing once its device is retired" {
-  with_c_on("hill", skipped: "c2 c3", _ => {
-    for period in [2, 3] { expect fetch_period("c", period).status() == 201 }
+  with_c_on("hill", skipped: "c5 c6", _ => {
+    for period in [5, 6] { expect fetch_period("c", period).status() == 201 }
     expect supply(with_spur, d_alone).status() == 204
     expect incident_sizes() == [("connection hill", 4, 2)]
   })
@@ -149,11 +150,11 @@ test "a fetched file clears nothing once its device is retired" {
 
 test "a file that a device and an operator send at the same time is the device's own" {
   set_time_limit(120s)
-  with_c_on("hill", skipped: "c2 c3", clients => {
+  with_c_on("hill", skipped: "c5 c6", clients => {
     statuses = simulate(only: [], () => tasks.map_index(3, i => match i {
-      0 => send_period(clients["c"], 2).status()
-      1 => fetch_period("c", 2).status()
-      else => fetch_period("c", 3).status()
+      0 => send_period(clients["c"], 5).status()
+      1 => fetch_period("c", 5).status()
+      else => fetch_period("c", 6).status()
     }))
 
     expect statuses.sorted() == [200, 201, 201]
@@ -167,10 +168,10 @@ test "a file that a device and an operator send at the same time is the device's
 }
 
 test "a file that's on its way during a move clears the connections of when it's saved" {
-  with_c_on("hill", skipped: "c2 c3", clients => {
+  with_c_on("hill", skipped: "c5 c6", clients => {
     slow = clients["c"].with_slow_body(4s)
     (reply, _) = tasks.all(
-      () => send_period(slow, 2),
+      () => send_period(slow, 5),
       () => {
         wait(2s)
         put_c_on("vale")
